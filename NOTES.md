@@ -1,0 +1,16 @@
+# Notes
+
+## Open questions about the spec
+- **Which fixed order settles ties?** The spec doesn't give one. It's LSL, LSR, RSL, RSR, RLR, LRL.
+- **Does touching an obstacle count as hitting it?** It does here, since that's the safer answer.
+- **Where does the evenly spaced set of headings begin?** At 0, along the x axis. So turning a list
+  of waypoints about the origin can change the length of its route.
+
+## Rules that must always hold
+1. A route takes me from my start to my end, facing the way I asked, with no jump or kink.
+2. No arc is tighter than my turning radius.
+3. No leg has more than three pieces.
+4. I get the shortest pattern that's feasible, and a tie always goes the same way.
+5. If I'm already there, the route is empty, and rounding never sends me round a needless circle.
+6. No other combination of the evenly spaced headings gives a shorter route through my waypoints.
+7. A route that's reported clear touches no obstacle, however small.

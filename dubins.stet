@@ -1,0 +1,3 @@
+// Shortest routes for something that only moves forward and has a minimum turning radius.
+
+pub module
