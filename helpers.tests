@@ -1,0 +1,16 @@
+// What the tests of several modules share.
+
+import math { tau }
+import ./pose { Pose }
+
+pub fn at(x: F64, y: F64, heading: F64) -> Pose { Pose { x, y, heading } }
+
+// The smaller of the two angles between two headings.
+pub fn angle_between(a: F64, b: F64) -> F64 {
+  angle = (a - b).abs().floor_mod(tau)
+  min(angle, tau - angle)
+}
+
+pub fn is_close(a: Pose, b: Pose, tolerance: F64 = 1e-12) -> Bool {
+  (a.x - b.x).hypot(a.y - b.y) <= tolerance and angle_between(a.heading, b.heading) <= tolerance
+}
