@@ -3,6 +3,9 @@
 import math { tau }
 import random
 import ./pose { Pose }
+import ./route { Route }
+
+pub const origin = Pose { x: 0.0, y: 0.0, heading: 0.0 }
 
 pub fn at(x: F64, y: F64, heading: F64) -> Pose { Pose { x, y, heading } }
 
@@ -26,4 +29,50 @@ pub fn random_pose(edit rng: random.Rng, reach: F64) -> Pose {
     between(edit rng, -reach, reach),
     between(edit rng, -tau, tau),
   )
+}
+
+// Spells a route's pieces, as in "LSR".
+pub fn letters(route: Route) -> Text {
+  route.pieces()
+    .map(piece => match piece.shape {
+      :line => "S"
+      :arc(turn) => if turn.side is :left { "L" } else { "R" }
+    })
+    .join("")
+}
+
+// Moves along a circle of some curvature, which is positive to the left and 0 for a line. It goes
+// by way of the center, so that it shares no formula with the package.
+pub fn drive(from: Pose, curvature: F64, distance: F64) -> Pose {
+  (x, y, before) = (from.x, from.y, from.heading)
+  if curvature == 0.0 {
+    return at(x + distance * before.cos(), y + distance * before.sin(), before)
+  }
+
+  after = before + curvature * distance
+  at(
+    x + (after.sin() - before.sin()) / curvature,
+    y - (after.cos() - before.cos()) / curvature,
+    after,
+  )
+}
+
+// Drives along a route by its shapes and lengths alone, and expects to pass each pose that it
+// lists.
+pub fn expect_drivable(route: Route, tolerance: F64 = 1e-9) {
+  var pose = route.start
+  for leg in route.legs {
+    expect leg.pieces.size <= 3 and is_close(pose, leg.start, tolerance)
+    for piece in leg.pieces {
+      expect piece.length > 0.0 and is_close(pose, piece.start, tolerance)
+      curvature = if piece.shape is :arc(turn) { turn.side.sign / turn.radius } else { 0.0 }
+      expect curvature.abs() <= 1.0 / route.radius
+      pose = drive(pose, curvature, piece.length)
+      expect is_close(pose, piece.end, tolerance)
+    }
+
+    expect is_close(pose, leg.end, tolerance)
+  }
+
+  expect is_close(pose, route.end(), tolerance)
 }

@@ -1,0 +1,31 @@
+// The ranges of the numbers that callers pass in, and what happens to one that's outside them.
+
+import ./pose { Pose }
+
+// Within these limits, the square of a length neither overflows nor vanishes.
+const largest = 1e100
+const smallest_radius = 1e-100
+
+pub type Problem = bad_radius | bad_start | bad_end
+
+pub Problem is Shown {
+  fn text(self) -> Text {
+    match self {
+      :bad_radius => "the turning radius has to be from {smallest_radius} to {largest}"
+      :bad_start => "the start {out_of_range}"
+      :bad_end => "the end {out_of_range}"
+    }
+  }
+}
+
+const out_of_range: Text = "has a number that's NaN or beyond {largest}"
+
+internal fn check_radius(radius: F64) {
+  if not (smallest_radius <= radius <= largest) { fail Problem.bad_radius }
+}
+
+internal fn is_usable(number: F64) -> Bool { number.abs() <= largest }
+
+internal fn is_usable_pose(pose: Pose) -> Bool {
+  is_usable(pose.x) and is_usable(pose.y) and is_usable(pose.heading)
+}

@@ -1,0 +1,38 @@
+// The part of a route from one pose to the next.
+
+import ./patterns { Target, shortest_fit }
+import ./piece { Piece, Shape, Side, Turn, advance }
+import ./pose { Pose }
+
+pub type Leg { pub readonly start: Pose, pub readonly end: Pose, pub readonly pieces: List<Piece> }
+  claim @pieces.size <= 3
+
+pub Leg is Equal
+
+internal fn shortest_leg(start: Pose, end: Pose, radius: F64) -> Leg {
+  fit = shortest_fit(Target.new(start, end, radius))
+  var pieces = List<Piece>(), pose = start.normalized()
+  for (side, radii) in [
+    (some(fit.pattern.first), fit.lengths.first),
+    (fit.pattern.middle, fit.lengths.middle),
+    (some(fit.pattern.last), fit.lengths.last),
+  ] {
+    length = radii * radius
+    if length > 0.0 {
+      shape = shape_of(side, radius)
+      reached = advance(pose, shape, length)
+      pieces.push(Piece { shape, start: pose, end: reached, length })
+      pose = reached
+    }
+  }
+
+  // The pieces reach the end to within rounding. The caller gets the very pose that they asked for.
+  if edit pieces.last() is some(last) { last.end = end.normalized() }
+  Leg { start: start.normalized(), end: end.normalized(), pieces }
+}
+
+fn shape_of(side: Side?, radius: F64) -> Shape {
+  if side is some(toward) { :arc(Turn { side: toward, radius }) } else { :line }
+}
+
+pub fn Leg.length(self) -> F64 { @pieces.sum(piece => piece.length) }
