@@ -15,8 +15,8 @@ pub fn angle_between(a: F64, b: F64) -> F64 {
   min(angle, tau - angle)
 }
 
-pub fn is_close(a: Pose, b: Pose, tolerance: F64 = 1e-12) -> Bool {
-  (a.x - b.x).hypot(a.y - b.y) <= tolerance and angle_between(a.heading, b.heading) <= tolerance
+pub fn is_close(a: Pose, b: Pose, distance: F64 = 1e-12, angle: F64 = 1e-12) -> Bool {
+  (a.x - b.x).hypot(a.y - b.y) <= distance and angle_between(a.heading, b.heading) <= angle
 }
 
 pub fn between(edit rng: random.Rng, low: F64, high: F64) -> F64 {
@@ -59,20 +59,20 @@ pub fn drive(from: Pose, curvature: F64, distance: F64) -> Pose {
 
 // Drives along a route by its shapes and lengths alone, and expects to pass each pose that it
 // lists.
-pub fn expect_drivable(route: Route, tolerance: F64 = 1e-9) {
+pub fn expect_drivable(route: Route, distance: F64 = 1e-9, angle: F64 = 1e-9) {
   var pose = route.start
   for leg in route.legs {
-    expect leg.pieces.size <= 3 and is_close(pose, leg.start, tolerance)
+    expect leg.pieces.size <= 3 and is_close(pose, leg.start, distance, angle)
     for piece in leg.pieces {
-      expect piece.length > 0.0 and is_close(pose, piece.start, tolerance)
+      expect piece.length > 0.0 and is_close(pose, piece.start, distance, angle)
       curvature = if piece.shape is :arc(turn) { turn.side.sign / turn.radius } else { 0.0 }
       expect curvature.abs() <= 1.0 / route.radius
       pose = drive(pose, curvature, piece.length)
-      expect is_close(pose, piece.end, tolerance)
+      expect is_close(pose, piece.end, distance, angle)
     }
 
-    expect is_close(pose, leg.end, tolerance)
+    expect is_close(pose, leg.end, distance, angle)
   }
 
-  expect is_close(pose, route.end(), tolerance)
+  expect is_close(pose, route.end(), distance, angle)
 }

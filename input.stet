@@ -6,7 +6,7 @@ import ./pose { Pose }
 const largest = 1e100
 const smallest_radius = 1e-100
 
-pub type Problem = bad_radius | bad_start | bad_end
+pub type Problem = bad_radius | bad_start | bad_end | too_coarse
 
 pub Problem is Shown {
   fn text(self) -> Text {
@@ -14,6 +14,7 @@ pub Problem is Shown {
       :bad_radius => "the turning radius has to be from {smallest_radius} to {largest}"
       :bad_start => "the start {out_of_range}"
       :bad_end => "the end {out_of_range}"
+      :too_coarse => "a turn would be lost in rounding: keep within 1e11 radii of the origin, and 1e11 radians of 0"
     }
   }
 }

@@ -1,8 +1,10 @@
 // The part of a route from one pose to the next.
 
+import ./input { Problem }
 import ./patterns { Target, shortest_fit }
 import ./piece { Piece, Shape, Side, Turn, advance }
 import ./pose { Pose }
+import ./slack { slack_between }
 
 pub type Leg { pub readonly start: Pose, pub readonly end: Pose, pub readonly pieces: List<Piece> }
   claim @pieces.size <= 3
@@ -10,7 +12,8 @@ pub type Leg { pub readonly start: Pose, pub readonly end: Pose, pub readonly pi
 pub Leg is Equal
 
 internal fn shortest_leg(start: Pose, end: Pose, radius: F64) -> Leg {
-  fit = shortest_fit(Target.new(start, end, radius))
+  slack = slack_between(start, end, radius) else fail Problem.too_coarse
+  fit = shortest_fit(Target.new(start, end, radius, slack))
   var pieces = List<Piece>(), pose = start.normalized()
   for (side, radii) in [
     (some(fit.pattern.first), fit.lengths.first),

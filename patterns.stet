@@ -3,9 +3,11 @@
 // Everything here is measured in turning radii, so an arc's length is also its angle. The start is
 // at the origin and faces along the x axis, which puts the center of its left turn at (0, 1).
 
+import arrays
 import math { tau }
 import ./piece { Side }
 import ./pose { Point, Pose }
+import ./slack { Slack }
 
 // L is a left arc, R a right arc and S a straight run. A tie goes to the earlier row.
 internal table Pattern | first: Side | middle: Side? | last: Side {
@@ -27,15 +29,16 @@ internal fn Lengths.total(self) -> Length { @first + @middle + @last }
 internal data Fit { pattern: Pattern, lengths: Lengths }
 
 // The end pose, as seen from the start. `facing` is the unit vector of its heading.
-internal type Target { position: Point, heading: F64, facing: Point }
+internal type Target { position: Point, heading: F64, facing: Point, slack: Slack }
 
-internal fn Target.new(start: Pose, end: Pose, radius: F64) -> Target {
+internal fn Target.new(start: Pose, end: Pose, radius: F64, slack: Slack) -> Target {
   seen = start.view_of(end.position())
   heading = end.heading - start.heading
   Target {
     position: Point { x: seen.x / radius, y: seen.y / radius },
     heading,
     facing: Point { x: heading.cos(), y: heading.sin() },
+    slack,
   }
 }
 
@@ -44,6 +47,7 @@ fn Target.mirrored(self) -> Target {
     position: Point { x: @position.x, y: -@position.y },
     heading: -@heading,
     facing: Point { x: @facing.x, y: -@facing.y },
+    slack: @slack,
   }
 }
 
@@ -52,15 +56,23 @@ fn Target.between_centers(self, last: Side) -> Point {
   Point { x: @position.x - last.sign * @facing.y, y: @position.y + last.sign * @facing.x - 1.0 }
 }
 
+// Returns the earliest pattern whose length is within the slack of the least.
 internal fn shortest_fit(target: Target) -> Fit {
-  var best: Fit? = none
-  for pattern in Pattern.all {
-    lengths = fit(pattern, target) else continue
-    if best is some(other) and other.lengths.total() <= lengths.total() { continue }
-    best = Fit { pattern, lengths }
+  fits = arrays.map(Pattern.all, pattern => fit(pattern, target))
+  winner = first_shortest(fits, target.slack.distance) else panic("LSL is always feasible")
+  Fit { pattern: Pattern.all[winner], lengths: fits[winner] else panic("the winner is feasible") }
+}
+
+// Returns the position of the first candidate that's within `slack` of the shortest.
+fn first_shortest(candidates: [Lengths?], slack: Length) -> Size? {
+  var least = F64.infinity()
+  for candidate in candidates {
+    if candidate is some(lengths) and lengths.total() < least { least = lengths.total() }
   }
 
-  best else panic("LSL is always feasible")
+  candidates.find_where(
+    candidate => candidate is some(lengths) and lengths.total() <= least + slack
+  )
 }
 
 // Returns none if the pattern can't reach the target.
@@ -71,26 +83,64 @@ fn fit(pattern: Pattern, target: Target) -> Lengths? {
   left_straight_turn(seen, if pattern.last == pattern.first { :left } else { :right })
 }
 
+// Where a piece should be empty, rounding can make the exact tangent go round a full circle, leave
+// a sliver, or not exist. So the ways that leave out a piece are tried too, and they win a tie.
 fn left_straight_turn(target: Target, last: Side) -> Lengths? {
   centers = target.between_centers(last)
+  candidates = [
+    with_run_along(target, last, 0.0, Point { x: 1.0, y: 0.0 }),
+    with_run_along(target, last, target.heading, target.facing),
+    if last is :right { without_run(target, centers) } else { none },
+    with_exact_tangent(target, last, centers),
+  ]
 
-  // Seen along the straight run, the last circle's center is this far to the right of the first's.
-  shift = 1.0 - last.sign
-  run_squared = centers.x * centers.x + centers.y * centers.y - shift * shift
-  if run_squared < 0.0 { return none }
-
-  run = run_squared.sqrt()
-  heading = (centers.y * run + centers.x * shift).atan2(centers.x * run - centers.y * shift)
-  Lengths {
-    first: sweep(heading),
-    middle: run,
-    last: sweep(last.sign * (target.heading - heading)),
-  }
+  candidates[try first_shortest(candidates, target.slack.distance)]
 }
 
+// Seen along the straight run, the last circle's center is this far to the right of the first's.
+fn shift(last: Side) -> F64 {
+  if last is :left { 0.0 } else { 2.0 }
+}
+
+// Tries a run with a given heading, which has to arrive to within the slack. Testing the miss, and
+// not the angle, allows for a long run's leverage and for a short one's uncertain direction.
+fn with_run_along(target: Target, last: Side, heading: F64, facing: Point) -> Lengths? {
+  centers = target.between_centers(last)
+  ahead = centers.x * facing.x + centers.y * facing.y
+  miss = centers.y * facing.x - centers.x * facing.y + shift(last)
+  if miss.abs() > target.slack.distance or ahead < -target.slack.distance { return none }
+  around_run(target, last, heading, if ahead > target.slack.distance { ahead } else { 0.0 })
+}
+
+// Tries a left arc and then a right one, which needs their circles to touch.
+fn without_run(target: Target, centers: Point) -> Lengths? {
+  if (norm(centers) - 2.0).abs() > target.slack.distance { return none }
+  around_run(target, :right, centers.x.atan2(-centers.y), 0.0)
+}
+
+fn with_exact_tangent(target: Target, last: Side, centers: Point) -> Lengths? {
+  run_squared = centers.x * centers.x + centers.y * centers.y - shift(last) * shift(last)
+  if run_squared < 0.0 { return none }
+  run = run_squared.sqrt()
+  heading =
+    (centers.y * run + centers.x * shift(last)).atan2(centers.x * run - centers.y * shift(last))
+  around_run(target, last, heading, run)
+}
+
+// Adds the arcs that lead to a straight run with this heading, and from it to the target's.
+fn around_run(target: Target, last: Side, heading: F64, run: Length) -> Lengths {
+  final = sweep(last.sign * (target.heading - heading))
+
+  // Only the last arc is rounded away. Even a tiny first arc matters, since it aims the run.
+  is_rounding = final <= target.slack.angle or final >= tau - target.slack.angle
+  Lengths { first: sweep(heading), middle: run, last: if is_rounding { 0.0 } else { final } }
+}
+
+// This needs no slack. Rounding can only spoil it where an outer arc is nearly empty or the middle
+// one is half a circle, and there a pattern with a straight run does as well.
 fn left_right_left(target: Target) -> Lengths? {
   centers = target.between_centers(:left)
-  distance = (centers.x * centers.x + centers.y * centers.y).sqrt()
+  distance = norm(centers)
   if distance > 4.0 { return none }
 
   // Two circles touch both of the outer ones. Dubins showed that the one with the shorter arc never
@@ -102,3 +152,5 @@ fn left_right_left(target: Target) -> Lengths? {
 
 // Returns the length of the arc that changes the heading by this angle, toward the arc's own side.
 fn sweep(angle: F64) -> Length { angle.floor_mod(tau) }
+
+fn norm(vector: Point) -> F64 { (vector.x * vector.x + vector.y * vector.y).sqrt() }

@@ -3,8 +3,10 @@ import random
 import ./helpers { at, between, random_pose }
 import ./textbook
 
+const least_slack = Slack { distance: 1e-9, angle: 1e-9 }
+
 fn winner(x: F64, y: F64, heading: F64) -> Pattern {
-  shortest_fit(Target.new(at(0.0, 0.0, 0.0), at(x, y, heading), 1.0)).pattern
+  shortest_fit(Target.new(at(0.0, 0.0, 0.0), at(x, y, heading), 1.0, least_slack)).pattern
 }
 
 test "each pattern wins somewhere" {
@@ -21,7 +23,7 @@ test "every pattern agrees with the textbook, and the shortest wins" (seed: u32)
   for _ in 0..50 {
     (start, end) = (random_pose(edit rng, 4.0), random_pose(edit rng, 4.0))
     radius = between(edit rng, 0.2, 3.0)
-    target = Target.new(start, end, radius)
+    target = Target.new(start, end, radius, least_slack)
     expected = textbook.pattern_lengths(start, end, radius)
     for pattern in Pattern.all {
       found = fit(pattern, target)

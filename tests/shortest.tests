@@ -1,21 +1,22 @@
 import dubins { Problem, shortest }
 import math { pi }
 import random
-import ../helpers { at, between, expect_drivable, is_close, origin, random_pose }
+import ../helpers { at, between, expect_drivable, is_close, letters, origin, random_pose }
 import ../textbook
 
 test "routes that can be measured by hand" {
-  (end, length) = each(
-    (at(10.0, 0.0, 0.0), 10.0),
-    (at(2.0, 2.0, pi / 2.0), pi),
-    (at(0.0, -4.0, pi), 2.0 * pi),
-    (at(0.0, 10.0, pi), 2.0 * pi + 6.0),
-    (at(4.0, 10.0, 0.0), 2.0 * pi + 6.0),
-    (at(0.0, 0.0, pi), 14.0 * pi / 3.0),
+  (end, spelled, length) = each(
+    (at(10.0, 0.0, 0.0), "S", 10.0),
+    (at(2.0, 2.0, pi / 2.0), "L", pi),
+    (at(0.0, -4.0, pi), "R", 2.0 * pi),
+    (at(0.0, 10.0, pi), "LSL", 2.0 * pi + 6.0),
+    (at(4.0, 10.0, 0.0), "LSR", 2.0 * pi + 6.0),
+    (at(0.0, 0.0, pi), "RLR", 14.0 * pi / 3.0),
   )
 
   route = shortest(origin, end, 2.0)
   expect route.length().is_near(length, 1e-12)
+  expect letters(route) == spelled
   expect route.start == origin and route.end() == end and route.legs.size == 1
 }
 

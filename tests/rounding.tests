@@ -1,0 +1,139 @@
+import dubins { Pose, Route, shortest }
+import math { pi, tau }
+import random
+import ../helpers { at, between, drive, expect_drivable, letters, origin, random_pose }
+
+// A place to work in: how far from the origin, and with what turning radius.
+data Scene { reach: F64, radius: F64 }
+
+const scenes = [
+  Scene { reach: 10.0, radius: 1.0 },
+  Scene { reach: 0.0, radius: 0.003 },
+  Scene { reach: 5e6, radius: 7.0 },  // Map coordinates in meters.
+  Scene { reach: 1.0, radius: 4e4 },
+]
+
+// The README's tolerance, written out again.
+fn tolerance(start: Pose, end: Pose, radius: F64) -> F64 {
+  1e-9 * radius + 1e-14 * max(max(start.x.abs(), start.y.abs()), max(end.x.abs(), end.y.abs()))
+}
+
+// Returns where a word such as "LSR" leads, given each piece's length in radii.
+fn end_of(start: Pose, word: Str, lengths: [F64], radius: F64) -> Pose {
+  var pose = start
+  for i, letter in word.bytes {
+    turn = match letter {
+      'L' => 1.0
+      'R' => -1.0
+      else => 0.0
+    }
+
+    pose = drive(pose, turn / radius, lengths[i] * radius)
+  }
+
+  pose
+}
+
+test "identical poses give an empty route, however the heading is written" (seed: u32) {
+  var rng = random.new(seed)
+  scene = each(scenes)
+  start = random_pose(edit rng, scene.reach)
+  for turns in [0.0, 1.0, -1.0, 7.0, -1e6, 1e9] {
+    route = shortest(start, Pose { ..start, heading: start.heading + turns * tau }, scene.radius)
+    expect route.is_empty() and route.pieces() == [] and route.length() == 0.0
+  }
+}
+
+test "a route of one or two pieces comes back with no loop and no sliver" (seed: u32) {
+  var rng = random.new(seed)
+  for scene in scenes {
+    for word in ["S", "L", "R", "LS", "RS", "SL", "SR", "LR", "RL"] {
+      start = random_pose(edit rng, scene.reach)
+      lengths = [between(edit rng, 0.01, 1.5), between(edit rng, 0.01, 1.5)]
+      route = shortest(start, end_of(start, word, lengths, scene.radius), scene.radius)
+      expect letters(route) == word
+      expect (route.length() / scene.radius).is_near(lengths[..word.size].sum(), 1e-7)
+    }
+  }
+}
+
+// Lengths that are empty, barely there, or on the edge between two patterns.
+fn awkward_length(edit rng: random.Rng) -> F64 {
+  tiny = 10.0.pow(between(edit rng, -17.0, -2.0))
+  match rng.below(7) {
+    0 => 0.0
+    1 | 2 => tiny
+    3 => F64(rng.between(1, 4)) * pi / 2.0
+    4 => pi + tiny * between(edit rng, -1.0, 1.0)
+    else => between(edit rng, 0.0, tau)
+  }
+}
+
+// Where the middle of three arcs is barely over half a circle, the true length is very sensitive to
+// the end pose. So storing that pose in floats changes the right answer, by up to this much.
+fn magnified_rounding(route: Route) -> F64 {
+  if letters(route) != "RLR" and letters(route) != "LRL" { return 0.0 }
+  rounding = 4.0 * F64.epsilon() * (route.start.x.hypot(route.start.y) + 4.0 * route.radius)
+  past_half = route.pieces()[1].length / route.radius - pi
+  4.0 * rounding / max(past_half, (rounding / route.radius).sqrt())
+}
+
+test "a middle arc that's barely over half a circle is still exact" {
+  start = at(-4551792.998709302, -3533340.862605163, -1.3373647209533157)
+  end = at(-4551820.238602097, -3533347.3424364985, -1.3370379432249833)
+
+  // This was worked out to 50 digits.
+  expect shortest(start, end, 7.0).length().is_near(43.9853244433, 1e-9)
+}
+
+test "no route is longer than one that was driven there" (seed: u32) {
+  var rng = random.new(seed)
+  for scene in scenes {
+    for word in ["LSL", "LSR", "RSL", "RSR", "RLR", "LRL", "SLS", "LRLR", "SRSL"] {
+      start = random_pose(edit rng, scene.reach)
+      var lengths = List.filled_by(word.size, _ => awkward_length(edit rng))
+      if word[1] == 'S' and rng.chance(0.2) { lengths[1] *= 1e5 }
+      end = end_of(start, word, lengths, scene.radius)
+      route = shortest(start, end, scene.radius)
+      allowed = 4.0 * tolerance(start, end, scene.radius)
+      expect route.length() <= lengths.sum() * scene.radius + allowed + magnified_rounding(route)
+      expect_drivable(route, allowed, 2e-9)
+    }
+  }
+}
+
+test "a circle that's really needed is kept" {
+  end = each(at(-1e-7, 0.0, 0.0), at(0.0, 1e-7, 0.0), at(0.0, 0.0, 1e-7))
+  route = shortest(origin, end, 1.0)
+  expect route.length().is_near(tau, 1e-6)
+  expect_drivable(route)
+}
+
+test "a tiny first arc is kept when it aims a long run" {
+  route = shortest(origin, at(1e6, 1e-4, 1e-10), 1.0)
+  expect letters(route) == "LS"
+  expect_drivable(route)
+}
+
+test "a tie goes the same way wherever it's set up" (seed: u32) {
+  var rng = random.new(seed)
+  for scene in scenes {
+    start = random_pose(edit rng, scene.reach)
+    for (ahead, turned, winner) in [(-5.0, 0.0, "LSL"), (6.0, pi, "LSR"), (0.0, pi, "RLR")] {
+      end = Pose { ..drive(start, 0.0, ahead * scene.radius), heading: start.heading + turned }
+      expect letters(shortest(start, end, scene.radius)) == winner
+    }
+  }
+}
+
+test "the smallest and largest scales work" {
+  radius = each(1e-100, 1e99)
+  route = shortest(origin, at(4.0 * radius, 10.0 * radius, 0.0), 2.0 * radius)
+  expect letters(route) == "LSR" and (route.length() / radius).is_near(tau + 6.0, 1e-12)
+}
+
+test "a turn that would be lost in rounding is refused" {
+  expect letters(shortest(origin, at(9e10, 0.0, 0.0), 1.0)) == "S"
+  expect shortest(origin, at(2e11, 0.0, 0.0), 1.0) fails :too_coarse
+  expect shortest(at(0.0, 0.0, 2e11), origin, 1.0) fails :too_coarse
+}
