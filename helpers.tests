@@ -3,7 +3,7 @@
 import math { tau }
 import random
 import ./pose { Pose }
-import ./route { Route }
+import ./route { Route, joining }
 
 pub const origin = Pose { x: 0.0, y: 0.0, heading: 0.0 }
 
@@ -75,4 +75,10 @@ pub fn expect_drivable(route: Route, distance: F64 = 1e-9, angle: F64 = 1e-9) {
   }
 
   expect is_close(pose, route.end(), distance, angle)
+}
+
+// Returns a route of one to four legs, within about 10 of the origin.
+pub fn random_route(edit rng: random.Rng) -> Route {
+  poses = List.filled_by(2 + rng.below(4), _ => random_pose(edit rng, 5.0))
+  joining(poses, between(edit rng, 0.3, 3.0))
 }

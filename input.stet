@@ -6,7 +6,14 @@ import ./pose { Pose }
 const largest = 1e100
 const smallest_radius = 1e-100
 
-pub type Problem = bad_radius | bad_start | bad_end | too_coarse
+pub type Problem =
+  | bad_radius
+  | bad_start
+  | bad_end
+  | too_coarse
+  | bad_distance
+  | bad_spacing
+  | too_many_samples
 
 pub Problem is Shown {
   fn text(self) -> Text {
@@ -15,6 +22,9 @@ pub Problem is Shown {
       :bad_start => "the start {out_of_range}"
       :bad_end => "the end {out_of_range}"
       :too_coarse => "a turn would be lost in rounding: keep within 1e11 radii of the origin, and 1e11 radians of 0"
+      :bad_distance => "a distance along a route can't be negative or NaN"
+      :bad_spacing => "the spacing of samples has to be finite and more than 0"
+      :too_many_samples => "the samples are too close together to fit in a list"
     }
   }
 }
@@ -23,6 +33,10 @@ const out_of_range: Text = "has a number that's NaN or beyond {largest}"
 
 internal fn check_radius(radius: F64) {
   if not (smallest_radius <= radius <= largest) { fail Problem.bad_radius }
+}
+
+internal fn check_distance(distance: F64) {
+  if not (distance >= 0.0) { fail Problem.bad_distance }
 }
 
 internal fn is_usable(number: F64) -> Bool { number.abs() <= largest }

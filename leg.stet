@@ -39,3 +39,27 @@ fn shape_of(side: Side?, radius: F64) -> Shape {
 }
 
 pub fn Leg.length(self) -> F64 { @pieces.sum(piece => piece.length) }
+
+// Returns the position of the piece that a distance falls in, and how far into that piece it is. A
+// joint belongs to the later piece, so the leg's end is in none.
+fn Leg.locate(self, distance: F64) -> (Size, F64)? {
+  var covered = 0.0
+  for index, piece in @pieces {
+    if distance < covered + piece.length { return (index, distance - covered) }
+    covered += piece.length
+  }
+
+  none
+}
+
+internal fn Leg.pose_at(self, distance: F64) -> Pose {
+  (index, rest) = @locate(distance) else return @end
+  advance(@pieces[index].start, @pieces[index].shape, rest)
+}
+
+internal fn Leg.truncated(self, distance: F64) -> Leg {
+  (index, rest) = @locate(distance) else return self
+  var pieces = copy @pieces[..index]
+  if rest > 0.0 { pieces.push(@pieces[index].truncated(rest)) }
+  Leg { start: @start, end: pieces.last()?.end else @start, pieces }
+}

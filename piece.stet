@@ -42,3 +42,8 @@ internal fn advance(start: Pose, shape: Shape, distance: F64) -> Pose {
     heading: normalize(start.heading + turned),
   }
 }
+
+// Returns the part of a piece that's within some distance of its start.
+internal fn Piece.truncated(self, distance: F64) -> Piece {
+  Piece { ..self, end: advance(@start, @shape, distance), length: distance }
+}

@@ -1,5 +1,6 @@
 // A finished route, and what can be asked of it.
 
+import ./input { Problem, check_distance }
 import ./leg { Leg, shortest_leg }
 import ./piece { Piece }
 import ./pose { Pose }
@@ -37,3 +38,52 @@ pub fn Route.end(self) -> Pose { @legs.last()?.end else @start }
 pub fn Route.pieces(self) -> List<Piece> { @legs.flat_map(leg => leg.pieces) }
 
 pub fn Route.is_empty(self) -> Bool { @legs.all(leg => leg.pieces.is_empty()) }
+
+// Returns the pose at some distance along the route. Past the route's end, that's the end.
+pub fn Route.pose_at(self, distance: F64) -> Pose fails Problem {
+  check_distance(distance)
+  (index, rest) = @locate(distance) else return @end()
+  @legs[index].pose_at(rest)
+}
+
+// Returns the poses at 0, `spacing`, twice that and so on, and then the end, which may be nearer.
+pub fn Route.sample(self, spacing: F64) -> List<Pose> fails Problem {
+  if not (spacing > 0.0 and spacing.is_finite()) { fail :bad_spacing }
+
+  // Where the spacing divides the length, rounding mustn't make the end appear twice.
+  steps = @length() / spacing * (1.0 - 1e-14)
+  count = steps.ceil().to_int(0, most_list_items - 1) else fail :too_many_samples
+
+  // Only an empty route does without its start, however wide the spacing.
+  var poses: List<Pose> = if @is_empty() { [] } else { [@start] }
+  for i in 1..count { poses.push(@pose_at(F64(i) * spacing)) }
+  poses.push(@end())
+  poses
+}
+
+const most_list_items = 1 << 48
+
+// Returns the route as far as some distance from its start, or all of it if it's no longer than
+// that.
+pub fn Route.truncated(self, distance: F64) -> Route fails Problem {
+  check_distance(distance)
+  (index, rest) = @locate(distance) else return self
+  var legs = copy @legs[..index], milestones = copy @milestones[..index]
+  if rest > 0.0 {
+    legs.push(@legs[index].truncated(rest))
+    milestones.push(distance)
+  }
+
+  Route { radius: @radius, start: @start, legs, milestones }
+}
+
+// Returns the position of the leg that a distance falls in, and how far into that leg it is. A
+// waypoint belongs to the later leg, so the route's end is in none.
+fn Route.locate(self, distance: F64) -> (Size, F64)? {
+  index = @milestones.partition_point(milestone => milestone <= distance)
+  if index == @legs.size { none } else { (index, distance - @distance_to_leg(index)) }
+}
+
+fn Route.distance_to_leg(self, index: Size) -> F64 {
+  if index == 0 { 0.0 } else { @milestones[index - 1] }
+}
