@@ -7,6 +7,7 @@ pub module
 
 import ./input
 import ./leg
+import ./obstacles
 import ./piece
 import ./pose
 import ./route
@@ -19,6 +20,8 @@ pub type Shape = piece.Shape
 pub type Piece = piece.Piece
 pub type Leg = leg.Leg
 pub type Route = route.Route
+pub type Circle = obstacles.Circle
+pub type Hit = obstacles.Hit
 pub type Problem = input.Problem
 
 // Returns the shortest route from one pose to another, which has a single leg.

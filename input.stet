@@ -1,5 +1,6 @@
 // The ranges of the numbers that callers pass in, and what happens to one that's outside them.
 
+import ./obstacles { Circle }
 import ./pose { Pose }
 
 // Within these limits, the square of a length neither overflows nor vanishes.
@@ -14,6 +15,7 @@ pub type Problem =
   | bad_distance
   | bad_spacing
   | too_many_samples
+  | bad_obstacle(Size)
 
 pub Problem is Shown {
   fn text(self) -> Text {
@@ -25,6 +27,7 @@ pub Problem is Shown {
       :bad_distance => "a distance along a route can't be negative or NaN"
       :bad_spacing => "the spacing of samples has to be finite and more than 0"
       :too_many_samples => "the samples are too close together to fit in a list"
+      :bad_obstacle(index) => "obstacle {index} has a negative radius, or {out_of_range}"
     }
   }
 }
@@ -37,6 +40,14 @@ internal fn check_radius(radius: F64) {
 
 internal fn check_distance(distance: F64) {
   if not (distance >= 0.0) { fail Problem.bad_distance }
+}
+
+internal fn check_obstacles(circles: [Circle]) {
+  for index, circle in circles {
+    is_in_range =
+      is_usable(circle.center.x) and is_usable(circle.center.y) and is_usable(circle.radius)
+    if not is_in_range or circle.radius < 0.0 { fail Problem.bad_obstacle(index) }
+  }
 }
 
 internal fn is_usable(number: F64) -> Bool { number.abs() <= largest }

@@ -1,7 +1,8 @@
 // A finished route, and what can be asked of it.
 
-import ./input { Problem, check_distance }
+import ./input { Problem, check_distance, check_obstacles }
 import ./leg { Leg, shortest_leg }
+import ./obstacles { Circle, Hit, first_hit_on }
 import ./piece { Piece }
 import ./pose { Pose }
 
@@ -76,6 +77,37 @@ pub fn Route.truncated(self, distance: F64) -> Route fails Problem {
 
   Route { radius: @radius, start: @start, legs, milestones }
 }
+
+// Returns where the route first touches an obstacle. Of two that it reaches together, that's the
+// one that's listed first.
+pub fn Route.first_hit(self, circles: [Circle]) -> Hit? fails Problem {
+  check_obstacles(circles)
+
+  // The start and each leg's end are checked too, since a route or a leg may have no pieces.
+  if first_hit_on(standing_at(@start), circles, @radius) is some(hit) { return hit }
+  for index, leg in @legs {
+    var covered = @distance_to_leg(index)
+    for piece in leg.pieces {
+      if first_hit_on(piece, circles, @radius) is some(hit) {
+        return Hit { ..hit, distance: covered + hit.distance }
+      }
+
+      covered += piece.length
+    }
+
+    if first_hit_on(standing_at(leg.end), circles, @radius) is some(hit) {
+      return Hit { ..hit, distance: @milestones[index] }
+    }
+  }
+
+  none
+}
+
+pub fn Route.is_clear_of(self, circles: [Circle]) -> Bool fails Problem {
+  @first_hit(circles) is none
+}
+
+fn standing_at(pose: Pose) -> Piece { Piece { shape: :line, start: pose, end: pose, length: 0.0 } }
 
 // Returns the position of the leg that a distance falls in, and how far into that leg it is. A
 // waypoint belongs to the later leg, so the route's end is in none.

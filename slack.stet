@@ -30,4 +30,9 @@ internal fn slack_between(start: Pose, end: Pose, radius: F64) -> Slack? {
   if 0.0 <= distance <= most and 0.0 <= angle <= most { Slack { distance, angle } } else { none }
 }
 
+// Returns the slack in the distance between two points, in the caller's units.
+internal fn slack_near(a: Point, b: Point, radius: F64) -> F64 {
+  base * radius + per_magnitude * max(magnitude(a), magnitude(b))
+}
+
 fn magnitude(point: Point) -> F64 { max(point.x.abs(), point.y.abs()) }

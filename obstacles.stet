@@ -1,0 +1,74 @@
+// Where a piece first meets a circular obstacle. This is worked out from the geometry, since
+// samples could step over a small obstacle.
+
+import math { tau }
+import ./piece { Piece, Turn }
+import ./pose { Point }
+import ./slack { slack_near }
+
+// The circle's inside and its edge both count. A radius of 0 makes it a point.
+pub data Circle { center: Point, radius: F64 }
+
+// `distance` is along the route, and `obstacle` is a position in the caller's list.
+pub data Hit { distance: F64, obstacle: Size }
+
+// Returns the first obstacle that a piece meets, and how far along the piece that is.
+internal fn first_hit_on(piece: Piece, obstacles: [Circle], turning_radius: F64) -> Hit? {
+  var first: Hit? = none
+  for obstacle, circle in obstacles {
+    distance = entry(piece, circle, turning_radius) else continue
+    if first is some(hit) and hit.distance <= distance { continue }
+    first = Hit { distance, obstacle }
+  }
+
+  first
+}
+
+// Returns how far along a piece it first touches a circle. A miss that could be due to rounding
+// counts as a touch.
+fn entry(piece: Piece, circle: Circle, turning_radius: F64) -> F64? {
+  start = piece.start.position()
+  reach = circle.radius + slack_near(start, circle.center, turning_radius)
+
+  // Most obstacles are too far away to be worth any trigonometry.
+  farthest = piece.length + reach
+  if (circle.center.x - start.x).abs() > farthest or (circle.center.y - start.y).abs() > farthest {
+    return none
+  }
+
+  if start.distance_to(circle.center) <= reach { return 0.0 }
+  seen = Circle { ..circle, center: piece.start.view_of(circle.center) }
+  distance = match piece.shape {
+    :line => try line_entry(seen, reach)
+    :arc(turn) => try arc_entry(turn, seen, reach)
+  }
+
+  if distance <= piece.length { distance } else { none }
+}
+
+// These two start at the origin, facing along the x axis and outside the circle, and go on forever.
+
+fn line_entry(circle: Circle, reach: F64) -> F64? {
+  nearest = circle.center.y.abs()
+  if nearest > reach or circle.center.x < 0.0 { return none }
+  max(circle.center.x - other_side(circle.radius, nearest), 0.0)
+}
+
+fn arc_entry(turn: Turn, circle: Circle, reach: F64) -> F64? {
+  // From the turn's center, the circle's is this far ahead, and this far toward the start.
+  (ahead, outward) = (circle.center.x, turn.radius - turn.side.sign * circle.center.y)
+  between_centers = ahead.hypot(outward)
+  (nearest, farthest) = ((between_centers - turn.radius).abs(), between_centers + turn.radius)
+  if nearest > reach { return none }
+
+  // The arc is inside the circle for this angle on each side of its nearest point. This form of the
+  // law of cosines has no division, and stays precise for a small obstacle.
+  half = 2.0 * other_side(circle.radius, nearest).atan2(other_side(farthest, circle.radius))
+  max(ahead.atan2(outward).floor_mod(tau) - half, 0.0) * turn.radius
+}
+
+// Returns the third side of a right triangle. It's 0 for a graze, where `side` can be a shade too
+// long.
+fn other_side(hypotenuse: F64, side: F64) -> F64 {
+  if side >= hypotenuse { 0.0 } else { ((hypotenuse - side) * (hypotenuse + side)).sqrt() }
+}

@@ -1,0 +1,108 @@
+import dubins { Circle, Hit, Point, Pose, Route, shortest }
+import math { pi }
+import random
+import ../helpers { at, between, origin, random_route }
+
+fn circle(x: F64, y: F64, radius: F64) -> Circle { Circle { center: Point { x, y }, radius } }
+
+fn line() -> Route { shortest(origin, at(10.0, 0.0, 0.0), 1.0) }
+
+// How far a pose is outside a circle. It's negative inside.
+fn clearance(pose: Pose, obstacle: Circle) -> F64 {
+  (pose.x - obstacle.center.x).hypot(pose.y - obstacle.center.y) - obstacle.radius
+}
+
+test "where a line meets a circle" {
+  (obstacle, distance) = each(
+    (circle(5.0, 0.0, 1.0), 4.0),
+    (circle(8.0, -3.0, 5.0), 4.0),
+    (circle(5.0, 1.0, 1.0), 5.0),  // It grazes the edge.
+    (circle(7.0, 0.0, 0.0), 7.0),
+    (circle(-0.5, 0.0, 1.0), 0.0),   // It starts inside.
+    (circle(11.0, 0.0, 1.0), 10.0),  // It ends on the edge.
+  )
+
+  expect line().first_hit([obstacle]) == Hit { distance, obstacle: 0 }
+  expect not line().is_clear_of([obstacle])
+}
+
+test "a line misses what's beside, behind or beyond it" {
+  misses = [circle(5.0, 1.000001, 1.0), circle(-1.000001, 0.0, 1.0), circle(11.000001, 0.0, 1.0)]
+  expect line().is_clear_of(misses) and line().is_clear_of([])
+}
+
+test "where an arc meets a circle" {
+  side = each(1.0, -1.0)
+  half_turn = shortest(origin, at(0.0, 4.0 * side, pi), 2.0)
+  for (obstacle, distance) in [
+    (circle(2.0, 2.0 * side, 2.0), pi / 3.0),
+    (circle(3.0, 2.0 * side, 1.0), pi),   // It grazes the edge from outside the turn.
+    (circle(1.0, 2.0 * side, 1.0), pi),   // And from inside.
+    (circle(0.0, 2.0 * side, 2.0), 0.0),  // This is the turning circle itself.
+  ] {
+    expect half_turn.first_hit([obstacle]) is some(hit) and hit.distance.is_near(distance, 1e-7)
+  }
+
+  // One is in the middle of the turn, and the other on the half of its circle that isn't driven.
+  expect half_turn.is_clear_of([circle(0.0, 2.0 * side, 1.99), circle(-2.0, 2.0 * side, 1.0)])
+}
+
+test "the nearest obstacle is reported, and of two as near, the one that's listed first" {
+  obstacles = [circle(8.0, 0.0, 1.0), circle(5.0, 0.0, 2.0), circle(4.0, 0.0, 1.0)]
+  expect line().first_hit(obstacles) == Hit { distance: 3.0, obstacle: 1 }
+}
+
+test "an empty route hits only what it's standing in" {
+  route = each(shortest(origin, origin, 1.0), line().truncated(0.0))
+  obstacles = [circle(2.0, 0.0, 1.0), circle(0.0, 0.5, 1.0)]
+  expect route.first_hit(obstacles) == Hit { distance: 0.0, obstacle: 1 }
+  expect route.is_clear_of(obstacles[..1])
+}
+
+test "a hit is on an obstacle's edge, and no earlier sample is inside one" (seed: u32) {
+  var rng = random.new(seed)
+  route = random_route(edit rng)
+  obstacles = List.filled_by(4, _ => {
+    circle(between(edit rng, -9.0, 9.0), between(edit rng, -9.0, 9.0), between(edit rng, 0.0, 3.0))
+  })
+
+  var clear_part = route
+  if route.first_hit(obstacles) is some(hit) {
+    gap = clearance(route.pose_at(hit.distance), obstacles[hit.obstacle])
+    expect gap <= 1e-8
+    if hit.distance == 0.0 { return }
+    expect gap >= -1e-8
+    clear_part = route.truncated(hit.distance)
+  }
+
+  for pose in clear_part.sample(0.05) {
+    expect obstacles.all(obstacle => clearance(pose, obstacle) >= -1e-8)
+  }
+}
+
+test "an obstacle on the route is found, however small and wherever it is" (seed: u32) {
+  var rng = random.new(seed)
+  leg = random_route(edit rng).legs[0]
+  offset = each(0.0, 5e6)
+  (start, end) =
+    (Pose { ..leg.start, x: leg.start.x + offset }, Pose { ..leg.end, x: leg.end.x + offset })
+  route = shortest(start, end, between(edit rng, 0.3, 3.0))
+  for distance in [0.0, route.pieces()[0].length, rng.float() * route.length(), route.length()] {
+    spot = route.pose_at(distance)
+    for radius in [0.0, 1e-12, 1e-6] {
+      hit = route.first_hit([circle(spot.x, spot.y, radius)]) else panic("it was missed")
+      expect hit.distance <= distance + 1e-7
+    }
+  }
+}
+
+test "an obstacle that's out of range is refused, even after one that's hit" {
+  bad = each(
+    circle(0.0, 0.0, -1.0),
+    circle(0.0, 0.0, F64.nan()),
+    circle(F64.nan(), 0.0, 1.0),
+    circle(0.0, F64.infinity(), 1.0),
+  )
+
+  expect line().is_clear_of([circle(0.0, 0.0, 1.0), bad]) fails :bad_obstacle(1)
+}
