@@ -5,6 +5,7 @@
 
 pub module
 
+import ./headings
 import ./input
 import ./leg
 import ./obstacles
@@ -14,6 +15,7 @@ import ./route
 
 pub type Point = pose.Point
 pub type Pose = pose.Pose
+pub type Waypoint = headings.Waypoint
 pub type Side = piece.Side
 pub type Turn = piece.Turn
 pub type Shape = piece.Shape
@@ -27,7 +29,24 @@ pub type Problem = input.Problem
 // Returns the shortest route from one pose to another, which has a single leg.
 pub fn shortest(start: Pose, end: Pose, radius: F64) -> Route fails Problem {
   input.check_radius(radius)
-  if not input.is_usable_pose(start) { fail :bad_start }
-  if not input.is_usable_pose(end) { fail :bad_end }
+  input.check_pose(start, radius, :bad_start)
+  input.check_pose(end, radius, :bad_end)
   route.joining([start, end], radius)
+}
+
+// Returns the shortest route that visits the waypoints in order, with a leg between each pair.
+//
+// A waypoint with no heading gets one of `heading_count` that are evenly spaced, starting at 0. The
+// time that this takes grows with the number of waypoints, and with the square of `heading_count`.
+pub fn through(waypoints: [Waypoint], radius: F64, heading_count: Int = 32) -> Route fails Problem {
+  input.check_radius(radius)
+  if not (1 <= heading_count <= input.most_list_items) { fail :bad_heading_count }
+  if waypoints.is_empty() { fail :no_waypoints }
+
+  choices = waypoints.map(waypoint => headings.poses_at(waypoint, heading_count))
+  for index, poses in choices {
+    for option in poses { input.check_pose(option, radius, :bad_waypoint(index)) }
+  }
+
+  route.joining(headings.best_combination(choices, radius), radius)
 }

@@ -2,15 +2,21 @@
 
 import ./obstacles { Circle }
 import ./pose { Pose }
+import ./slack { is_too_coarse }
 
 // Within these limits, the square of a length neither overflows nor vanishes.
 const largest = 1e100
 const smallest_radius = 1e-100
 
+internal const most_list_items = 1 << 48
+
 pub type Problem =
   | bad_radius
   | bad_start
   | bad_end
+  | bad_waypoint(Size)
+  | no_waypoints
+  | bad_heading_count
   | too_coarse
   | bad_distance
   | bad_spacing
@@ -23,6 +29,9 @@ pub Problem is Shown {
       :bad_radius => "the turning radius has to be from {smallest_radius} to {largest}"
       :bad_start => "the start {out_of_range}"
       :bad_end => "the end {out_of_range}"
+      :bad_waypoint(index) => "waypoint {index} {out_of_range}"
+      :no_waypoints => "a route needs at least one waypoint"
+      :bad_heading_count => "the number of headings has to be at least 1, and fit in a list"
       :too_coarse => "a turn would be lost in rounding: keep within 1e11 radii of the origin, and 1e11 radians of 0"
       :bad_distance => "a distance along a route can't be negative or NaN"
       :bad_spacing => "the spacing of samples has to be finite and more than 0"
@@ -38,6 +47,12 @@ internal fn check_radius(radius: F64) {
   if not (smallest_radius <= radius <= largest) { fail Problem.bad_radius }
 }
 
+// `if_bad` says which of the caller's poses this is.
+internal fn check_pose(pose: Pose, radius: F64, if_bad: Problem) {
+  if not (is_usable(pose.x) and is_usable(pose.y) and is_usable(pose.heading)) { fail if_bad }
+  if is_too_coarse(pose, radius) { fail Problem.too_coarse }
+}
+
 internal fn check_distance(distance: F64) {
   if not (distance >= 0.0) { fail Problem.bad_distance }
 }
@@ -50,8 +65,4 @@ internal fn check_obstacles(circles: [Circle]) {
   }
 }
 
-internal fn is_usable(number: F64) -> Bool { number.abs() <= largest }
-
-internal fn is_usable_pose(pose: Pose) -> Bool {
-  is_usable(pose.x) and is_usable(pose.y) and is_usable(pose.heading)
-}
+fn is_usable(number: F64) -> Bool { number.abs() <= largest }

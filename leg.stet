@@ -1,7 +1,6 @@
 // The part of a route from one pose to the next.
 
-import ./input { Problem }
-import ./patterns { Target, shortest_fit }
+import ./patterns { Fit, Length, Target, shortest_fit }
 import ./piece { Piece, Shape, Side, Turn, advance }
 import ./pose { Pose }
 import ./slack { slack_between }
@@ -12,8 +11,7 @@ pub type Leg { pub readonly start: Pose, pub readonly end: Pose, pub readonly pi
 pub Leg is Equal
 
 internal fn shortest_leg(start: Pose, end: Pose, radius: F64) -> Leg {
-  slack = slack_between(start, end, radius) else fail Problem.too_coarse
-  fit = shortest_fit(Target.new(start, end, radius, slack))
+  fit = fit_between(start, end, radius)
   var pieces = List<Piece>(), pose = start.normalized()
   for (side, radii) in [
     (some(fit.pattern.first), fit.lengths.first),
@@ -32,6 +30,16 @@ internal fn shortest_leg(start: Pose, end: Pose, radius: F64) -> Leg {
   // The pieces reach the end to within rounding. The caller gets the very pose that they asked for.
   if edit pieces.last() is some(last) { last.end = end.normalized() }
   Leg { start: start.normalized(), end: end.normalized(), pieces }
+}
+
+// Returns `shortest_leg(start, end, radius).length()`, without building the pieces.
+internal fn leg_length(start: Pose, end: Pose, radius: F64) -> Length {
+  lengths = fit_between(start, end, radius).lengths
+  lengths.first * radius + lengths.middle * radius + lengths.last * radius
+}
+
+fn fit_between(start: Pose, end: Pose, radius: F64) -> Fit {
+  shortest_fit(Target.new(start, end, radius, slack_between(start, end, radius)))
 }
 
 fn shape_of(side: Side?, radius: F64) -> Shape {

@@ -1,6 +1,6 @@
 // A finished route, and what can be asked of it.
 
-import ./input { Problem, check_distance, check_obstacles }
+import ./input { Problem, check_distance, check_obstacles, most_list_items }
 import ./leg { Leg, shortest_leg }
 import ./obstacles { Circle, Hit, first_hit_on }
 import ./piece { Piece }
@@ -61,8 +61,6 @@ pub fn Route.sample(self, spacing: F64) -> List<Pose> fails Problem {
   poses.push(@end())
   poses
 }
-
-const most_list_items = 1 << 48
 
 // Returns the route as far as some distance from its start, or all of it if it's no longer than
 // that.

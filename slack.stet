@@ -17,17 +17,17 @@ const most = 1e-3
 
 // `distance` is in turning radii, and `angle` is in radians.
 internal data Slack { distance: F64, angle: F64 }
-  where 0.0 <= distance <= most, 0.0 <= angle <= most
 
-// Returns none if the poses are stored too coarsely for a turn of this radius.
-internal fn slack_between(start: Pose, end: Pose, radius: F64) -> Slack? {
+internal fn slack_between(start: Pose, end: Pose, radius: F64) -> Slack {
   of_headings = per_magnitude * max(start.heading.abs(), end.heading.abs())
-  of_positions =
-    per_magnitude * max(magnitude(start.position()), magnitude(end.position())) / radius
+  of_positions = per_magnitude * max(magnitude(start.position()), magnitude(end.position()))
 
   // An error in a heading also moves the center of its turn.
-  (distance, angle) = (base + of_headings + of_positions, base + of_headings)
-  if 0.0 <= distance <= most and 0.0 <= angle <= most { Slack { distance, angle } } else { none }
+  Slack { distance: base + of_headings + of_positions / radius, angle: base + of_headings }
+}
+
+internal fn is_too_coarse(pose: Pose, radius: F64) -> Bool {
+  slack_between(pose, pose, radius).distance > most
 }
 
 // Returns the slack in the distance between two points, in the caller's units.

@@ -1,0 +1,95 @@
+import dubins { Pose, Waypoint, shortest, through }
+import math { pi, tau }
+import random
+import ../helpers { angle_between, at, between, expect_drivable, is_close, letters, origin }
+import ../textbook
+
+fn spot(x: F64, y: F64) -> Waypoint { Waypoint { x, y } }
+
+test "waypoints in a row are joined by straight runs" {
+  route = through([spot(0.0, 0.0), spot(-1.0, -1.0), spot(-1.5, -1.5), spot(-9.0, -9.0)], 5.0)
+  expect letters(route) == "SSS" and route.length().is_near(9.0 * 2.0.sqrt(), 1e-12)
+}
+
+test "waypoints on a turning circle are joined by its arcs" {
+  route = through([spot(2.0, 0.0), spot(0.0, 2.0), spot(-2.0, 0.0), spot(0.0, -2.0)], 2.0, 4)
+  expect letters(route) == "LLL" and route.length().is_near(3.0 * pi, 1e-12)
+}
+
+test "headings that are given are kept" {
+  route = through(
+    [Waypoint { x: 0.0, y: 0.0, heading: 0.0 }, Waypoint { x: 3.0, y: 1.0, heading: 2.1 }],
+    1.0,
+  )
+  expect route == shortest(origin, at(3.0, 1.0, 2.1), 1.0)
+}
+
+test "one waypoint gives an empty route" {
+  route = through([spot(3.0, 4.0)], 1.0)
+  expect route.legs == [] and route.length() == 0.0 and route.end() == at(3.0, 4.0, 0.0)
+}
+
+test "a waypoint that's repeated gives an empty leg" {
+  route = through([spot(0.0, 0.0), spot(0.0, 4.0), spot(0.0, 4.0), spot(0.0, 9.0)], 1.0)
+  expect route.legs.map(leg => leg.pieces.size) == [1, 0, 1]
+  expect route.milestones == [4.0, 4.0, 9.0]
+  expect route.pose_at(4.0) == at(0.0, 4.0, pi / 2.0)
+}
+
+fn allowed_headings(waypoint: Waypoint, count: Size) -> List<F64> {
+  if waypoint.heading is some(given) { return [given] }
+  List.filled_by(count, i => F64(i) * tau / F64(count))
+}
+
+// Tries every combination of headings.
+fn least_length(from: Pose?, waypoints: [Waypoint], radius: F64, count: Size) -> F64 {
+  next = waypoints.first() else return 0.0
+  var least = F64.infinity()
+  for heading in allowed_headings(next, count) {
+    pose = at(next.x, next.y, heading)
+    leg = if from is some(start) { textbook.shortest_length(start, pose, radius) } else { 0.0 }
+    least = min(least, leg + least_length(pose, waypoints[1..], radius, count))
+  }
+
+  least
+}
+
+test "the route visits each waypoint, and no combination of headings is shorter" (seed: u32) {
+  var rng = random.new(seed)
+  waypoints = List.filled_by(2 + rng.below(4), _ => {
+    heading: F64? = if rng.chance(0.2) { between(edit rng, -tau, tau) } else { none }
+    Waypoint { x: between(edit rng, -5.0, 5.0), y: between(edit rng, -5.0, 5.0), heading }
+  })
+
+  (radius, count) = (between(edit rng, 0.3, 3.0), 1 + rng.below(5))
+  route = through(waypoints, radius, count)
+  expect route.length().is_near(least_length(none, waypoints, radius, count), 1e-7)
+  expect route.legs.size == waypoints.size - 1
+  expect_drivable(route)
+  for i, waypoint in waypoints {
+    pose = if i == 0 { route.start } else { route.pose_at(route.milestones[i - 1]) }
+    expect pose.x == waypoint.x and pose.y == waypoint.y
+    expect allowed_headings(waypoint, count)
+      .any(heading => angle_between(heading, pose.heading) < 1e-12)
+  }
+}
+
+test "doubling the headings never makes a route longer" (seed: u32) {
+  var rng = random.new(seed)
+
+  // A small grid makes repeats, ties and waypoints in a row common.
+  waypoints = List.filled_by(5, _ => spot(F64(rng.below(4)), F64(rng.below(4))))
+  (coarse, fine) = (through(waypoints, 1.0, 4), through(waypoints, 1.0, 8))
+  expect fine.length() <= coarse.length()
+  expect_drivable(fine)
+}
+
+test "input that's out of range is refused" {
+  good = spot(0.0, 0.0)
+  expect through([], 1.0) fails :no_waypoints
+  expect through([good], 0.0) fails :bad_radius
+  expect through([good], 1.0, each(0, -1, Int.max_value())) fails :bad_heading_count
+  expect through([good, spot(F64.nan(), 0.0)], 1.0) fails :bad_waypoint(1)
+  expect through([Waypoint { ..good, heading: F64.infinity() }, good], 1.0) fails :bad_waypoint(0)
+  expect through([good, spot(0.0, 1e12)], 1.0) fails :too_coarse
+}
