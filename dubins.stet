@@ -28,6 +28,15 @@ pub type Problem = input.Problem
 
 // Returns the shortest route from one pose to another, which has a single leg.
 pub fn shortest(start: Pose, end: Pose, radius: F64) -> Route fails Problem {
+  claim succeeds
+    == (input.is_good_radius(radius)
+      and input.is_good_pose(start, radius)
+      and input.is_good_pose(end, radius))
+  claim if succeeds { result.radius == radius and result.legs.size == 1 }
+  claim if succeeds {
+    identical(result.start, start.normalized()) and identical(result.end(), end.normalized())
+  }
+
   input.check_radius(radius)
   input.check_pose(start, radius, :bad_start)
   input.check_pose(end, radius, :bad_end)

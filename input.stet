@@ -66,3 +66,14 @@ internal fn check_obstacles(circles: [Circle]) {
 }
 
 fn is_usable(number: F64) -> Bool { number.abs() <= largest }
+
+// What the README says is accepted, for the claims to use.
+
+internal spec fn is_good_radius(radius: F64) -> Bool { 1e-100 <= radius <= 1e100 }
+
+internal spec fn is_good_pose(pose: Pose, radius: F64) -> Bool {
+  pose.x.abs() <= 1e100
+    and pose.y.abs() <= 1e100
+    and pose.heading.abs() <= 1e100
+    and not is_too_coarse(pose, radius)
+}

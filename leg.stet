@@ -8,9 +8,17 @@ import ./slack { slack_between }
 pub type Leg { pub readonly start: Pose, pub readonly end: Pose, pub readonly pieces: List<Piece> }
   claim @pieces.size <= 3
 
+  // The pieces lead from the start to the end, and each begins exactly where the last one ended.
+  claim @pieces.is_empty() or identical(@pieces[0].start, @start)
+  claim @pieces.is_empty() or identical(@pieces[@pieces.size - 1].end, @end)
+  claim every i in 1..@pieces.size { identical(@pieces[i].start, @pieces[i - 1].end) }
+
 pub Leg is Equal
 
 internal fn shortest_leg(start: Pose, end: Pose, radius: F64) -> Leg {
+  claim identical(result.start, start.normalized()) and identical(result.end, end.normalized())
+  claim result.turns_at(radius)
+
   fit = fit_between(start, end, radius)
   var pieces = List<Piece>(), pose = start.normalized()
   for (side, radii) in [
@@ -46,6 +54,13 @@ fn shape_of(side: Side?, radius: F64) -> Shape {
   if side is some(toward) { :arc(Turn { side: toward, radius }) } else { :line }
 }
 
+// Whether all of a leg's arcs have exactly this radius.
+internal spec fn Leg.turns_at(self, radius: F64) -> Bool {
+  every piece in @pieces {
+    if piece.shape is :arc(turn) { identical(turn.radius, radius) }
+  }
+}
+
 pub fn Leg.length(self) -> F64 { @pieces.sum(piece => piece.length) }
 
 // Returns the position of the piece that a distance falls in, and how far into that piece it is. A
@@ -66,6 +81,11 @@ internal fn Leg.pose_at(self, distance: F64) -> Pose {
 }
 
 internal fn Leg.truncated(self, distance: F64) -> Leg {
+  claim identical(result.start, @start)
+  claim every radius: F64 {
+    if @turns_at(radius) { result.turns_at(radius) }
+  }
+
   (index, rest) = @locate(distance) else return self
   var pieces = copy @pieces[..index]
   if rest > 0.0 { pieces.push(@pieces[index].truncated(rest)) }

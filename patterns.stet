@@ -58,15 +58,50 @@ fn Target.between_centers(self, last: Side) -> Point {
 
 // Returns the earliest pattern whose length is within the slack of the least.
 internal fn shortest_fit(target: Target) -> Fit {
-  fits = arrays.map(Pattern.all, pattern => fit(pattern, target))
+  claim is_first_shortest(fit_all(target), Int(result.pattern), target.slack.distance)
+  claim identical(fit_all(target)[Int(result.pattern)], some(result.lengths))
+
+  fits = fit_all(target)
   winner = first_shortest(fits, target.slack.distance) else panic("LSL is always feasible")
   Fit { pattern: Pattern.all[winner], lengths: fits[winner] else panic("the winner is feasible") }
 }
 
+fn fit_all(target: Target) -> [Lengths?; 6] {
+  arrays.map(Pattern.all, pattern => fit(pattern, target))
+}
+
+// No candidate beats the winner, and each one before it is infeasible or is beaten.
+spec fn is_first_shortest(candidates: [Lengths?], winner: Int, slack: F64) -> Bool {
+  0 <= winner < candidates.size
+    and candidates[winner] is some(best)
+    and not is_beaten(best, candidates, slack)
+    and every earlier in candidates[..winner] {
+      if earlier is some(lengths) { is_beaten(lengths, candidates, slack) }
+    }
+}
+
+// Whether some candidate is shorter by more than rounding.
+spec fn is_beaten(lengths: Lengths, candidates: [Lengths?], slack: F64) -> Bool {
+  any candidate in candidates {
+    candidate is some(other) and other.total() + slack < lengths.total()
+  }
+}
+
 // Returns the position of the first candidate that's within `slack` of the shortest.
 fn first_shortest(candidates: [Lengths?], slack: Length) -> Size? {
+  claim (result is none) == candidates.all(candidate => candidate is none)
+  claim if result is some(winner) { is_first_shortest(candidates, winner, slack) }
+
   var least = F64.infinity()
-  for candidate in candidates {
+  for at, candidate in candidates {
+    invariant least >= 0.0
+    invariant every seen in candidates[..at] {
+      if seen is some(lengths) { least <= lengths.total() }
+    }
+
+    invariant least == F64.infinity()
+      or any seen in candidates[..at] { seen is some(lengths) and lengths.total() == least }
+
     if candidate is some(lengths) and lengths.total() < least { least = lengths.total() }
   }
 

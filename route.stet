@@ -15,20 +15,37 @@ pub type Route {
 }
   claim @milestones.size == @legs.size
 
+  // No arc is tighter than the radius.
+  claim every leg in @legs { leg.turns_at(@radius) }
+
+  // Each leg begins exactly where the route had got to.
+  claim @legs.is_empty() or identical(@legs[0].start, @start)
+  claim every i in 1..@legs.size { identical(@legs[i].start, @legs[i - 1].end) }
+
 pub Route is Equal
 
 // Joins each pose to the next by the shortest leg.
 internal fn joining(poses: [Pose], radius: F64) -> Route {
   require poses.size > 0
 
-  var route = Route { radius, start: poses[0].normalized(), legs: [], milestones: [] }
-  for i in 1..poses.size { route.add(shortest_leg(poses[i - 1], poses[i], radius)) }
-  route
-}
+  claim identical(result.radius, radius) and identical(result.start, poses[0].normalized())
+  claim result.legs.size == poses.size - 1
+  claim every i, leg in result.legs { identical(leg, shortest_leg(poses[i], poses[i + 1], radius)) }
 
-fn Route.add(edit self, take leg: Leg) {
-  @milestones.push(@length() + leg.length())
-  @legs.push(leg)
+  var legs = List<Leg>(), milestones = List<F64>(), covered = 0.0
+  for i in 0..poses.size - 1 {
+    invariant legs.size == i and milestones.size == i
+    invariant every j, done in legs {
+      identical(done, shortest_leg(poses[j], poses[j + 1], radius))
+    }
+
+    leg = shortest_leg(poses[i], poses[i + 1], radius)
+    covered += leg.length()
+    milestones.push(covered)
+    legs.push(leg)
+  }
+
+  Route { radius, start: poses[0].normalized(), legs, milestones }
 }
 
 pub fn Route.length(self) -> F64 { @milestones.last() else 0.0 }
