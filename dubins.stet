@@ -57,5 +57,6 @@ pub fn through(waypoints: [Waypoint], radius: F64, heading_count: Int = 32) -> R
     for option in poses { input.check_pose(option, radius, :bad_waypoint(index)) }
   }
 
-  route.joining(headings.best_combination(choices, radius), radius)
+  picks = headings.best_combination(choices, radius)
+  route.joining(List.filled_by(picks.size, stop => choices[stop][picks[stop]]), radius)
 }

@@ -3,6 +3,8 @@
 // What follows a waypoint depends only on the pose there. So it's enough to keep the shortest way
 // to each of a waypoint's poses, and to extend those to the next waypoint's.
 
+part proofs/headings
+
 import math { tau }
 import ./leg { leg_length }
 import ./patterns { Length }
@@ -21,39 +23,110 @@ internal fn poses_at(waypoint: Waypoint, heading_count: Size) -> List<Pose> {
 // The shortest way to a pose: its length, and the position of its pose at the waypoint before.
 type Arrival { length: Length, previous: Size }
 
-// Picks one pose from each list, so that the legs between them add up to the least.
-internal fn best_combination(choices: [List<Pose>], radius: F64) -> List<Pose> {
+// Picks one pose from each list, by its position, so that the legs between them add up to the
+// least.
+internal fn best_combination(choices: [List<Pose>], radius: F64) -> List<Size> {
   require choices.size > 0, every poses in choices { poses.size > 0 }
+
+  spec last_stop = choices.size - 1
+  claim is_combination(choices, result)
+  claim every rival: List<Size> {
+    if is_combination(choices, rival) {
+      length_to(choices, result, radius, last_stop) <= length_to(choices, rival, radius, last_stop)
+    }
+  }
+
+  arrivals = all_arrivals(choices, radius)
+  last = arrivals[choices.size - 1]
+  var pick = last.find_min_by(arrival => arrival.length) else panic("every waypoint has a pose")
+  spec best = pick
+  prove every arrival in last { last[best].length <= arrival.length }
+  var picks = List<Size>.filled(choices.size, 0)
+  for stop in reverse 0..choices.size {
+    invariant picks.size == choices.size
+    invariant if stop > 0 { pick < choices[stop - 1].size }
+    invariant if stop == choices.size { pick == best } else { picks[last_stop] == best }
+    invariant every i in stop..choices.size { picks[i] < choices[i].size }
+    invariant if 0 < stop < choices.size { pick == arrivals[stop][picks[stop]].previous }
+    invariant every i in stop + 1..choices.size { picks[i - 1] == arrivals[i][picks[i]].previous }
+
+    picks[stop] = pick
+    pick = arrivals[stop][pick].previous
+  }
+
+  proof is_attained(choices, arrivals, picks, radius, last_stop)
+  prove every rival: List<Size> {
+    if is_combination(choices, rival) {
+      last[rival[last_stop]].length <= length_to(choices, rival, radius, last_stop)
+    }
+  } by {
+    is_lower_bound(choices, arrivals, rival, radius, last_stop)
+  }
+
+  picks
+}
+
+// Returns the shortest way to each pose of each waypoint.
+fn all_arrivals(choices: [List<Pose>], radius: F64) -> List<List<Arrival>> {
+  require choices.size > 0, every poses in choices { poses.size > 0 }
+
+  claim result.size == choices.size and is_table(choices, result, radius)
 
   var arrivals: List<List<Arrival>> = [
     List.filled(choices[0].size, Arrival { length: 0.0, previous: 0 }),
   ]
   for stop in 1..choices.size {
-    next =
-      choices[stop].map(pose => best_arrival(choices[stop - 1], arrivals[stop - 1], pose, radius))
-    arrivals.push(next)
+    invariant arrivals.size == stop and is_table(choices, arrivals, radius)
+
+    arrivals.push(next_arrivals(choices[stop - 1], arrivals[stop - 1], choices[stop], radius))
   }
 
-  last = arrivals[choices.size - 1]
-  var pick = last.find_min_by(arrival => arrival.length) else panic("every waypoint has a pose")
-  var picked = choices.map(poses => poses[0])
-  for stop in reverse 0..choices.size {
-    picked[stop] = choices[stop][pick]
-    pick = arrivals[stop][pick].previous
-  }
+  arrivals
+}
 
-  picked
+fn next_arrivals(starts: [Pose], so_far: [Arrival], ends: [Pose], radius: F64) -> List<Arrival> {
+  require starts.size == so_far.size, starts.size > 0
+
+  claim are_best(starts, so_far, ends, radius, result)
+
+  ends.map(end => best_arrival(starts, so_far, end, radius))
 }
 
 // Returns the shortest way to a pose, given the shortest to each pose of the waypoint before.
 fn best_arrival(starts: [Pose], so_far: [Arrival], end: Pose, radius: F64) -> Arrival {
   require starts.size == so_far.size, starts.size > 0
 
+  claim is_best(starts, so_far, end, radius, result)
+
   var best = Arrival { length: so_far[0].length + leg_length(starts[0], end, radius), previous: 0 }
   for previous in 1..starts.size {
+    invariant is_best(starts[..previous], so_far[..previous], end, radius, best)
+
     length = so_far[previous].length + leg_length(starts[previous], end, radius)
     if length < best.length { best = Arrival { length, previous } }
   }
 
   best
 }
+
+internal spec fn is_combination(choices: [List<Pose>], picks: [Size]) -> Bool {
+  picks.size == choices.size and every i in 0..picks.size { picks[i] < choices[i].size }
+}
+
+// The length of a combination's legs, as far as one of its waypoints.
+spec fn length_to(choices: [List<Pose>], picks: [Size], radius: F64, stop: Int) -> F64 {
+  claim result >= 0.0
+  decreases stop
+
+  if not (0 < stop < choices.size and is_combination(choices, picks)) { return 0.0 }
+  length_to(choices, picks, radius, stop - 1)
+    + cost(choices[stop - 1][picks[stop - 1]], choices[stop][picks[stop]], radius)
+}
+
+spec fn cost(start: Pose, end: Pose, radius: F64) -> Length {
+  opaque
+  measured(start, end, radius) else F64.infinity()
+}
+
+// To a proof, this is none if `leg_length` doesn't return.
+fn measured(start: Pose, end: Pose, radius: F64) -> Length? { leg_length(start, end, radius) }

@@ -1,0 +1,102 @@
+// Why the dynamic program finds the shortest combination, even though its sums are rounded.
+
+part of headings
+
+spec fn is_best(starts: [Pose], so_far: [Arrival], end: Pose, radius: F64, best: Arrival) -> Bool {
+  starts.size == so_far.size
+    and best.previous < starts.size
+    and best.length == so_far[best.previous].length + cost(starts[best.previous], end, radius)
+    and every i in 0..starts.size {
+      best.length <= so_far[i].length + cost(starts[i], end, radius)
+    }
+}
+
+spec fn are_best(
+  starts: [Pose],
+  so_far: [Arrival],
+  ends: [Pose],
+  radius: F64,
+  row: [Arrival],
+) -> Bool {
+  row.size == ends.size
+    and every i in 0..ends.size { is_best(starts, so_far, ends[i], radius, row[i]) }
+}
+
+spec fn is_table(choices: [List<Pose>], arrivals: [List<Arrival>], radius: F64) -> Bool {
+  0 < arrivals.size <= choices.size
+    and (every i in 0..arrivals.size { arrivals[i].size == choices[i].size })
+    and (every arrival in arrivals[0] { arrival.length == 0.0 })
+    and every i in 1..arrivals.size {
+      are_best(choices[i - 1], arrivals[i - 1], choices[i], radius, arrivals[i])
+    }
+}
+
+// No combination reaches a pose by a shorter way than the table has for it.
+proof fn is_lower_bound(
+  choices: [List<Pose>],
+  arrivals: [List<Arrival>],
+  picks: [Size],
+  radius: F64,
+  stop: Int,
+) {
+  require is_table(choices, arrivals, radius),
+    is_combination(choices, picks),
+    0 <= stop < arrivals.size
+  claim arrivals[stop][picks[stop]].length <= length_to(choices, picks, radius, stop)
+  decreases stop
+
+  if stop > 0 {
+    (from, to) = (picks[stop - 1], picks[stop])
+    leg = cost(choices[stop - 1][from], choices[stop][to], radius)
+    before = length_to(choices, picks, radius, stop - 1)
+    is_lower_bound(choices, arrivals, picks, radius, stop - 1)
+    prove is_best(
+      choices[stop - 1],
+      arrivals[stop - 1],
+      choices[stop][to],
+      radius,
+      arrivals[stop][to],
+    )
+    prove arrivals[stop][to].length <= arrivals[stop - 1][from].length + leg
+    prove identical(length_to(choices, picks, radius, stop), before + leg)
+    rounding_keeps_order(arrivals[stop - 1][from].length, before, leg)
+  }
+}
+
+// A combination that follows the table's links is no longer than the table says.
+proof fn is_attained(
+  choices: [List<Pose>],
+  arrivals: [List<Arrival>],
+  picks: [Size],
+  radius: F64,
+  stop: Int,
+) {
+  require is_table(choices, arrivals, radius),
+    is_combination(choices, picks),
+    0 <= stop < arrivals.size
+  require every i in 1..arrivals.size { picks[i - 1] == arrivals[i][picks[i]].previous }
+  claim length_to(choices, picks, radius, stop) <= arrivals[stop][picks[stop]].length
+  decreases stop
+
+  if stop > 0 {
+    (from, to) = (picks[stop - 1], picks[stop])
+    leg = cost(choices[stop - 1][from], choices[stop][to], radius)
+    before = length_to(choices, picks, radius, stop - 1)
+    is_attained(choices, arrivals, picks, radius, stop - 1)
+    prove is_best(
+      choices[stop - 1],
+      arrivals[stop - 1],
+      choices[stop][to],
+      radius,
+      arrivals[stop][to],
+    )
+    prove arrivals[stop][to].length == arrivals[stop - 1][from].length + leg
+    prove identical(length_to(choices, picks, radius, stop), before + leg)
+    rounding_keeps_order(before, arrivals[stop - 1][from].length, leg)
+  }
+}
+
+proof fn rounding_keeps_order(smaller: F64, larger: F64, added: F64) {
+  require 0.0 <= smaller <= larger, added >= 0.0
+  claim smaller + added <= larger + added
+}
