@@ -48,6 +48,25 @@ pub fn shortest(start: Pose, end: Pose, radius: F64) -> Route fails Problem {
 // A waypoint with no heading gets one of `heading_count` that are evenly spaced, starting at 0. The
 // time that this takes grows with the number of waypoints, and with the square of `heading_count`.
 pub fn through(waypoints: [Waypoint], radius: F64, heading_count: Int = 32) -> Route fails Problem {
+  claim succeeds
+    == (input.is_good_radius(radius)
+      and 1 <= heading_count <= 1 << 48
+      and waypoints.size > 0
+      and every waypoint in waypoints {
+        every option in headings.poses_at(waypoint, heading_count) {
+          input.is_good_pose(option, radius)
+        }
+      })
+
+  claim if succeeds {
+    result.radius == radius and result.legs.size == waypoints.size - 1
+  }
+
+  claim if succeeds { headings.is_at(result.start, waypoints[0]) }
+  claim if succeeds {
+    every i, leg in result.legs { headings.is_at(leg.end, waypoints[i + 1]) }
+  }
+
   input.check_radius(radius)
   if not (1 <= heading_count <= input.most_list_items) { fail :bad_heading_count }
   if waypoints.is_empty() { fail :no_waypoints }
@@ -58,5 +77,9 @@ pub fn through(waypoints: [Waypoint], radius: F64, heading_count: Int = 32) -> R
   }
 
   picks = headings.best_combination(choices, radius)
-  route.joining(List.filled_by(picks.size, stop => choices[stop][picks[stop]]), radius)
+  picked = List.filled_by(picks.size, stop => choices[stop][picks[stop]])
+
+  // This step keeps the proof that each waypoint is visited quick.
+  prove every stop, chosen in picked { headings.is_at(chosen.normalized(), waypoints[stop]) }
+  route.joining(picked, radius)
 }

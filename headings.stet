@@ -8,16 +8,26 @@ part proofs/headings
 import math { tau }
 import ./leg { leg_length }
 import ./patterns { Length }
-import ./pose { Pose }
+import ./pose { Pose, normalize }
 
 // A heading that's given is kept, and one that's left out is chosen.
 pub data Waypoint { x: F64, y: F64, heading: F64? = none }
 
 // Returns the poses that a route may have at a waypoint.
 internal fn poses_at(waypoint: Waypoint, heading_count: Size) -> List<Pose> {
+  claim result.size == if waypoint.heading is none { heading_count } else { 1 }
+  claim every pose in result { is_at(pose.normalized(), waypoint) }
+
   (x, y) = (waypoint.x, waypoint.y)
   if waypoint.heading is some(heading) { return [Pose { x, y, heading }] }
   List.filled_by(heading_count, i => Pose { x, y, heading: tau * (F64(i) / F64(heading_count)) })
+}
+
+// Whether a pose is exactly at a waypoint, with the heading that was given for it, if any.
+internal spec fn is_at(pose: Pose, waypoint: Waypoint) -> Bool {
+  identical(pose.x, waypoint.x)
+    and identical(pose.y, waypoint.y)
+    and if waypoint.heading is some(given) { identical(pose.heading, normalize(given)) }
 }
 
 // The shortest way to a pose: its length, and the position of its pose at the waypoint before.

@@ -40,8 +40,10 @@ internal fn shortest_leg(start: Pose, end: Pose, radius: F64) -> Leg {
   Leg { start: start.normalized(), end: end.normalized(), pieces }
 }
 
-// Returns `shortest_leg(start, end, radius).length()`, without building the pieces.
+// Measures the shortest leg without building its pieces.
 internal fn leg_length(start: Pose, end: Pose, radius: F64) -> Length {
+  tested claim result == shortest_leg(start, end, radius).length()
+
   lengths = fit_between(start, end, radius).lengths
   lengths.first * radius + lengths.middle * radius + lengths.last * radius
 }
