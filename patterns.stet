@@ -3,7 +3,6 @@
 // Everything here is measured in turning radii, so an arc's length is also its angle. The start is
 // at the origin and faces along the x axis, which puts the center of its left turn at (0, 1).
 
-import arrays
 import math { tau }
 import ./piece { Side }
 import ./pose { Point, Pose }
@@ -67,7 +66,9 @@ internal fn shortest_fit(target: Target) -> Fit {
 }
 
 fn fit_all(target: Target) -> [Lengths?; 6] {
-  arrays.map(Pattern.all, pattern => fit(pattern, target))
+  var fits: [Lengths?; 6] = [none; 6]
+  for at, pattern in Pattern.all { fits[at] = fit(pattern, target) }
+  fits
 }
 
 // No candidate beats the winner, and each one before it is infeasible or is beaten.
