@@ -14,3 +14,13 @@
 5. If I'm already there, the route is empty, and rounding never sends me round a needless circle.
 6. No other combination of the evenly spaced headings gives a shorter route through my waypoints.
 7. A route that's reported clear touches no obstacle, however small.
+
+## Other rules
+- A piece of no length is left out, so a leg can have fewer than three, and a repeated waypoint gives
+  a leg with none.
+- One waypoint gives a route with no legs. It faces the given heading, or else 0.
+- Of two combinations of headings with exactly the same total, the one whose last heading comes
+  earlier in the set wins, then the one before it, and so on. Near ties there go by the rounded sums.
+- Of two obstacles that are reached at the same distance, the one that's listed first is reported.
+- A route that's truncated at a hit ends on the obstacle's edge, so it still touches it.
+- Only memory limits the number of samples and of headings.

@@ -1,2 +1,67 @@
 # dubins
-Shortest routes for things that can't pivot on the spot. SPEC.md describes the package.
+Shortest routes for boats, carts, fish and anything else that only moves forward and can't pivot on the spot. Give it two poses or a list of waypoints, and a turning radius. You get a list of arcs and lines that you can measure, sample, truncate and check against circular obstacles.
+
+Add it to a Stet program with `stet add PATH/TO/THIS/FOLDER local/dubins`. It uses no ports.
+
+```stet
+import local/dubins { Circle, Point, Pose, Waypoint }
+
+fn main() {
+  // From one pose to another: a left turn, a straight run and a right turn.
+  start = Pose { x: 0.0, y: 0.0, heading: 0.0 }
+  end = Pose { x: 4.0, y: 10.0, heading: 0.0 }
+  route = dubins.shortest(start, end, 2.0)
+  Console.print("{route.pieces().size} pieces, {route.length().to_fixed(2)} long")  // 3 pieces, 12.28 long
+
+  // Through waypoints. The headings that you leave out are chosen for you.
+  tour = dubins.through([
+    Waypoint { x: 0.0, y: 0.0, heading: 0.0 },
+    Waypoint { x: 10.0, y: 0.0 },
+    Waypoint { x: 10.0, y: 10.0 },
+  ], 2.0)
+
+  // Follow it as far as the first rock.
+  rocks = [Circle { center: Point { x: 10.0, y: 6.0 }, radius: 1.5 }]
+  clear = if tour.first_hit(rocks) is some(hit) { tour.truncated(hit.distance) } else { tour }
+  for pose in clear.sample(4.0) { Console.print("{pose.x.to_fixed(1)}, {pose.y.to_fixed(1)}") }
+}
+```
+
+Lengths are in any unit that you like. Headings are in radians: 0 faces along the x axis, and a left turn is toward the y axis. So on a screen whose y axis points down, left looks like right. Headings come back above -π and up to π.
+
+demo/main.stet draws a boat's route. Build it with `stet build demo/main.stet -o tmp/demo`, and run `tmp/demo > tmp/chart.svg`.
+
+## Calls
+| Call | What it gives |
+|-|-|
+| `shortest(start, end, radius)` | The shortest route between two poses. Ties go to the first of LSL, LSR, RSL, RSR, RLR and LRL (left, straight, right). |
+| `through(waypoints, radius, heading_count = 32)` | The shortest route through the waypoints in order, with each missing heading taken from `heading_count` evenly spaced ones, starting at 0. |
+| `route.pieces()` | The arcs and lines. Each has a `shape` (`:line`, or `:arc(turn)` with a `side` and a `radius`), a `start`, an `end`, a `length` and, for an arc, a `center()`. |
+| `route.legs`, `route.milestones` | The `start`, `end` and `pieces` between each pair of waypoints, and the distance to each leg's end. The chosen headings are here. |
+| `route.length()`, `.start`, `.end()`, `.is_empty()` | Its measurements. An empty route has no pieces. |
+| `route.pose_at(distance)` | The pose at that distance, or the end if the route is shorter. |
+| `route.sample(spacing)` | The poses at 0, `spacing`, twice that and so on, and then the end. |
+| `route.truncated(distance)` | The route up to that distance, or all of it if it's shorter. |
+| `route.first_hit(circles)`, `route.is_clear_of(circles)` | How far along it first touches a circle, and which one. Add half your vehicle's width to each circle's radius. Routes don't steer around obstacles. |
+
+`through` takes time in proportion to the waypoints, and to the square of `heading_count`. With 32 headings, 10,000 waypoints took about 5 seconds.
+
+## Rounding and limits
+A target that's a hair inside the turning circle takes a whole extra loop, so differences that could be rounding are ignored. The allowance is 1e-9 of the radius plus 1e-14 of the largest coordinate, and for headings, 1e-9 radians plus 1e-14 of the larger heading. Poses that are that near count as identical, lengths that near are tied, and a route that near an obstacle touches it. Following a leg's pieces by their lengths can miss its end by a few times that.
+
+Bad input fails with a `dubins.Problem`. That covers NaN, a coordinate beyond 1e100, a turning radius outside 1e-100 to 1e100, a negative distance, a spacing that isn't positive, and no waypoints or headings. It also covers a pose that's some 1e11 radii from the origin or radians from 0, where a turn would be lost in rounding.
+
+## What's proved, and what's tested
+Proved, for every call that returns:
+- No leg has more than three pieces, and every arc has exactly your radius, in truncated routes too.
+- `shortest` and `through` refuse only the input that their checks rule out. Their routes list your start, waypoints and end exactly and in order, with the headings that you gave. Each leg is listed as starting where the last one ended, and so is each piece of a leg.
+- Given the six patterns' lengths, the first that's within rounding of the least is chosen.
+- Given the legs' lengths, the search picks a combination of headings that no other beats.
+
+Only tested, since it rests on trigonometry:
+- The patterns' lengths are right, and so are the lengths that the search uses. They're compared with the textbook formulas, and with trying every combination of headings.
+- Driving the pieces really leads to the poses that they list, and samples and truncated routes follow them.
+- Identical poses give an empty route, and rounding adds no circle and settles no tie.
+- Obstacles are found, however small.
+
+Checked on every call: no length is negative or NaN, and some pattern is feasible. A failure there would be a bug in the package, and panics.
