@@ -110,7 +110,11 @@ fn best_arrival(starts: [Pose], so_far: [Arrival], end: Pose, radius: F64) -> Ar
 
   var best = Arrival { length: so_far[0].length + leg_length(starts[0], end, radius), previous: 0 }
   for previous in 1..starts.size {
-    invariant is_best(starts[..previous], so_far[..previous], end, radius, best)
+    invariant best.previous < starts.size
+    invariant best.length == so_far[best.previous].length + cost(starts[best.previous], end, radius)
+    invariant every i in 0..previous {
+      best.length <= so_far[i].length + cost(starts[i], end, radius)
+    }
 
     length = so_far[previous].length + leg_length(starts[previous], end, radius)
     if length < best.length { best = Arrival { length, previous } }
@@ -133,10 +137,9 @@ spec fn length_to(choices: [List<Pose>], picks: [Size], radius: F64, stop: Int) 
     + cost(choices[stop - 1][picks[stop - 1]], choices[stop][picks[stop]], radius)
 }
 
+// A leg's length. One that can't be measured would make the search panic, so it's never compared.
 spec fn cost(start: Pose, end: Pose, radius: F64) -> Length {
   opaque
-  measured(start, end, radius) else F64.infinity()
+  if leg_length(start, end, radius) returns length { return length }
+  F64.infinity()
 }
-
-// To a proof, this is none if `leg_length` doesn't return.
-fn measured(start: Pose, end: Pose, radius: F64) -> Length? { leg_length(start, end, radius) }

@@ -66,6 +66,8 @@ internal fn shortest_fit(target: Target) -> Fit {
 }
 
 fn fit_all(target: Target) -> [Lengths?; 6] {
+  claim every pattern: Pattern { identical(result[Int(pattern)], fit(pattern, target)) }
+
   var fits: [Lengths?; 6] = [none; 6]
   for at, pattern in Pattern.all { fits[at] = fit(pattern, target) }
   fits
