@@ -110,7 +110,6 @@ fn best_arrival(starts: [Pose], so_far: [Arrival], end: Pose, radius: F64) -> Ar
 
   var best = Arrival { length: so_far[0].length + leg_length(starts[0], end, radius), previous: 0 }
   for previous in 1..starts.size {
-    invariant best.previous < starts.size
     invariant best.length == so_far[best.previous].length + cost(starts[best.previous], end, radius)
     invariant every i in 0..previous {
       best.length <= so_far[i].length + cost(starts[i], end, radius)

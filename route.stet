@@ -30,6 +30,7 @@ internal fn joining(poses: [Pose], radius: F64) -> Route {
 
   claim identical(result.radius, radius) and identical(result.start, poses[0].normalized())
   claim result.legs.size == poses.size - 1
+  claim every i, leg in result.legs { identical(leg.end, poses[i + 1].normalized()) }
   claim every i, leg in result.legs { identical(leg, shortest_leg(poses[i], poses[i + 1], radius)) }
 
   var legs = List<Leg>(), milestones = List<F64>(), covered = 0.0

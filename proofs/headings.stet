@@ -50,15 +50,6 @@ proof fn is_lower_bound(
     leg = cost(choices[stop - 1][from], choices[stop][to], radius)
     before = length_to(choices, picks, radius, stop - 1)
     is_lower_bound(choices, arrivals, picks, radius, stop - 1)
-    prove is_best(
-      choices[stop - 1],
-      arrivals[stop - 1],
-      choices[stop][to],
-      radius,
-      arrivals[stop][to],
-    )
-    prove arrivals[stop][to].length <= arrivals[stop - 1][from].length + leg
-    prove identical(length_to(choices, picks, radius, stop), before + leg)
     rounding_keeps_order(arrivals[stop - 1][from].length, before, leg)
   }
 }
@@ -90,8 +81,6 @@ proof fn is_attained(
       radius,
       arrivals[stop][to],
     )
-    prove arrivals[stop][to].length == arrivals[stop - 1][from].length + leg
-    prove identical(length_to(choices, picks, radius, stop), before + leg)
     rounding_keeps_order(before, arrivals[stop - 1][from].length, leg)
   }
 }
