@@ -54,14 +54,15 @@ Bad input fails with a `dubins.Problem`. That covers NaN, a coordinate beyond 1e
 ## What's proved, and what's tested
 Proved, for every call that returns:
 - No leg has more than three pieces, and every arc has exactly your radius, in truncated routes too.
-- `shortest` and `through` refuse only the input that their checks rule out. Their routes list your start, waypoints and end exactly and in order, with the headings that you gave. Each leg is listed as starting where the last one ended, and so is each piece of a leg.
+- `shortest` and `through` accept all input that's in range and isn't too coarse for the radius. Their routes list your start, waypoints and end exactly and in order, with the headings that you gave, after wrapping. Each leg is listed as starting where the last one ended, and so is each piece of a leg.
 - Given the six patterns' lengths, the first that's within rounding of the least is chosen.
 - Given the legs' lengths, the search picks a combination of headings that no other beats.
 
-Only tested, since it rests on trigonometry:
+Only tested:
 - The patterns' lengths are right, and so are the lengths that the search uses. They're compared with the textbook formulas, and with trying every combination of headings.
 - Driving the pieces really leads to the poses that they list, and samples and truncated routes follow them.
 - Identical poses give an empty route, and rounding adds no circle and settles no tie.
 - Obstacles are found, however small.
+- Headings are evenly spaced and wrapped correctly, and the 1e11 limit is where it's said to be.
 
 Checked on every call: no length is negative or NaN, and some pattern is feasible. A failure there would be a bug in the package, and panics.

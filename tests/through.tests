@@ -36,6 +36,11 @@ test "a waypoint that's repeated gives an empty leg" {
   expect route.pose_at(4.0) == at(0.0, 4.0, pi / 2.0)
 }
 
+test "of combinations that tie, the earliest headings win" {
+  route = through([spot(3.0, 4.0), spot(3.0, 4.0)], 1.0)
+  expect route.is_empty() and route.start.heading == 0.0 and route.end().heading == 0.0
+}
+
 fn allowed_headings(waypoint: Waypoint, count: Size) -> List<F64> {
   if waypoint.heading is some(given) { return [given] }
   List.filled_by(count, i => F64(i) * tau / F64(count))
