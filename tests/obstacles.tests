@@ -1,7 +1,7 @@
 import dubins { Circle, Hit, Point, Pose, Route, shortest }
 import math { pi }
 import random
-import ../helpers { at, between, origin, random_route }
+import ../helpers { at, between, letters, origin, random_route }
 
 fn circle(x: F64, y: F64, radius: F64) -> Circle { Circle { center: Point { x, y }, radius } }
 
@@ -29,6 +29,35 @@ test "where a line meets a circle" {
 test "a line misses what's beside, behind or beyond it" {
   misses = [circle(5.0, 1.000001, 1.0), circle(-1.000001, 0.0, 1.0), circle(11.000001, 0.0, 1.0)]
   expect line().is_clear_of(misses) and line().is_clear_of([])
+}
+
+test "a miss of less than 1e-9 of the turning radius is a touch, at any scale" {
+  radius = each(1e-90, 1e-6, 1.0, 1e6, 1e90)
+  route = shortest(origin, at(11.0 * radius, radius, pi / 2.0), radius)
+  expect letters(route) == "SL"
+  for (gap, is_clear) in [(0.9e-9, false), (1.1e-9, true)] {
+    // These are behind the start, beside the line, outside the arc and beyond the end.
+    reach = 1.0 + gap
+    outside = (1.0 + reach) / 2.0.sqrt()
+    for (x, y) in [
+      (-reach, 0.0),
+      (5.0, reach),
+      (10.0 + outside, 1.0 - outside),
+      (11.0, 1.0 + reach),
+    ] {
+      expect route.is_clear_of([circle(x * radius, y * radius, radius)]) == is_clear
+    }
+  }
+}
+
+test "far from the origin, so is a miss of less than 1e-14 of the coordinates" {
+  far = each(1e10, -1e10)
+  along_x = shortest(at(far, 0.0, 0.0), at(far + 10.0, 0.0, 0.0), 1.0)
+  along_y = shortest(at(0.0, far, pi / 2.0), at(0.0, far + 10.0, pi / 2.0), 1.0)
+  for (gap, is_clear) in [(0.9e-4, false), (1.1e-4, true)] {
+    expect along_x.is_clear_of([circle(far + 5.0, gap, 0.0)]) == is_clear
+    expect along_y.is_clear_of([circle(gap, far + 5.0, 0.0)]) == is_clear
+  }
 }
 
 test "where an arc meets a circle" {

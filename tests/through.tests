@@ -41,6 +41,32 @@ test "of combinations that tie, the earliest headings win" {
   expect route.is_empty() and route.start.heading == 0.0 and route.end().heading == 0.0
 }
 
+test "a route isn't empty just because some of its legs are" {
+  (a, b) = (spot(0.0, 0.0), spot(5.0, 0.0))
+  route = through(each([a, a, b], [a, b, b]), 1.0)
+  expect not route.is_empty() and letters(route) == "S"
+  expect route.sample(9.0) == [origin, at(5.0, 0.0, 0.0)]
+}
+
+test "a tie at an earlier waypoint goes to the earliest heading too" {
+  // Setting out east or west gives mirror images.
+  north = Waypoint { x: 0.0, y: 4.0, heading: pi / 2.0 }
+  east = Waypoint { x: 0.0, y: 0.0, heading: 0.0 }
+  west = Waypoint { ..east, heading: pi }
+  expect through([east, north], 1.0).length() == through([west, north], 1.0).length()
+  expect through([spot(0.0, 0.0), north], 1.0, 2) == through([east, north], 1.0)
+}
+
+test "there are 32 headings unless you say otherwise" {
+  (step, off) = (tau / 32.0, each(-0.4, 0.4))
+  for i in 0..32 {
+    // A far waypoint is best approached by the heading that's nearest to its bearing.
+    bearing = step * (F64(i) + off)
+    route = through([spot(0.0, 0.0), spot(99.0 * bearing.cos(), 99.0 * bearing.sin())], 1.0)
+    expect angle_between(route.start.heading, step * F64(i)) < 1e-12
+  }
+}
+
 fn allowed_headings(waypoint: Waypoint, count: Size) -> List<F64> {
   if waypoint.heading is some(given) { return [given] }
   List.filled_by(count, i => F64(i) * tau / F64(count))
