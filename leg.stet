@@ -7,6 +7,7 @@ import ./slack { slack_between }
 
 pub type Leg { pub readonly start: Pose, pub readonly end: Pose, pub readonly pieces: List<Piece> }
   claim @pieces.size <= 3
+  claim every piece in @pieces { piece.length > 0.0 }
 
   // The pieces lead from the start to the end, and each begins exactly where the last one ended.
   claim @pieces.is_empty() or identical(@pieces[0].start, @start)
@@ -63,7 +64,21 @@ internal spec fn Leg.turns_at(self, radius: F64) -> Bool {
   }
 }
 
-pub fn Leg.length(self) -> F64 { @pieces.sum(piece => piece.length) }
+pub fn Leg.length(self) -> F64 {
+  claim result == length_of(@pieces, @pieces.size)
+  claim if @pieces.is_empty() { result == 0.0 } else { result > 0.0 }
+
+  @pieces.sum(piece => piece.length)
+}
+
+// The length of the first few of a leg's pieces, added in order.
+internal spec fn length_of(pieces: [Piece], count: Int) -> F64 {
+  if 0 < count <= pieces.size {
+    length_of(pieces, count - 1) + pieces[count - 1].length
+  } else {
+    0.0
+  }
+}
 
 // Returns the position of the piece that a distance falls in, and how far into that piece it is. A
 // joint belongs to the later piece, so the leg's end is in none.

@@ -14,6 +14,11 @@ pub type Route {
   pub readonly milestones: List<F64>,
 }
   claim @milestones.size == @legs.size
+  claim every i in 0..@milestones.size { 0.0 <= milestone_before(@milestones, i) <= @milestones[i] }
+
+  // Each milestone is a leg's length beyond the one before. The last may be where the route was
+  // cut, so `joining` and `truncated` say what that one is.
+  claim adds_up(@legs, @milestones, @legs.size - 1)
 
   // No arc is tighter than the radius.
   claim every leg in @legs { leg.turns_at(@radius) }
@@ -24,6 +29,17 @@ pub type Route {
 
 pub Route is Equal
 
+internal spec fn milestone_before(milestones: [F64], index: Int) -> F64 {
+  if 0 < index <= milestones.size { milestones[index - 1] } else { 0.0 }
+}
+
+// Whether the first few milestones are the running totals of the legs' lengths.
+internal spec fn adds_up(legs: [Leg], milestones: [F64], count: Int) -> Bool {
+  count <= legs.size and count <= milestones.size and every i in 0..count {
+    milestones[i] == milestone_before(milestones, i) + legs[i].length()
+  }
+}
+
 // Joins each pose to the next by the shortest leg.
 internal fn joining(poses: [Pose], radius: F64) -> Route {
   require poses.size > 0
@@ -32,10 +48,14 @@ internal fn joining(poses: [Pose], radius: F64) -> Route {
   claim result.legs.size == poses.size - 1
   claim every i, leg in result.legs { identical(leg.end, poses[i + 1].normalized()) }
   claim every i, leg in result.legs { identical(leg, shortest_leg(poses[i], poses[i + 1], radius)) }
+  claim adds_up(result.legs, result.milestones, result.legs.size)
 
   var legs = List<Leg>(), milestones = List<F64>(), covered = 0.0
   for i in 0..poses.size - 1 {
     invariant legs.size == i and milestones.size == i
+    invariant covered == milestone_before(milestones, i) and covered >= 0.0
+    invariant adds_up(legs, milestones, i)
+    invariant every j in 0..i { 0.0 <= milestone_before(milestones, j) <= milestones[j] }
     invariant every j, done in legs {
       identical(done, shortest_leg(poses[j], poses[j + 1], radius))
     }
@@ -49,14 +69,24 @@ internal fn joining(poses: [Pose], radius: F64) -> Route {
   Route { radius, start: poses[0].normalized(), legs, milestones }
 }
 
-pub fn Route.length(self) -> F64 { @milestones.last() else 0.0 }
+pub fn Route.length(self) -> F64 {
+  claim result == milestone_before(@milestones, @legs.size)
+  claim every milestone in @milestones { 0.0 <= milestone <= result }
+
+  @milestones.last() else 0.0
+}
 
 pub fn Route.end(self) -> Pose { @legs.last()?.end else @start }
 
 // Returns the arcs and lines of all the legs, in order.
 pub fn Route.pieces(self) -> List<Piece> { @legs.flat_map(leg => leg.pieces) }
 
-pub fn Route.is_empty(self) -> Bool { @legs.all(leg => leg.pieces.is_empty()) }
+pub fn Route.is_empty(self) -> Bool {
+  claim result == (@pieces().size == 0)
+  claim result == every leg in @legs { leg.length() == 0.0 }
+
+  @legs.all(leg => leg.pieces.is_empty())
+}
 
 // Returns the pose at some distance along the route. Past the route's end, that's the end.
 pub fn Route.pose_at(self, distance: F64) -> Pose fails Problem {
