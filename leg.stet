@@ -83,8 +83,19 @@ internal spec fn length_of(pieces: [Piece], count: Int) -> F64 {
 // Returns the position of the piece that a distance falls in, and how far into that piece it is. A
 // joint belongs to the later piece, so the leg's end is in none.
 fn Leg.locate(self, distance: F64) -> (Size, F64)? {
+  claim if distance >= @length() { result is none }
+  claim every i in 0..@pieces.size {
+    from = length_of(@pieces, i)
+    if from <= distance < length_of(@pieces, i + 1) {
+      result is some((index, rest)) and index == i and identical(rest, distance - from)
+    }
+  }
+
   var covered = 0.0
   for index, piece in @pieces {
+    invariant identical(covered, length_of(@pieces, index))
+    invariant every i in 0..index { not (distance < length_of(@pieces, i + 1)) }
+
     if distance < covered + piece.length { return (index, distance - covered) }
     covered += piece.length
   }
@@ -93,6 +104,13 @@ fn Leg.locate(self, distance: F64) -> (Size, F64)? {
 }
 
 internal fn Leg.pose_at(self, distance: F64) -> Pose {
+  claim if distance >= @length() { identical(result, @end) }
+  claim every i, piece in @pieces {
+    if length_of(@pieces, i) <= distance < length_of(@pieces, i + 1) {
+      identical(result, advance(piece.start, piece.shape, distance - length_of(@pieces, i)))
+    }
+  }
+
   (index, rest) = @locate(distance) else return @end
   advance(@pieces[index].start, @pieces[index].shape, rest)
 }
@@ -101,6 +119,16 @@ internal fn Leg.truncated(self, distance: F64) -> Leg {
   claim identical(result.start, @start)
   claim every radius: F64 {
     if @turns_at(radius) { result.turns_at(radius) }
+  }
+
+  // The pieces before the cut are kept, the one that it's in is shortened, and the rest are gone.
+  claim if distance >= @length() { identical(result, self) }
+  claim every i, piece in @pieces {
+    from = length_of(@pieces, i)
+    if from <= distance < length_of(@pieces, i + 1) {
+      cut: List<Piece> = if distance > from { [piece.truncated(distance - from)] } else { [] }
+      identical(result.pieces, @pieces[..i] + cut)
+    }
   }
 
   (index, rest) = @locate(distance) else return self

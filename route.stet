@@ -90,6 +90,15 @@ pub fn Route.is_empty(self) -> Bool {
 
 // Returns the pose at some distance along the route. Past the route's end, that's the end.
 pub fn Route.pose_at(self, distance: F64) -> Pose fails Problem {
+  claim succeeds == (distance >= 0.0)
+  claim if distance >= @length() { succeeds and identical(result, @end()) }
+  claim every i, leg in @legs {
+    from = milestone_before(@milestones, i)
+    if from <= distance < @milestones[i] {
+      succeeds and identical(result, leg.pose_at(distance - from))
+    }
+  }
+
   check_distance(distance)
   (index, rest) = @locate(distance) else return @end()
   @legs[index].pose_at(rest)
@@ -97,6 +106,15 @@ pub fn Route.pose_at(self, distance: F64) -> Pose fails Problem {
 
 // Returns the poses at 0, `spacing`, twice that and so on, and then the end, which may be nearer.
 pub fn Route.sample(self, spacing: F64) -> List<Pose> fails Problem {
+  claim if succeeds {
+    result.size > 0 and identical(result[result.size - 1], @end())
+  }
+
+  claim if succeeds and not @is_empty() { result.size > 1 and identical(result[0], @start) }
+  claim if succeeds and not @is_empty() {
+    every i in 1..result.size - 1 { identical(result[i], @pose_at(F64(i) * spacing)) }
+  }
+
   if not (spacing > 0.0 and spacing.is_finite()) { fail :bad_spacing }
 
   // Where the spacing divides the length, rounding mustn't make the end appear twice.
@@ -113,6 +131,22 @@ pub fn Route.sample(self, spacing: F64) -> List<Pose> fails Problem {
 // Returns the route as far as some distance from its start, or all of it if it's no longer than
 // that.
 pub fn Route.truncated(self, distance: F64) -> Route fails Problem {
+  claim succeeds == (distance >= 0.0)
+  claim if succeeds { result.length() == min(distance, @length()) }
+  claim if succeeds {
+    identical(result.start, @start) and identical(result.radius, @radius)
+  }
+
+  // The legs before the cut are kept, the one that it's in is shortened, and the rest are gone.
+  claim if distance >= @length() { succeeds and identical(result, self) }
+  claim every i, leg in @legs {
+    from = milestone_before(@milestones, i)
+    if from <= distance < @milestones[i] {
+      cut: List<Leg> = if distance > from { [leg.truncated(distance - from)] } else { [] }
+      succeeds and identical(result.legs, @legs[..i] + cut)
+    }
+  }
+
   check_distance(distance)
   (index, rest) = @locate(distance) else return self
   var legs = copy @legs[..index], milestones = copy @milestones[..index]
@@ -158,6 +192,14 @@ fn standing_at(pose: Pose) -> Piece { Piece { shape: :line, start: pose, end: po
 // Returns the position of the leg that a distance falls in, and how far into that leg it is. A
 // waypoint belongs to the later leg, so the route's end is in none.
 fn Route.locate(self, distance: F64) -> (Size, F64)? {
+  claim if distance >= @length() { result is none }
+  claim every i in 0..@legs.size {
+    from = milestone_before(@milestones, i)
+    if from <= distance < @milestones[i] {
+      result is some((index, rest)) and index == i and identical(rest, distance - from)
+    }
+  }
+
   index = @milestones.partition_point(milestone => milestone <= distance)
   if index == @legs.size { none } else { (index, distance - @distance_to_leg(index)) }
 }

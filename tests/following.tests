@@ -71,6 +71,30 @@ test "a truncated route is the first part of the whole" (seed: u32) {
   expect part.pose_at(earlier) == route.pose_at(earlier)
 }
 
+// Returns the distance to each joint between two pieces, and the floats on each side of it.
+fn around_joints(route: Route) -> List<F64> {
+  var distances = List<F64>(), covered = 0.0
+  for piece in route.pieces() {
+    covered += piece.length
+    distances.extend([covered.nextafter(0.0), covered, covered.nextafter(F64.infinity())])
+  }
+
+  distances
+}
+
+test "a route can be cut again and again, at a joint or a hair to either side" (seed: u32) {
+  var rng = random.new(seed)
+  whole = random_route(edit rng)
+  var part = copy whole
+  for distance in around_joints(whole).sorted().reversed() {
+    part = part.truncated(distance)
+    expect part.length() == min(distance, whole.length())
+    expect part.legs.sum(leg => leg.length()).is_near(part.length(), 1e-15 * part.length())
+    expect is_close(part.end(), whole.pose_at(distance))
+    expect_drivable(part)
+  }
+}
+
 test "planning again from partway along never adds a circle" (seed: u32) {
   var rng = random.new(seed)
   leg = random_route(edit rng).legs[0]
