@@ -37,6 +37,9 @@ pub fn shortest(start: Pose, end: Pose, radius: F64) -> Route fails Problem {
     identical(result.start, start.normalized()) and identical(result.end(), end.normalized())
   }
 
+  claim if succeeds { result.legs[0].is_shortest(start, end, radius) }
+  claim if succeeds { result.length() == result.legs[0].length() }
+
   input.check_radius(radius)
   input.check_pose(start, radius, :bad_start)
   input.check_pose(end, radius, :bad_end)

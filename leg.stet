@@ -1,6 +1,8 @@
 // The part of a route from one pose to the next.
 
-import ./patterns { Fit, Length, Target, shortest_fit }
+part proofs/leg
+
+import ./patterns { Fit, Length, Lengths, Target, fit_all, is_first_shortest, shortest_fit }
 import ./piece { Piece, Shape, Side, Turn, advance }
 import ./pose { Pose }
 import ./slack { slack_between }
@@ -19,8 +21,19 @@ pub Leg is Equal
 internal fn shortest_leg(start: Pose, end: Pose, radius: F64) -> Leg {
   claim identical(result.start, start.normalized()) and identical(result.end, end.normalized())
   claim result.turns_at(radius)
+  claim result.is_shortest(start, end, radius)
 
-  fit = fit_between(start, end, radius)
+  fitted_leg(fit_between(start, end, radius), start, end, radius)
+}
+
+fn fitted_leg(fit: Fit, start: Pose, end: Pose, radius: F64) -> Leg {
+  claim identical(result.start, start.normalized()) and identical(result.end, end.normalized())
+  claim result.turns_at(radius)
+  claim spells(result.pieces, words[Int(fit.pattern)].bytes, fit.lengths, radius)
+  claim if scaled_total(fit.lengths, radius) >= 0.0 {
+    result.length() == scaled_total(fit.lengths, radius)
+  }
+
   var pieces = List<Piece>(), pose = start.normalized()
   for (side, radii) in [
     (some(fit.pattern.first), fit.lengths.first),
@@ -38,14 +51,57 @@ internal fn shortest_leg(start: Pose, end: Pose, radius: F64) -> Leg {
 
   // The pieces reach the end to within rounding. The caller gets the very pose that they asked for.
   if edit pieces.last() is some(last) { last.end = end.normalized() }
+  proof spelled_length(pieces, words[Int(fit.pattern)].bytes, fit.lengths, radius)
   Leg { start: start.normalized(), end: end.normalized(), pieces }
+}
+
+// The order that settles ties, as the README gives it.
+const words: List<Text> = ["LSL", "LSR", "RSL", "RSR", "RLR", "LRL"]
+
+// Whether a leg's pieces are those of the first pattern that's within rounding of the shortest.
+internal spec fn Leg.is_shortest(self, start: Pose, end: Pose, radius: F64) -> Bool {
+  opaque
+  slack = slack_between(start, end, radius)
+  if fit_all(Target.new(start, end, radius, slack)) returns fits {
+    return any winner in 0..6 {
+      is_first_shortest(fits, winner, slack.distance)
+        and fits[winner] is some(lengths)
+        and spells(@pieces, words[winner].bytes, lengths, radius)
+    }
+  }
+
+  false
+}
+
+// Whether pieces have a word's shapes and these lengths in radii, leaving out any of no length.
+spec fn spells(pieces: [Piece], word: [u8], lengths: Lengths, radius: F64) -> Bool {
+  word.size == 3
+    and identical(
+      pieces.map(piece => (piece.shape, piece.length)),
+      stretch(word[0], lengths.first, radius)
+        + stretch(word[1], lengths.middle, radius)
+        + stretch(word[2], lengths.last, radius),
+    )
+}
+
+spec fn stretch(letter: u8, radii: F64, radius: F64) -> List<(Shape, F64)> {
+  shape: Shape = match letter {
+    'L' => :arc(Turn { side: :left, radius })
+    'R' => :arc(Turn { side: :right, radius })
+    else => :line
+  }
+
+  if radii * radius > 0.0 { [(shape, radii * radius)] } else { [] }
 }
 
 // Measures the shortest leg without building its pieces.
 internal fn leg_length(start: Pose, end: Pose, radius: F64) -> Length {
-  tested claim result == shortest_leg(start, end, radius).length()
+  claim result == shortest_leg(start, end, radius).length()
 
-  lengths = fit_between(start, end, radius).lengths
+  scaled_total(fit_between(start, end, radius).lengths, radius)
+}
+
+fn scaled_total(lengths: Lengths, radius: F64) -> F64 {
   lengths.first * radius + lengths.middle * radius + lengths.last * radius
 }
 

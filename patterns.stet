@@ -65,7 +65,7 @@ internal fn shortest_fit(target: Target) -> Fit {
   Fit { pattern: Pattern.all[winner], lengths: fits[winner] else panic("the winner is feasible") }
 }
 
-fn fit_all(target: Target) -> [Lengths?; 6] {
+internal fn fit_all(target: Target) -> [Lengths?; 6] {
   claim every pattern: Pattern { identical(result[Int(pattern)], fit(pattern, target)) }
 
   var fits: [Lengths?; 6] = [none; 6]
@@ -74,7 +74,7 @@ fn fit_all(target: Target) -> [Lengths?; 6] {
 }
 
 // No candidate beats the winner, and each one before it is infeasible or is beaten.
-spec fn is_first_shortest(candidates: [Lengths?], winner: Int, slack: F64) -> Bool {
+internal spec fn is_first_shortest(candidates: [Lengths?], winner: Int, slack: F64) -> Bool {
   0 <= winner < candidates.size
     and candidates[winner] is some(best)
     and not is_beaten(best, candidates, slack)
