@@ -5,6 +5,8 @@
 
 pub module
 
+part proofs/dubins
+
 import ./headings
 import ./input
 import ./leg
@@ -40,6 +42,9 @@ pub fn shortest(start: Pose, end: Pose, radius: F64) -> Route fails Problem {
   claim if succeeds { result.legs[0].is_shortest(start, end, radius) }
   claim if succeeds { result.length() == result.legs[0].length() }
 
+  // This is the length that `through` claims to have compared, for each leg that it could take.
+  claim if succeeds { result.length() == leg.cost(start, end, radius) }
+
   input.check_radius(radius)
   input.check_pose(start, radius, :bad_start)
   input.check_pose(end, radius, :bad_end)
@@ -70,6 +75,22 @@ pub fn through(waypoints: [Waypoint], radius: F64, heading_count: Int = 32) -> R
     every i, leg in result.legs { headings.is_at(leg.end, waypoints[i + 1]) }
   }
 
+  // The route takes one of the allowed poses at each waypoint, and no other combination is shorter.
+  claim if succeeds {
+    any taken: List<Size> {
+      follows(result, headings.allowed(waypoints, heading_count), taken)
+    }
+  }
+
+  claim if succeeds {
+    allowed = headings.allowed(waypoints, heading_count)
+    every rival: List<Size> {
+      if headings.is_combination(allowed, rival) {
+        result.length() <= headings.length_to(allowed, rival, radius, waypoints.size - 1)
+      }
+    }
+  }
+
   input.check_radius(radius)
   if not (1 <= heading_count <= input.most_list_items) { fail :bad_heading_count }
   if waypoints.is_empty() { fail :no_waypoints }
@@ -84,5 +105,23 @@ pub fn through(waypoints: [Waypoint], radius: F64, heading_count: Int = 32) -> R
 
   // This step keeps the proof that each waypoint is visited quick.
   prove every stop, chosen in picked { headings.is_at(chosen.normalized(), waypoints[stop]) }
-  route.joining(picked, radius)
+  joined = route.joining(picked, radius)
+  prove identical(choices, headings.allowed(waypoints, heading_count))
+  prove follows(joined, choices, picks)
+  proof has_length_of_picks(joined, choices, picks, choices.size - 1)
+  joined
+}
+
+// Whether a route joins the poses that were picked by the shortest legs, and adds those up.
+spec fn follows(joined: Route, choices: [List<Pose>], picks: [Size]) -> Bool {
+  headings.is_combination(choices, picks)
+    and joined.legs.size == choices.size - 1
+    and identical(joined.start, choices[0][picks[0]].normalized())
+    and route.adds_up(joined.legs, joined.milestones, joined.legs.size)
+    and every i, section in joined.legs {
+      (from, to) = (choices[i][picks[i]], choices[i + 1][picks[i + 1]])
+      identical(section.end, to.normalized())
+        and section.is_shortest(from, to, joined.radius)
+        and section.length() == leg.cost(from, to, joined.radius)
+    }
 }

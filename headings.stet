@@ -6,7 +6,7 @@
 part proofs/headings
 
 import math { tau }
-import ./leg { leg_length }
+import ./leg { cost, leg_length }
 import ./patterns { Length }
 import ./pose { Pose, normalize }
 
@@ -17,10 +17,26 @@ pub data Waypoint { x: F64, y: F64, heading: F64? = none }
 internal fn poses_at(waypoint: Waypoint, heading_count: Size) -> List<Pose> {
   claim result.size == if waypoint.heading is none { heading_count } else { 1 }
   claim every pose in result { is_at(pose.normalized(), waypoint) }
+  claim identical(result, allowed_poses(waypoint, heading_count))
 
   (x, y) = (waypoint.x, waypoint.y)
   if waypoint.heading is some(heading) { return [Pose { x, y, heading }] }
   List.filled_by(heading_count, i => Pose { x, y, heading: tau * (F64(i) / F64(heading_count)) })
+}
+
+// The heading that was given, or else each whole number of steps round the circle, from 0.
+spec fn allowed_poses(waypoint: Waypoint, heading_count: Size) -> List<Pose> {
+  headings: List<F64> = if waypoint.heading is some(given) {
+    [given]
+  } else {
+    range_list(0, heading_count).map(step => tau * (F64(step) / F64(heading_count)))
+  }
+
+  headings.map(heading => Pose { x: waypoint.x, y: waypoint.y, heading })
+}
+
+internal spec fn allowed(waypoints: [Waypoint], heading_count: Size) -> List<List<Pose>> {
+  waypoints.map(waypoint => allowed_poses(waypoint, heading_count))
 }
 
 // Whether a pose is exactly at a waypoint, with the heading that was given for it, if any.
@@ -127,18 +143,11 @@ internal spec fn is_combination(choices: [List<Pose>], picks: [Size]) -> Bool {
 }
 
 // The length of a combination's legs, as far as one of its waypoints.
-spec fn length_to(choices: [List<Pose>], picks: [Size], radius: F64, stop: Int) -> F64 {
+internal spec fn length_to(choices: [List<Pose>], picks: [Size], radius: F64, stop: Int) -> F64 {
   claim result >= 0.0
   decreases stop
 
   if not (0 < stop < choices.size and is_combination(choices, picks)) { return 0.0 }
   length_to(choices, picks, radius, stop - 1)
     + cost(choices[stop - 1][picks[stop - 1]], choices[stop][picks[stop]], radius)
-}
-
-// A leg's length. One that can't be measured would make the search panic, so it's never compared.
-spec fn cost(start: Pose, end: Pose, radius: F64) -> Length {
-  opaque
-  if leg_length(start, end, radius) returns length { return length }
-  F64.infinity()
 }

@@ -22,8 +22,13 @@ internal fn shortest_leg(start: Pose, end: Pose, radius: F64) -> Leg {
   claim identical(result.start, start.normalized()) and identical(result.end, end.normalized())
   claim result.turns_at(radius)
   claim result.is_shortest(start, end, radius)
+  claim if 0.0 < radius < F64.infinity() { result.length() == cost(start, end, radius) }
 
-  fitted_leg(fit_between(start, end, radius), start, end, radius)
+  fit = fit_between(start, end, radius)
+
+  // This step keeps the proof about the length quick.
+  prove if 0.0 < radius < F64.infinity() { scaled_total(fit.lengths, radius) >= 0.0 }
+  fitted_leg(fit, start, end, radius)
 }
 
 fn fitted_leg(fit: Fit, start: Pose, end: Pose, radius: F64) -> Leg {
@@ -96,9 +101,20 @@ spec fn stretch(letter: u8, radii: F64, radius: F64) -> List<(Shape, F64)> {
 
 // Measures the shortest leg without building its pieces.
 internal fn leg_length(start: Pose, end: Pose, radius: F64) -> Length {
+  claim result == cost(start, end, radius)
   claim result == shortest_leg(start, end, radius).length()
 
   scaled_total(fit_between(start, end, radius).lengths, radius)
+}
+
+// A leg's length. One that can't be measured would make the search panic, so it's never compared.
+internal spec fn cost(start: Pose, end: Pose, radius: F64) -> Length {
+  opaque
+  if fit_between(start, end, radius) returns fit and scaled_total(fit.lengths, radius) >= 0.0 {
+    return scaled_total(fit.lengths, radius)
+  }
+
+  F64.infinity()
 }
 
 fn scaled_total(lengths: Lengths, radius: F64) -> F64 {

@@ -1,7 +1,7 @@
 // A finished route, and what can be asked of it.
 
 import ./input { Problem, check_distance, check_obstacles, most_list_items }
-import ./leg { Leg, shortest_leg }
+import ./leg { Leg, cost, shortest_leg }
 import ./obstacles { Circle, Hit, first_hit_on }
 import ./piece { Piece }
 import ./pose { Pose }
@@ -48,6 +48,11 @@ internal fn joining(poses: [Pose], radius: F64) -> Route {
   claim result.legs.size == poses.size - 1
   claim every i, leg in result.legs { identical(leg.end, poses[i + 1].normalized()) }
   claim every i, leg in result.legs { identical(leg, shortest_leg(poses[i], poses[i + 1], radius)) }
+  claim every i, leg in result.legs { leg.is_shortest(poses[i], poses[i + 1], radius) }
+  claim if 0.0 < radius < F64.infinity() {
+    every i, leg in result.legs { leg.length() == cost(poses[i], poses[i + 1], radius) }
+  }
+
   claim adds_up(result.legs, result.milestones, result.legs.size)
 
   var legs = List<Leg>(), milestones = List<F64>(), covered = 0.0
