@@ -21,6 +21,8 @@
 - One waypoint gives a route with no legs. It faces the given heading, or else 0.
 - Of two combinations of headings with exactly the same total, the one whose last heading comes
   earlier in the set wins, then the one before it, and so on. Near ties there go by the rounded sums.
+  Those are compared at each waypoint, so a combination that's a last bit longer where it rejoins
+  another loses to it, even if their totals then round to the same number.
 - Of two obstacles that are reached at the same distance, the one that's listed first is reported.
 - A route that's truncated at a hit ends on the obstacle's edge, so it still touches it.
 - Only memory limits the number of samples and of headings.

@@ -77,8 +77,9 @@ pub fn through(waypoints: [Waypoint], radius: F64, heading_count: Int = 32) -> R
 
   // The route takes one of the allowed poses at each waypoint, and no other combination is shorter.
   claim if succeeds {
+    allowed = headings.allowed(waypoints, heading_count)
     any taken: List<Size> {
-      follows(result, headings.allowed(waypoints, heading_count), taken)
+      follows(result, allowed, taken) and headings.wins_ties(allowed, taken, radius)
     }
   }
 

@@ -62,11 +62,14 @@ internal fn best_combination(choices: [List<Pose>], radius: F64) -> List<Size> {
     }
   }
 
+  claim wins_ties(choices, result, radius)
+
   arrivals = all_arrivals(choices, radius)
   last = arrivals[choices.size - 1]
   var pick = last.find_min_by(arrival => arrival.length) else panic("every waypoint has a pose")
   spec best = pick
   prove every arrival in last { last[best].length <= arrival.length }
+  prove every i in 0..best { last[best].length < last[i].length }
   var picks = List<Size>.filled(choices.size, 0)
   for stop in reverse 0..choices.size {
     invariant picks.size == choices.size
@@ -89,6 +92,7 @@ internal fn best_combination(choices: [List<Pose>], radius: F64) -> List<Size> {
     is_lower_bound(choices, arrivals, rival, radius, last_stop)
   }
 
+  proof earliest_wins(choices, arrivals, picks, radius)
   picks
 }
 
@@ -131,6 +135,11 @@ fn best_arrival(starts: [Pose], so_far: [Arrival], end: Pose, radius: F64) -> Ar
       best.length <= so_far[i].length + cost(starts[i], end, radius)
     }
 
+    invariant best.previous < previous
+    invariant every i in 0..best.previous {
+      best.length < so_far[i].length + cost(starts[i], end, radius)
+    }
+
     length = so_far[previous].length + leg_length(starts[previous], end, radius)
     if length < best.length { best = Arrival { length, previous } }
   }
@@ -140,6 +149,33 @@ fn best_arrival(starts: [Pose], so_far: [Arrival], end: Pose, radius: F64) -> Ar
 
 internal spec fn is_combination(choices: [List<Pose>], picks: [Size]) -> Bool {
   picks.size == choices.size and every i in 0..picks.size { picks[i] < choices[i].size }
+}
+
+internal spec fn wins_ties(choices: [List<Pose>], picks: [Size], radius: F64) -> Bool {
+  every rival: List<Size> {
+    every stop in 0..choices.size { wins_tie_at(choices, picks, rival, radius, stop) }
+  }
+}
+
+// An earlier heading is only passed over if it makes a longer way to the pose that's picked next,
+// or at the last waypoint, a longer route.
+spec fn wins_tie_at(
+  choices: [List<Pose>],
+  picks: [Size],
+  rival: [Size],
+  radius: F64,
+  stop: Int,
+) -> Bool {
+  next = min(stop + 1, choices.size - 1)
+  if not (0 <= stop <= next and is_combination(choices, picks) and is_combination(choices, rival)) {
+    return true
+  }
+
+  if rival[stop] < picks[stop] and (next == stop or rival[next] == picks[next]) {
+    return length_to(choices, picks, radius, next) < length_to(choices, rival, radius, next)
+  }
+
+  true
 }
 
 // The length of a combination's legs, as far as one of its waypoints.

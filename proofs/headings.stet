@@ -9,6 +9,9 @@ spec fn is_best(starts: [Pose], so_far: [Arrival], end: Pose, radius: F64, best:
     and every i in 0..starts.size {
       best.length <= so_far[i].length + cost(starts[i], end, radius)
     }
+    and every i in 0..best.previous {
+      best.length < so_far[i].length + cost(starts[i], end, radius)
+    }
 }
 
 spec fn are_best(
@@ -82,6 +85,49 @@ proof fn is_attained(
       arrivals[stop][to],
     )
     rounding_keeps_order(before, arrivals[stop - 1][from].length, leg)
+  }
+}
+
+// A combination that follows the table's links from its first best arrival wins every tie.
+proof fn earliest_wins(
+  choices: [List<Pose>],
+  arrivals: [List<Arrival>],
+  picks: [Size],
+  radius: F64,
+) {
+  require is_table(choices, arrivals, radius),
+    is_combination(choices, picks),
+    arrivals.size == choices.size
+  require every i in 1..arrivals.size { picks[i - 1] == arrivals[i][picks[i]].previous }
+
+  spec last = choices.size - 1
+
+  require every i in 0..picks[last] {
+    arrivals[last][picks[last]].length < arrivals[last][i].length
+  }
+
+  claim wins_ties(choices, picks, radius)
+
+  prove every rival: List<Size> {
+    every stop in 0..choices.size { wins_tie_at(choices, picks, rival, radius, stop) }
+  } by {
+    is_attained(choices, arrivals, picks, radius, min(stop + 1, last))
+    is_lower_bound(choices, arrivals, rival, radius, stop)
+    if stop < last and is_combination(choices, rival) {
+      leg = cost(choices[stop][rival[stop]], choices[stop + 1][picks[stop + 1]], radius)
+      prove is_best(
+        choices[stop],
+        arrivals[stop],
+        choices[stop + 1][picks[stop + 1]],
+        radius,
+        arrivals[stop + 1][picks[stop + 1]],
+      )
+      rounding_keeps_order(
+        arrivals[stop][rival[stop]].length,
+        length_to(choices, rival, radius, stop),
+        leg,
+      )
+    }
   }
 }
 

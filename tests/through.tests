@@ -57,6 +57,16 @@ test "a tie at an earlier waypoint goes to the earliest heading too" {
   expect through([spot(0.0, 0.0), north], 1.0, 2) == through([east, north], 1.0)
 }
 
+test "totals that only tie once they're rounded go by the sums on the way" {
+  spots = [spot(4.0, 1.0), spot(0.0, 1.0), spot(4.0, 1.0), spot(1.0, 3.0)]
+  chosen = through(spots, 1.0, 2)
+
+  // This turns round on the first leg and not the second, which comes to a last bit more.
+  rival = through([spots[0], Waypoint { ..spots[1], heading: 0.0 }, spots[2], spots[3]], 1.0, 2)
+  expect rival.length() == chosen.length() and rival.milestones[1] > chosen.milestones[1]
+  expect chosen.legs.map(leg => leg.end.heading) == [pi, 0.0, pi]
+}
+
 test "there are 32 headings unless you say otherwise" {
   (step, off) = (tau / 32.0, each(-0.4, 0.4))
   for i in 0..32 {
