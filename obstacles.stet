@@ -2,6 +2,7 @@
 // samples could step over a small obstacle.
 
 import math { tau }
+import ./patterns { Length }
 import ./piece { Piece, Turn }
 import ./pose { Point }
 import ./slack { slack_near }
@@ -12,12 +13,33 @@ pub data Circle { center: Point, radius: F64 }
 // `distance` is along the route, and `obstacle` is a position in the caller's list.
 pub data Hit { distance: F64, obstacle: Size }
 
-// Returns the first obstacle that a piece meets, and how far along the piece that is.
-internal fn first_hit_on(piece: Piece, obstacles: [Circle], turning_radius: F64) -> Hit? {
-  var first: Hit? = none
+// Where a piece is in a route. Its leg runs between two milestones, and `covered` is the length of
+// that leg's earlier pieces.
+internal data Place { from: Length, to: Length, covered: Length }
+
+// Returns the distance along the route of a point on the piece. Rounding can't take it past the
+// leg's end.
+fn Place.distance_at(self, into_piece: Length) -> Length {
+  min(@from + (@covered + into_piece), @to)
+}
+
+// Returns the earliest of the hit so far, and those on one more piece.
+//
+// A later piece can still win, since an obstacle at a joint may be met on either side of it.
+internal fn first_hit_on(
+  piece: Piece,
+  place: Place,
+  obstacles: [Circle],
+  turning_radius: F64,
+  so_far: Hit?,
+) -> Hit? {
+  if so_far is some(hit) and hit.distance < min(place.from + place.covered, place.to) { return hit }
+
+  var first = so_far
   for obstacle, circle in obstacles {
-    distance = entry(piece, circle, turning_radius) else continue
-    if first is some(hit) and hit.distance <= distance { continue }
+    into_piece = entry(piece, circle, turning_radius) else continue
+    distance = place.distance_at(into_piece)
+    if first is some(hit) and (hit.distance, hit.obstacle) <= (distance, obstacle) { continue }
     first = Hit { distance, obstacle }
   }
 
@@ -26,7 +48,7 @@ internal fn first_hit_on(piece: Piece, obstacles: [Circle], turning_radius: F64)
 
 // Returns how far along a piece it first touches a circle. A miss that could be due to rounding
 // counts as a touch.
-fn entry(piece: Piece, circle: Circle, turning_radius: F64) -> F64? {
+fn entry(piece: Piece, circle: Circle, turning_radius: F64) -> Length? {
   start = piece.start.position()
   reach = circle.radius + slack_near(start, circle.center, turning_radius)
 

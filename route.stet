@@ -2,7 +2,7 @@
 
 import ./input { Problem, check_distance, check_obstacles, most_list_items }
 import ./leg { Leg, cost, shortest_leg }
-import ./obstacles { Circle, Hit, first_hit_on }
+import ./obstacles { Circle, Hit, Place, first_hit_on }
 import ./piece { Piece }
 import ./pose { Pose }
 
@@ -169,23 +169,21 @@ pub fn Route.first_hit(self, circles: [Circle]) -> Hit? fails Problem {
   check_obstacles(circles)
 
   // The start and each leg's end are checked too, since a route or a leg may have no pieces.
-  if first_hit_on(standing_at(@start), circles, @radius) is some(hit) { return hit }
+  var first = first_hit_on(standing_at(@start), place_of_pose(0.0), circles, @radius, none)
   for index, leg in @legs {
-    var covered = @distance_to_leg(index)
-    for piece in leg.pieces {
-      if first_hit_on(piece, circles, @radius) is some(hit) {
-        return Hit { ..hit, distance: covered + hit.distance }
-      }
+    (from, to) = (@distance_to_leg(index), @milestones[index])
+    if first is some(hit) and hit.distance < from { break }
 
+    var covered = 0.0
+    for piece in leg.pieces {
+      first = first_hit_on(piece, Place { from, to, covered }, circles, @radius, first)
       covered += piece.length
     }
 
-    if first_hit_on(standing_at(leg.end), circles, @radius) is some(hit) {
-      return Hit { ..hit, distance: @milestones[index] }
-    }
+    first = first_hit_on(standing_at(leg.end), place_of_pose(to), circles, @radius, first)
   }
 
-  none
+  first
 }
 
 pub fn Route.is_clear_of(self, circles: [Circle]) -> Bool fails Problem {
@@ -193,6 +191,8 @@ pub fn Route.is_clear_of(self, circles: [Circle]) -> Bool fails Problem {
 }
 
 fn standing_at(pose: Pose) -> Piece { Piece { shape: :line, start: pose, end: pose, length: 0.0 } }
+
+fn place_of_pose(distance: F64) -> Place { Place { from: distance, to: distance, covered: 0.0 } }
 
 // Returns the position of the leg that a distance falls in, and how far into that leg it is. A
 // waypoint belongs to the later leg, so the route's end is in none.

@@ -1,7 +1,7 @@
 import dubins { Circle, Hit, Point, Pose, Route, shortest }
 import math { pi }
 import random
-import ../helpers { at, between, letters, origin, random_route }
+import ../helpers { at, between, drive, letters, origin, random_route }
 
 fn circle(x: F64, y: F64, radius: F64) -> Circle { Circle { center: Point { x, y }, radius } }
 
@@ -79,6 +79,32 @@ test "where an arc meets a circle" {
 test "the nearest obstacle is reported, and of two as near, the one that's listed first" {
   obstacles = [circle(8.0, 0.0, 1.0), circle(5.0, 0.0, 2.0), circle(4.0, 0.0, 1.0)]
   expect line().first_hit(obstacles) == Hit { distance: 3.0, obstacle: 1 }
+}
+
+test "obstacles that meet at a joint are reported as each one alone would be" (seed: u32) {
+  var rng = random.new(each(seed, 0))  // 0 once reported the wrong one.
+  route = random_route(edit rng)
+  for piece in route.pieces() {
+    // Rounding decides whether each of these is met by this piece, or by the next.
+    obstacles = List.filled_by(3, _ => {
+      radius = between(edit rng, 0.0, 0.2)
+      center = drive(piece.end, 0.0, radius)
+      circle(center.x, center.y, radius)
+    })
+
+    alone = obstacles.map(obstacle => route.first_hit([obstacle])?.distance else panic("missed"))
+    distance = alone.min() else panic("there are three")
+    expect route.first_hit(obstacles) is some(hit)
+      and hit.distance == distance
+      and alone.find(distance) == hit.obstacle
+  }
+}
+
+test "a hit is never beyond the route's end" (seed: u32) {
+  var rng = random.new(each(seed, 16))  // 16 once was, by a last bit.
+  route = random_route(edit rng)
+  expect route.first_hit([circle(route.end().x, route.end().y, 0.0)]) is some(hit)
+    and hit.distance <= route.length()
 }
 
 test "an empty route hits only what it's standing in" {
