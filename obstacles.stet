@@ -18,9 +18,11 @@ pub data Hit { distance: F64, obstacle: Size }
 internal data Place { from: Length, to: Length, covered: Length }
 
 // Returns the distance along the route of a point on the piece. Rounding can't take it past the
-// leg's end.
+// leg's end, or leave it short of the point, where a route that was cut there would miss it.
 fn Place.distance_at(self, into_piece: Length) -> Length {
-  min(@from + (@covered + into_piece), @to)
+  sum = @from + (@covered + into_piece)
+  is_short = sum - @from - @covered < into_piece
+  min(if is_short { sum * (1.0 + 4.0 * F64.epsilon()) } else { sum }, @to)
 }
 
 // Returns the earliest of the hit so far, and those on one more piece.

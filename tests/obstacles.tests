@@ -1,7 +1,7 @@
-import dubins { Circle, Hit, Point, Pose, Route, shortest }
+import dubins { Circle, Hit, Point, Pose, Route, Waypoint, shortest, through }
 import math { pi }
 import random
-import ../helpers { at, between, drive, letters, origin, random_route }
+import ../helpers { at, between, drive, letters, origin, random_pose, random_route }
 
 fn circle(x: F64, y: F64, radius: F64) -> Circle { Circle { center: Point { x, y }, radius } }
 
@@ -105,6 +105,22 @@ test "a hit is never beyond the route's end" (seed: u32) {
   route = random_route(edit rng)
   expect route.first_hit([circle(route.end().x, route.end().y, 0.0)]) is some(hit)
     and hit.distance <= route.length()
+}
+
+test "a route that's truncated at a hit still touches it, however far it has come" (seed: u32) {
+  var rng = random.new(each(seed, 14))  // 14 once stopped short.
+  for far in [3.0, 1e8, 1e10] {
+    poses = [random_pose(edit rng, 3.0), random_pose(edit rng, far), random_pose(edit rng, 3.0)]
+    route = through(poses.map(p => Waypoint { x: p.x, y: p.y, heading: p.heading }), 1.0)
+    for radius in [0.0, 0.3] {
+      spot = route.pose_at(max(route.length() - between(edit rng, 0.0, 5.0), 0.0))
+      obstacle = circle(spot.x, spot.y, radius)
+      hit = route.first_hit([obstacle]) else panic("it was missed")
+      part = route.truncated(hit.distance)
+      expect not part.is_clear_of([obstacle])
+      expect hit.distance == 0.0 or clearance(part.end(), obstacle).abs() <= 1e-9 + 1e-14 * far
+    }
+  }
 }
 
 test "an empty route hits only what it's standing in" {
