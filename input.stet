@@ -71,6 +71,12 @@ fn is_usable(number: F64) -> Bool { number.abs() <= largest }
 
 internal spec fn is_good_radius(radius: F64) -> Bool { 1e-100 <= radius <= 1e100 }
 
+internal spec fn is_good_circle(circle: Circle) -> Bool {
+  circle.center.x.abs() <= 1e100
+    and circle.center.y.abs() <= 1e100
+    and 0.0 <= circle.radius <= 1e100
+}
+
 internal spec fn is_good_pose(pose: Pose, radius: F64) -> Bool {
   pose.x.abs() <= 1e100
     and pose.y.abs() <= 1e100

@@ -20,6 +20,10 @@ internal data Place { from: Length, to: Length, covered: Length }
 // Returns the distance along the route of a point on the piece. Rounding can't take it past the
 // leg's end, or leave it short of the point, where a route that was cut there would miss it.
 fn Place.distance_at(self, into_piece: Length) -> Length {
+  claim min(@from + (@covered + into_piece), @to) <= result <= @to
+  claim if @from <= @to { @from <= result }
+  claim result <= (@from + (@covered + into_piece)) * (1.0 + 1e-15)
+
   sum = @from + (@covered + into_piece)
   is_short = sum - @from - @covered < into_piece
   min(if is_short { sum * (1.0 + 4.0 * F64.epsilon()) } else { sum }, @to)
@@ -35,10 +39,21 @@ internal fn first_hit_on(
   turning_radius: F64,
   so_far: Hit?,
 ) -> Hit? {
+  proved require if so_far is some(hit) { hit.distance >= 0.0 }
+
+  claim if result is some(hit) { hit.distance >= 0.0 }
+  claim is_no_later(result, piece, place, obstacles, turning_radius)
+  claim if so_far is some(hit) { is_by(result, hit.distance, hit.obstacle) }
+  claim identical(result, so_far) or is_on(result, piece, place, obstacles, turning_radius)
+
   if so_far is some(hit) and hit.distance < min(place.from + place.covered, place.to) { return hit }
 
   var first = so_far
   for obstacle, circle in obstacles {
+    invariant is_no_later(first, piece, place, obstacles[..obstacle], turning_radius)
+    invariant if so_far is some(hit) { is_by(first, hit.distance, hit.obstacle) }
+    invariant identical(first, so_far) or is_on(first, piece, place, obstacles, turning_radius)
+
     into_piece = entry(piece, circle, turning_radius) else continue
     distance = place.distance_at(into_piece)
     if first is some(hit) and (hit.distance, hit.obstacle) <= (distance, obstacle) { continue }
@@ -48,9 +63,44 @@ internal fn first_hit_on(
   first
 }
 
+// Whether a hit comes before this distance, or at it with an obstacle that's listed no later.
+internal spec fn is_by(first: Hit?, distance: F64, obstacle: Int) -> Bool {
+  first is some(hit)
+    and (hit.distance < distance or (hit.distance == distance and hit.obstacle <= obstacle))
+}
+
+// Whether a hit is no later than any that this piece has, with any of the obstacles.
+internal spec fn is_no_later(
+  first: Hit?,
+  piece: Piece,
+  place: Place,
+  obstacles: [Circle],
+  radius: F64,
+) -> Bool {
+  every obstacle, circle in obstacles {
+    if entry(piece, circle, radius) is some(into) {
+      is_by(first, place.distance_at(into), obstacle)
+    }
+  }
+}
+
+// Whether a hit is where this piece meets the obstacle that it names.
+internal spec fn is_on(
+  first: Hit?,
+  piece: Piece,
+  place: Place,
+  obstacles: [Circle],
+  radius: F64,
+) -> Bool {
+  first is some(hit)
+    and hit.obstacle < obstacles.size
+    and entry(piece, obstacles[hit.obstacle], radius) is some(into)
+    and hit.distance == place.distance_at(into)
+}
+
 // Returns how far along a piece it first touches a circle. A miss that could be due to rounding
 // counts as a touch.
-fn entry(piece: Piece, circle: Circle, turning_radius: F64) -> Length? {
+internal fn entry(piece: Piece, circle: Circle, turning_radius: F64) -> Length? {
   start = piece.start.position()
   reach = circle.radius + slack_near(start, circle.center, turning_radius)
 

@@ -1,8 +1,10 @@
 // A finished route, and what can be asked of it.
 
-import ./input { Problem, check_distance, check_obstacles, most_list_items }
-import ./leg { Leg, cost, shortest_leg }
-import ./obstacles { Circle, Hit, Place, first_hit_on }
+part proofs/route
+
+import ./input { Problem, check_distance, check_obstacles, is_good_circle, most_list_items }
+import ./leg { Leg, cost, length_of, shortest_leg }
+import ./obstacles { Circle, Hit, Place, entry, first_hit_on, is_no_later, is_on }
 import ./piece { Piece }
 import ./pose { Pose }
 
@@ -166,16 +168,37 @@ pub fn Route.truncated(self, distance: F64) -> Route fails Problem {
 // Returns where the route first touches an obstacle. Of two that it reaches together, that's the
 // one that's listed first.
 pub fn Route.first_hit(self, circles: [Circle]) -> Hit? fails Problem {
+  claim succeeds == circles.all(circle => is_good_circle(circle))
+
+  // No piece meets any circle sooner, and the hit is where one of them does meet it.
+  claim if succeeds { @has_none_before(result, circles, @legs.size) }
+  claim if succeeds and result is not none { @has_hit(result, circles) }
+  claim if succeeds and result is some(hit) { 0.0 <= hit.distance <= @length() }
+
   check_obstacles(circles)
 
   // The start and each leg's end are checked too, since a route or a leg may have no pieces.
   var first = first_hit_on(standing_at(@start), place_of_pose(0.0), circles, @radius, none)
   for index, leg in @legs {
+    invariant @has_none_before(first, circles, index)
+    invariant first is none or @has_hit(first, circles)
+
     (from, to) = (@distance_to_leg(index), @milestones[index])
-    if first is some(hit) and hit.distance < from { break }
+    if first is some(hit) and hit.distance < from {
+      proof later_legs_lose(self, hit, circles, index)
+      break
+    }
 
     var covered = 0.0
-    for piece in leg.pieces {
+    for at, piece in leg.pieces {
+      invariant identical(covered, length_of(leg.pieces, at))
+      invariant @has_none_before(first, circles, index)
+      invariant every j in 0..at {
+        is_no_later(first, leg.pieces[j], @place_of(index, j), circles, @radius)
+      }
+
+      invariant first is none or @has_hit(first, circles)
+
       first = first_hit_on(piece, Place { from, to, covered }, circles, @radius, first)
       covered += piece.length
     }
@@ -186,7 +209,46 @@ pub fn Route.first_hit(self, circles: [Circle]) -> Hit? fails Problem {
   first
 }
 
+// Whether nothing is met before this hit, or at all if it's none, as far as the end of some legs.
+spec fn Route.has_none_before(self, first: Hit?, circles: [Circle], leg_count: Int) -> Bool {
+  is_no_later(first, standing_at(@start), place_of_pose(0.0), circles, @radius)
+    and every i in 0..min(leg_count, @legs.size) {
+      is_no_later(first, standing_at(@legs[i].end), place_of_pose(@milestones[i]), circles, @radius)
+        and every j, piece in @legs[i].pieces {
+          is_no_later(first, piece, @place_of(i, j), circles, @radius)
+        }
+    }
+}
+
+// Whether a hit is at the start, on a piece or at a leg's end.
+spec fn Route.has_hit(self, first: Hit?, circles: [Circle]) -> Bool {
+  is_on(first, standing_at(@start), place_of_pose(0.0), circles, @radius) or any i, leg in @legs {
+    is_on(first, standing_at(leg.end), place_of_pose(@milestones[i]), circles, @radius)
+      or any j, piece in leg.pieces { is_on(first, piece, @place_of(i, j), circles, @radius) }
+  }
+}
+
+spec fn Route.place_of(self, leg: Int, piece: Int) -> Place {
+  require 0 <= leg < @legs.size
+
+  Place {
+    from: milestone_before(@milestones, leg),
+    to: @milestones[leg],
+    covered: length_of(@legs[leg].pieces, piece),
+  }
+}
+
 pub fn Route.is_clear_of(self, circles: [Circle]) -> Bool fails Problem {
+  claim succeeds == circles.all(circle => is_good_circle(circle))
+  claim if succeeds {
+    result == every circle in circles {
+      entry(standing_at(@start), circle, @radius) is none and every leg in @legs {
+        entry(standing_at(leg.end), circle, @radius) is none
+          and every piece in leg.pieces { entry(piece, circle, @radius) is none }
+      }
+    }
+  }
+
   @first_hit(circles) is none
 }
 
