@@ -22,6 +22,8 @@ internal fn Pose.normalized(self) -> Pose { Pose { ..self, heading: normalize(@h
 
 // Returns the same direction as an angle above -pi and up to pi. One in that range is kept exactly.
 internal fn normalize(heading: F64) -> F64 {
+  claim if -pi < heading <= pi { identical(result, heading) }
+
   if -pi < heading <= pi { return heading }
   angle = heading.floor_mod(tau)
   if angle > pi { angle - tau } else { angle }

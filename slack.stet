@@ -19,6 +19,14 @@ const most = 1e-3
 internal data Slack { distance: F64, angle: F64 }
 
 internal fn slack_between(start: Pose, end: Pose, radius: F64) -> Slack {
+  // Other claims say "within rounding" by calling this, so it's held to the README's numbers.
+  spec of_angles = 1e-14 * max(start.heading.abs(), end.heading.abs())
+  claim identical(result.angle, 1e-9 + of_angles)
+  claim identical(
+    result.distance,
+    1e-9 + of_angles + 1e-14 * largest_coordinate(start.position(), end.position()) / radius,
+  )
+
   of_headings = per_magnitude * max(start.heading.abs(), end.heading.abs())
   of_positions = per_magnitude * max(magnitude(start.position()), magnitude(end.position()))
 
@@ -27,12 +35,27 @@ internal fn slack_between(start: Pose, end: Pose, radius: F64) -> Slack {
 }
 
 internal fn is_too_coarse(pose: Pose, radius: F64) -> Bool {
+  spec farthest = max(pose.x.abs(), pose.y.abs())
+  claim result == (1e-9 + 1e-14 * pose.heading.abs() + 1e-14 * farthest / radius > 1e-3)
+
+  // That comes to about 1e11. The prover only follows rounding in numbers under 1e60.
+  claim if 1e-40 <= radius <= 1e40 and farthest <= 1e50 and pose.heading.abs() <= 1e50 {
+    size = farthest / radius + pose.heading.abs()
+    if result { size > 0.99e11 } else { size < 1e11 }
+  }
+
   slack_between(pose, pose, radius).distance > most
 }
 
 // Returns the slack in the distance between two points, in the caller's units.
 internal fn slack_near(a: Point, b: Point, radius: F64) -> F64 {
+  claim identical(result, 1e-9 * radius + 1e-14 * largest_coordinate(a, b))
+
   base * radius + per_magnitude * max(magnitude(a), magnitude(b))
 }
 
 fn magnitude(point: Point) -> F64 { max(point.x.abs(), point.y.abs()) }
+
+spec fn largest_coordinate(a: Point, b: Point) -> F64 {
+  max(max(a.x.abs(), a.y.abs()), max(b.x.abs(), b.y.abs()))
+}
