@@ -45,5 +45,9 @@ internal fn advance(start: Pose, shape: Shape, distance: F64) -> Pose {
 
 // Returns the part of a piece that's within some distance of its start.
 internal fn Piece.truncated(self, distance: F64) -> Piece {
+  claim identical(result.start, @start) and identical(result.shape, @shape)
+  claim identical(result.length, distance)
+    and identical(result.end, advance(@start, @shape, distance))
+
   Piece { ..self, end: advance(@start, @shape, distance), length: distance }
 }

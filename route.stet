@@ -83,7 +83,11 @@ pub fn Route.length(self) -> F64 {
   @milestones.last() else 0.0
 }
 
-pub fn Route.end(self) -> Pose { @legs.last()?.end else @start }
+pub fn Route.end(self) -> Pose {
+  claim identical(result, if @legs.is_empty() { @start } else { @legs[@legs.size - 1].end })
+
+  @legs.last()?.end else @start
+}
 
 // Returns the arcs and lines of all the legs, in order.
 pub fn Route.pieces(self) -> List<Piece> { @legs.flat_map(leg => leg.pieces) }
@@ -113,6 +117,8 @@ pub fn Route.pose_at(self, distance: F64) -> Pose fails Problem {
 
 // Returns the poses at 0, `spacing`, twice that and so on, and then the end, which may be nearer.
 pub fn Route.sample(self, spacing: F64) -> List<Pose> fails Problem {
+  claim if succeeds { 0.0 < spacing < F64.infinity() }
+  claim if 0.0 < spacing < F64.infinity() and @length() / spacing <= 1e14 { succeeds }
   claim if succeeds {
     result.size > 0 and identical(result[result.size - 1], @end())
   }

@@ -30,6 +30,12 @@ test "the end is sampled once when the spacing divides the length" {
   }
 }
 
+test "a sample that's only just short of the end is kept" {
+  end = 2.0 + 1e-12
+  route = shortest(origin, at(end, 0.0, 0.0), 1.0)
+  expect route.sample(1.0).map(pose => pose.x) == [0.0, 1.0, 2.0, end]
+}
+
 test "samples never jump, slide sideways or turn tighter than the radius" (seed: u32) {
   var rng = random.new(seed)
   route = random_route(edit rng)
