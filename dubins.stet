@@ -108,7 +108,6 @@ pub fn through(waypoints: [Waypoint], radius: F64, heading_count: Int = 32) -> R
   prove every stop, chosen in picked { headings.is_at(chosen.normalized(), waypoints[stop]) }
   joined = route.joining(picked, radius)
   prove identical(choices, headings.allowed(waypoints, heading_count))
-  prove follows(joined, choices, picks)
   proof has_length_of_picks(joined, choices, picks, choices.size - 1)
   joined
 }

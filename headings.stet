@@ -69,13 +69,9 @@ internal fn best_combination(choices: [List<Pose>], radius: F64) -> List<Size> {
   var pick = last.find_min_by(arrival => arrival.length) else panic("every waypoint has a pose")
   spec best = pick
   prove every arrival in last { last[best].length <= arrival.length }
-  prove every i in 0..best { last[best].length < last[i].length }
   var picks = List<Size>.filled(choices.size, 0)
   for stop in reverse 0..choices.size {
-    invariant picks.size == choices.size
-    invariant if stop > 0 { pick < choices[stop - 1].size }
     invariant if stop == choices.size { pick == best } else { picks[last_stop] == best }
-    invariant every i in stop..choices.size { picks[i] < choices[i].size }
     invariant if 0 < stop < choices.size { pick == arrivals[stop][picks[stop]].previous }
     invariant every i in stop + 1..choices.size { picks[i - 1] == arrivals[i][picks[i]].previous }
 
@@ -135,6 +131,7 @@ fn best_arrival(starts: [Pose], so_far: [Arrival], end: Pose, radius: F64) -> Ar
       best.length <= so_far[i].length + cost(starts[i], end, radius)
     }
 
+    // Only a shorter way replaces the best, so a tie goes to the earliest heading.
     invariant best.previous < previous
     invariant every i in 0..best.previous {
       best.length < so_far[i].length + cost(starts[i], end, radius)

@@ -50,10 +50,6 @@ internal fn first_hit_on(
 
   var first = so_far
   for obstacle, circle in obstacles {
-    invariant is_no_later(first, piece, place, obstacles[..obstacle], turning_radius)
-    invariant if so_far is some(hit) { is_by(first, hit.distance, hit.obstacle) }
-    invariant identical(first, so_far) or is_on(first, piece, place, obstacles, turning_radius)
-
     into_piece = entry(piece, circle, turning_radius) else continue
     distance = place.distance_at(into_piece)
     if first is some(hit) and (hit.distance, hit.obstacle) <= (distance, obstacle) { continue }

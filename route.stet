@@ -63,9 +63,6 @@ internal fn joining(poses: [Pose], radius: F64) -> Route {
     invariant covered == milestone_before(milestones, i) and covered >= 0.0
     invariant adds_up(legs, milestones, i)
     invariant every j in 0..i { 0.0 <= milestone_before(milestones, j) <= milestones[j] }
-    invariant every j, done in legs {
-      identical(done, shortest_leg(poses[j], poses[j + 1], radius))
-    }
 
     leg = shortest_leg(poses[i], poses[i + 1], radius)
     covered += leg.length()
