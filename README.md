@@ -47,22 +47,30 @@ demo/main.stet draws a boat's route. Build it with `stet build demo/main.stet -o
 `through` takes time in proportion to the waypoints, and to the square of `heading_count`. With 32 headings, 10,000 waypoints took about 5 seconds.
 
 ## Rounding and limits
-A target that's a hair inside the turning circle takes a whole extra loop, so differences that could be rounding are ignored. The allowance is 1e-9 of the radius plus 1e-14 of the largest coordinate, and for headings, 1e-9 radians plus 1e-14 of the larger heading. Poses that are that near count as identical, lengths that near are tied, and a route that near an obstacle touches it. Following a leg's pieces by their lengths can miss its end by a few times that.
+A target that's a hair inside the turning circle takes a whole extra loop, so differences that could be rounding are ignored. The allowance is 1e-9 of the radius plus 1e-14 of the largest coordinate, and for headings, 1e-9 radians plus 1e-14 of the larger heading. Poses that are that near count as identical, lengths that near are tied, and a route that near an obstacle touches it. For an obstacle, the coordinates are those of its center and of the piece's start. Following a leg's pieces by their lengths can miss its end by a few times that.
 
 Bad input fails with a `dubins.Problem`. That covers NaN, a coordinate beyond 1e100, a turning radius outside 1e-100 to 1e100, a negative distance, a spacing that isn't positive, and no waypoints or headings. It also covers a pose that's some 1e11 radii from the origin or radians from 0, where a turn would be lost in rounding.
 
 ## What's proved, and what's tested
+The proofs are about the choosing and the bookkeeping, in floats as they're really rounded. They stop at the trigonometry, which is only tested.
+
 Proved, for every call that returns:
-- No leg has more than three pieces, and every arc has exactly your radius, in truncated routes too.
-- `shortest` and `through` accept all input that's in range and isn't too coarse for the radius. Their routes list your start, waypoints and end exactly and in order, with the headings that you gave, after wrapping. Each leg is listed as starting where the last one ended, and so is each piece of a leg.
-- Given the six patterns' lengths, the first that's within rounding of the least is chosen.
-- Given the legs' lengths, the search picks a combination of headings that no other beats.
+- No leg has more than three pieces, every piece has some length, and every arc has exactly your radius, in truncated routes too.
+- `shortest` and `through` accept all input that's in range and isn't too coarse for the radius, and nothing else. Their routes list your start, waypoints and end exactly and in order, with the headings that you gave, after wrapping. Each leg is listed as starting where the last one ended, and so is each piece of a leg.
+- Each leg of those routes has the turns and lengths of the first of LSL, LSR, RSL, RSR, RLR and LRL that's within rounding of the shortest. This takes the six patterns' lengths as given.
+- Each heading that `through` chooses is one of the evenly spaced set, after wrapping. No other combination has a smaller total, with each leg measured as `shortest` measures it. An earlier heading is only passed over if it makes a longer way to the pose that's chosen next, or at the last waypoint, a longer route.
+- Milestones never decrease, and `length()` is the last. Each is the one before plus its leg's pieces, except that a truncated route's last is the distance that it was cut at. `is_empty()` is true just when there are no pieces.
+- `pose_at` follows the piece that the distance falls in, by what's left of that distance. `truncated` keeps all that's before the cut, shortens that piece and drops the rest. Both refuse only a negative distance or NaN.
+- A route that isn't empty is sampled at its start, at whole multiples of the spacing in turn, and at its end. Any positive, finite spacing is accepted if it gives at most 1e14 steps.
+- `first_hit` gives the earliest meeting of any piece with any circle, and of two at the same distance, the circle that's listed first. The start and each leg's end count too, and the distance is never beyond the route's length. `is_clear_of` is true just when there's no such meeting. Both refuse only circles that are out of range. This takes as given where one piece meets one circle.
+- The allowances for rounding are worked out by the formulas above. A pose is too coarse when its allowance is over 1e-3 of the radius, where that of its heading is added in.
 
 Only tested:
-- The patterns' lengths are right, and so are the lengths that the search uses. They're compared with the textbook formulas, and with trying every combination of headings.
-- Driving the pieces really leads to the poses that they list, and samples and truncated routes follow them.
-- Identical poses give an empty route, and rounding adds no circle and settles no tie.
-- Obstacles are found, however small.
-- Headings are evenly spaced and wrapped correctly, and the 1e11 limit is where it's said to be.
+- Each pattern's feasibility and lengths are right. They're compared with the textbook formulas, and with routes that were driven.
+- Driving the pieces really leads to the poses that they list, with no jump or kink, and so does following one part of the way.
+- Identical poses give an empty route, and rounding adds no circle and settles no tie between patterns.
+- Where one piece meets one circle, however small, and that a miss within the allowance is a touch. That's compared with a plain model of the nearest approach.
+- A route that's truncated at a hit still touches it, and a truncated route's pieces add up to its length, to within rounding.
+- Sampling stops at the right multiple, headings are wrapped correctly, and there are 32 by default.
 
-Checked on every call: no length is negative or NaN, and some pattern is feasible. A failure there would be a bug in the package, and panics.
+Checked on every call: no length or distance to an obstacle is negative or NaN, and some pattern is feasible. A failure there would be a bug in the package, and panics. That no call panics is only tested.
