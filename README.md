@@ -62,7 +62,7 @@ Proved, for every call that returns:
 - Milestones never decrease, and `length()` is the last. Each is the one before plus its leg's pieces, except that a truncated route's last is the distance that it was cut at. `is_empty()` is true just when there are no pieces.
 - `pose_at` follows the piece that the distance falls in, by what's left of that distance. `truncated` keeps all that's before the cut, shortens that piece and drops the rest. Both refuse only a negative distance or NaN.
 - A route that isn't empty is sampled at its start, at whole multiples of the spacing in turn, and at its end. Any positive, finite spacing is accepted if it gives at most 1e14 steps.
-- `first_hit` gives the earliest meeting of any piece with any circle, and of two at the same distance, the circle that's listed first. The start and each leg's end count too, and the distance is never beyond the route's length. `is_clear_of` is true just when there's no such meeting. Both refuse only circles that are out of range. This takes as given where one piece meets one circle.
+- `first_hit` gives the earliest meeting of any piece with any circle, and of two at the same distance, the circle that's listed first. The start and each leg's end count too, and the distance is never beyond the route's length. `is_clear_of` is true just when there's no such meeting. Both refuse only circles that are out of range. This takes as given where one piece, or the start or a leg's end, meets one circle.
 - The allowances for rounding are worked out by the formulas above. A pose is too coarse when its allowance is over 1e-3 of the radius, where that of its heading is added in.
 
 Only tested:
