@@ -109,6 +109,23 @@ test "a circle that's really needed is kept" {
   expect_drivable(route)
 }
 
+test "a boat on a chart that plans again at every step is never sent round a circle" {
+  start = at(5000070.592647185, 4999909.854163811, -1.307285742015318)
+  end = at(5000008.009116418, 4999975.462720339, -2.259997565786587)
+  var route = shortest(start, end, 7.0)
+  while route.length() > 0.1 {
+    left = route.length() - 0.1
+    route = shortest(route.pose_at(0.1), end, 7.0)
+    expect route.length().is_near(left, 1e-6)
+  }
+}
+
+test "planning again on the last turn of a long route adds no circle" {
+  route = shortest(at(-1e8, 3e7, 0.0), at(0.0, 0.0, 2.0), 1.0)
+  rest = shortest(route.pose_at(route.length() - 1.0), route.end(), 1.0)
+  expect letters(rest) == "L" and rest.length().is_near(1.0, 1e-6)
+}
+
 test "a tiny first arc is kept when it aims a long run" {
   route = shortest(origin, at(1e6, 1e-4, 1e-10), 1.0)
   expect letters(route) == "LS"
