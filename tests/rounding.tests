@@ -109,6 +109,60 @@ test "a circle that's really needed is kept" {
   expect_drivable(route)
 }
 
+// Sets out afresh from partway along each piece, ten times in a row. The rest of a shortest route
+// is the shortest way on.
+fn expect_same_way_on(whole: Route) {
+  allowed = 1e-6 * whole.radius + 4.0 * tolerance(whole.start, whole.end(), whole.radius)
+  var covered = 0.0
+  for piece in whole.pieces() {
+    // A distance along a long route is too coarse to pick out a point on a sliver.
+    if piece.length > 0.01 * whole.radius {
+      var route = copy whole, step = covered + 0.3 * piece.length
+      for _ in 0..10 {
+        left = route.length() - step
+        route = shortest(route.pose_at(step), whole.end(), whole.radius)
+        expect route.length().is_near(left, allowed)
+        step = 0.05 * piece.length
+      }
+    }
+
+    covered += piece.length
+  }
+}
+
+test "planning again adds no circle, however far away the route began" (seed: u32) {
+  var rng = random.new(seed)
+  for scene in scenes {
+    for radii in [4.0, 1e4, 1e7, 1e10] {
+      end = random_pose(edit rng, scene.reach)
+      away = random_pose(edit rng, radii * scene.radius)
+      start = at(end.x + away.x, end.y + away.y, away.heading)
+      expect_same_way_on(shortest(start, end, scene.radius))
+    }
+  }
+}
+
+test "on the last turn, the allowance is still there for planning again" (seed: u32) {
+  var rng = random.new(seed)
+  for scene in scenes {
+    for word in ["SL", "SR", "LR", "RL"] {
+      start = random_pose(edit rng, scene.reach)
+      lengths = [between(edit rng, 0.5, 1.5), between(edit rng, 0.5, 1.5)]
+      exact = end_of(start, word, lengths, scene.radius)
+
+      // The end is out of place by most of the allowance, as when rounding has built up.
+      allowed = tolerance(start, exact, scene.radius)
+      moved = drive(Pose { ..exact, heading: between(edit rng, -pi, pi) }, 0.0, 0.8 * allowed)
+      route = shortest(start, Pose { ..moved, heading: exact.heading }, scene.radius)
+
+      left = between(edit rng, 0.0, 0.4)
+      pose = route.pose_at(route.length() - left * scene.radius)
+      reached = end_of(pose, word[1..], [left], scene.radius)
+      expect reached.position().distance_to(route.end().position()) <= 0.1 * allowed
+    }
+  }
+}
+
 test "a boat on a chart that plans again at every step is never sent round a circle" {
   start = at(5000070.592647185, 4999909.854163811, -1.307285742015318)
   end = at(5000008.009116418, 4999975.462720339, -2.259997565786587)
