@@ -49,6 +49,8 @@ demo/main.stet draws a boat's route. Build it with `stet build demo/main.stet -o
 ## Rounding and limits
 A target that's a hair inside the turning circle takes a whole extra loop, so differences that could be rounding are ignored. The allowance is 1e-9 of the radius plus 1e-14 of the largest coordinate, and for headings, 1e-9 radians plus 1e-14 of the larger heading. Poses that are that near count as identical, lengths that near are tied, and a route that near an obstacle touches it. For an obstacle, the coordinates are those of its center and of the piece's start. Following a leg's pieces by their lengths can miss its end by a few times that.
 
+You can plan again from a pose on a route, and get the rest of that route. But a pose that's at the very edge of the allowance can still take a loop, and rounding can build up that far if you plan again thousands of times in one turn, a million radii or so from the origin. So can a pose in the last thousandth of a radius of a straight run that's a million radii long. Keep the origin near your vehicle, or keep following the route that you have. Poses that were rounded to F32 or to a few decimals are well outside the allowance.
+
 Bad input fails with a `dubins.Problem`. That covers NaN, a coordinate beyond 1e100, a turning radius outside 1e-100 to 1e100, a negative distance, a spacing that isn't positive, and no waypoints or headings. It also covers a pose that's some 1e11 radii from the origin or radians from 0, where a turn would be lost in rounding.
 
 ## What's proved, and what's tested
@@ -68,7 +70,7 @@ Proved, for every call that returns:
 Only tested:
 - Each pattern's feasibility and lengths are right. They're compared with the textbook formulas, and with routes that were driven.
 - Driving the pieces really leads to the poses that they list, with no jump or kink, and so does following one part of the way.
-- Identical poses give an empty route, and rounding adds no circle and settles no tie between patterns.
+- Identical poses give an empty route, and rounding adds no circle and settles no tie between patterns. That includes planning again from a pose on a route.
 - Where one piece meets one circle, however small, and that a miss within the allowance is a touch. That's compared with a plain model of the nearest approach.
 - A route that's truncated at a hit still touches it, and a truncated route's pieces add up to its length, to within rounding.
 - Sampling stops at the right multiple, headings are wrapped correctly, and there are 32 by default.

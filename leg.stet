@@ -56,6 +56,16 @@ fn fitted_leg(fit: Fit, start: Pose, end: Pose, radius: F64) -> Leg {
 
   // The pieces reach the end to within rounding. The caller gets the very pose that they asked for.
   if edit pieces.last() is some(last) { last.end = end.normalized() }
+
+  // A last turn is placed by the end, and leaves that rounding to the piece before it. From a turn
+  // that's a hair out of place, the shortest way on to the end can be a whole circle longer.
+  final = pieces.size - 1
+  if final > 0 and pieces[final].shape is :arc(_) {
+    joint = advance(end.normalized(), pieces[final].shape, -pieces[final].length)
+    pieces[final - 1].end = joint
+    pieces[final].start = joint
+  }
+
   proof spelled_length(pieces, words[Int(fit.pattern)].bytes, fit.lengths, radius)
   Leg { start: start.normalized(), end: end.normalized(), pieces }
 }

@@ -24,7 +24,8 @@ pub fn Piece.center(self) -> Point? {
   }
 }
 
-// Returns the pose that's reached by following a shape for some distance.
+// Returns the pose that's reached by following a shape for some distance, backward if it's
+// negative.
 internal fn advance(start: Pose, shape: Shape, distance: F64) -> Pose {
   // Going along the chord keeps a short arc precise, where going by way of its center wouldn't.
   (chord, turned) = match shape {
