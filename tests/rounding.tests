@@ -186,6 +186,13 @@ test "a tiny first arc is kept when it aims a long run" {
   expect_drivable(route)
 }
 
+test "a heading of many turns doesn't make a long route jump to its end" {
+  end = at(1e8, 0.0, 1.0)
+  route = shortest(at(0.0, 0.0, 1e9), end, 1.0)
+  expect route.pose_at(route.length() - 2.0).position().distance_to(end.position()) <= 2.0
+  expect_drivable(route, 1e-4, 1e-4)
+}
+
 test "a tie goes the same way wherever it's set up" (seed: u32) {
   var rng = random.new(seed)
   for scene in scenes {
