@@ -186,6 +186,21 @@ test "a tiny first arc is kept when it aims a long run" {
   expect_drivable(route)
 }
 
+test "any route can be driven, whatever the size of its headings and its length" (seed: u32) {
+  var rng = random.new(seed)
+  for scene in scenes {
+    poses = List.filled_by(2, _ => {
+      pose = random_pose(edit rng, scene.radius * 10.0.pow(between(edit rng, 0.0, 10.0)))
+      Pose { ..pose, heading: pose.heading * 10.0.pow(between(edit rng, 0.0, 10.0)) }
+    })
+
+    (start, end) = (poses[0], poses[1])
+    of_headings = 1e-14 * max(start.heading.abs(), end.heading.abs())
+    allowed = tolerance(start, end, scene.radius) + of_headings * scene.radius
+    expect_drivable(shortest(start, end, scene.radius), 4.0 * allowed, 2.0 * (1e-9 + of_headings))
+  }
+}
+
 test "a heading of many turns doesn't make a long route jump to its end" {
   end = at(1e8, 0.0, 1.0)
   route = shortest(at(0.0, 0.0, 1e9), end, 1.0)
