@@ -31,8 +31,10 @@ internal data Fit { pattern: Pattern, lengths: Lengths }
 internal type Target { position: Point, heading: F64, facing: Point, slack: Slack }
 
 internal fn Target.new(start: Pose, end: Pose, radius: F64, slack: Slack) -> Target {
-  seen = start.view_of(end.position())
-  heading = end.heading - start.heading
+  // Wrapping rounds a heading, and a long run magnifies that. So aim from the one that's driven.
+  (from, to) = (start.normalized(), end.normalized())
+  seen = from.view_of(to.position())
+  heading = to.heading - from.heading
   Target {
     position: Point { x: seen.x / radius, y: seen.y / radius },
     heading,
