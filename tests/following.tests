@@ -30,6 +30,11 @@ test "the end is sampled once when the spacing divides the length" {
   }
 }
 
+test "the end is sampled once when the length is rounded up by its coordinates" {
+  route = shortest(at(511.2, 0.0, 0.0), at(513.2, 0.0, 0.0), 1.0)
+  expect route.sample(1.0).map(pose => pose.x) == [511.2, 512.2, 513.2]
+}
+
 test "a sample that's only just short of the end is kept" {
   end = 2.0 + 1e-12
   route = shortest(origin, at(end, 0.0, 0.0), 1.0)
