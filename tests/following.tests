@@ -2,7 +2,8 @@ import dubins { Route, shortest }
 import math { pi }
 import random
 import ../helpers {
-  angle_between, at, between, expect_drivable, is_close, letters, origin, random_route,
+  angle_between, at, between, drive, expect_drivable, is_close, letters, origin, random_pose,
+  random_route,
 }
 
 // A quarter turn left, 6 straight up, and a quarter turn right.
@@ -28,6 +29,23 @@ test "the end is sampled once when the spacing divides the length" {
   for steps in 1..200 {
     expect route.sample(route.length() / F64(steps)).size == steps + 1
   }
+}
+
+test "a line or an arc of some whole steps has just those, wherever it is" (seed: u32) {
+  var rng = random.new(seed)
+  for reach in [0.0, 1e3, 5e6, 1e9] {
+    (start, radius) = (random_pose(edit rng, reach), 10.0.pow(between(edit rng, 1.0, 4.0)))
+    (steps, spacing) = (1 + rng.below(20), between(edit rng, 0.1, 1.0))
+    for turn in [0.0, 1.0, -1.0] {
+      route = shortest(start, drive(start, turn / radius, F64(steps) * spacing), radius)
+      expect route.sample(spacing).size == steps + 1
+    }
+  }
+}
+
+test "a spacing that's finer than rounding still leaves no gap before the end" {
+  route = shortest(at(1e10, 0.0, 0.0), at(1e10 + 0.125, 0.0, 0.0), 1.0)
+  expect route.sample(0.125 / 8192.0).size == 8193
 }
 
 test "the end is sampled once when the length is rounded up by its coordinates" {
