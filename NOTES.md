@@ -25,4 +25,6 @@
   another loses to it, even if their totals then round to the same number.
 - Of two obstacles that are reached at the same distance, the one that's listed first is reported.
 - A route that's truncated at a hit ends on the obstacle's edge, so it still touches it.
+- Sampling leaves out the last multiple of the spacing if it's the end but for rounding. That's within
+  1e-14 of the largest of the length, the radius and the end's coordinates, and half a spacing at most.
 - Only memory limits the number of samples and of headings.

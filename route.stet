@@ -7,6 +7,7 @@ import ./leg { Leg, cost, length_of, shortest_leg }
 import ./obstacles { Circle, Hit, Place, entry, first_hit_on, is_no_later, is_on }
 import ./piece { Piece }
 import ./pose { Pose }
+import ./slack { rounding_of_length }
 
 // `milestones` has the distance from the route's start to the end of each leg.
 pub type Route {
@@ -127,9 +128,13 @@ pub fn Route.sample(self, spacing: F64) -> List<Pose> fails Problem {
 
   if not (spacing > 0.0 and spacing.is_finite()) { fail :bad_spacing }
 
+  steps = @length() / spacing
+  var count = steps.ceil().to_int(0, most_list_items - 1) else fail :too_many_samples
+
   // Where the spacing divides the length, rounding mustn't make the end appear twice.
-  steps = @length() / spacing * (1.0 - 1e-14)
-  count = steps.ceil().to_int(0, most_list_items - 1) else fail :too_many_samples
+  last_step = @length() - F64(count - 1) * spacing
+  rounding = rounding_of_length(@length(), @end().position(), @radius)
+  if last_step <= min(rounding, spacing / 2.0) { count -= 1 }
 
   // Only an empty route does without its start, however wide the spacing.
   var poses: List<Pose> = if @is_empty() { [] } else { [@start] }

@@ -54,6 +54,11 @@ internal fn slack_near(a: Point, b: Point, radius: F64) -> F64 {
   base * radius + per_magnitude * max(magnitude(a), magnitude(b))
 }
 
+// Returns how far out a route's length can be, just from how its numbers are stored.
+internal fn rounding_of_length(length: F64, end: Point, radius: F64) -> F64 {
+  per_magnitude * max(max(length, radius), magnitude(end))
+}
+
 fn magnitude(point: Point) -> F64 { max(point.x.abs(), point.y.abs()) }
 
 spec fn largest_coordinate(a: Point, b: Point) -> F64 {
