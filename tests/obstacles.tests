@@ -60,6 +60,12 @@ test "far from the origin, so is a miss of less than 1e-14 of the coordinates" {
   }
 }
 
+test "a long run touches what's a hair beyond its end, as it does what's a hair beside it" {
+  route = shortest(at(-1e10, 0.0, 0.0), origin, 1.0)
+  expect not route.is_clear_of([circle(-1.0, 5e-5, 0.0)])
+  expect not route.is_clear_of([circle(5e-5, 0.0, 0.0)])
+}
+
 test "where an arc meets a circle" {
   side = each(1.0, -1.0)
   half_turn = shortest(origin, at(0.0, 4.0 * side, pi), 2.0)
