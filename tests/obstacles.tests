@@ -200,6 +200,25 @@ test "a circle that just reaches the route is hit, and one that just doesn't is 
   }
 }
 
+test "a miss within a piece's allowance is a touch, on any side and at either end" (seed: u32) {
+  var rng = random.new(seed)
+  for far in [3.0, 1e6, 1e10] {
+    poses = [random_pose(edit rng, 3.0), random_pose(edit rng, far), random_pose(edit rng, 3.0)]
+    route = through(poses.map(p => Waypoint { x: p.x, y: p.y, heading: p.heading }), 1.0)
+    for piece in route.pieces() {
+      allowed = 1e-9 + 1e-14 * max(piece.start.x.abs(), piece.start.y.abs())
+      curvature = if piece.shape is :arc(turn) { turn.side.sign } else { 0.0 }
+      for share in [0.0, rng.float(), 1.0] {
+        spot = drive(piece.start, curvature, share * piece.length)
+        center = drive(Pose { ..spot, heading: between(edit rng, -pi, pi) }, 0.0, 0.7 * allowed)
+        obstacle = circle(center.x, center.y, 0.0)
+        hit = route.first_hit([obstacle]) else panic("it was missed")
+        expect not route.truncated(hit.distance).is_clear_of([obstacle])
+      }
+    }
+  }
+}
+
 test "an obstacle on the route is found, however small and wherever it is" (seed: u32) {
   var rng = random.new(seed)
   leg = random_route(edit rng).legs[0]
