@@ -3,7 +3,7 @@
 
 import math { tau }
 import ./patterns { Length }
-import ./piece { Piece, Turn }
+import ./piece { Piece, Turn, advance }
 import ./pose { Point }
 import ./slack { slack_near }
 
@@ -113,7 +113,11 @@ internal fn entry(piece: Piece, circle: Circle, turning_radius: F64) -> Length? 
     :arc(turn) => try arc_entry(turn, seen, reach)
   }
 
-  if distance <= piece.length { distance } else { none }
+  if distance <= piece.length { return distance }
+
+  // The piece stops short, but that could be rounding too.
+  end = advance(piece.start, piece.shape, piece.length).position()
+  if end.distance_to(circle.center) <= reach { piece.length } else { none }
 }
 
 // These two start at the origin, facing along the x axis and outside the circle, and go on forever.
