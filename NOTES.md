@@ -5,6 +5,14 @@
 - **Does touching an obstacle count as hitting it?** It does here, since that's the safer answer.
 - **Where does the evenly spaced set of headings begin?** At 0, along the x axis. So turning a list
   of waypoints about the origin can change the length of its route.
+- **Whose rounding must never add a circle?** Here it's that of F64s. Of poses on the turning circle
+  that are rounded to F32, about two in three take a loop, and README.md lists two rarer ways to get
+  one. An option for a wider allowance would cover them all, and let a route miss its end by more.
+- **Does the fixed order of ties apply to headings too?** Only to exact ties. Moving all the waypoints
+  by 0.1 changed the headings of 10 in 5,000 small grids, though not their lengths. Counting near
+  ties would give up "no other combination is shorter" in its last bits.
+- **Should too many samples or headings be refused?** There's no limit short of 2^48, so running out
+  of memory stops the caller's program. A limit would have to be an option that callers can raise.
 
 ## Rules that must always hold
 1. A route takes me from my start to my end, facing the way I asked, with no jump or kink.
@@ -24,7 +32,8 @@
   Those are compared at each waypoint, so a combination that's a last bit longer where it rejoins
   another loses to it, even if their totals then round to the same number.
 - Of two obstacles that are reached at the same distance, the one that's listed first is reported.
-- A route that's truncated at a hit ends on the obstacle's edge, so it still touches it.
+- A route that's truncated at a hit ends on the obstacle's edge, or at once if it starts inside, so
+  it still touches it.
 - Sampling leaves out the last multiple of the spacing if it's the end but for rounding. That's within
   1e-14 of the largest of the length, the radius and the end's coordinates, and half a spacing at most.
 - Only memory limits the number of samples and of headings.

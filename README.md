@@ -22,8 +22,8 @@ fn main() {
 
   // Follow it as far as the first rock.
   rocks = [Circle { center: Point { x: 10.0, y: 6.0 }, radius: 1.5 }]
-  clear = if tour.first_hit(rocks) is some(hit) { tour.truncated(hit.distance) } else { tour }
-  for pose in clear.sample(4.0) { Console.print("{pose.x.to_fixed(1)}, {pose.y.to_fixed(1)}") }
+  driven = if tour.first_hit(rocks) is some(hit) { tour.truncated(hit.distance) } else { tour }
+  for pose in driven.sample(4.0) { Console.print("{pose.x.to_fixed(1)}, {pose.y.to_fixed(1)}") }
 }
 ```
 
@@ -47,9 +47,12 @@ demo/main.stet draws a boat's route. Build it with `stet build demo/main.stet -o
 `through` takes time in proportion to the waypoints, and to the square of `heading_count`. With 32 headings, 10,000 waypoints took about 5 seconds.
 
 ## Rounding and limits
-A target that's a hair inside the turning circle takes a whole extra loop, so differences that could be rounding are ignored. The allowance is 1e-9 of the radius plus 1e-14 of the largest coordinate, and for headings, 1e-9 radians plus 1e-14 of the larger heading. Poses that are that near count as identical, lengths that near are tied, and a route that near an obstacle touches it. For an obstacle, the coordinates are those of its center and of the piece's start. Following a leg's pieces by their lengths can miss its end by a few times that.
+A target that's a hair inside the turning circle takes a whole extra loop, so differences that could be rounding are ignored. The allowance is 1e-9 of the radius plus 1e-14 of the largest coordinate, and for headings, 1e-9 radians plus 1e-14 of the larger heading. That last share of the radius is allowed in a leg's position and length too. Poses that are that near count as identical, lengths that near are tied, and a route that near an obstacle touches it. For an obstacle, the coordinates are those of its center and of the piece's start. Following a leg's pieces by their lengths can miss its end by a few times that.
 
-You can plan again from a pose on a route, and get the rest of that route. But a pose that's at the very edge of the allowance can still take a loop, and rounding can build up that far if you plan again thousands of times in one turn, a million radii or so from the origin. So can a pose in the last thousandth of a radius of a straight run that's a million radii long. Keep the origin near your vehicle, or keep following the route that you have. Poses that were rounded to F32 or to a few decimals are well outside the allowance.
+You can plan again from a pose on a route, and get the rest of that route. A difference that's over the allowance can still take a loop, and there are three ways to get one by accident:
+- Rounding poses to F32 or to a few decimals, as in a heading of 1.5708.
+- Planning again thousands of times in one turn, a million radii or so from the origin, where rounding builds up. Keep the origin near your vehicle, or keep following the route that you have.
+- Planning again in the last hundredth of a radius of a straight run that's millions of radii long.
 
 Bad input fails with a `dubins.Problem`. That covers NaN, a coordinate beyond 1e100, a turning radius outside 1e-100 to 1e100, a negative distance, a spacing that isn't positive, and no waypoints or headings. It also covers a pose that's some 1e11 radii from the origin or radians from 0, where a turn would be lost in rounding.
 
@@ -65,7 +68,7 @@ Proved, for every call that returns:
 - `pose_at` follows the piece that the distance falls in, by what's left of that distance. `truncated` keeps all that's before the cut, shortens that piece and drops the rest. Both refuse only a negative distance or NaN.
 - A route that isn't empty is sampled at its start, at whole multiples of the spacing in turn, and at its end. Any positive, finite spacing is accepted if it gives at most 1e14 steps.
 - `first_hit` gives the earliest meeting of any piece with any circle, and of two at the same distance, the circle that's listed first. The start and each leg's end count too, and the distance is never beyond the route's length. `is_clear_of` is true just when there's no such meeting. Both refuse only circles that are out of range. This takes as given where one piece, or the start or a leg's end, meets one circle.
-- The allowances for rounding are worked out by the formulas above. A pose is too coarse when its allowance is over 1e-3 of the radius, where that of its heading is added in.
+- The allowances for rounding are worked out by the formulas above. A pose is too coarse when its allowance is over 1e-3 of the radius.
 
 Only tested:
 - Each pattern's feasibility and lengths are right. They're compared with the textbook formulas, and with routes that were driven.
@@ -75,4 +78,4 @@ Only tested:
 - A route that's truncated at a hit still touches it, and a truncated route's pieces add up to its length, to within rounding.
 - Sampling stops at the right multiple, headings are wrapped correctly, and there are 32 by default.
 
-Checked on every call: no length or distance to an obstacle is negative or NaN, and some pattern is feasible. A failure there would be a bug in the package, and panics. That no call panics is only tested.
+Checked on every call: no length or distance to an obstacle is negative or NaN, and some pattern is feasible. A failure there would be a bug in the package, and panics. That no call panics is only tested. Asking for more samples or headings than fit in memory stops the program.
