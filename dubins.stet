@@ -14,6 +14,7 @@ import ./obstacles
 import ./piece
 import ./pose
 import ./route
+import ./slack { Limits }
 
 pub type Point = pose.Point
 pub type Pose = pose.Pose
@@ -29,12 +30,16 @@ pub type Hit = obstacles.Hit
 pub type Problem = input.Problem
 
 // Returns the shortest route from one pose to another, which has a single leg.
-pub fn shortest(start: Pose, end: Pose, radius: F64) -> Route fails Problem {
+pub fn shortest(start: Pose, end: Pose, radius: F64, tolerance: F64 = 0.0) -> Route fails Problem {
   claim succeeds
     == (input.is_good_radius(radius)
+      and input.is_good_tolerance(tolerance, radius)
       and input.is_good_pose(start, radius)
       and input.is_good_pose(end, radius))
-  claim if succeeds { result.radius == radius and result.legs.size == 1 }
+  claim if succeeds {
+    result.radius == radius and result.tolerance == tolerance and result.legs.size == 1
+  }
+
   claim if succeeds {
     identical(result.start, start.normalized()) and identical(result.end(), end.normalized())
   }
@@ -46,18 +51,25 @@ pub fn shortest(start: Pose, end: Pose, radius: F64) -> Route fails Problem {
   claim if succeeds { result.length() == leg.cost(start, end, radius) }
 
   input.check_radius(radius)
+  input.check_tolerance(tolerance, radius)
   input.check_pose(start, radius, :bad_start)
   input.check_pose(end, radius, :bad_end)
-  route.joining([start, end], radius)
+  route.joining([start, end], Limits { radius, tolerance })
 }
 
 // Returns the shortest route that visits the waypoints in order, with a leg between each pair.
 //
 // A waypoint with no heading gets one of `heading_count` that are evenly spaced, starting at 0. The
 // time that this takes grows with the number of waypoints, and with the square of `heading_count`.
-pub fn through(waypoints: [Waypoint], radius: F64, heading_count: Int = 32) -> Route fails Problem {
+pub fn through(
+  waypoints: [Waypoint],
+  radius: F64,
+  heading_count: Int = 32,
+  tolerance: F64 = 0.0,
+) -> Route fails Problem {
   claim succeeds
     == (input.is_good_radius(radius)
+      and input.is_good_tolerance(tolerance, radius)
       and 1 <= heading_count <= 1 << 48
       and waypoints.size > 0
       and every waypoint in waypoints {
@@ -67,7 +79,9 @@ pub fn through(waypoints: [Waypoint], radius: F64, heading_count: Int = 32) -> R
       })
 
   claim if succeeds {
-    result.radius == radius and result.legs.size == waypoints.size - 1
+    result.radius == radius
+      and result.tolerance == tolerance
+      and result.legs.size == waypoints.size - 1
   }
 
   claim if succeeds { headings.is_at(result.start, waypoints[0]) }
@@ -93,6 +107,7 @@ pub fn through(waypoints: [Waypoint], radius: F64, heading_count: Int = 32) -> R
   }
 
   input.check_radius(radius)
+  input.check_tolerance(tolerance, radius)
   if not (1 <= heading_count <= input.most_list_items) { fail :bad_heading_count }
   if waypoints.is_empty() { fail :no_waypoints }
 
@@ -106,7 +121,7 @@ pub fn through(waypoints: [Waypoint], radius: F64, heading_count: Int = 32) -> R
 
   // This step keeps the proof that each waypoint is visited quick.
   prove every stop, chosen in picked { headings.is_at(chosen.normalized(), waypoints[stop]) }
-  joined = route.joining(picked, radius)
+  joined = route.joining(picked, Limits { radius, tolerance })
   prove identical(choices, headings.allowed(waypoints, heading_count))
   proof has_length_of_picks(joined, choices, picks, choices.size - 1)
   joined

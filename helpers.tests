@@ -4,6 +4,7 @@ import math { tau }
 import random
 import ./pose { Pose }
 import ./route { Route, joining }
+import ./slack { Limits }
 
 pub const origin = Pose { x: 0.0, y: 0.0, heading: 0.0 }
 
@@ -80,5 +81,5 @@ pub fn expect_drivable(route: Route, distance: F64 = 1e-9, angle: F64 = 1e-9) {
 // Returns a route of one to four legs, within about 10 of the origin.
 pub fn random_route(edit rng: random.Rng) -> Route {
   poses = List.filled_by(2 + rng.below(4), _ => random_pose(edit rng, 5.0))
-  joining(poses, between(edit rng, 0.3, 3.0))
+  joining(poses, Limits { radius: between(edit rng, 0.3, 3.0) })
 }

@@ -8,6 +8,9 @@ import ./slack { is_too_coarse }
 const largest = 1e100
 const smallest_radius = 1e-100
 
+// A hundredth and a few last bits, since 0.7 / 100.0 rounds to less than the 0.007 that's typed in.
+const most_tolerance_in_radii = 0.010_000_000_000_000_01
+
 internal const most_list_items = 1 << 48
 
 pub type Problem =
@@ -22,6 +25,7 @@ pub type Problem =
   | bad_spacing
   | too_many_samples
   | bad_obstacle(Size)
+  | bad_tolerance
 
 pub Problem is Shown {
   fn text(self) -> Text {
@@ -37,6 +41,7 @@ pub Problem is Shown {
       :bad_spacing => "the spacing of samples has to be finite and more than 0"
       :too_many_samples => "the samples are too close together to fit in a list"
       :bad_obstacle(index) => "obstacle {index} has a negative radius, or {out_of_range}"
+      :bad_tolerance => "the tolerance has to be from 0 to a hundredth of the turning radius"
     }
   }
 }
@@ -45,6 +50,10 @@ const out_of_range: Text = "has a number that's NaN or beyond {largest}"
 
 internal fn check_radius(radius: F64) {
   if not (smallest_radius <= radius <= largest) { fail Problem.bad_radius }
+}
+
+internal fn check_tolerance(tolerance: F64, radius: F64) {
+  if not (0.0 <= tolerance <= most_tolerance_in_radii * radius) { fail Problem.bad_tolerance }
 }
 
 // `if_bad` says which of the caller's poses this is.
@@ -70,6 +79,10 @@ fn is_usable(number: F64) -> Bool { number.abs() <= largest }
 // What the README says is accepted, for the claims to use.
 
 internal spec fn is_good_radius(radius: F64) -> Bool { 1e-100 <= radius <= 1e100 }
+
+internal spec fn is_good_tolerance(tolerance: F64, radius: F64) -> Bool {
+  0.0 <= tolerance <= 0.010_000_000_000_000_01 * radius
+}
 
 internal spec fn is_good_circle(circle: Circle) -> Bool {
   circle.center.x.abs() <= 1e100

@@ -7,11 +7,12 @@ import ./leg { Leg, cost, length_of, shortest_leg }
 import ./obstacles { Circle, Hit, Place, entry, first_hit_on, is_no_later, is_on }
 import ./piece { Piece }
 import ./pose { Pose }
-import ./slack { rounding_of_length }
+import ./slack { Limits, rounding_of_length }
 
 // `milestones` has the distance from the route's start to the end of each leg.
 pub type Route {
   pub readonly radius: F64,
+  pub readonly tolerance: F64,
   pub readonly start: Pose,
   pub readonly legs: List<Leg>,
   pub readonly milestones: List<F64>,
@@ -44,16 +45,19 @@ internal spec fn adds_up(legs: [Leg], milestones: [F64], count: Int) -> Bool {
 }
 
 // Joins each pose to the next by the shortest leg.
-internal fn joining(poses: [Pose], radius: F64) -> Route {
+internal fn joining(poses: [Pose], limits: Limits) -> Route {
   require poses.size > 0
 
-  claim identical(result.radius, radius) and identical(result.start, poses[0].normalized())
+  claim identical(result.limits(), limits) and identical(result.start, poses[0].normalized())
   claim result.legs.size == poses.size - 1
   claim every i, leg in result.legs { identical(leg.end, poses[i + 1].normalized()) }
-  claim every i, leg in result.legs { identical(leg, shortest_leg(poses[i], poses[i + 1], radius)) }
-  claim every i, leg in result.legs { leg.is_shortest(poses[i], poses[i + 1], radius) }
-  claim if 0.0 < radius < F64.infinity() {
-    every i, leg in result.legs { leg.length() == cost(poses[i], poses[i + 1], radius) }
+  claim every i, leg in result.legs {
+    identical(leg, shortest_leg(poses[i], poses[i + 1], limits.radius))
+  }
+
+  claim every i, leg in result.legs { leg.is_shortest(poses[i], poses[i + 1], limits.radius) }
+  claim if 0.0 < limits.radius < F64.infinity() {
+    every i, leg in result.legs { leg.length() == cost(poses[i], poses[i + 1], limits.radius) }
   }
 
   claim adds_up(result.legs, result.milestones, result.legs.size)
@@ -65,14 +69,17 @@ internal fn joining(poses: [Pose], radius: F64) -> Route {
     invariant adds_up(legs, milestones, i)
     invariant every j in 0..i { 0.0 <= milestone_before(milestones, j) <= milestones[j] }
 
-    leg = shortest_leg(poses[i], poses[i + 1], radius)
+    leg = shortest_leg(poses[i], poses[i + 1], limits.radius)
     covered += leg.length()
     milestones.push(covered)
     legs.push(leg)
   }
 
-  Route { radius, start: poses[0].normalized(), legs, milestones }
+  Limits { radius, tolerance } = limits
+  Route { radius, tolerance, start: poses[0].normalized(), legs, milestones }
 }
+
+internal fn Route.limits(self) -> Limits { Limits { radius: @radius, tolerance: @tolerance } }
 
 pub fn Route.length(self) -> F64 {
   claim result == milestone_before(@milestones, @legs.size)
@@ -149,7 +156,7 @@ pub fn Route.truncated(self, distance: F64) -> Route fails Problem {
   claim succeeds == (distance >= 0.0)
   claim if succeeds { result.length() == min(distance, @length()) }
   claim if succeeds {
-    identical(result.start, @start) and identical(result.radius, @radius)
+    identical(result.start, @start) and identical(result.limits(), @limits())
   }
 
   // The legs before the cut are kept, the one that it's in is shortened, and the rest are gone.
@@ -170,7 +177,7 @@ pub fn Route.truncated(self, distance: F64) -> Route fails Problem {
     milestones.push(distance)
   }
 
-  Route { radius: @radius, start: @start, legs, milestones }
+  Route { radius: @radius, tolerance: @tolerance, start: @start, legs, milestones }
 }
 
 // Returns where the route first touches an obstacle. Of two that it reaches together, that's the

@@ -15,6 +15,10 @@ const per_magnitude = 1e-14
 // With more slack than this, a turn could no longer be told from rounding.
 const most = 1e-3
 
+// What a route is planned with: the turning radius, and how far out the caller's poses may be. Both
+// are in the caller's units.
+internal data Limits { radius: F64, tolerance: F64 = 0.0 }
+
 // `distance` is in turning radii, and `angle` is in radians.
 internal data Slack { distance: F64, angle: F64 }
 
