@@ -24,6 +24,12 @@ pub fn between(edit rng: random.Rng, low: F64, high: F64) -> F64 {
   low + (high - low) * rng.float()
 }
 
+// Returns a pose that's some distance away in any direction, with the same heading.
+pub fn displaced(edit rng: random.Rng, pose: Pose, distance: F64) -> Pose {
+  moved = drive(Pose { ..pose, heading: between(edit rng, 0.0, tau) }, 0.0, distance)
+  Pose { ..moved, heading: pose.heading }
+}
+
 pub fn random_pose(edit rng: random.Rng, reach: F64) -> Pose {
   at(
     between(edit rng, -reach, reach),

@@ -5,7 +5,7 @@ import math { tau }
 import ./patterns { Length }
 import ./piece { Piece, Turn, advance }
 import ./pose { Point }
-import ./slack { slack_near }
+import ./slack { Limits, slack_near }
 
 // The circle's inside and its edge both count. A radius of 0 makes it a point.
 pub data Circle { center: Point, radius: F64 }
@@ -36,21 +36,21 @@ internal fn first_hit_on(
   piece: Piece,
   place: Place,
   obstacles: [Circle],
-  turning_radius: F64,
+  limits: Limits,
   so_far: Hit?,
 ) -> Hit? {
   proved require if so_far is some(hit) { hit.distance >= 0.0 }
 
   claim if result is some(hit) { hit.distance >= 0.0 }
-  claim is_no_later(result, piece, place, obstacles, turning_radius)
+  claim is_no_later(result, piece, place, obstacles, limits)
   claim if so_far is some(hit) { is_by(result, hit.distance, hit.obstacle) }
-  claim identical(result, so_far) or is_on(result, piece, place, obstacles, turning_radius)
+  claim identical(result, so_far) or is_on(result, piece, place, obstacles, limits)
 
   if so_far is some(hit) and hit.distance < min(place.from + place.covered, place.to) { return hit }
 
   var first = so_far
   for obstacle, circle in obstacles {
-    into_piece = entry(piece, circle, turning_radius) else continue
+    into_piece = entry(piece, circle, limits) else continue
     distance = place.distance_at(into_piece)
     if first is some(hit) and (hit.distance, hit.obstacle) <= (distance, obstacle) { continue }
     first = Hit { distance, obstacle }
@@ -71,10 +71,10 @@ internal spec fn is_no_later(
   piece: Piece,
   place: Place,
   obstacles: [Circle],
-  radius: F64,
+  limits: Limits,
 ) -> Bool {
   every obstacle, circle in obstacles {
-    if entry(piece, circle, radius) is some(into) {
+    if entry(piece, circle, limits) is some(into) {
       is_by(first, place.distance_at(into), obstacle)
     }
   }
@@ -86,19 +86,19 @@ internal spec fn is_on(
   piece: Piece,
   place: Place,
   obstacles: [Circle],
-  radius: F64,
+  limits: Limits,
 ) -> Bool {
   first is some(hit)
     and hit.obstacle < obstacles.size
-    and entry(piece, obstacles[hit.obstacle], radius) is some(into)
+    and entry(piece, obstacles[hit.obstacle], limits) is some(into)
     and hit.distance == place.distance_at(into)
 }
 
-// Returns how far along a piece it first touches a circle. A miss that could be due to rounding
-// counts as a touch.
-internal fn entry(piece: Piece, circle: Circle, turning_radius: F64) -> Length? {
+// Returns how far along a piece it first touches a circle. A miss that's within the tolerance, or
+// could be due to rounding, counts as a touch.
+internal fn entry(piece: Piece, circle: Circle, limits: Limits) -> Length? {
   start = piece.start.position()
-  reach = circle.radius + slack_near(start, circle.center, turning_radius)
+  reach = circle.radius + slack_near(start, circle.center, limits.radius) + limits.tolerance
 
   // Most obstacles are too far away to be worth any trigonometry.
   farthest = piece.length + reach

@@ -193,7 +193,7 @@ pub fn Route.first_hit(self, circles: [Circle]) -> Hit? fails Problem {
   check_obstacles(circles)
 
   // The start and each leg's end are checked too, since a route or a leg may have no pieces.
-  var first = first_hit_on(standing_at(@start), place_of_pose(0.0), circles, @radius, none)
+  var first = first_hit_on(standing_at(@start), place_of_pose(0.0), circles, @limits(), none)
   for index, leg in @legs {
     invariant @has_none_before(first, circles, index)
     invariant first is none or @has_hit(first, circles)
@@ -209,16 +209,16 @@ pub fn Route.first_hit(self, circles: [Circle]) -> Hit? fails Problem {
       invariant identical(covered, length_of(leg.pieces, at))
       invariant @has_none_before(first, circles, index)
       invariant every j in 0..at {
-        is_no_later(first, leg.pieces[j], @place_of(index, j), circles, @radius)
+        is_no_later(first, leg.pieces[j], @place_of(index, j), circles, @limits())
       }
 
       invariant first is none or @has_hit(first, circles)
 
-      first = first_hit_on(piece, Place { from, to, covered }, circles, @radius, first)
+      first = first_hit_on(piece, Place { from, to, covered }, circles, @limits(), first)
       covered += piece.length
     }
 
-    first = first_hit_on(standing_at(leg.end), place_of_pose(to), circles, @radius, first)
+    first = first_hit_on(standing_at(leg.end), place_of_pose(to), circles, @limits(), first)
   }
 
   first
@@ -226,20 +226,26 @@ pub fn Route.first_hit(self, circles: [Circle]) -> Hit? fails Problem {
 
 // Whether nothing is met before this hit, or at all if it's none, as far as the end of some legs.
 spec fn Route.has_none_before(self, first: Hit?, circles: [Circle], leg_count: Int) -> Bool {
-  is_no_later(first, standing_at(@start), place_of_pose(0.0), circles, @radius)
+  is_no_later(first, standing_at(@start), place_of_pose(0.0), circles, @limits())
     and every i in 0..min(leg_count, @legs.size) {
-      is_no_later(first, standing_at(@legs[i].end), place_of_pose(@milestones[i]), circles, @radius)
+      is_no_later(
+        first,
+        standing_at(@legs[i].end),
+        place_of_pose(@milestones[i]),
+        circles,
+        @limits(),
+      )
         and every j, piece in @legs[i].pieces {
-          is_no_later(first, piece, @place_of(i, j), circles, @radius)
+          is_no_later(first, piece, @place_of(i, j), circles, @limits())
         }
     }
 }
 
 // Whether a hit is at the start, on a piece or at a leg's end.
 spec fn Route.has_hit(self, first: Hit?, circles: [Circle]) -> Bool {
-  is_on(first, standing_at(@start), place_of_pose(0.0), circles, @radius) or any i, leg in @legs {
-    is_on(first, standing_at(leg.end), place_of_pose(@milestones[i]), circles, @radius)
-      or any j, piece in leg.pieces { is_on(first, piece, @place_of(i, j), circles, @radius) }
+  is_on(first, standing_at(@start), place_of_pose(0.0), circles, @limits()) or any i, leg in @legs {
+    is_on(first, standing_at(leg.end), place_of_pose(@milestones[i]), circles, @limits())
+      or any j, piece in leg.pieces { is_on(first, piece, @place_of(i, j), circles, @limits()) }
   }
 }
 
@@ -257,9 +263,9 @@ pub fn Route.is_clear_of(self, circles: [Circle]) -> Bool fails Problem {
   claim succeeds == circles.all(circle => is_good_circle(circle))
   claim if succeeds {
     result == every circle in circles {
-      entry(standing_at(@start), circle, @radius) is none and every leg in @legs {
-        entry(standing_at(leg.end), circle, @radius) is none
-          and every piece in leg.pieces { entry(piece, circle, @radius) is none }
+      entry(standing_at(@start), circle, @limits()) is none and every leg in @legs {
+        entry(standing_at(leg.end), circle, @limits()) is none
+          and every piece in leg.pieces { entry(piece, circle, @limits()) is none }
       }
     }
   }

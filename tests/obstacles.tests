@@ -1,7 +1,7 @@
 import dubins { Circle, Hit, Piece, Point, Pose, Route, Waypoint, shortest, through }
 import math { pi, tau }
 import random
-import ../helpers { at, between, drive, letters, origin, random_pose, random_route }
+import ../helpers { at, between, displaced, drive, letters, origin, random_pose, random_route }
 
 fn circle(x: F64, y: F64, radius: F64) -> Circle { Circle { center: Point { x, y }, radius } }
 
@@ -214,6 +214,43 @@ test "a miss within a piece's allowance is a touch, on any side and at either en
         obstacle = circle(center.x, center.y, 0.0)
         hit = route.first_hit([obstacle]) else panic("it was missed")
         expect not route.truncated(hit.distance).is_clear_of([obstacle])
+      }
+    }
+  }
+}
+
+test "passing within the tolerance is a touch, also once the route is truncated" {
+  (near, far) = (circle(5.0, 1.0005, 1.0), circle(5.0, 1.002, 1.0))
+  whole = shortest(origin, at(10.0, 0.0, 0.0), 1.0, 0.001)
+  route = each(whole, whole.truncated(8.0))
+  expect route.first_hit([near]) == Hit { distance: 5.0, obstacle: 0 }
+  expect route.is_clear_of([far]) and line().is_clear_of([near, far])
+}
+
+test "a route that goes nowhere touches what's within its tolerance" {
+  route = through([Waypoint { x: 0.0, y: 0.0 }], 1.0, tolerance: 0.001)
+  obstacles = [circle(0.0, 0.0011, 0.0), circle(0.0, 0.0009, 0.0)]
+  expect route.first_hit(obstacles) == Hit { distance: 0.0, obstacle: 1 }
+}
+
+test "a miss by just under the tolerance is a touch, and one by just over is clear" (seed: u32) {
+  var rng = random.new(seed)
+  for radius in [1e-90, 1e-3, 1.0, 1e90] {
+    tolerance = radius * 10.0.pow(between(edit rng, -6.0, -2.0))
+    (start, end) = (random_pose(edit rng, 4.0 * radius), random_pose(edit rng, 4.0 * radius))
+    route = shortest(start, end, radius, tolerance)
+    for reach in [3.0 * tolerance, radius, 6.0 * radius] {
+      spot = route.pose_at(between(edit rng, 0.0, 1.2) * route.length())
+      center = displaced(edit rng, spot, reach).position()
+      nearest =
+        route.pieces().map(piece => nearest_approach(piece, center)).min() else panic("no pieces")
+      near = Circle { center, radius: max(nearest - 0.99 * tolerance, 0.0) }
+      hit = route.first_hit([near]) else panic("it was missed")
+      expect not route.truncated(hit.distance).is_clear_of([near])
+
+      smaller = nearest - 1.01 * tolerance
+      if smaller >= 0.0 {
+        expect route.is_clear_of([Circle { center, radius: smaller }])
       }
     }
   }
