@@ -1,4 +1,5 @@
-import dubins { Problem, Waypoint, shortest, through }
+import dubins { Pose, Problem, Waypoint, shortest, through }
+import math { pi }
 import ../helpers { at, origin }
 
 const here = Waypoint { x: 0.0, y: 0.0 }
@@ -32,3 +33,54 @@ test "a tolerance doesn't change which poses are too coarse" {
 
 expect "{Problem.bad_tolerance}"
   == "the tolerance has to be from 0 to a hundredth of the turning radius"
+
+test "a quarter turn that's typed in takes no circle" {
+  end = at(1.0, 1.0, 1.5708)
+  expect shortest(origin, end, 1.0).length().is_near(7.854, 0.0005)
+  expect shortest(origin, end, 1.0, 0.0) == shortest(origin, end, 1.0)
+
+  route = shortest(origin, end, 1.0, 0.001)
+  expect route.length().is_near(1.571, 0.003) and route.start == origin and route.end() == end
+}
+
+test "a whole turn that's typed in is no turn at all" {
+  expect shortest(origin, at(0.0, 0.0, 6.2832), 1.0, 0.001).is_empty()
+}
+
+test "waypoints on a quarter turn that are typed in take no circle" {
+  waypoints = [
+    Waypoint { x: 0.0, y: 0.0, heading: 0.0 },
+    Waypoint { x: 0.707, y: 0.293 },
+    Waypoint { x: 1.0, y: 1.0, heading: 1.5708 },
+  ]
+  expect through(waypoints, 1.0, 32).length().is_near(13.090, 0.0005)
+
+  route = through(waypoints, 1.0, 32, 0.002)
+  expect route.length().is_near(1.571, 0.012) and route.legs[0].end == at(0.707, 0.293, pi / 4.0)
+}
+
+fn in_32_bits(pose: Pose) -> Pose {
+  at(F64(F32(pose.x)), F64(F32(pose.y)), F64(F32(pose.heading)))
+}
+
+// Returns what's left of a fish's route before each step, and at the end.
+fn fish_lengths(tolerance: F64) -> List<F64> {
+  end = at(4.0, 10.0, 0.0)
+  var route = shortest(origin, end, 2.0, tolerance), lengths: List<F64> = [route.length()]
+  while route.length() > 0.1 and lengths.size < 200 {
+    route = shortest(in_32_bits(route.pose_at(0.1)), end, 2.0, tolerance)
+    lengths.push(route.length())
+  }
+
+  lengths
+}
+
+test "a fish that's kept in 32 bits gets nearer at every step" {
+  exact = fish_lengths(0.0)
+  expect exact.find_where(left => left.is_near(2.98, 0.005)) is some(step)
+    and exact[step + 1].is_near(15.45, 0.005)
+
+  lengths = fish_lengths(0.002)
+  for i in 1..lengths.size { expect lengths[i] < lengths[i - 1] }
+  expect lengths.size == 1 + 122
+}
