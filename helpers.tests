@@ -64,6 +64,32 @@ pub fn drive(from: Pose, curvature: F64, distance: F64) -> Pose {
   )
 }
 
+// A place to work in: how far from the origin, and with what turning radius.
+pub data Scene { reach: F64, radius: F64 }
+
+pub const scenes = [
+  Scene { reach: 10.0, radius: 1.0 },
+  Scene { reach: 0.0, radius: 0.003 },
+  Scene { reach: 5e6, radius: 7.0 },  // Map coordinates in meters.
+  Scene { reach: 1.0, radius: 4e4 },
+]
+
+// Returns where a word such as "LSR" leads, given each piece's length in radii.
+pub fn end_of(start: Pose, word: Str, lengths: [F64], radius: F64) -> Pose {
+  var pose = start
+  for i, letter in word.bytes {
+    turn = match letter {
+      'L' => 1.0
+      'R' => -1.0
+      else => 0.0
+    }
+
+    pose = drive(pose, turn / radius, lengths[i] * radius)
+  }
+
+  pose
+}
+
 // Drives along a route by its shapes and lengths alone, and expects to pass each pose that it
 // lists.
 pub fn expect_drivable(route: Route, distance: F64 = 1e-9, angle: F64 = 1e-9) {

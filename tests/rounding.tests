@@ -1,37 +1,13 @@
 import dubins { Pose, Route, shortest }
 import math { pi, tau }
 import random
-import ../helpers { at, between, drive, expect_drivable, letters, origin, random_pose }
-
-// A place to work in: how far from the origin, and with what turning radius.
-data Scene { reach: F64, radius: F64 }
-
-const scenes = [
-  Scene { reach: 10.0, radius: 1.0 },
-  Scene { reach: 0.0, radius: 0.003 },
-  Scene { reach: 5e6, radius: 7.0 },  // Map coordinates in meters.
-  Scene { reach: 1.0, radius: 4e4 },
-]
-
-// The README's tolerance, written out again.
-fn tolerance(start: Pose, end: Pose, radius: F64) -> F64 {
-  1e-9 * radius + 1e-14 * max(max(start.x.abs(), start.y.abs()), max(end.x.abs(), end.y.abs()))
+import ../helpers {
+  at, between, drive, end_of, expect_drivable, letters, origin, random_pose, scenes,
 }
 
-// Returns where a word such as "LSR" leads, given each piece's length in radii.
-fn end_of(start: Pose, word: Str, lengths: [F64], radius: F64) -> Pose {
-  var pose = start
-  for i, letter in word.bytes {
-    turn = match letter {
-      'L' => 1.0
-      'R' => -1.0
-      else => 0.0
-    }
-
-    pose = drive(pose, turn / radius, lengths[i] * radius)
-  }
-
-  pose
+// The README's allowance, written out again.
+fn allowance(start: Pose, end: Pose, radius: F64) -> F64 {
+  1e-9 * radius + 1e-14 * max(max(start.x.abs(), start.y.abs()), max(end.x.abs(), end.y.abs()))
 }
 
 test "identical poses give an empty route, however the heading is written" (seed: u32) {
@@ -95,7 +71,7 @@ test "no route is longer than one that was driven there" (seed: u32) {
       if word[1] == 'S' and rng.chance(0.2) { lengths[1] *= 1e5 }
       end = end_of(start, word, lengths, scene.radius)
       route = shortest(start, end, scene.radius)
-      allowed = 4.0 * tolerance(start, end, scene.radius)
+      allowed = 4.0 * allowance(start, end, scene.radius)
       expect route.length() <= lengths.sum() * scene.radius + allowed + magnified_rounding(route)
       expect_drivable(route, allowed, 2e-9)
     }
@@ -112,7 +88,7 @@ test "a circle that's really needed is kept" {
 // Sets out afresh from partway along each piece, ten times in a row. The rest of a shortest route
 // is the shortest way on.
 fn expect_same_way_on(whole: Route) {
-  allowed = 1e-6 * whole.radius + 4.0 * tolerance(whole.start, whole.end(), whole.radius)
+  allowed = 1e-6 * whole.radius + 4.0 * allowance(whole.start, whole.end(), whole.radius)
   var covered = 0.0
   for piece in whole.pieces() {
     // A distance along a long route is too coarse to pick out a point on a sliver.
@@ -151,7 +127,7 @@ test "on the last turn, the allowance is still there for planning again" (seed: 
       exact = end_of(start, word, lengths, scene.radius)
 
       // The end is out of place by most of the allowance, as when rounding has built up.
-      allowed = tolerance(start, exact, scene.radius)
+      allowed = allowance(start, exact, scene.radius)
       moved = drive(Pose { ..exact, heading: between(edit rng, -pi, pi) }, 0.0, 0.8 * allowed)
       route = shortest(start, Pose { ..moved, heading: exact.heading }, scene.radius)
 
@@ -196,7 +172,7 @@ test "any route can be driven, whatever the size of its headings and its length"
 
     (start, end) = (poses[0], poses[1])
     of_headings = 1e-14 * max(start.heading.abs(), end.heading.abs())
-    allowed = tolerance(start, end, scene.radius) + of_headings * scene.radius
+    allowed = allowance(start, end, scene.radius) + of_headings * scene.radius
     expect_drivable(shortest(start, end, scene.radius), 4.0 * allowed, 2.0 * (1e-9 + of_headings))
   }
 }
