@@ -132,3 +132,14 @@ test "poses that are out by a tenth of the tolerance cost no circle" (seed: u32)
     }
   }
 }
+
+test "a boat on a chart that plans again every 2 mm is never sent round a circle" {
+  end = at(4999996.0, 5000014.0, 2.5)
+  var route = shortest(at(5e6, 5e6, 0.0), end, 7.0, 0.007)
+  expect route.length().is_near(35.346, 0.0005)
+  while route.length() > 0.002 {
+    next = shortest(route.pose_at(0.002), end, 7.0, 0.007)
+    expect next.length() < route.length() + 0.7
+    route = next
+  }
+}
