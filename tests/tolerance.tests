@@ -1,7 +1,7 @@
 import dubins { Pose, Problem, Waypoint, shortest, through }
 import math { pi }
 import random
-import ../helpers { Scene, at, between, end_of, origin, random_pose, scenes }
+import ../helpers { Scene, at, between, displaced, end_of, origin, random_pose, scenes }
 
 const here = Waypoint { x: 0.0, y: 0.0 }
 
@@ -141,5 +141,42 @@ test "a boat on a chart that plans again every 2 mm is never sent round a circle
     next = shortest(route.pose_at(0.002), end, 7.0, 0.007)
     expect next.length() < route.length() + 0.7
     route = next
+  }
+}
+
+test "planning again costs no circle while the errors add up to a tenth of the tolerance" (
+  seed: u32,
+) {
+  var rng = random.new(seed)
+  for scene in scenes {
+    trip = blurred_trip(edit rng, scene, 0.0)
+    var route = shortest(trip.start, trip.end, trip.radius, trip.tolerance)
+    for _ in 0..100 {
+      // Small steps give each plan the chance to add to what the last one missed by.
+      first = route.pieces().first() else break
+      step = if rng.chance(0.8) { trip.tolerance * rng.float() } else { first.length * rng.float() }
+      pose = blurred(edit rng, route.pose_at(step), trip.tolerance / 1000.0, trip.radius)
+      left = max(route.length() - step, 0.0)
+      route = shortest(pose, trip.end, trip.radius, trip.tolerance)
+      expect route.length() <= left + trip.radius / 10.0 + 3.0 * trip.tolerance
+    }
+  }
+}
+
+test "a route that uses all of its tolerance can still be planned again from anywhere on it" (
+  seed: u32,
+) {
+  var rng = random.new(seed)
+  for scene in scenes {
+    for _ in 0..10 {
+      trip = blurred_trip(edit rng, scene, 0.0)
+      end = displaced(edit rng, trip.end, between(edit rng, 0.5, 1.5) * trip.tolerance)
+      route = shortest(trip.start, end, trip.radius, trip.tolerance)
+      for _ in 0..5 {
+        step = rng.float() * route.length()
+        rest = shortest(route.pose_at(step), end, trip.radius, trip.tolerance)
+        expect rest.length() <= route.length() - step + trip.radius / 10.0 + 3.0 * trip.tolerance
+      }
+    }
   }
 }
