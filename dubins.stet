@@ -30,7 +30,11 @@ pub type Hit = obstacles.Hit
 pub type Problem = input.Problem
 
 // Returns the shortest route from one pose to another, which has a single leg.
+//
+// The tolerance is a distance, up to a hundredth of the radius. Poses that are out by a tenth of it
+// or less cost no circle, since the pieces may miss the end by that distance to save one.
 pub fn shortest(start: Pose, end: Pose, radius: F64, tolerance: F64 = 0.0) -> Route fails Problem {
+  spec limits = Limits { radius, tolerance }
   claim succeeds
     == (input.is_good_radius(radius)
       and input.is_good_tolerance(tolerance, radius)
@@ -44,11 +48,11 @@ pub fn shortest(start: Pose, end: Pose, radius: F64, tolerance: F64 = 0.0) -> Ro
     identical(result.start, start.normalized()) and identical(result.end(), end.normalized())
   }
 
-  claim if succeeds { result.legs[0].is_shortest(start, end, radius) }
+  claim if succeeds { result.legs[0].is_shortest(start, end, limits) }
   claim if succeeds { result.length() == result.legs[0].length() }
 
   // This is the length that `through` claims to have compared, for each leg that it could take.
-  claim if succeeds { result.length() == leg.cost(start, end, radius) }
+  claim if succeeds { result.length() == leg.cost(start, end, limits) }
 
   input.check_radius(radius)
   input.check_tolerance(tolerance, radius)
@@ -61,12 +65,14 @@ pub fn shortest(start: Pose, end: Pose, radius: F64, tolerance: F64 = 0.0) -> Ro
 //
 // A waypoint with no heading gets one of `heading_count` that are evenly spaced, starting at 0. The
 // time that this takes grows with the number of waypoints, and with the square of `heading_count`.
+// Each leg has the tolerance that `shortest` describes.
 pub fn through(
   waypoints: [Waypoint],
   radius: F64,
   heading_count: Int = 32,
   tolerance: F64 = 0.0,
 ) -> Route fails Problem {
+  spec limits = Limits { radius, tolerance }
   claim succeeds
     == (input.is_good_radius(radius)
       and input.is_good_tolerance(tolerance, radius)
@@ -93,7 +99,7 @@ pub fn through(
   claim if succeeds {
     allowed = headings.allowed(waypoints, heading_count)
     any taken: List<Size> {
-      follows(result, allowed, taken) and headings.wins_ties(allowed, taken, radius)
+      follows(result, allowed, taken) and headings.wins_ties(allowed, taken, limits)
     }
   }
 
@@ -101,7 +107,7 @@ pub fn through(
     allowed = headings.allowed(waypoints, heading_count)
     every rival: List<Size> {
       if headings.is_combination(allowed, rival) {
-        result.length() <= headings.length_to(allowed, rival, radius, waypoints.size - 1)
+        result.length() <= headings.length_to(allowed, rival, limits, waypoints.size - 1)
       }
     }
   }
@@ -116,7 +122,7 @@ pub fn through(
     for option in poses { input.check_pose(option, radius, :bad_waypoint(index)) }
   }
 
-  picks = headings.best_combination(choices, radius)
+  picks = headings.best_combination(choices, Limits { radius, tolerance })
   picked = List.filled_by(picks.size, stop => choices[stop][picks[stop]])
 
   // This step keeps the proof that each waypoint is visited quick.
@@ -136,7 +142,7 @@ spec fn follows(joined: Route, choices: [List<Pose>], picks: [Size]) -> Bool {
     and every i, section in joined.legs {
       (from, to) = (choices[i][picks[i]], choices[i + 1][picks[i + 1]])
       identical(section.end, to.normalized())
-        and section.is_shortest(from, to, joined.radius)
-        and section.length() == leg.cost(from, to, joined.radius)
+        and section.is_shortest(from, to, joined.limits())
+        and section.length() == leg.cost(from, to, joined.limits())
     }
 }

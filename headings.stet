@@ -9,6 +9,7 @@ import math { tau }
 import ./leg { cost, leg_length }
 import ./patterns { Length }
 import ./pose { Pose, normalize }
+import ./slack { Limits }
 
 // A heading that's given is kept, and one that's left out is chosen.
 pub data Waypoint { x: F64, y: F64, heading: F64? = none }
@@ -51,20 +52,20 @@ type Arrival { length: Length, previous: Size }
 
 // Picks one pose from each list, by its position, so that the legs between them add up to the
 // least.
-internal fn best_combination(choices: [List<Pose>], radius: F64) -> List<Size> {
+internal fn best_combination(choices: [List<Pose>], limits: Limits) -> List<Size> {
   require choices.size > 0, every poses in choices { poses.size > 0 }
 
   spec last_stop = choices.size - 1
   claim is_combination(choices, result)
   claim every rival: List<Size> {
     if is_combination(choices, rival) {
-      length_to(choices, result, radius, last_stop) <= length_to(choices, rival, radius, last_stop)
+      length_to(choices, result, limits, last_stop) <= length_to(choices, rival, limits, last_stop)
     }
   }
 
-  claim wins_ties(choices, result, radius)
+  claim wins_ties(choices, result, limits)
 
-  arrivals = all_arrivals(choices, radius)
+  arrivals = all_arrivals(choices, limits)
   last = arrivals[choices.size - 1]
   var pick = last.find_min_by(arrival => arrival.length) else panic("every waypoint has a pose")
   spec best = pick
@@ -79,65 +80,65 @@ internal fn best_combination(choices: [List<Pose>], radius: F64) -> List<Size> {
     pick = arrivals[stop][pick].previous
   }
 
-  proof is_attained(choices, arrivals, picks, radius, last_stop)
+  proof is_attained(choices, arrivals, picks, limits, last_stop)
   prove every rival: List<Size> {
     if is_combination(choices, rival) {
-      last[rival[last_stop]].length <= length_to(choices, rival, radius, last_stop)
+      last[rival[last_stop]].length <= length_to(choices, rival, limits, last_stop)
     }
   } by {
-    is_lower_bound(choices, arrivals, rival, radius, last_stop)
+    is_lower_bound(choices, arrivals, rival, limits, last_stop)
   }
 
-  proof earliest_wins(choices, arrivals, picks, radius)
+  proof earliest_wins(choices, arrivals, picks, limits)
   picks
 }
 
 // Returns the shortest way to each pose of each waypoint.
-fn all_arrivals(choices: [List<Pose>], radius: F64) -> List<List<Arrival>> {
+fn all_arrivals(choices: [List<Pose>], limits: Limits) -> List<List<Arrival>> {
   require choices.size > 0, every poses in choices { poses.size > 0 }
 
-  claim result.size == choices.size and is_table(choices, result, radius)
+  claim result.size == choices.size and is_table(choices, result, limits)
 
   var arrivals: List<List<Arrival>> = [
     List.filled(choices[0].size, Arrival { length: 0.0, previous: 0 }),
   ]
   for stop in 1..choices.size {
-    invariant arrivals.size == stop and is_table(choices, arrivals, radius)
+    invariant arrivals.size == stop and is_table(choices, arrivals, limits)
 
-    arrivals.push(next_arrivals(choices[stop - 1], arrivals[stop - 1], choices[stop], radius))
+    arrivals.push(next_arrivals(choices[stop - 1], arrivals[stop - 1], choices[stop], limits))
   }
 
   arrivals
 }
 
-fn next_arrivals(starts: [Pose], so_far: [Arrival], ends: [Pose], radius: F64) -> List<Arrival> {
+fn next_arrivals(starts: [Pose], so_far: [Arrival], ends: [Pose], limits: Limits) -> List<Arrival> {
   require starts.size == so_far.size, starts.size > 0
 
-  claim are_best(starts, so_far, ends, radius, result)
+  claim are_best(starts, so_far, ends, limits, result)
 
-  ends.map(end => best_arrival(starts, so_far, end, radius))
+  ends.map(end => best_arrival(starts, so_far, end, limits))
 }
 
 // Returns the shortest way to a pose, given the shortest to each pose of the waypoint before.
-fn best_arrival(starts: [Pose], so_far: [Arrival], end: Pose, radius: F64) -> Arrival {
+fn best_arrival(starts: [Pose], so_far: [Arrival], end: Pose, limits: Limits) -> Arrival {
   require starts.size == so_far.size, starts.size > 0
 
-  claim is_best(starts, so_far, end, radius, result)
+  claim is_best(starts, so_far, end, limits, result)
 
-  var best = Arrival { length: so_far[0].length + leg_length(starts[0], end, radius), previous: 0 }
+  var best = Arrival { length: so_far[0].length + leg_length(starts[0], end, limits), previous: 0 }
   for previous in 1..starts.size {
-    invariant best.length == so_far[best.previous].length + cost(starts[best.previous], end, radius)
+    invariant best.length == so_far[best.previous].length + cost(starts[best.previous], end, limits)
     invariant every i in 0..previous {
-      best.length <= so_far[i].length + cost(starts[i], end, radius)
+      best.length <= so_far[i].length + cost(starts[i], end, limits)
     }
 
     // Only a shorter way replaces the best, so a tie goes to the earliest heading.
     invariant best.previous < previous
     invariant every i in 0..best.previous {
-      best.length < so_far[i].length + cost(starts[i], end, radius)
+      best.length < so_far[i].length + cost(starts[i], end, limits)
     }
 
-    length = so_far[previous].length + leg_length(starts[previous], end, radius)
+    length = so_far[previous].length + leg_length(starts[previous], end, limits)
     if length < best.length { best = Arrival { length, previous } }
   }
 
@@ -148,9 +149,9 @@ internal spec fn is_combination(choices: [List<Pose>], picks: [Size]) -> Bool {
   picks.size == choices.size and every i in 0..picks.size { picks[i] < choices[i].size }
 }
 
-internal spec fn wins_ties(choices: [List<Pose>], picks: [Size], radius: F64) -> Bool {
+internal spec fn wins_ties(choices: [List<Pose>], picks: [Size], limits: Limits) -> Bool {
   every rival: List<Size> {
-    every stop in 0..choices.size { wins_tie_at(choices, picks, rival, radius, stop) }
+    every stop in 0..choices.size { wins_tie_at(choices, picks, rival, limits, stop) }
   }
 }
 
@@ -160,7 +161,7 @@ spec fn wins_tie_at(
   choices: [List<Pose>],
   picks: [Size],
   rival: [Size],
-  radius: F64,
+  limits: Limits,
   stop: Int,
 ) -> Bool {
   next = min(stop + 1, choices.size - 1)
@@ -169,18 +170,18 @@ spec fn wins_tie_at(
   }
 
   if rival[stop] < picks[stop] and (next == stop or rival[next] == picks[next]) {
-    return length_to(choices, picks, radius, next) < length_to(choices, rival, radius, next)
+    return length_to(choices, picks, limits, next) < length_to(choices, rival, limits, next)
   }
 
   true
 }
 
 // The length of a combination's legs, as far as one of its waypoints.
-internal spec fn length_to(choices: [List<Pose>], picks: [Size], radius: F64, stop: Int) -> F64 {
+internal spec fn length_to(choices: [List<Pose>], picks: [Size], limits: Limits, stop: Int) -> F64 {
   claim result >= 0.0
   decreases stop
 
   if not (0 < stop < choices.size and is_combination(choices, picks)) { return 0.0 }
-  length_to(choices, picks, radius, stop - 1)
-    + cost(choices[stop - 1][picks[stop - 1]], choices[stop][picks[stop]], radius)
+  length_to(choices, picks, limits, stop - 1)
+    + cost(choices[stop - 1][picks[stop - 1]], choices[stop][picks[stop]], limits)
 }

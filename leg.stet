@@ -5,7 +5,7 @@ part proofs/leg
 import ./patterns { Fit, Length, Lengths, Target, fit_all, is_first_shortest, shortest_fit }
 import ./piece { Piece, Shape, Side, Turn, advance }
 import ./pose { Pose }
-import ./slack { slack_between }
+import ./slack { Limits, slack_between }
 
 pub type Leg { pub readonly start: Pose, pub readonly end: Pose, pub readonly pieces: List<Piece> }
   claim @pieces.size <= 3
@@ -18,13 +18,13 @@ pub type Leg { pub readonly start: Pose, pub readonly end: Pose, pub readonly pi
 
 pub Leg is Equal
 
-internal fn shortest_leg(start: Pose, end: Pose, radius: F64) -> Leg {
+internal fn shortest_leg(start: Pose, end: Pose, limits: Limits) -> Leg {
   claim identical(result.start, start.normalized()) and identical(result.end, end.normalized())
-  claim result.turns_at(radius)
-  claim result.is_shortest(start, end, radius)
-  claim if 0.0 < radius < F64.infinity() { result.length() == cost(start, end, radius) }
+  claim result.turns_at(limits.radius)
+  claim result.is_shortest(start, end, limits)
+  claim if 0.0 < limits.radius < F64.infinity() { result.length() == cost(start, end, limits) }
 
-  fit = fit_between(start, end, radius)
+  (fit, radius) = (fit_between(start, end, limits), limits.radius)
 
   // This step keeps the proof about the length quick.
   prove if 0.0 < radius < F64.infinity() { scaled_total(fit.lengths, radius) >= 0.0 }
@@ -54,10 +54,11 @@ fn fitted_leg(fit: Fit, start: Pose, end: Pose, radius: F64) -> Leg {
     }
   }
 
-  // The pieces reach the end to within rounding. The caller gets the very pose that they asked for.
+  // The pieces reach the end to within rounding and the tolerance. The caller gets the very pose
+  // that they asked for.
   if edit pieces.last() is some(last) { last.end = end.normalized() }
 
-  // A last turn is placed by the end, and leaves that rounding to the piece before it. From a turn
+  // A last turn is placed by the end, and leaves that miss to the piece before it. From a turn
   // that's a hair out of place, the shortest way on to the end can be a whole circle longer.
   final = pieces.size - 1
   if final > 0 and pieces[final].shape is :arc(_) {
@@ -73,13 +74,25 @@ fn fitted_leg(fit: Fit, start: Pose, end: Pose, radius: F64) -> Leg {
 // The order that settles ties, as the README gives it.
 const words: List<Text> = ["LSL", "LSR", "RSL", "RSR", "RLR", "LRL"]
 
-// Whether a leg's pieces are those of the first pattern that's within rounding of the shortest.
-internal spec fn Leg.is_shortest(self, start: Pose, end: Pose, radius: F64) -> Bool {
+// Whether a leg is the shortest to its end, or with a tolerance, to one of that end's stand-ins.
+internal spec fn Leg.is_shortest(self, start: Pose, end: Pose, limits: Limits) -> Bool {
   opaque
+  Limits { radius, tolerance } = limits
   slack = slack_between(start, end, radius)
-  if fit_all(Target.new(start, end, radius, slack)) returns fits {
+  target = Target.new(start, end, radius, slack)
+  if @is_shortest_to(target, slack.distance, radius) { return true }
+  if tolerance > 0.0 and target.stand_ins(tolerance / radius) returns stand_ins {
+    return any stand_in in stand_ins { @is_shortest_to(stand_in, slack.distance, radius) }
+  }
+
+  false
+}
+
+// Whether a leg's pieces are those of the first pattern that's within rounding of the shortest.
+spec fn Leg.is_shortest_to(self, target: Target, slack: F64, radius: F64) -> Bool {
+  if fit_all(target) returns fits {
     return any winner in 0..6 {
-      is_first_shortest(fits, winner, slack.distance)
+      is_first_shortest(fits, winner, slack)
         and fits[winner] is some(lengths)
         and spells(@pieces, words[winner].bytes, lengths, radius)
     }
@@ -110,17 +123,18 @@ spec fn stretch(letter: u8, radii: F64, radius: F64) -> List<(Shape, F64)> {
 }
 
 // Measures the shortest leg without building its pieces.
-internal fn leg_length(start: Pose, end: Pose, radius: F64) -> Length {
-  claim result == cost(start, end, radius)
-  claim result == shortest_leg(start, end, radius).length()
+internal fn leg_length(start: Pose, end: Pose, limits: Limits) -> Length {
+  claim result == cost(start, end, limits)
+  claim result == shortest_leg(start, end, limits).length()
 
-  scaled_total(fit_between(start, end, radius).lengths, radius)
+  scaled_total(fit_between(start, end, limits).lengths, limits.radius)
 }
 
 // A leg's length. One that can't be measured would make the search panic, so it's never compared.
-internal spec fn cost(start: Pose, end: Pose, radius: F64) -> Length {
+internal spec fn cost(start: Pose, end: Pose, limits: Limits) -> Length {
   opaque
-  if fit_between(start, end, radius) returns fit and scaled_total(fit.lengths, radius) >= 0.0 {
+  radius = limits.radius
+  if fit_between(start, end, limits) returns fit and scaled_total(fit.lengths, radius) >= 0.0 {
     return scaled_total(fit.lengths, radius)
   }
 
@@ -131,8 +145,22 @@ fn scaled_total(lengths: Lengths, radius: F64) -> F64 {
   lengths.first * radius + lengths.middle * radius + lengths.last * radius
 }
 
-fn fit_between(start: Pose, end: Pose, radius: F64) -> Fit {
-  shortest_fit(Target.new(start, end, radius, slack_between(start, end, radius)))
+// Aims at the end itself, unless a pose within the tolerance of it saves over a tenth of the
+// radius.
+fn fit_between(start: Pose, end: Pose, limits: Limits) -> Fit {
+  Limits { radius, tolerance } = limits
+  target = Target.new(start, end, radius, slack_between(start, end, radius))
+  var best = shortest_fit(target)
+  if tolerance > 0.0 {
+    for stand_in in target.stand_ins(tolerance / radius) {
+      fit = shortest_fit(stand_in)
+      if scaled_total(fit.lengths, radius) + radius / 10.0 < scaled_total(best.lengths, radius) {
+        best = fit
+      }
+    }
+  }
+
+  best
 }
 
 fn shape_of(side: Side?, radius: F64) -> Shape {

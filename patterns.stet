@@ -5,7 +5,7 @@
 
 import math { tau }
 import ./piece { Side }
-import ./pose { Point, Pose }
+import ./pose { Point, Pose, normalize }
 import ./slack { Slack }
 
 // L is a left arc, R a right arc and S a straight run. A tie goes to the earlier row.
@@ -55,6 +55,37 @@ fn Target.mirrored(self) -> Target {
 // Returns the vector from the center of the start's left turn to that of one of the target's turns.
 fn Target.between_centers(self, last: Side) -> Point {
   Point { x: @position.x - last.sign * @facing.y, y: @position.y + last.sign * @facing.x - 1.0 }
+}
+
+// Returns the targets within some distance of this one that need no straight run, and two turns at
+// most. They're the edge where the shortest route jumps by a circle, so a target that's just over
+// that edge has one of them nearby.
+//
+// The start comes first, and then the nearest. To prefer a farther one for being a hair shorter
+// would let a vehicle that keeps planning again drift to the limit, and then over it.
+internal fn Target.stand_ins(self, within: F64) -> List<Target> {
+  var found = List<Target>()
+  for first in Side.all {
+    for last in Side.all {
+      // The two turns' circles have to be the same one, or else touch.
+      from_left = @between_centers(last)
+      centers = Point { x: from_left.x, y: from_left.y + (1.0 - first.sign) }
+      (apart, wanted) = (norm(centers), if first == last { 0.0 } else { 2.0 })
+      if (apart - wanted).abs() <= within {
+        share = if first == last { 1.0 } else { 1.0 - wanted / apart }
+        position = Point { x: @position.x - share * centers.x, y: @position.y - share * centers.y }
+        found.push(Target { ..self, position })
+      }
+    }
+  }
+
+  found.sort_by(stand_in => stand_in.position.distance_to(@position))
+  if norm(@position) <= within and normalize(@heading).abs() <= within {
+    (origin, ahead) = (Point { x: 0.0, y: 0.0 }, Point { x: 1.0, y: 0.0 })
+    found.insert(0, Target { position: origin, heading: 0.0, facing: ahead, slack: @slack })
+  }
+
+  found
 }
 
 // Returns the earliest pattern whose length is within the slack of the least.

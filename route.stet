@@ -51,13 +51,11 @@ internal fn joining(poses: [Pose], limits: Limits) -> Route {
   claim identical(result.limits(), limits) and identical(result.start, poses[0].normalized())
   claim result.legs.size == poses.size - 1
   claim every i, leg in result.legs { identical(leg.end, poses[i + 1].normalized()) }
-  claim every i, leg in result.legs {
-    identical(leg, shortest_leg(poses[i], poses[i + 1], limits.radius))
-  }
+  claim every i, leg in result.legs { identical(leg, shortest_leg(poses[i], poses[i + 1], limits)) }
 
-  claim every i, leg in result.legs { leg.is_shortest(poses[i], poses[i + 1], limits.radius) }
+  claim every i, leg in result.legs { leg.is_shortest(poses[i], poses[i + 1], limits) }
   claim if 0.0 < limits.radius < F64.infinity() {
-    every i, leg in result.legs { leg.length() == cost(poses[i], poses[i + 1], limits.radius) }
+    every i, leg in result.legs { leg.length() == cost(poses[i], poses[i + 1], limits) }
   }
 
   claim adds_up(result.legs, result.milestones, result.legs.size)
@@ -69,7 +67,7 @@ internal fn joining(poses: [Pose], limits: Limits) -> Route {
     invariant adds_up(legs, milestones, i)
     invariant every j in 0..i { 0.0 <= milestone_before(milestones, j) <= milestones[j] }
 
-    leg = shortest_leg(poses[i], poses[i + 1], limits.radius)
+    leg = shortest_leg(poses[i], poses[i + 1], limits)
     covered += leg.length()
     milestones.push(covered)
     legs.push(leg)

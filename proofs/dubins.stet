@@ -5,7 +5,7 @@ part of dubins
 proof fn has_length_of_picks(joined: Route, choices: [List<Pose>], picks: [Size], stop: Int) {
   require follows(joined, choices, picks), 0 <= stop < choices.size
   claim route.milestone_before(joined.milestones, stop)
-    == headings.length_to(choices, picks, joined.radius, stop)
+    == headings.length_to(choices, picks, joined.limits(), stop)
   decreases stop
 
   if stop > 0 {
@@ -14,8 +14,8 @@ proof fn has_length_of_picks(joined: Route, choices: [List<Pose>], picks: [Size]
     equal_sums(
       route.milestone_before(joined.milestones, stop - 1),
       joined.legs[stop - 1].length(),
-      headings.length_to(choices, picks, joined.radius, stop - 1),
-      leg.cost(from, to, joined.radius),
+      headings.length_to(choices, picks, joined.limits(), stop - 1),
+      leg.cost(from, to, joined.limits()),
     )
   }
 }

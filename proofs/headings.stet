@@ -2,15 +2,21 @@
 
 part of headings
 
-spec fn is_best(starts: [Pose], so_far: [Arrival], end: Pose, radius: F64, best: Arrival) -> Bool {
+spec fn is_best(
+  starts: [Pose],
+  so_far: [Arrival],
+  end: Pose,
+  limits: Limits,
+  best: Arrival,
+) -> Bool {
   starts.size == so_far.size
     and best.previous < starts.size
-    and best.length == so_far[best.previous].length + cost(starts[best.previous], end, radius)
+    and best.length == so_far[best.previous].length + cost(starts[best.previous], end, limits)
     and every i in 0..starts.size {
-      best.length <= so_far[i].length + cost(starts[i], end, radius)
+      best.length <= so_far[i].length + cost(starts[i], end, limits)
     }
     and every i in 0..best.previous {
-      best.length < so_far[i].length + cost(starts[i], end, radius)
+      best.length < so_far[i].length + cost(starts[i], end, limits)
     }
 }
 
@@ -18,19 +24,19 @@ spec fn are_best(
   starts: [Pose],
   so_far: [Arrival],
   ends: [Pose],
-  radius: F64,
+  limits: Limits,
   row: [Arrival],
 ) -> Bool {
   row.size == ends.size
-    and every i in 0..ends.size { is_best(starts, so_far, ends[i], radius, row[i]) }
+    and every i in 0..ends.size { is_best(starts, so_far, ends[i], limits, row[i]) }
 }
 
-spec fn is_table(choices: [List<Pose>], arrivals: [List<Arrival>], radius: F64) -> Bool {
+spec fn is_table(choices: [List<Pose>], arrivals: [List<Arrival>], limits: Limits) -> Bool {
   0 < arrivals.size <= choices.size
     and (every i in 0..arrivals.size { arrivals[i].size == choices[i].size })
     and (every arrival in arrivals[0] { arrival.length == 0.0 })
     and every i in 1..arrivals.size {
-      are_best(choices[i - 1], arrivals[i - 1], choices[i], radius, arrivals[i])
+      are_best(choices[i - 1], arrivals[i - 1], choices[i], limits, arrivals[i])
     }
 }
 
@@ -39,20 +45,20 @@ proof fn is_lower_bound(
   choices: [List<Pose>],
   arrivals: [List<Arrival>],
   picks: [Size],
-  radius: F64,
+  limits: Limits,
   stop: Int,
 ) {
-  require is_table(choices, arrivals, radius),
+  require is_table(choices, arrivals, limits),
     is_combination(choices, picks),
     0 <= stop < arrivals.size
-  claim arrivals[stop][picks[stop]].length <= length_to(choices, picks, radius, stop)
+  claim arrivals[stop][picks[stop]].length <= length_to(choices, picks, limits, stop)
   decreases stop
 
   if stop > 0 {
     (from, to) = (picks[stop - 1], picks[stop])
-    leg = cost(choices[stop - 1][from], choices[stop][to], radius)
-    before = length_to(choices, picks, radius, stop - 1)
-    is_lower_bound(choices, arrivals, picks, radius, stop - 1)
+    leg = cost(choices[stop - 1][from], choices[stop][to], limits)
+    before = length_to(choices, picks, limits, stop - 1)
+    is_lower_bound(choices, arrivals, picks, limits, stop - 1)
     rounding_keeps_order(arrivals[stop - 1][from].length, before, leg)
   }
 }
@@ -62,26 +68,26 @@ proof fn is_attained(
   choices: [List<Pose>],
   arrivals: [List<Arrival>],
   picks: [Size],
-  radius: F64,
+  limits: Limits,
   stop: Int,
 ) {
-  require is_table(choices, arrivals, radius),
+  require is_table(choices, arrivals, limits),
     is_combination(choices, picks),
     0 <= stop < arrivals.size
   require every i in 1..arrivals.size { picks[i - 1] == arrivals[i][picks[i]].previous }
-  claim length_to(choices, picks, radius, stop) <= arrivals[stop][picks[stop]].length
+  claim length_to(choices, picks, limits, stop) <= arrivals[stop][picks[stop]].length
   decreases stop
 
   if stop > 0 {
     (from, to) = (picks[stop - 1], picks[stop])
-    leg = cost(choices[stop - 1][from], choices[stop][to], radius)
-    before = length_to(choices, picks, radius, stop - 1)
-    is_attained(choices, arrivals, picks, radius, stop - 1)
+    leg = cost(choices[stop - 1][from], choices[stop][to], limits)
+    before = length_to(choices, picks, limits, stop - 1)
+    is_attained(choices, arrivals, picks, limits, stop - 1)
     prove is_best(
       choices[stop - 1],
       arrivals[stop - 1],
       choices[stop][to],
-      radius,
+      limits,
       arrivals[stop][to],
     )
     rounding_keeps_order(before, arrivals[stop - 1][from].length, leg)
@@ -93,9 +99,9 @@ proof fn earliest_wins(
   choices: [List<Pose>],
   arrivals: [List<Arrival>],
   picks: [Size],
-  radius: F64,
+  limits: Limits,
 ) {
-  require is_table(choices, arrivals, radius),
+  require is_table(choices, arrivals, limits),
     is_combination(choices, picks),
     arrivals.size == choices.size
   require every i in 1..arrivals.size { picks[i - 1] == arrivals[i][picks[i]].previous }
@@ -106,25 +112,25 @@ proof fn earliest_wins(
     arrivals[last][picks[last]].length < arrivals[last][i].length
   }
 
-  claim wins_ties(choices, picks, radius)
+  claim wins_ties(choices, picks, limits)
 
   prove every rival: List<Size> {
-    every stop in 0..choices.size { wins_tie_at(choices, picks, rival, radius, stop) }
+    every stop in 0..choices.size { wins_tie_at(choices, picks, rival, limits, stop) }
   } by {
-    is_attained(choices, arrivals, picks, radius, min(stop + 1, last))
-    is_lower_bound(choices, arrivals, rival, radius, stop)
+    is_attained(choices, arrivals, picks, limits, min(stop + 1, last))
+    is_lower_bound(choices, arrivals, rival, limits, stop)
     if stop < last and is_combination(choices, rival) {
-      leg = cost(choices[stop][rival[stop]], choices[stop + 1][picks[stop + 1]], radius)
+      leg = cost(choices[stop][rival[stop]], choices[stop + 1][picks[stop + 1]], limits)
       prove is_best(
         choices[stop],
         arrivals[stop],
         choices[stop + 1][picks[stop + 1]],
-        radius,
+        limits,
         arrivals[stop + 1][picks[stop + 1]],
       )
       rounding_keeps_order(
         arrivals[stop][rival[stop]].length,
-        length_to(choices, rival, radius, stop),
+        length_to(choices, rival, limits, stop),
         leg,
       )
     }
