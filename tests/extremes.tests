@@ -20,6 +20,15 @@ test "any numbers at all are refused or give a finite route" (start: Pose, end: 
   expect_finite(shortest(start, end, radius) catch _ { return })
 }
 
+test "any tolerance at all is refused or gives a finite route" (
+  end: Pose,
+  radius: F64,
+  given: F64,
+) {
+  (start, tolerance) = (each(at(0.0, 0.0, 0.0), end), each(given, radius / 100.0))
+  expect_finite(shortest(start, end, radius, tolerance) catch _ { return })
+}
+
 test "every scale that's in range gives a finite route" (seed: u32) {
   var rng = random.new(seed)
   radius = 10.0.pow(between(edit rng, -99.9, 89.0))
@@ -28,6 +37,7 @@ test "every scale that's in range gives a finite route" (seed: u32) {
   start = at(numbers[0] * radius, numbers[1] * radius, numbers[2])
   end = at(numbers[3] * radius, numbers[4] * radius, numbers[5])
   expect_finite(shortest(start, end, radius))
+  expect_finite(shortest(start, end, radius, radius / 100.0))
   expect_finite(
     through([start, end, start].map(pose => Waypoint { x: pose.x, y: pose.y }), radius, 3)
   )

@@ -1,7 +1,10 @@
-import dubins { Pose, Problem, Waypoint, shortest, through }
-import math { pi }
+import dubins { Circle, Pose, Problem, Waypoint, shortest, through }
+import math { pi, tau }
 import random
-import ../helpers { Scene, at, between, displaced, end_of, origin, random_pose, scenes }
+import ../helpers {
+  Scene, at, between, displaced, drive, end_of, expect_drivable, letters, origin, random_pose,
+  scenes,
+}
 
 const here = Waypoint { x: 0.0, y: 0.0 }
 
@@ -178,5 +181,106 @@ test "a route that uses all of its tolerance can still be planned again from any
         expect rest.length() <= route.length() - step + trip.radius / 10.0 + 3.0 * trip.tolerance
       }
     }
+  }
+}
+
+test "a circle that's really needed is kept, and so is a tiny line" {
+  (inside, ahead) = (at(0.98, 1.0, pi / 2.0), at(0.0005, 0.0, 0.0))
+  (around, line) = (shortest(origin, inside, 1.0, 0.001), shortest(origin, ahead, 1.0, 0.001))
+  expect around.legs == shortest(origin, inside, 1.0).legs
+    and around.length().is_near(7.834, 0.0005)
+  expect line.legs == shortest(origin, ahead, 1.0).legs
+  expect letters(line) == "S" and line.length() == 0.0005
+}
+
+test "a saving of just over a tenth of the radius is taken, and one of just under isn't" {
+  // The nearer the second turn is to half a circle, the less it costs to miss it.
+  var taken = List<F64>(), passed_up = List<F64>()
+  for step in 0..400 {
+    turned = pi - 0.0001 * F64(step)
+    exact = end_of(origin, "LR", [pi / 2.0, turned], 3.0)
+    end = Pose { ..exact, x: exact.x - 1e-7 }
+    length = shortest(origin, end, 3.0).length()
+    saving = length - 3.0 * (pi / 2.0 + turned)
+    is_taken = shortest(origin, end, 3.0, 0.001).length() < length
+    if is_taken { taken.push(saving) } else { passed_up.push(saving) }
+  }
+
+  expect taken.min() is some(least) and 0.3 < least < 0.303
+  expect passed_up.max() is some(most) and 0.297 < most < 0.3
+}
+
+test "a leg is the one that no tolerance gives, or saves a lot and misses by little" (seed: u32) {
+  var rng = random.new(seed)
+  for scene in scenes {
+    for _ in 0..50 {
+      share = 10.0.pow(between(edit rng, -2.0, 1.0))
+      Trip { start, end, radius, tolerance, .. } = blurred_trip(edit rng, scene, share)
+      (route, exact) = (shortest(start, end, radius, tolerance), shortest(start, end, radius))
+      expect route.start == exact.start and route.end() == exact.end()
+      expect route.legs == exact.legs or route.length() < exact.length() - radius / 10.0
+
+      // The ticket allows three times this, but obstacles are only given one tolerance of room.
+      rounding = 4.0 * (1e-9 * radius + 1e-14 * scene.reach)
+      expect_drivable(route, tolerance + rounding, (tolerance + rounding) / radius)
+    }
+  }
+}
+
+test "an obstacle is hit whether it's on the pieces as they're listed or as they're driven" (
+  seed: u32,
+) {
+  var rng = random.new(seed)
+  for scene in scenes {
+    trip = blurred_trip(edit rng, scene, 0.5)
+    route = shortest(trip.start, trip.end, trip.radius, trip.tolerance)
+    var driven = route.start, spots: List<Pose> = [route.start, route.end()]
+    for piece in route.pieces() {
+      curvature = if piece.shape is :arc(turn) { turn.side.sign / turn.radius } else { 0.0 }
+      spots.push(drive(driven, curvature, rng.float() * piece.length))
+      driven = drive(driven, curvature, piece.length)
+      spots.extend([driven, displaced(edit rng, piece.end, 0.99 * trip.tolerance)])
+    }
+
+    for spot in spots {
+      obstacle = Circle { center: spot.position(), radius: 0.0 }
+      hit = route.first_hit([obstacle]) else panic("it was missed")
+      expect not route.truncated(hit.distance).is_clear_of([obstacle])
+    }
+  }
+}
+
+// Tries every combination of eight headings, with each leg measured by `shortest`.
+fn least_length(from: Pose, waypoints: [Waypoint], radius: F64, tolerance: F64) -> F64 {
+  next = waypoints.first() else return 0.0
+  var least = F64.infinity()
+  for step in 0..8 {
+    pose = at(next.x, next.y, tau * F64(step) / 8.0)
+    leg = shortest(from, pose, radius, tolerance).length()
+    least = min(least, leg + least_length(pose, waypoints[1..], radius, tolerance))
+  }
+
+  least
+}
+
+test "through waypoints that are a little out, no combination of headings is shorter" (seed: u32) {
+  var rng = random.new(seed)
+  (radius, tolerance) = (between(edit rng, 0.3, 3.0), 0.002)
+
+  // Turns of whole eighths of a circle lead to waypoints that are on the edge of needing a loop.
+  var pose = origin, waypoints: List<Waypoint> = [Waypoint { ..here, heading: 0.0 }], driven = 0.0
+  for _ in 0..3 {
+    angle = F64(rng.below(4)) * tau / 8.0
+    pose = end_of(pose, if rng.chance(0.5) { "L" } else { "R" }, [angle], radius)
+    driven += angle * radius
+    spot = displaced(edit rng, pose, tolerance / 10.0)
+    waypoints.push(Waypoint { x: spot.x, y: spot.y })
+  }
+
+  route = through(waypoints, radius, 8, tolerance)
+  expect route.length().is_near(least_length(origin, waypoints[1..], radius, tolerance), 1e-9)
+  expect route.length() <= min(driven + radius / 2.0, through(waypoints, radius, 8).length())
+  for i, leg in route.legs {
+    expect leg.end.x == waypoints[i + 1].x and leg.end.y == waypoints[i + 1].y
   }
 }
