@@ -99,7 +99,9 @@ pub fn through(
   claim if succeeds {
     allowed = headings.allowed(waypoints, heading_count)
     any taken: List<Size> {
-      follows(result, allowed, taken) and headings.wins_ties(allowed, taken, limits)
+      follows(result, allowed, taken)
+        and headings.wins_ties(allowed, taken, limits)
+        and result.length() == headings.length_to(allowed, taken, limits, waypoints.size - 1)
     }
   }
 

@@ -6,7 +6,7 @@
 part proofs/headings
 
 import math { tau }
-import ./leg { cost, leg_length }
+import ./leg { cost, costs_no_more, leg_length }
 import ./patterns { Length }
 import ./pose { Pose, normalize }
 import ./slack { Limits }

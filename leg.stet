@@ -24,7 +24,7 @@ internal fn shortest_leg(start: Pose, end: Pose, limits: Limits) -> Leg {
   claim result.is_shortest(start, end, limits)
   claim if 0.0 < limits.radius < F64.infinity() { result.length() == cost(start, end, limits) }
 
-  (fit, radius) = (fit_between(start, end, limits), limits.radius)
+  (fit, radius) = (shortest_fit(aim_between(start, end, limits)), limits.radius)
 
   // This step keeps the proof about the length quick.
   prove if 0.0 < radius < F64.infinity() { scaled_total(fit.lengths, radius) >= 0.0 }
@@ -74,27 +74,15 @@ fn fitted_leg(fit: Fit, start: Pose, end: Pose, radius: F64) -> Leg {
 // The order that settles ties, as the README gives it.
 const words: List<Text> = ["LSL", "LSR", "RSL", "RSR", "RLR", "LRL"]
 
-// Whether a leg is the shortest to its end, or with a tolerance, to one of that end's stand-ins.
+// Whether a leg's pieces are those of the first pattern that's within rounding of the shortest.
 internal spec fn Leg.is_shortest(self, start: Pose, end: Pose, limits: Limits) -> Bool {
   opaque
-  Limits { radius, tolerance } = limits
-  slack = slack_between(start, end, radius)
-  target = Target.new(start, end, radius, slack)
-  if @is_shortest_to(target, slack.distance, radius) { return true }
-  if tolerance > 0.0 and target.stand_ins(tolerance / radius) returns stand_ins {
-    return any stand_in in stand_ins { @is_shortest_to(stand_in, slack.distance, radius) }
-  }
-
-  false
-}
-
-// Whether a leg's pieces are those of the first pattern that's within rounding of the shortest.
-spec fn Leg.is_shortest_to(self, target: Target, slack: F64, radius: F64) -> Bool {
-  if fit_all(target) returns fits {
+  slack = slack_between(start, end, limits.radius)
+  if fit_all(aim_between(start, end, limits)) returns fits {
     return any winner in 0..6 {
-      is_first_shortest(fits, winner, slack)
+      is_first_shortest(fits, winner, slack.distance)
         and fits[winner] is some(lengths)
-        and spells(@pieces, words[winner].bytes, lengths, radius)
+        and spells(@pieces, words[winner].bytes, lengths, limits.radius)
     }
   }
 
@@ -127,14 +115,26 @@ internal fn leg_length(start: Pose, end: Pose, limits: Limits) -> Length {
   claim result == cost(start, end, limits)
   claim result == shortest_leg(start, end, limits).length()
 
-  scaled_total(fit_between(start, end, limits).lengths, limits.radius)
+  target_length(aim_between(start, end, limits), limits.radius)
+}
+
+fn target_length(target: Target, radius: F64) -> Length {
+  claim result == target_cost(target, radius)
+
+  scaled_total(shortest_fit(target).lengths, radius)
 }
 
 // A leg's length. One that can't be measured would make the search panic, so it's never compared.
+// What it counts as is then a free choice, and 0 lets `costs_no_more` hold with no exception.
 internal spec fn cost(start: Pose, end: Pose, limits: Limits) -> Length {
   opaque
-  radius = limits.radius
-  if fit_between(start, end, limits) returns fit and scaled_total(fit.lengths, radius) >= 0.0 {
+  if aim_between(start, end, limits) returns aim { return target_cost(aim, limits.radius) }
+  0.0
+}
+
+spec fn target_cost(target: Target, radius: F64) -> Length {
+  opaque
+  if shortest_fit(target) returns fit and scaled_total(fit.lengths, radius) >= 0.0 {
     return scaled_total(fit.lengths, radius)
   }
 
@@ -145,22 +145,61 @@ fn scaled_total(lengths: Lengths, radius: F64) -> F64 {
   lengths.first * radius + lengths.middle * radius + lengths.last * radius
 }
 
-// Aims at the end itself, unless a pose within the tolerance of it saves over a tenth of the
-// radius.
-fn fit_between(start: Pose, end: Pose, limits: Limits) -> Fit {
+// Returns what a leg is fitted to. That's its end, unless a stand-in within the tolerance saves
+// over a tenth of the radius.
+fn aim_between(start: Pose, end: Pose, limits: Limits) -> Target {
+  // Other claims say "the leg's end" by calling this, so it's held to that or one of its stand-ins.
+  spec slack = slack_between(start, end, limits.radius)
+  spec asked = Target.new(start, end, limits.radius, slack)
+  claim identical(result.slack, slack)
+  claim identical(result, asked)
+    or (limits.tolerance > 0.0
+      and any stand_in in asked.stand_ins(limits.tolerance / limits.radius) {
+        identical(result, stand_in)
+      })
+
   Limits { radius, tolerance } = limits
   target = Target.new(start, end, radius, slack_between(start, end, radius))
-  var best = shortest_fit(target)
   if tolerance > 0.0 {
-    for stand_in in target.stand_ins(tolerance / radius) {
-      fit = shortest_fit(stand_in)
-      if scaled_total(fit.lengths, radius) + radius / 10.0 < scaled_total(best.lengths, radius) {
-        best = fit
-      }
+    best_aim(target, target.stand_ins(tolerance / radius), radius)
+  } else {
+    target
+  }
+}
+
+// Tries each stand-in in turn, and changes to it if it saves enough.
+fn best_aim(target: Target, stand_ins: [Target], radius: F64) -> Target {
+  claim identical(result, target) or any stand_in in stand_ins { identical(result, stand_in) }
+  claim if radius > 0.0 {
+    identical(result, target) or saves_enough(result, target, radius)
+  }
+
+  claim if radius > 0.0 {
+    every stand_in in stand_ins { not saves_enough(stand_in, result, radius) }
+  }
+
+  var best = target
+  for at, stand_in in stand_ins {
+    invariant identical(best, target) or any seen in stand_ins[..at] { identical(best, seen) }
+    invariant if radius > 0.0 {
+      identical(best, target) or saves_enough(best, target, radius)
+    }
+
+    invariant if radius > 0.0 {
+      every seen in stand_ins[..at] { not saves_enough(seen, best, radius) }
+    }
+
+    if target_length(stand_in, radius) + radius / 10.0 < target_length(best, radius) {
+      prove if radius > 0.0 { target_cost(stand_in, radius) <= target_cost(best, radius) }
+      best = stand_in
     }
   }
 
   best
+}
+
+spec fn saves_enough(aim: Target, other: Target, radius: F64) -> Bool {
+  target_cost(aim, radius) + radius / 10.0 < target_cost(other, radius)
 }
 
 fn shape_of(side: Side?, radius: F64) -> Shape {

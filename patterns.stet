@@ -28,7 +28,7 @@ internal fn Lengths.total(self) -> Length { @first + @middle + @last }
 internal data Fit { pattern: Pattern, lengths: Lengths }
 
 // The end pose, as seen from the start. `facing` is the unit vector of its heading.
-internal type Target { position: Point, heading: F64, facing: Point, slack: Slack }
+internal type Target { position: Point, heading: F64, facing: Point, pub readonly slack: Slack }
 
 internal fn Target.new(start: Pose, end: Pose, radius: F64, slack: Slack) -> Target {
   // Wrapping rounds a heading, and a long run magnifies that. So aim from the one that's driven.
@@ -64,6 +64,8 @@ fn Target.between_centers(self, last: Side) -> Point {
 // The start comes first, and then the nearest. To prefer a farther one for being a hair shorter
 // would let a vehicle that keeps planning again drift to the limit, and then over it.
 internal fn Target.stand_ins(self, within: F64) -> List<Target> {
+  claim every stand_in in result { identical(stand_in.slack, @slack) }
+
   var found = List<Target>()
   for first in Side.all {
     for last in Side.all {

@@ -51,7 +51,10 @@ internal fn joining(poses: [Pose], limits: Limits) -> Route {
   claim identical(result.limits(), limits) and identical(result.start, poses[0].normalized())
   claim result.legs.size == poses.size - 1
   claim every i, leg in result.legs { identical(leg.end, poses[i + 1].normalized()) }
-  claim every i, leg in result.legs { identical(leg, shortest_leg(poses[i], poses[i + 1], limits)) }
+  claim every i, leg in result.legs {
+    shortest_leg(poses[i], poses[i + 1], limits) returns _
+      and identical(leg, shortest_leg(poses[i], poses[i + 1], limits))
+  }
 
   claim every i, leg in result.legs { leg.is_shortest(poses[i], poses[i + 1], limits) }
   claim if 0.0 < limits.radius < F64.infinity() {

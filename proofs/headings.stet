@@ -141,3 +141,28 @@ proof fn rounding_keeps_order(smaller: F64, larger: F64, added: F64) {
   require 0.0 <= smaller <= larger, added >= 0.0
   claim smaller + added <= larger + added
 }
+
+// No leg of a combination is longer with a tolerance, so nor is their sum.
+internal proof fn is_no_longer_with_tolerance(
+  choices: [List<Pose>],
+  picks: [Size],
+  limits: Limits,
+  stop: Int,
+) {
+  require 0.0 < limits.radius < F64.infinity()
+
+  spec none_given = Limits { radius: limits.radius }
+  claim length_to(choices, picks, limits, stop) <= length_to(choices, picks, none_given, stop)
+
+  decreases stop
+
+  if 0 < stop < choices.size and is_combination(choices, picks) {
+    (from, to) = (choices[stop - 1][picks[stop - 1]], choices[stop][picks[stop]])
+    (loose, exact) =
+      (length_to(choices, picks, limits, stop - 1), length_to(choices, picks, none_given, stop - 1))
+    is_no_longer_with_tolerance(choices, picks, limits, stop - 1)
+    costs_no_more(from, to, limits)
+    rounding_keeps_order(loose, exact, cost(from, to, limits))
+    rounding_keeps_order(cost(from, to, limits), cost(from, to, none_given), exact)
+  }
+}

@@ -22,3 +22,33 @@ proof fn spelled_length(pieces: [Piece], word: [u8], lengths: Lengths, radius: F
     }
   }
 }
+
+// A leg that keeps its aim is the same leg, and one that changes it has saved enough.
+internal proof fn is_exact_or_saves(start: Pose, end: Pose, limits: Limits) {
+  require 0.0 < limits.radius < F64.infinity()
+
+  spec none_given = Limits { radius: limits.radius }
+
+  require shortest_leg(start, end, limits) returns _, shortest_leg(start, end, none_given) returns _
+
+  spec loose = shortest_leg(start, end, limits)
+  spec exact = shortest_leg(start, end, none_given)
+  claim identical(loose, exact) or loose.length() + limits.radius / 10.0 < exact.length()
+
+  (aim, target) = (aim_between(start, end, limits), aim_between(start, end, none_given))
+  prove identical(aim, target) or saves_enough(aim, target, limits.radius)
+  prove identical(loose, fitted_leg(shortest_fit(aim), start, end, limits.radius))
+  prove identical(exact, fitted_leg(shortest_fit(target), start, end, limits.radius))
+  prove loose.length() == target_cost(aim, limits.radius)
+  prove exact.length() == target_cost(target, limits.radius)
+  prove if saves_enough(aim, target, limits.radius) {
+    loose.length() + limits.radius / 10.0 < exact.length()
+  }
+
+  prove if identical(aim, target) { identical(loose, exact) }
+}
+
+internal proof fn costs_no_more(start: Pose, end: Pose, limits: Limits) {
+  require 0.0 < limits.radius < F64.infinity()
+  claim cost(start, end, limits) <= cost(start, end, Limits { radius: limits.radius })
+}
