@@ -158,11 +158,9 @@ internal proof fn is_no_longer_with_tolerance(
 
   if 0 < stop < choices.size and is_combination(choices, picks) {
     (from, to) = (choices[stop - 1][picks[stop - 1]], choices[stop][picks[stop]])
-    (loose, exact) =
-      (length_to(choices, picks, limits, stop - 1), length_to(choices, picks, none_given, stop - 1))
+    before = length_to(choices, picks, none_given, stop - 1)
     is_no_longer_with_tolerance(choices, picks, limits, stop - 1)
     costs_no_more(from, to, limits)
-    rounding_keeps_order(loose, exact, cost(from, to, limits))
-    rounding_keeps_order(cost(from, to, limits), cost(from, to, none_given), exact)
+    rounding_keeps_order(cost(from, to, limits), cost(from, to, none_given), before)
   }
 }

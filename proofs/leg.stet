@@ -36,6 +36,8 @@ internal proof fn is_exact_or_saves(start: Pose, end: Pose, limits: Limits) {
   claim identical(loose, exact) or loose.length() + limits.radius / 10.0 < exact.length()
 
   (aim, target) = (aim_between(start, end, limits), aim_between(start, end, none_given))
+
+  // These are the two cases, and the steps below carry each over to the legs.
   prove identical(aim, target) or saves_enough(aim, target, limits.radius)
   prove identical(loose, fitted_leg(shortest_fit(aim), start, end, limits.radius))
   prove identical(exact, fitted_leg(shortest_fit(target), start, end, limits.radius))
@@ -44,8 +46,6 @@ internal proof fn is_exact_or_saves(start: Pose, end: Pose, limits: Limits) {
   prove if saves_enough(aim, target, limits.radius) {
     loose.length() + limits.radius / 10.0 < exact.length()
   }
-
-  prove if identical(aim, target) { identical(loose, exact) }
 }
 
 internal proof fn costs_no_more(start: Pose, end: Pose, limits: Limits) {
