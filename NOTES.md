@@ -24,6 +24,9 @@ None.
 ## Other rules
 - A tolerance is from 0 to a hundredth of the radius. The last bits of that limit are forgiven, so
   0.007 is accepted with a radius of 0.7, though 0.7 / 100 rounds to less.
+- To save a circle, a leg aims at a pose within the tolerance of its end that it can reach by turning
+  alone. Staying put is tried first, then the nearest, and each has to save a tenth of the radius on
+  the best so far. Rule 4 is then about the patterns that reach that pose.
 - A route keeps its tolerance, so routes with different ones aren't `==`, even if their legs are.
 - The set of headings starts at 0, along the x axis. So turning a list of waypoints about the origin
   can change the length of its route.
@@ -35,9 +38,10 @@ None.
   Those are compared at each waypoint, so a combination that's a last bit longer where it rejoins
   another loses to it, even if their totals then round to the same number.
 - Of two obstacles that are reached at the same distance, the one that's listed first is reported.
-- A route that's truncated at a hit ends on the obstacle's edge, or at once if it starts inside, so
-  it still touches it. A near miss is reported where a piece comes nearest, or at a piece's start if
-  that's near enough. So a route that's cut a little before a near miss can still touch it.
+- A route that's truncated at a hit ends on the obstacle's edge or within the tolerance of it, or at
+  once if it starts inside, so it still touches it.
+- A near miss is reported where a piece comes nearest, or at a piece's start if that's near enough.
+  So a route that's cut a little before a near miss can still touch it.
 - Sampling leaves out the last multiple of the spacing if it's the end but for rounding. That's within
   1e-14 of the largest of the length, the radius and the end's coordinates, and half a spacing at most.
 - Only memory limits the number of samples and of headings. Running out stops the caller's program.

@@ -13,6 +13,10 @@ fn main() {
   route = dubins.shortest(start, end, 2.0)
   Console.print("{route.pieces().size} pieces, {route.length().to_fixed(2)} long")  // 3 pieces, 12.28 long
 
+  // Poses that are typed in, or kept in 32 bits, need a tolerance. With none, this takes a loop.
+  corner = dubins.shortest(start, Pose { x: 2.0, y: 2.0, heading: 1.5708 }, 2.0, tolerance: 0.002)
+  Console.print(corner.length().to_fixed(2))  // 3.14
+
   // Through waypoints. The headings that you leave out are chosen for you.
   tour = dubins.through([
     Waypoint { x: 0.0, y: 0.0, heading: 0.0 },
@@ -34,36 +38,53 @@ demo/main.stet draws a boat's route. Build it with `stet build demo/main.stet -o
 ## Calls
 | Call | What it gives |
 |-|-|
-| `shortest(start, end, radius)` | The shortest route between two poses. Ties go to the first of LSL, LSR, RSL, RSR, RLR and LRL (left, straight, right). |
-| `through(waypoints, radius, heading_count = 32)` | The shortest route through the waypoints in order, with each missing heading taken from `heading_count` evenly spaced ones, starting at 0. |
+| `shortest(start, end, radius, tolerance = 0.0)` | The shortest route between two poses. Ties go to the first of LSL, LSR, RSL, RSR, RLR and LRL (left, straight, right). |
+| `through(waypoints, radius, heading_count = 32, tolerance = 0.0)` | The shortest route through the waypoints in order, with each missing heading taken from `heading_count` evenly spaced ones, starting at 0. |
 | `route.pieces()` | The arcs and lines. Each has a `shape` (`:line`, or `:arc(turn)` with a `side` and a `radius`), a `start`, an `end`, a `length` and, for an arc, a `center()`. |
 | `route.legs`, `route.milestones` | The `start`, `end` and `pieces` between each pair of waypoints, and the distance to each leg's end. The chosen headings are here. |
-| `route.length()`, `.start`, `.end()`, `.is_empty()` | Its measurements. An empty route has no pieces. |
+| `route.length()`, `.start`, `.end()`, `.is_empty()`, `.radius`, `.tolerance` | Its measurements, and what it was planned with. An empty route has no pieces. |
 | `route.pose_at(distance)` | The pose at that distance, or the end if the route is shorter. |
 | `route.sample(spacing)` | The poses at 0, `spacing`, twice that and so on, and then the end. |
 | `route.truncated(distance)` | The route up to that distance, or all of it if it's shorter. |
-| `route.first_hit(circles)`, `route.is_clear_of(circles)` | How far along it first touches a circle, and which one. Add half your vehicle's width to each circle's radius. Routes don't steer around obstacles. |
+| `route.first_hit(circles)`, `route.is_clear_of(circles)` | How far along it first touches a circle, and which one. Passing within the route's tolerance counts as touching. Add half your vehicle's width to each circle's radius. Routes don't steer around obstacles. |
 
 `through` takes time in proportion to the waypoints, and to the square of `heading_count`. With 32 headings, 10,000 waypoints took about 5 seconds.
 
 ## Rounding and limits
 A target that's a hair inside the turning circle takes a whole extra loop, so differences that could be rounding are ignored. The allowance is 1e-9 of the radius plus 1e-14 of the largest coordinate, and for headings, 1e-9 radians plus 1e-14 of the larger heading. That last share of the radius is allowed in a leg's position and length too. Poses that are that near count as identical, lengths that near are tied, and a route that near an obstacle touches it. For an obstacle, the coordinates are those of its center and of the piece's start. Following a leg's pieces by their lengths can miss its end by a few times that.
 
-You can plan again from a pose on a route, and get the rest of that route. A difference that's over the allowance can still take a loop, and there are three ways to get one by accident:
+You can plan again from a pose on a route, and get the rest of that route. With no tolerance, a difference that's over the allowance takes a loop, and there are three ways to get one by accident:
 - Rounding poses to F32 or to a few decimals, as in a heading of 1.5708.
-- Planning again thousands of times in one turn, a million radii or so from the origin, where rounding builds up. Keep the origin near your vehicle, or keep following the route that you have.
+- Planning again thousands of times in one turn, a million radii or so from the origin, where rounding builds up.
 - Planning again in the last hundredth of a radius of a straight run that's millions of radii long.
 
-Bad input fails with a `dubins.Problem`. That covers NaN, a coordinate beyond 1e100, a turning radius outside 1e-100 to 1e100, a negative distance, a spacing that isn't positive, and no waypoints or headings. It also covers a pose that's some 1e11 radii from the origin or radians from 0, where a turn would be lost in rounding.
+### Saying how exact your poses are
+A tolerance cures all three. It's a distance, from 0 to a hundredth of the radius, and for headings it stands for the tolerance over the radius, in radians. Poses that are each out by no more than a tenth of it cost no circle, so pick ten times your largest error, or more:
+
+| Your poses | The tolerance to pick |
+|-|-|
+| Kept in 32 bits | 2e-6 of the radius or of the largest coordinate, whichever is larger, for headings from -π to π. |
+| Kept in 32 bits, and planned from again each frame | More, since errors pile up. A thousandth of the radius served for steps of a twentieth of it, 500 radii from the origin. |
+| With 4 decimals | 0.0005 for the coordinates, and 0.0005 of the radius for the headings, whichever is larger. |
+| With 3 decimals | 0.005 in the same way, which needs a radius of 0.5 or more. Headings with only 2 decimals are too rough to be sure of. |
+| F64s on a chart, planned from again at each step | A thousandth of the radius is plenty. |
+
+A leg only uses the tolerance where that saves more than a tenth of the radius, and any other leg is the very one that you get with none. It then aims at a stand-in for its end, which is a pose within the tolerance that it can reach by turning alone. So its pieces can miss the end by the tolerance, beyond the allowance above. The route still lists your start, waypoints and end exactly, and the gap is before the leg's last turn, or else at its end. Such a leg can have no pieces, though its ends differ.
+
+Errors that pile up past the tolerance may still cost a circle. What counts is how far they move the two poses' turning circles, in all, so errors of over a tenth in every number at once can be enough. An end that's just about one tolerance inside the turning circle can go either way from one plan to the next. And what's left can rise by up to a tenth of the radius when you plan again, since a smaller saving isn't taken.
+
+### Bad input
+Bad input fails with a `dubins.Problem`. That covers NaN, a coordinate beyond 1e100, a turning radius outside 1e-100 to 1e100, a tolerance that's negative or over a hundredth of the radius, a negative distance, a spacing that isn't positive, and no waypoints or headings. It also covers a pose that's some 1e11 radii from the origin or radians from 0, where a turn would be lost in rounding, whatever the tolerance.
 
 ## What's proved, and what's tested
 The proofs are about the choosing and the bookkeeping, in floats as they're really rounded. They stop at the trigonometry, which is only tested.
 
-Proved, for every call that returns:
+Proved, for every call that returns, and at every tolerance:
 - No leg has more than three pieces, every piece has some length, and every arc has exactly your radius, in truncated routes too.
 - `shortest` and `through` accept all input that's in range and isn't too coarse for the radius, and nothing else. Their routes list your start, waypoints and end exactly and in order, with the headings that you gave, after wrapping. Each leg is listed as starting where the last one ended, and so is each piece of a leg.
-- Each leg of those routes has the turns and lengths of the first of LSL, LSR, RSL, RSR, RLR and LRL that's within rounding of the shortest. This takes the six patterns' lengths as given.
-- Each heading that `through` chooses is one of the evenly spaced set, after wrapping. No other combination has a smaller total, with each leg measured as `shortest` measures it. An earlier heading is only passed over if it makes a longer way to the pose that's chosen next, or at the last waypoint, a longer route.
+- Each leg of those routes has the turns and lengths of the first of LSL, LSR, RSL, RSR, RLR and LRL that's within rounding of the shortest. That's to the leg's end, or with a tolerance, to one of its stand-ins. This takes the six patterns' lengths, and the stand-ins, as given.
+- A tolerance never makes a route longer, from either call. The leg that `shortest` gives is the very one that it gives with none, or is shorter by more than a tenth of the radius. A route keeps its tolerance when it's truncated.
+- Each heading that `through` chooses is one of the evenly spaced set, after wrapping. No other combination has a smaller total, with each leg measured as `shortest` measures it at the same tolerance. An earlier heading is only passed over if it makes a longer way to the pose that's chosen next, or at the last waypoint, a longer route.
 - Milestones never decrease, and `length()` is the last. Each is the one before plus its leg's pieces, except that a truncated route's last is the distance that it was cut at. `is_empty()` is true just when there are no pieces.
 - `pose_at` follows the piece that the distance falls in, by what's left of that distance. `truncated` keeps all that's before the cut, shortens that piece and drops the rest. Both refuse only a negative distance or NaN.
 - A route that isn't empty is sampled at its start, at whole multiples of the spacing in turn, and at its end. Any positive, finite spacing is accepted if it gives at most 1e14 steps.
@@ -74,7 +95,8 @@ Only tested:
 - Each pattern's feasibility and lengths are right. They're compared with the textbook formulas, and with routes that were driven.
 - Driving the pieces really leads to the poses that they list, with no jump or kink, and so does following one part of the way.
 - Identical poses give an empty route, and rounding adds no circle and settles no tie between patterns. That includes planning again from a pose on a route.
-- Where one piece meets one circle, however small, and that a miss within the allowance is a touch. That's compared with a plain model of the nearest approach.
+- Poses that are out by a tenth of the tolerance cost no circle, also when planning again and again. A leg's pieces miss its end by no more than the tolerance, beyond the allowance.
+- Where one piece meets one circle, however small, and that a miss within the allowance or the tolerance is a touch. That's compared with a plain model of the nearest approach.
 - A route that's truncated at a hit still touches it, and a truncated route's pieces add up to its length, to within rounding.
 - Sampling stops at the right multiple, headings are wrapped correctly, and there are 32 by default.
 
