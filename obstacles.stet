@@ -98,7 +98,7 @@ internal spec fn is_on(
 // could be due to rounding, counts as a touch.
 internal fn entry(piece: Piece, circle: Circle, limits: Limits) -> Length? {
   start = piece.start.position()
-  reach = circle.radius + slack_near(start, circle.center, limits.radius) + limits.tolerance
+  reach = circle.radius + slack_near(start, circle.center, limits)
 
   // Most obstacles are too far away to be worth any trigonometry.
   farthest = piece.length + reach

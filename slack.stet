@@ -51,11 +51,14 @@ internal fn is_too_coarse(pose: Pose, radius: F64) -> Bool {
   slack_between(pose, pose, radius).distance > most
 }
 
-// Returns the slack in the distance between two points, in the caller's units.
-internal fn slack_near(a: Point, b: Point, radius: F64) -> F64 {
-  claim identical(result, 1e-9 * radius + 1e-14 * largest_coordinate(a, b))
+// Returns the slack in the distance between two points, with the tolerance, in the caller's units.
+internal fn slack_near(a: Point, b: Point, limits: Limits) -> F64 {
+  claim identical(
+    result,
+    1e-9 * limits.radius + limits.tolerance + 1e-14 * largest_coordinate(a, b),
+  )
 
-  base * radius + per_magnitude * max(magnitude(a), magnitude(b))
+  base * limits.radius + limits.tolerance + per_magnitude * max(magnitude(a), magnitude(b))
 }
 
 // Returns how far out a route's length can be, just from how its numbers are stored.
