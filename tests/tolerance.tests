@@ -184,6 +184,13 @@ test "a route that uses all of its tolerance can still be planned again from any
   }
 }
 
+test "a leg of three turns isn't shortened in a way that the next plan would lose" {
+  start = at(-8.13052891945283, -1.4886830272405298, -6.167040692900786)
+  end = at(-8.250319713483437, 0.49491985824933593, -3.126368636190372)
+  route = shortest(start, end, 1.0, 0.01)
+  expect shortest(route.pose_at(0.05), end, 1.0, 0.01).length().is_near(route.length() - 0.05, 1e-9)
+}
+
 test "a circle that's really needed is kept, and so is a tiny line" {
   (inside, ahead) = (at(0.98, 1.0, pi / 2.0), at(0.0005, 0.0, 0.0))
   (around, line) = (shortest(origin, inside, 1.0, 0.001), shortest(origin, ahead, 1.0, 0.001))
