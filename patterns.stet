@@ -81,6 +81,9 @@ internal fn Target.stand_ins(self, within: F64) -> List<Target> {
     }
   }
 
+  // Circles can touch behind the start or beyond the end, where the shortest way may be three
+  // turns. That's no edge, and what it saved would be gone at the next plan.
+  found.retain(stand_in => shortest_fit(stand_in).pattern.middle is none)
   found.sort_by(stand_in => stand_in.position.distance_to(@position))
   if norm(@position) <= within and normalize(@heading).abs() <= within {
     (origin, ahead) = (Point { x: 0.0, y: 0.0 }, Point { x: 1.0, y: 0.0 })
