@@ -76,14 +76,15 @@ internal fn Target.stand_ins(self, within: F64) -> List<Target> {
       if (apart - wanted).abs() <= within {
         share = if first == last { 1.0 } else { 1.0 - wanted / apart }
         position = Point { x: @position.x - share * centers.x, y: @position.y - share * centers.y }
-        found.push(Target { ..self, position })
+        stand_in = Target { ..self, position }
+
+        // Circles can touch behind the start or beyond the end, where the shortest way may be three
+        // turns. That's no edge, and what it saved would be gone at the next plan.
+        if shortest_fit(stand_in).pattern.middle is none { found.push(stand_in) }
       }
     }
   }
 
-  // Circles can touch behind the start or beyond the end, where the shortest way may be three
-  // turns. That's no edge, and what it saved would be gone at the next plan.
-  found.retain(stand_in => shortest_fit(stand_in).pattern.middle is none)
   found.sort_by(stand_in => stand_in.position.distance_to(@position))
   if norm(@position) <= within and normalize(@heading).abs() <= within {
     (origin, ahead) = (Point { x: 0.0, y: 0.0 }, Point { x: 1.0, y: 0.0 })
