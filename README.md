@@ -69,7 +69,7 @@ A tolerance cures all three. It's a distance, from 0 to a hundredth of the radiu
 | With 3 decimals | 0.005 in the same way, which needs a radius of 0.5 or more. Headings with only 2 decimals are too rough to be sure of. |
 | F64s on a chart, planned from again at each step | A thousandth of the radius is plenty. |
 
-A leg only uses the tolerance where that saves more than a tenth of the radius, and any other leg is the very one that you get with none. It then aims at a stand-in for its end, which is a pose within the tolerance that it can reach by turning alone. So its pieces can miss the end by the tolerance, beyond the allowance above. The route still lists your start, waypoints and end exactly, and the gap is before the leg's last turn, or else at its end. Such a leg can have no pieces, though its ends differ.
+A leg only uses the tolerance where that saves more than a tenth of the radius, and any other leg is the very one that you get with none. It then aims at a stand-in for its end, which is a pose within the tolerance that it can reach by two turns at most. So its pieces can miss the end by the tolerance, beyond the allowance above. The route still lists your start, waypoints and end exactly, and the gap is before the leg's last turn, or else at its end. Such a leg can have no pieces, though its ends differ.
 
 Errors that pile up past the tolerance may still cost a circle. What counts is how far they move the two poses' turning circles, in all, so errors of over a tenth in every number at once can be enough. An end that's just about one tolerance inside the turning circle can go either way from one plan to the next. And what's left can rise by up to a tenth of the radius when you plan again, since a smaller saving isn't taken.
 

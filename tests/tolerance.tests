@@ -166,7 +166,7 @@ test "planning again costs no circle while the errors add up to a tenth of the t
   }
 }
 
-test "a route that uses all of its tolerance can still be planned again from anywhere on it" (
+test "a route that uses nearly all of its tolerance can be planned again from anywhere on it" (
   seed: u32,
 ) {
   var rng = random.new(seed)
@@ -174,7 +174,10 @@ test "a route that uses all of its tolerance can still be planned again from any
     for _ in 0..10 {
       trip = blurred_trip(edit rng, scene, 0.0)
       end = displaced(edit rng, trip.end, between(edit rng, 0.5, 1.5) * trip.tolerance)
-      route = shortest(trip.start, end, trip.radius, trip.tolerance)
+
+      // Following a route rounds its poses, which can take a miss that's at the very limit past it.
+      rounding = 2.0 * (1e-9 * trip.radius + 1e-14 * scene.reach)
+      route = shortest(trip.start, end, trip.radius, trip.tolerance - rounding)
       for _ in 0..5 {
         step = rng.float() * route.length()
         rest = shortest(route.pose_at(step), end, trip.radius, trip.tolerance)
