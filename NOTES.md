@@ -25,8 +25,8 @@ None.
 - A tolerance is from 0 to a hundredth of the radius. The last bits of that limit are forgiven, so
   0.007 is accepted with a radius of 0.7, though 0.7 / 100 rounds to less.
 - To save a circle, a leg aims at a pose within the tolerance of its end that it can reach by two
-  turns at most. Staying put is tried first, then the nearest, and each has to save a tenth of the radius on
-  the best so far. Rule 4 is then about the patterns that reach that pose.
+  turns at most. Staying put is tried first, then the nearest, and each has to save a tenth of the
+  radius on the best so far. Rule 4 is then about the patterns that reach that pose.
 - A route keeps its tolerance, so routes with different ones aren't `==`, even if their legs are.
 - The set of headings starts at 0, along the x axis. So turning a list of waypoints about the origin
   can change the length of its route.
