@@ -1,7 +1,9 @@
 # Notes
 
 ## Open questions about the spec
-None.
+- With a tolerance, the usual leg may aim at a stand-in for its end. If that leg is blocked, should
+  `around` fit the six patterns to the stand-in or to the end itself? It fits them to the end, since
+  rule 8 only lets a leg use the tolerance to save length.
 
 ## Rules that must always hold
 1. A route takes me from my start to my end, facing the way I asked, with no jump or kink. With a
@@ -10,16 +12,24 @@ None.
 2. No arc is tighter than my turning radius, at any tolerance.
 3. No leg has more than three pieces, at any tolerance.
 4. I get the shortest pattern that's feasible, at any tolerance, and a tie always goes the same way:
-   LSL, LSR, RSL, RSR, RLR, LRL.
+   LSL, LSR, RSL, RSR, RLR, LRL. If that leg is blocked, `around` takes the shortest that's clear.
 5. If I'm already there, the route is empty, and rounding never sends me round a needless circle.
    That's the rounding of F64s, and of poses that are each out by a tenth of my tolerance or less.
    Errors that pile up past the tolerance may still cost one.
 6. No other combination of the evenly spaced headings gives a shorter route through my waypoints,
-   with each leg measured as `shortest` measures it at the same tolerance.
+   with each leg measured as `shortest` measures it at the same tolerance. `around` has rule 11.
 7. A route that's reported clear touches no obstacle, however small. Touching is a hit, and so is
    passing within the tolerance that the route was planned with, even after it's truncated.
 8. A tolerance never makes my route longer. A leg only uses it to save more than a tenth of the
-   radius, and any other leg is the very one that I get with none.
+   radius, and any other leg is the very one that I get with none. But in `around` it's also room
+   that's kept from every obstacle, so there it may make a route longer, or leave no way.
+9. A route from `around` touches none of my obstacles, and `is_clear_of` says so too.
+10. It visits my waypoints exactly and in order, never stops short, and keeps rules 1 to 3.
+11. If the route from `through` is clear, it's that very route. Otherwise no other choice of headings
+    and passing places gives a shorter clear route, beyond rounding, and I'm only told that there's
+    no way if none of them gives one. The order of my obstacles never changes the length.
+12. Every route lists the distance at which it reaches each of my waypoints, in order, beginning
+    with 0, and no passing place. A truncated one keeps those that are no more than its length.
 
 ## Other rules
 - A tolerance is from 0 to a hundredth of the radius. The last bits of that limit are forgiven, so
@@ -37,6 +47,16 @@ None.
   earlier in the set wins, then the one before it, and so on. Near ties there go by the rounded sums.
   Those are compared at each waypoint, so a combination that's a last bit longer where it rejoins
   another loses to it, even if their totals then round to the same number.
+- Each obstacle has a ring, which is wider by a fiftieth of the sum of its radius and the turning
+  radius. The passing places are at 32 evenly spaced points of it, from the x axis, facing either way
+  along it. One that `shortest` would refuse, as out of range or too coarse, is left out.
+- `around` refuses what `through` does, then a bad obstacle, then the first waypoint that touches an
+  obstacle (naming the first that it touches), and then the first waypoint that it can't reach.
+- Of two ways round that reach a pose by exactly the same length, the one whose last leg starts at
+  the earlier pose wins. A waypoint's headings come first, in their order, and then the passing
+  places: by their obstacle's x, y and radius, then counterclockwise from the x axis, and at each
+  point the one that faces counterclockwise first. At the last waypoint the earliest heading wins.
+  Near ties go by the rounded sums. So the order of the obstacles doesn't change the route at all.
 - Of two obstacles that are reached at the same distance, the one that's listed first is reported.
 - A route that's truncated at a hit ends on the obstacle's edge or within the tolerance of it, or at
   once if it starts inside, so it still touches it.
