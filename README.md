@@ -42,6 +42,7 @@ demo/main.stet draws a boat's route. Build it with `stet build demo/main.stet -o
 | `through(waypoints, radius, heading_count = 32, tolerance = 0.0)` | The shortest route through the waypoints in order, with each missing heading taken from `heading_count` evenly spaced ones, starting at 0. |
 | `route.pieces()` | The arcs and lines. Each has a `shape` (`:line`, or `:arc(turn)` with a `side` and a `radius`), a `start`, an `end`, a `length` and, for an arc, a `center()`. |
 | `route.legs`, `route.milestones` | The `start`, `end` and `pieces` between each pair of waypoints, and the distance to each leg's end. The chosen headings are here. |
+| `route.waypoint_distances` | The distance at which it reaches each of your waypoints, beginning with 0. A route between two poses lists both, and a truncated one keeps those that are no more than its length. |
 | `route.length()`, `.start`, `.end()`, `.is_empty()`, `.radius`, `.tolerance` | Its measurements, and what it was planned with. An empty route has no pieces. |
 | `route.pose_at(distance)` | The pose at that distance, or the end if the route is shorter. |
 | `route.sample(spacing)` | The poses at 0, `spacing`, twice that and so on, and then the end. |

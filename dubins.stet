@@ -50,6 +50,7 @@ pub fn shortest(start: Pose, end: Pose, radius: F64, tolerance: F64 = 0.0) -> Ro
 
   claim if succeeds { result.legs[0].is_shortest(start, end, limits) }
   claim if succeeds { result.length() == result.legs[0].length() }
+  claim if succeeds { result.waypoint_distances == [0.0, result.length()] }
 
   // This is the length that `through` claims to have compared, for each leg that it could take.
   claim if succeeds { result.length() == leg.cost(start, end, limits) }
@@ -93,6 +94,10 @@ pub fn through(
   claim if succeeds { headings.is_at(result.start, waypoints[0]) }
   claim if succeeds {
     every i, leg in result.legs { headings.is_at(leg.end, waypoints[i + 1]) }
+  }
+
+  claim if succeeds {
+    identical(result.waypoint_distances, [0.0] + result.milestones)
   }
 
   // The route takes one of the allowed poses at each waypoint, and no other combination is shorter.

@@ -9,13 +9,15 @@ import ./piece { Piece }
 import ./pose { Pose }
 import ./slack { Limits, rounding_of_length }
 
-// `milestones` has the distance from the route's start to the end of each leg.
+// `milestones` has the distance from the route's start to the end of each leg, and
+// `waypoint_distances` has the distance to each of the caller's waypoints that it reaches.
 pub type Route {
   pub readonly radius: F64,
   pub readonly tolerance: F64,
   pub readonly start: Pose,
   pub readonly legs: List<Leg>,
   pub readonly milestones: List<F64>,
+  pub readonly waypoint_distances: List<F64>,
 }
   claim @milestones.size == @legs.size
   claim every i in 0..@milestones.size { 0.0 <= milestone_before(@milestones, i) <= @milestones[i] }
@@ -62,6 +64,7 @@ internal fn joining(poses: [Pose], limits: Limits) -> Route {
   }
 
   claim adds_up(result.legs, result.milestones, result.legs.size)
+  claim identical(result.waypoint_distances, [0.0] + result.milestones)
 
   var legs = List<Leg>(), milestones = List<F64>(), covered = 0.0
   for i in 0..poses.size - 1 {
@@ -77,7 +80,8 @@ internal fn joining(poses: [Pose], limits: Limits) -> Route {
   }
 
   Limits { radius, tolerance } = limits
-  Route { radius, tolerance, start: poses[0].normalized(), legs, milestones }
+  waypoint_distances = List.filled_by(poses.size, i => if i == 0 { 0.0 } else { milestones[i - 1] })
+  Route { radius, tolerance, start: poses[0].normalized(), legs, milestones, waypoint_distances }
 }
 
 internal fn Route.limits(self) -> Limits { Limits { radius: @radius, tolerance: @tolerance } }
@@ -160,6 +164,10 @@ pub fn Route.truncated(self, distance: F64) -> Route fails Problem {
     identical(result.start, @start) and identical(result.limits(), @limits())
   }
 
+  claim if distance < @length() and succeeds {
+    identical(result.waypoint_distances, @waypoint_distances.filter(at => at <= distance))
+  }
+
   // The legs before the cut are kept, the one that it's in is shortened, and the rest are gone.
   claim if distance >= @length() { succeeds and identical(result, self) }
   claim every i, leg in @legs {
@@ -178,7 +186,15 @@ pub fn Route.truncated(self, distance: F64) -> Route fails Problem {
     milestones.push(distance)
   }
 
-  Route { radius: @radius, tolerance: @tolerance, start: @start, legs, milestones }
+  waypoint_distances = @waypoint_distances.filter(at => at <= distance)
+  Route {
+    radius: @radius,
+    tolerance: @tolerance,
+    start: @start,
+    legs,
+    milestones,
+    waypoint_distances,
+  }
 }
 
 // Returns where the route first touches an obstacle. Of two that it reaches together, that's the
