@@ -2,13 +2,16 @@
 
 import math { tau }
 import random
-import ./pose { Pose }
+import ./obstacles { Circle }
+import ./pose { Point, Pose }
 import ./route { Route, joining }
 import ./slack { Limits }
 
 pub const origin = Pose { x: 0.0, y: 0.0, heading: 0.0 }
 
 pub fn at(x: F64, y: F64, heading: F64) -> Pose { Pose { x, y, heading } }
+
+pub fn circle(x: F64, y: F64, radius: F64) -> Circle { Circle { center: Point { x, y }, radius } }
 
 // The smaller of the two angles between two headings.
 pub fn angle_between(a: F64, b: F64) -> F64 {

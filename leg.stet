@@ -2,8 +2,11 @@
 
 part proofs/leg
 
-import ./patterns { Fit, Length, Lengths, Target, fit_all, is_first_shortest, shortest_fit }
-import ./piece { Piece, Shape, Side, Turn, advance }
+import ./obstacles { Circle, first_touched }
+import ./patterns {
+  Fit, Length, Lengths, Pattern, Target, first_shortest, fit_all, is_first_shortest, shortest_fit,
+}
+import ./piece { Piece, Shape, Side, Turn, advance, standing_at }
 import ./pose { Pose }
 import ./slack { Limits, slack_between }
 
@@ -29,6 +32,32 @@ internal fn shortest_leg(start: Pose, end: Pose, limits: Limits) -> Leg {
   // This step keeps the proof about the length quick.
   prove if 0.0 < radius < F64.infinity() { scaled_total(fit.lengths, radius) >= 0.0 }
   fitted_leg(fit, start, end, radius)
+}
+
+// Returns the shortest leg if it's clear, or else the shortest pattern that is. Those patterns go
+// to the end itself, since a leg may only use the tolerance to save length.
+internal fn clear_leg(start: Pose, end: Pose, circles: [Circle], limits: Limits) -> Leg? {
+  usual = shortest_leg(start, end, limits)
+  if usual.is_clear_of(circles, limits) { return usual }
+
+  (radius, slack) = (limits.radius, slack_between(start, end, limits.radius))
+  var fits = fit_all(Target.new(start, end, radius, slack))
+  for at, pattern in Pattern.all {
+    lengths = fits[at] else continue
+    if not fitted_leg(Fit { pattern, lengths }, start, end, radius).is_clear_of(circles, limits) {
+      fits[at] = none
+    }
+  }
+
+  winner = try first_shortest(fits, slack.distance)
+  lengths = fits[winner] else panic("the winner is clear")
+  fitted_leg(Fit { pattern: Pattern.all[winner], lengths }, start, end, radius)
+}
+
+// This is the leg's share of `Route.is_clear_of`, which leaves its start to the leg before.
+fn Leg.is_clear_of(self, circles: [Circle], limits: Limits) -> Bool {
+  @pieces.all(piece => first_touched(piece, circles, limits) is none)
+    and first_touched(standing_at(@end), circles, limits) is none
 }
 
 fn fitted_leg(fit: Fit, start: Pose, end: Pose, radius: F64) -> Leg {

@@ -94,6 +94,11 @@ internal spec fn is_on(
     and hit.distance == place.distance_at(into)
 }
 
+// Returns the position of the first circle in the list that a piece touches.
+internal fn first_touched(piece: Piece, circles: [Circle], limits: Limits) -> Size? {
+  circles.find_where(circle => entry(piece, circle, limits) is not none)
+}
+
 // Returns how far along a piece it first touches a circle. A miss that's within the tolerance, or
 // could be due to rounding, counts as a touch.
 internal fn entry(piece: Piece, circle: Circle, limits: Limits) -> Length? {

@@ -130,7 +130,7 @@ spec fn is_beaten(lengths: Lengths, candidates: [Lengths?], slack: F64) -> Bool 
 }
 
 // Returns the position of the first candidate that's within `slack` of the shortest.
-fn first_shortest(candidates: [Lengths?], slack: Length) -> Size? {
+internal fn first_shortest(candidates: [Lengths?], slack: Length) -> Size? {
   claim (result is none) == candidates.all(candidate => candidate is none)
   claim if result is some(winner) { is_first_shortest(candidates, winner, slack) }
 

@@ -14,6 +14,11 @@ pub type Shape = line | arc(Turn)
 // The length is measured along the piece, so an arc turns through length / radius radians.
 pub data Piece { shape: Shape, start: Pose, end: Pose, length: F64 }
 
+// A piece of no length, by which a single pose is checked against obstacles.
+internal fn standing_at(pose: Pose) -> Piece {
+  Piece { shape: :line, start: pose, end: pose, length: 0.0 }
+}
+
 // Returns the center of an arc's circle, or none for a line.
 pub fn Piece.center(self) -> Point? {
   :arc(turn) = @shape else return none

@@ -5,7 +5,7 @@ part proofs/route
 import ./input { Problem, check_distance, check_obstacles, is_good_circle, most_list_items }
 import ./leg { Leg, cost, length_of, shortest_leg }
 import ./obstacles { Circle, Hit, Place, entry, first_hit_on, is_no_later, is_on }
-import ./piece { Piece }
+import ./piece { Piece, standing_at }
 import ./pose { Pose }
 import ./slack { Limits, rounding_of_length }
 
@@ -289,8 +289,6 @@ pub fn Route.is_clear_of(self, circles: [Circle]) -> Bool fails Problem {
 
   @first_hit(circles) is none
 }
-
-fn standing_at(pose: Pose) -> Piece { Piece { shape: :line, start: pose, end: pose, length: 0.0 } }
 
 fn place_of_pose(distance: F64) -> Place { Place { from: distance, to: distance, covered: 0.0 } }
 

@@ -1,9 +1,9 @@
 import dubins { Circle, Hit, Piece, Point, Pose, Route, Waypoint, shortest, through }
 import math { pi, tau }
 import random
-import ../helpers { at, between, displaced, drive, letters, origin, random_pose, random_route }
-
-fn circle(x: F64, y: F64, radius: F64) -> Circle { Circle { center: Point { x, y }, radius } }
+import ../helpers {
+  at, between, circle, displaced, drive, letters, origin, random_pose, random_route,
+}
 
 fn line() -> Route { shortest(origin, at(10.0, 0.0, 0.0), 1.0) }
 

@@ -1,0 +1,36 @@
+import math { pi }
+import ./helpers { at, circle, origin }
+
+const unit = Limits { radius: 1.0 }
+
+fn sides(leg: Leg) -> List<Side> {
+  leg.pieces.filter_map(piece => if piece.shape is :arc(turn) { turn.side } else { none })
+}
+
+test "a leg that's clear is the usual one, with its use of the tolerance" {
+  (end, limits) = (at(1.0, 1.0, 1.5708), Limits { radius: 1.0, tolerance: each(0.0, 0.001) })
+  usual = shortest_leg(origin, end, limits)
+  expect clear_leg(origin, end, [circle(9.0, 9.0, 1.0)], limits) == usual
+}
+
+test "a leg that's blocked gives way to the shortest pattern that's clear" {
+  end = at(-10.0, 0.0, 0.0)
+  (above, below) = (circle(-5.0, 2.0, 0.5), circle(-5.0, -2.0, 0.5))
+  expect clear_leg(origin, end, [above], unit) is some(leg)
+    and sides(leg) == [:right, :right]
+    and leg.length().is_near(10.0 + 2.0 * pi, 1e-12)
+
+  // LSR and RSL are left, and they're mirror images.
+  expect clear_leg(origin, end, [above, below], unit) is some(leg) and sides(leg) == [:left, :right]
+}
+
+test "there's no leg if every pattern is blocked, or if it stays put inside an obstacle" {
+  expect clear_leg(origin, at(10.0, 0.0, 0.0), [circle(5.0, 0.0, 0.0)], unit) is none
+  expect clear_leg(origin, origin, [circle(0.0, 0.0, 1.0)], unit) is none
+}
+
+test "a leg that gives way doesn't use the tolerance" {
+  (end, rock) = (at(1.0, 1.0, 1.5708), circle(0.707, 0.293, 0.01))
+  loose = clear_leg(origin, end, [rock], Limits { radius: 1.0, tolerance: 0.001 })
+  expect loose is not none and loose == clear_leg(origin, end, [rock], unit)
+}
