@@ -58,8 +58,12 @@ internal fn check_tolerance(tolerance: F64, radius: F64) {
 
 // `if_bad` says which of the caller's poses this is.
 internal fn check_pose(pose: Pose, radius: F64, if_bad: Problem) {
-  if not (is_usable(pose.x) and is_usable(pose.y) and is_usable(pose.heading)) { fail if_bad }
+  if not is_usable_pose(pose) { fail if_bad }
   if is_too_coarse(pose, radius) { fail Problem.too_coarse }
+}
+
+internal fn is_accepted(pose: Pose, radius: F64) -> Bool {
+  is_usable_pose(pose) and not is_too_coarse(pose, radius)
 }
 
 internal fn check_distance(distance: F64) {
@@ -72,6 +76,10 @@ internal fn check_obstacles(circles: [Circle]) {
       is_usable(circle.center.x) and is_usable(circle.center.y) and is_usable(circle.radius)
     if not is_in_range or circle.radius < 0.0 { fail Problem.bad_obstacle(index) }
   }
+}
+
+fn is_usable_pose(pose: Pose) -> Bool {
+  is_usable(pose.x) and is_usable(pose.y) and is_usable(pose.heading)
 }
 
 fn is_usable(number: F64) -> Bool { number.abs() <= largest }
