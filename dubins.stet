@@ -7,6 +7,7 @@ pub module
 
 part proofs/dubins
 
+import ./detour
 import ./headings
 import ./input
 import ./leg
@@ -28,6 +29,7 @@ pub type Route = route.Route
 pub type Circle = obstacles.Circle
 pub type Hit = obstacles.Hit
 pub type Problem = input.Problem
+pub type Touch = input.Touch
 
 // Returns the shortest route from one pose to another, which has a single leg.
 //
@@ -138,6 +140,34 @@ pub fn through(
   prove identical(choices, headings.allowed(waypoints, heading_count))
   proof has_length_of_picks(joined, choices, picks, choices.size - 1)
   joined
+}
+
+// Returns a route that visits the waypoints in order, and touches none of the obstacles.
+//
+// That's the route that `through` gives, if it's clear. Otherwise it's the shortest by any headings
+// and passing places, which lie on a ring about each obstacle, and each of which begins a new leg.
+// The tolerance is also room that's kept from every obstacle.
+pub fn around(
+  waypoints: [Waypoint],
+  radius: F64,
+  circles: [Circle],
+  heading_count: Int = 32,
+  tolerance: F64 = 0.0,
+) -> Route fails Problem {
+  direct = through(waypoints, radius, heading_count, tolerance)
+  if direct.is_clear_of(circles) { return direct }
+
+  limits = Limits { radius, tolerance }
+  for index, waypoint in waypoints {
+    standing = piece.standing_at(Pose { x: waypoint.x, y: waypoint.y, heading: 0.0 })
+    if obstacles.first_touched(standing, circles, limits) is some(obstacle) {
+      fail :waypoint_touches(Touch { waypoint: index, obstacle })
+    }
+  }
+
+  choices = waypoints.map(waypoint => headings.poses_at(waypoint, heading_count))
+  plan = detour.best_plan(choices, circles, limits)
+  route.steering(plan.poses, plan.stops, circles, limits)
 }
 
 // Whether a route joins the poses that were picked by the shortest legs, and adds those up.

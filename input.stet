@@ -26,6 +26,11 @@ pub type Problem =
   | too_many_samples
   | bad_obstacle(Size)
   | bad_tolerance
+  | waypoint_touches(Touch)
+  | no_way(Size)
+
+// Both are positions in the caller's lists.
+pub data Touch { waypoint: Size, obstacle: Size }
 
 pub Problem is Shown {
   fn text(self) -> Text {
@@ -42,6 +47,8 @@ pub Problem is Shown {
       :too_many_samples => "the samples are too close together to fit in a list"
       :bad_obstacle(index) => "obstacle {index} has a negative radius, or {out_of_range}"
       :bad_tolerance => "the tolerance has to be from 0 to a hundredth of the turning radius"
+      :waypoint_touches(touch) => "waypoint {touch.waypoint} touches obstacle {touch.obstacle}"
+      :no_way(index) => "no way round the obstacles was found to waypoint {index}"
     }
   }
 }

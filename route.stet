@@ -3,7 +3,7 @@
 part proofs/route
 
 import ./input { Problem, check_distance, check_obstacles, is_good_circle, most_list_items }
-import ./leg { Leg, cost, length_of, shortest_leg }
+import ./leg { Leg, clear_leg, cost, length_of, shortest_leg }
 import ./obstacles { Circle, Hit, Place, entry, first_hit_on, is_no_later, is_on }
 import ./piece { Piece, standing_at }
 import ./pose { Pose }
@@ -66,22 +66,43 @@ internal fn joining(poses: [Pose], limits: Limits) -> Route {
   claim adds_up(result.legs, result.milestones, result.legs.size)
   claim identical(result.waypoint_distances, [0.0] + result.milestones)
 
-  var legs = List<Leg>(), milestones = List<F64>(), covered = 0.0
-  for i in 0..poses.size - 1 {
-    invariant legs.size == i and milestones.size == i
+  legs = List.filled_by(poses.size - 1, i => shortest_leg(poses[i], poses[i + 1], limits))
+  milestones = milestones_of(legs)
+  waypoint_distances = List.filled_by(poses.size, stop => distance_to_leg(milestones, stop))
+  Limits { radius, tolerance } = limits
+  Route { radius, tolerance, start: poses[0].normalized(), legs, milestones, waypoint_distances }
+}
+
+// Joins each pose to the next by a leg that's clear. `stops` are the positions of the waypoints.
+internal fn steering(poses: [Pose], stops: [Size], circles: [Circle], limits: Limits) -> Route {
+  require poses.size > 0
+
+  legs = List.filled_by(poses.size - 1, i => {
+    clear_leg(poses[i], poses[i + 1], circles, limits) else panic("the search found it clear")
+  })
+
+  milestones = milestones_of(legs)
+  waypoint_distances = stops.map(stop => distance_to_leg(milestones, stop))
+  Limits { radius, tolerance } = limits
+  Route { radius, tolerance, start: poses[0].normalized(), legs, milestones, waypoint_distances }
+}
+
+fn milestones_of(legs: [Leg]) -> List<F64> {
+  claim result.size == legs.size and adds_up(legs, result, legs.size)
+  claim every i in 0..legs.size { 0.0 <= milestone_before(result, i) <= result[i] }
+
+  var milestones = List<F64>(), covered = 0.0
+  for i, leg in legs {
+    invariant milestones.size == i
     invariant covered == milestone_before(milestones, i) and covered >= 0.0
     invariant adds_up(legs, milestones, i)
     invariant every j in 0..i { 0.0 <= milestone_before(milestones, j) <= milestones[j] }
 
-    leg = shortest_leg(poses[i], poses[i + 1], limits)
     covered += leg.length()
     milestones.push(covered)
-    legs.push(leg)
   }
 
-  Limits { radius, tolerance } = limits
-  waypoint_distances = List.filled_by(poses.size, i => if i == 0 { 0.0 } else { milestones[i - 1] })
-  Route { radius, tolerance, start: poses[0].normalized(), legs, milestones, waypoint_distances }
+  milestones
 }
 
 internal fn Route.limits(self) -> Limits { Limits { radius: @radius, tolerance: @tolerance } }
@@ -215,7 +236,7 @@ pub fn Route.first_hit(self, circles: [Circle]) -> Hit? fails Problem {
     invariant @has_none_before(first, circles, index)
     invariant first is none or @has_hit(first, circles)
 
-    (from, to) = (@distance_to_leg(index), @milestones[index])
+    (from, to) = (distance_to_leg(@milestones, index), @milestones[index])
     if first is some(hit) and hit.distance < from {
       proof later_legs_lose(self, hit, circles, index)
       break
@@ -304,9 +325,9 @@ fn Route.locate(self, distance: F64) -> (Size, F64)? {
   }
 
   index = @milestones.partition_point(milestone => milestone <= distance)
-  if index == @legs.size { none } else { (index, distance - @distance_to_leg(index)) }
+  if index == @legs.size { none } else { (index, distance - distance_to_leg(@milestones, index)) }
 }
 
-fn Route.distance_to_leg(self, index: Size) -> F64 {
-  if index == 0 { 0.0 } else { @milestones[index - 1] }
+fn distance_to_leg(milestones: [F64], index: Size) -> F64 {
+  if index == 0 { 0.0 } else { milestones[index - 1] }
 }

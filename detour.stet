@@ -1,0 +1,52 @@
+// Chooses the headings and the passing places of a route that has to go round obstacles.
+//
+// As in headings.stet, it's enough to keep the shortest way to each of a waypoint's poses, and to
+// extend those to the next waypoint's.
+
+import ./input { Problem }
+import ./obstacles { Circle }
+import ./pose { Pose }
+import ./rings { passing_places }
+import ./search { Arrival, next_arrivals }
+import ./slack { Limits }
+
+// The poses that a route's legs join, and the position among them of each waypoint's.
+internal data Plan { poses: List<Pose>, stops: List<Size> }
+
+// Picks one pose from each list, and passing places between them, so that clear legs join them all
+// and add up to the least.
+internal fn best_plan(choices: [List<Pose>], circles: [Circle], limits: Limits) -> Plan {
+  require choices.size > 0, choices[0].size > 0
+
+  places = passing_places(circles, limits)
+  var arrivals: List<List<Arrival>> = [
+    choices[0].map(pose => Arrival { pose, length: 0.0, previous: 0, passed: [] }),
+  ]
+  for stop in 1..choices.size {
+    reached = next_arrivals(arrivals[stop - 1], places, choices[stop], circles, limits)
+    if reached.is_empty() { fail Problem.no_way(stop) }
+    arrivals.push(reached)
+  }
+
+  traced_back(arrivals)
+}
+
+// Follows the shortest way to the last waypoint back to the first.
+fn traced_back(arrivals: [List<Arrival>]) -> Plan {
+  last = arrivals[arrivals.size - 1]
+  var pick = last.find_min_by(arrival => arrival.length) else panic("every waypoint was reached")
+  var picks = List<Size>.filled(arrivals.size, 0)
+  for stop in reverse 0..arrivals.size {
+    picks[stop] = pick
+    pick = arrivals[stop][pick].previous
+  }
+
+  var poses = List<Pose>(), stops = List<Size>()
+  for stop, reached in arrivals {
+    poses.extend(reached[picks[stop]].passed)
+    stops.push(poses.size)
+    poses.push(reached[picks[stop]].pose)
+  }
+
+  Plan { poses, stops }
+}

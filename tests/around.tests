@@ -1,0 +1,104 @@
+import dubins { Circle, Pose, Route, Touch, Waypoint, around, shortest, through }
+import math { pi }
+import ../helpers { at, circle, expect_drivable, is_close, letters, origin }
+
+fn spot(x: F64, y: F64) -> Waypoint { Waypoint { x, y } }
+
+fn facing(pose: Pose) -> Waypoint { Waypoint { x: pose.x, y: pose.y, heading: pose.heading } }
+
+// Plans from the origin to a place on the x axis, facing along it.
+fn trip(x: F64, obstacles: [Circle], tolerance: F64 = 0.0) -> Route {
+  route = around([facing(origin), facing(at(x, 0.0, 0.0))], 1.0, obstacles, 32, tolerance)
+  expect route.is_clear_of(obstacles) and route.start == origin and route.end() == at(x, 0.0, 0.0)
+  expect route.waypoint_distances == [0.0, route.length()]
+  expect_drivable(route)
+  route
+}
+
+fn rounded(distances: [F64]) -> List<Text> { distances.map(distance => distance.to_fixed(3)) }
+
+test "a rock is passed on its nearer side, by a passing place" {
+  route = trip(10.0, [circle(5.0, -0.5, 1.0)])
+  expect route.length().to_fixed(3) == "10.059" and route.legs.size == 2
+  expect is_close(route.legs[0].end, at(5.0, 0.54, 0.0))
+}
+
+test "a rock that's dead ahead is passed on the side whose passing place comes first" {
+  route = trip(10.0, [circle(5.0, 0.0, 1.0)])
+  expect route.length().to_fixed(3) == "10.220" and route.legs.all(leg => leg.end.y >= 0.0)
+  expect route == trip(10.0, [circle(5.0, 0.0, 1.0)])
+}
+
+test "a point is an obstacle too" {
+  expect trip(10.0, [circle(5.0, 0.0, 0.0)]).length().to_fixed(5) == "10.00008"
+}
+
+test "a route that's clear is kept, even if it crosses a ring" {
+  line = shortest(origin, at(10.0, 0.0, 0.0), 1.0)
+  expect trip(10.0, [circle(5.0, 1.01, 1.0), circle(5.0, -1.01, 1.0)]) == line
+  expect trip(10.0, []) == line and trip(10.0, [circle(5.0, 1.0005, 1.0)]) == line
+}
+
+test "the tolerance is room that's kept from an obstacle" {
+  route = trip(10.0, [circle(5.0, 1.0005, 1.0)], 0.001)
+  expect route.length().to_fixed(4) == "10.0003" and route.tolerance == 0.001
+}
+
+test "another pattern can do without a passing place" {
+  route = trip(-10.0, [circle(-5.0, 2.0, 0.5)])
+  expect route.legs.size == 1 and letters(route) == "RSR" and route.length().to_fixed(3) == "16.283"
+}
+
+test "an island is followed by its nearer shore" {
+  route = trip(100.0, [circle(50.0, -5.0, 40.0)])
+  expect route.length().to_fixed(3) == "127.608" and route.legs.all(leg => leg.end.y >= 0.0)
+}
+
+test "a rock changes the heading at an earlier waypoint" {
+  (waypoints, rocks) =
+    ([facing(origin), spot(10.0, 0.0), spot(10.0, 10.0)], [circle(10.0, 6.0, 1.5)])
+  direct = through(waypoints, 2.0)
+  expect rounded(direct.waypoint_distances) == ["0.000", "10.177", "20.354"]
+  expect is_close(direct.legs[0].end, at(10.0, 0.0, pi / 4.0)) and not direct.is_clear_of(rocks)
+
+  route = around(waypoints, 2.0, rocks)
+  expect rounded(route.waypoint_distances) == ["0.000", "10.073", "20.743"]
+  expect route.length() == route.waypoint_distances[2] and route.is_clear_of(rocks)
+  expect is_close(route.pose_at(route.waypoint_distances[1]), at(10.0, 0.0, 3.0 * pi / 16.0))
+  expect rounded(route.truncated(18.0).waypoint_distances) == ["0.000", "10.073"]
+}
+
+fn wall() -> List<Circle> {
+  [-3.0, -1.5, 0.0, 1.5, 3.0, 4.5].map(y => circle(10.0, y, 1.0))
+}
+
+test "a wall is passed by its nearer end, however it's listed" {
+  route = trip(20.0, wall())
+  expect route.length().to_fixed(3) == "21.607" and route.legs.all(leg => leg.end.y <= 0.0)
+  expect trip(20.0, wall().reversed()) == route
+}
+
+test "planning again on the way round gives the rest of it" {
+  route = trip(20.0, wall())
+  for (distance, left) in [(3.0, "18.607"), (10.7, "10.907"), (15.0, "6.607")] {
+    rest = around([facing(route.pose_at(distance)), facing(route.end())], 1.0, wall())
+    expect rest.length().to_fixed(3) == left
+  }
+}
+
+test "there's no way if there's no room to turn" {
+  expect trip(10.0, [circle(1.74, 0.0, 1.0)]).length().to_fixed(3) == "10.455"
+  expect trip(10.0, [circle(1.5, 0.0, 1.0)]) fails :no_way(1)
+}
+
+test "there's no way to the first waypoint that's walled in" {
+  waypoints = [facing(origin), spot(10.0, 0.0), spot(20.0, 0.0), spot(30.0, 0.0)]
+  pen = [(17.0, 0.0), (23.0, 0.0), (20.0, 3.0), (20.0, -3.0)].map(((x, y)) => circle(x, y, 2.5))
+  expect around(waypoints, 1.0, pen) fails :no_way(2)
+}
+
+test "a waypoint that touches an obstacle is refused, but a bad obstacle is refused first" {
+  (ahead, at_end) = (circle(5.0, 0.0, 1.0), circle(10.0, 0.5, 1.0))
+  expect trip(10.0, [ahead, at_end]) fails :waypoint_touches(Touch { waypoint: 1, obstacle: 1 })
+  expect trip(10.0, [ahead, at_end, circle(0.0, 9.0, -1.0)]) fails :bad_obstacle(2)
+}
