@@ -1,8 +1,9 @@
 // What the tests of several modules share.
 
-import math { tau }
+import math { pi, tau }
 import random
 import ./obstacles { Circle }
+import ./piece { Piece }
 import ./pose { Point, Pose }
 import ./route { Route, joining }
 import ./slack { Limits }
@@ -111,6 +112,28 @@ pub fn expect_drivable(route: Route, distance: F64 = 1e-9, angle: F64 = 1e-9) {
   }
 
   expect is_close(pose, route.end(), distance, angle)
+}
+
+// A plain model: how near a piece comes to a point. It's at an end, or square on to the piece.
+pub fn nearest_approach(piece: Piece, point: Point) -> F64 {
+  (start, heading) = (piece.start, piece.start.heading)
+  (curvature, square_on) = match piece.shape {
+    :line => (0.0, (point.x - start.x) * heading.cos() + (point.y - start.y) * heading.sin())
+    :arc(turn) => {
+      sign = turn.side.sign
+      center = drive(Pose { ..start, heading: heading + sign * pi / 2.0 }, 0.0, turn.radius)
+      bearing = (point.y - center.y).atan2(point.x - center.x)
+      (sign / turn.radius, (sign * (bearing - heading) + pi / 2.0).floor_mod(tau) * turn.radius)
+    }
+  }
+
+  var nearest = F64.infinity()
+  for distance in [0.0, square_on.clamp(0.0, piece.length), piece.length] {
+    pose = drive(start, curvature, distance)
+    nearest = min(nearest, (pose.x - point.x).hypot(pose.y - point.y))
+  }
+
+  nearest
 }
 
 // Returns a route of one to four legs, within about 10 of the origin.

@@ -1,4 +1,4 @@
-import dubins { Circle, Pose, Route, Touch, Waypoint, around, shortest, through }
+import dubins { Circle, Pose, Problem, Route, Touch, Waypoint, around, shortest, through }
 import math { pi }
 import ../helpers { at, circle, expect_drivable, is_close, letters, origin }
 
@@ -95,6 +95,48 @@ test "there's no way to the first waypoint that's walled in" {
   waypoints = [facing(origin), spot(10.0, 0.0), spot(20.0, 0.0), spot(30.0, 0.0)]
   pen = [(17.0, 0.0), (23.0, 0.0), (20.0, 3.0), (20.0, -3.0)].map(((x, y)) => circle(x, y, 2.5))
   expect around(waypoints, 1.0, pen) fails :no_way(2)
+}
+
+test "the first waypoint that touches is named, with its first obstacle, before any lack of a way" {
+  waypoints = [facing(origin), spot(10.0, 0.0), spot(20.0, 0.0), spot(30.0, 0.0)]
+  (no_room, at_last) = (circle(1.5, 0.0, 1.0), circle(30.0, 0.0, 1.0))
+  obstacles = [no_room, at_last, circle(20.0, 1.0, 1.0), circle(20.0, 0.0, 1.0)]
+  expect around(waypoints, 1.0, obstacles) fails :waypoint_touches(Touch {
+    waypoint: 2,
+    obstacle: 2,
+  })
+}
+
+test "a lone waypoint touches what's within the tolerance" {
+  (here, near) = ([spot(0.0, 0.0)], [circle(0.0, 1.0005, 1.0)])
+  expect around(here, 1.0, near) == through(here, 1.0)
+  expect around(here, 1.0, near, 32, 0.001) fails :waypoint_touches(Touch {
+    waypoint: 0,
+    obstacle: 0,
+  })
+}
+
+test "a repeated waypoint is listed twice, and adds nothing" {
+  (start, end, rocks) = (facing(origin), spot(10.0, 0.0), [circle(5.0, 0.0, 1.0)])
+  length = around([start, end], 1.0, rocks).length()
+  expect around([start, start, end, end], 1.0, rocks).waypoint_distances
+    == [0.0, 0.0, length, length]
+}
+
+test "bad input is refused as it is for a route through waypoints" {
+  (good, obstacles) = (spot(0.0, 0.0), [circle(0.0, 0.0, 1.0), circle(0.0, 0.0, -1.0)])
+  expect around([good], 0.0, obstacles) fails :bad_radius
+  expect around([good], 1.0, obstacles, 32, 0.02) fails :bad_tolerance
+  expect around([good], 1.0, obstacles, 0) fails :bad_heading_count
+  expect around([], 1.0, obstacles) fails :no_waypoints
+  expect around([good, spot(F64.nan(), 0.0)], 1.0, obstacles) fails :bad_waypoint(1)
+  expect around([good, spot(0.0, 1e12)], 1.0, obstacles) fails :too_coarse
+}
+
+test "the new problems say which waypoint it is" {
+  touch = Problem.waypoint_touches(Touch { waypoint: 2, obstacle: 0 })
+  expect "{touch}" == "waypoint 2 touches obstacle 0"
+  expect "{Problem.no_way(3)}" == "no way round the obstacles was found to waypoint 3"
 }
 
 test "a waypoint that touches an obstacle is refused, but a bad obstacle is refused first" {

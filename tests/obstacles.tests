@@ -1,8 +1,9 @@
-import dubins { Circle, Hit, Piece, Point, Pose, Route, Waypoint, shortest, through }
-import math { pi, tau }
+import dubins { Circle, Hit, Pose, Route, Waypoint, shortest, through }
+import math { pi }
 import random
 import ../helpers {
-  at, between, circle, displaced, drive, letters, origin, random_pose, random_route,
+  at, between, circle, displaced, drive, letters, nearest_approach, origin, random_pose,
+  random_route,
 }
 
 fn line() -> Route { shortest(origin, at(10.0, 0.0, 0.0), 1.0) }
@@ -155,28 +156,6 @@ test "a hit is on an obstacle's edge, and no earlier sample is inside one" (seed
   for pose in clear_part.sample(0.05) {
     expect obstacles.all(obstacle => clearance(pose, obstacle) >= -1e-8)
   }
-}
-
-// A plain model: how near a piece comes to a point. It's at an end, or square on to the piece.
-fn nearest_approach(piece: Piece, point: Point) -> F64 {
-  (start, heading) = (piece.start, piece.start.heading)
-  (curvature, square_on) = match piece.shape {
-    :line => (0.0, (point.x - start.x) * heading.cos() + (point.y - start.y) * heading.sin())
-    :arc(turn) => {
-      sign = turn.side.sign
-      center = drive(Pose { ..start, heading: heading + sign * pi / 2.0 }, 0.0, turn.radius)
-      bearing = (point.y - center.y).atan2(point.x - center.x)
-      (sign / turn.radius, (sign * (bearing - heading) + pi / 2.0).floor_mod(tau) * turn.radius)
-    }
-  }
-
-  var nearest = F64.infinity()
-  for distance in [0.0, square_on.clamp(0.0, piece.length), piece.length] {
-    pose = drive(start, curvature, distance)
-    nearest = min(nearest, (pose.x - point.x).hypot(pose.y - point.y))
-  }
-
-  nearest
 }
 
 test "a circle that just reaches the route is hit, and one that just doesn't is missed" (
