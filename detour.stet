@@ -23,7 +23,8 @@ internal fn best_plan(choices: [List<Pose>], circles: [Circle], limits: Limits) 
     choices[0].map(pose => Arrival { pose, length: 0.0, previous: 0, passed: [] }),
   ]
   for stop in 1..choices.size {
-    reached = next_arrivals(arrivals[stop - 1], places, choices[stop], circles, limits)
+    is_last = stop == choices.size - 1
+    reached = next_arrivals(arrivals[stop - 1], places, choices[stop], is_last, circles, limits)
     if reached.is_empty() { fail Problem.no_way(stop) }
     arrivals.push(reached)
   }

@@ -1,5 +1,6 @@
-// Finds the shortest clear ways from one waypoint to the next, by Dijkstra's search.
+// Finds the shortest clear ways from one waypoint to the next, by an A* search.
 
+import ./bounds { Bounds }
 import ./leg { clear_leg }
 import ./obstacles { Circle }
 import ./pose { Pose }
@@ -9,49 +10,91 @@ import ./slack { Limits }
 // that has the position `previous`, by way of the passing places in `passed`.
 internal data Arrival { pose: Pose, length: F64, previous: Size, passed: List<Pose> }
 
-// A pose, and the shortest way to it that's been found. A start has no `previous`.
-type Node { pose: Pose, length: F64 = F64.infinity(), previous: Size? = none }
+// `length` and `previous` are for the shortest way to the pose that's been found, and no way on
+// from it to the next waypoint is shorter than `left`. A start has no `previous`.
+type Node { pose: Pose, left: F64, length: F64 = F64.infinity(), previous: Size? = none }
 
-// Returns the shortest way to each of the ends that can be reached, in their order.
+// The nodes are the starts, the passing places and the ends, in that order, which settles ties.
+// Those in `open` may still be reached by a shorter way.
+type Search {
+  circles: [Circle],
+  limits: Limits,
+  bounds: Bounds,
+  nodes: List<Node>,
+  open: List<Size>,
+}
+
+// Returns the shortest way to each of the ends that can be reached, in their order. If the route
+// ends there, only the shortest of them all is needed.
 internal fn next_arrivals(
+  starts: [Arrival],
+  places: [Pose],
+  ends: [Pose],
+  is_last: Bool,
+  circles: [Circle],
+  limits: Limits,
+) -> List<Arrival> {
+  var search = Search.new(starts, places, ends, circles, limits)
+  for start in 0..starts.size { search.try_legs_from(start) }
+
+  first_end = starts.size + places.size
+  var reached = List<Size>()
+  while reached.size < (if is_last { 1 } else { ends.size }) {
+    settled = search.settle_next() else break
+    if settled < first_end { search.try_legs_from(settled) } else { reached.push(settled) }
+  }
+
+  reached.sorted().map(end => search.arrival_at(end))
+}
+
+fn Search.new(
   starts: [Arrival],
   places: [Pose],
   ends: [Pose],
   circles: [Circle],
   limits: Limits,
-) -> List<Arrival> {
-  var nodes = starts.map(start => Node { pose: start.pose, length: start.length })
-  nodes.append((places + ends).map(pose => Node { pose }))
-  first_end = starts.size + places.size
-
-  var open = List<Size>.filled_by(nodes.size - starts.size, i => starts.size + i)
-  for from in 0..starts.size { try_legs(edit nodes, from, open, circles, limits) }
-  while open.find_min_by(at => nodes[at].length) is some(nearest) {
-    settled = open.remove(nearest)
-    if nodes[settled].previous is none { break }
-    if settled < first_end { try_legs(edit nodes, settled, open, circles, limits) }
-  }
-
-  nodes[first_end..].filter_map(end => arrival_at(end, nodes))
+) -> Search {
+  poses = starts.map(start => start.pose) + places + ends
+  bounds = Bounds.new(poses, limits)
+  left = bounds.to_goal(poses.map(pose => pose.position()), ends[0].position())
+  var nodes = List.filled_by(poses.size, at => Node { pose: poses[at], left: left[at] })
+  for at, start in starts { nodes[at].length = start.length }
+  open = List<Size>.filled_by(poses.size - starts.size, at => starts.size + at)
+  Search { circles, limits, bounds, nodes, open }
 }
 
-fn try_legs(edit nodes: List<Node>, from: Size, open: [Size], circles: [Circle], limits: Limits) {
-  for to in open {
-    leg = clear_leg(nodes[from].pose, nodes[to].pose, circles, limits) else continue
-    length = nodes[from].length + leg.length()
-    if nodes[to].previous is some(rival) and (nodes[to].length, rival) < (length, from) { continue }
-    nodes[to].length = length
-    nodes[to].previous = from
-  }
+// Takes the most promising node out of the open ones, since no way to it can be shorter than the
+// one that it has. Returns none if none of them can be reached.
+fn Search.settle_next(edit self) -> Size? {
+  best = try @open.find_min_by(at => @nodes[at].length + @nodes[at].left)
+  if @nodes[@open[best]].previous is none { none } else { @open.remove(best) }
 }
 
-fn arrival_at(end: Node, nodes: [Node]) -> Arrival? {
-  var at = try end.previous, passed = List<Pose>()
-  while nodes[at].previous is some(before) {
-    passed.push(nodes[at].pose)
+fn Search.try_legs_from(edit self, from: Size) {
+  for at in 0..@open.size { @try_leg(from, @open[at]) }
+}
+
+fn Search.try_leg(edit self, from: Size, to: Size) {
+  (start, end) = (@nodes[from], @nodes[to])
+  if start.length + @bounds.straight(start.pose.position(), end.pose.position()) > end.length {
+    return
+  }
+
+  leg = clear_leg(start.pose, end.pose, @circles, @limits) else return
+  length = start.length + leg.length()
+  if end.previous is some(rival) and (end.length, rival) < (length, from) { return }
+  @nodes[to].length = length
+  @nodes[to].previous = from
+}
+
+fn Search.arrival_at(self, end: Size) -> Arrival {
+  var at = @nodes[end].previous else panic("it was reached")
+  var passed = List<Pose>()
+  while @nodes[at].previous is some(before) {
+    passed.push(@nodes[at].pose)
     at = before
   }
 
   passed.reverse()
-  Arrival { pose: end.pose, length: end.length, previous: at, passed }
+  Arrival { pose: @nodes[end].pose, length: @nodes[end].length, previous: at, passed }
 }
