@@ -10,18 +10,32 @@ import ./slack { Limits }
 // that has the position `previous`, by way of the passing places in `passed`.
 internal data Arrival { pose: Pose, length: F64, previous: Size, passed: List<Pose> }
 
-// `length` and `previous` are for the shortest way to the pose that's been found, and no way on
-// from it to the next waypoint is shorter than `left`. A start has no `previous`.
-type Node { pose: Pose, left: F64, length: F64 = F64.infinity(), previous: Size? = none }
+type Node {
+  pose: Pose,
+
+  // No way on from here to the next waypoint is shorter than this.
+  left: F64,
+
+  // The shortest way here that's been found. A start has no `previous`.
+  length: F64 = F64.infinity(),
+  previous: Size? = none,
+
+  // The legs from this many of the sources have been tried. None of the rest gives a shorter way
+  // than `hope`, which is none if they can't match the way that's been found.
+  tried: Size = 0,
+  hope: F64? = none,
+}
 
 // The nodes are the starts, the passing places and the ends, in that order, which settles ties.
-// Those in `open` may still be reached by a shorter way.
+// Those in `open` may still be reached by a shorter way, and `sources` are the starts and the
+// passing places that are settled.
 type Search {
   circles: [Circle],
   limits: Limits,
   bounds: Bounds,
   nodes: List<Node>,
   open: List<Size>,
+  sources: List<Size>,
 }
 
 // Returns the shortest way to each of the ends that can be reached, in their order. If the route
@@ -35,13 +49,13 @@ internal fn next_arrivals(
   limits: Limits,
 ) -> List<Arrival> {
   var search = Search.new(starts, places, ends, circles, limits)
-  for start in 0..starts.size { search.try_legs_from(start) }
+  for start in 0..starts.size { search.add_source(start) }
 
   first_end = starts.size + places.size
   var reached = List<Size>()
   while reached.size < (if is_last { 1 } else { ends.size }) {
     settled = search.settle_next() else break
-    if settled < first_end { search.try_legs_from(settled) } else { reached.push(settled) }
+    if settled < first_end { search.add_source(settled) } else { reached.push(settled) }
   }
 
   reached.sorted().map(end => search.arrival_at(end))
@@ -60,31 +74,57 @@ fn Search.new(
   var nodes = List.filled_by(poses.size, at => Node { pose: poses[at], left: left[at] })
   for at, start in starts { nodes[at].length = start.length }
   open = List<Size>.filled_by(poses.size - starts.size, at => starts.size + at)
-  Search { circles, limits, bounds, nodes, open }
+  Search { circles, limits, bounds, nodes, open, sources: [] }
 }
 
 // Takes the most promising node out of the open ones, since no way to it can be shorter than the
 // one that it has. Returns none if none of them can be reached.
 fn Search.settle_next(edit self) -> Size? {
+  var least = F64.infinity()
+  for at in @open { least = min(least, @nodes[at].length + @nodes[at].left) }
+
+  // The legs that have been put off only matter now if they could beat that.
+  for i in 0..@open.size {
+    at = @open[i]
+    if @nodes[at].hope is some(hope) and hope + @nodes[at].left <= least {
+      @try_legs_to(at)
+      least = min(least, @nodes[at].length + @nodes[at].left)
+    }
+  }
+
   best = try @open.find_min_by(at => @nodes[at].length + @nodes[at].left)
   if @nodes[@open[best]].previous is none { none } else { @open.remove(best) }
 }
 
-fn Search.try_legs_from(edit self, from: Size) {
-  for at in 0..@open.size { @try_leg(from, @open[at]) }
+// Lets ways go on from a node. Trying a leg is slow, so that's put off until it could matter.
+fn Search.add_source(edit self, source: Size) {
+  @sources.push(source)
+  for at in @open {
+    bound = @bound_by(source, at)
+    if bound <= @nodes[at].length { @nodes[at].hope = min(bound, @nodes[at].hope else bound) }
+  }
+}
+
+fn Search.try_legs_to(edit self, to: Size) {
+  for i in reverse @nodes[to].tried..@sources.size { @try_leg(@sources[i], to) }
+  @nodes[to].tried = @sources.size
+  @nodes[to].hope = none
 }
 
 fn Search.try_leg(edit self, from: Size, to: Size) {
   (start, end) = (@nodes[from], @nodes[to])
-  if start.length + @bounds.straight(start.pose.position(), end.pose.position()) > end.length {
-    return
-  }
+  if @bound_by(from, to) > end.length { return }
 
   leg = clear_leg(start.pose, end.pose, @circles, @limits) else return
   length = start.length + leg.length()
   if end.previous is some(rival) and (end.length, rival) < (length, from) { return }
   @nodes[to].length = length
   @nodes[to].previous = from
+}
+
+// No way to a node whose last leg starts at this other one is shorter than this.
+fn Search.bound_by(self, from: Size, to: Size) -> F64 {
+  @nodes[from].length + @bounds.straight(@nodes[from].pose.position(), @nodes[to].pose.position())
 }
 
 fn Search.arrival_at(self, end: Size) -> Arrival {
