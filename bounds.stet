@@ -1,20 +1,9 @@
 // Lengths that a leg or a way can't be shorter than, which let the search skip most legs.
 
-import ./pose { Point, Pose }
-import ./slack { Limits, slack_between }
+import ./pose { Point }
 
 // `miss` is the most by which a leg's pieces can miss its end.
-internal type Bounds { radius: F64, miss: F64 }
-
-// These hold for legs between any of the poses. Rounding makes a leg miss by a few times its slack.
-internal fn Bounds.new(poses: [Pose], limits: Limits) -> Bounds {
-  var slack = 0.0
-  for pose in poses {
-    slack = max(slack, slack_between(pose, pose, limits.radius).distance)
-  }
-
-  Bounds { radius: limits.radius, miss: limits.tolerance + 10.0 * slack * limits.radius }
-}
+internal data Bounds { miss: F64 }
 
 // No leg between two points is shorter than this.
 internal fn Bounds.straight(self, start: Point, end: Point) -> F64 {

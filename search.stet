@@ -4,14 +4,15 @@ import ./bounds { Bounds }
 import ./leg { clear_leg }
 import ./obstacles { Circle }
 import ./pose { Pose }
-import ./slack { Limits }
+import ./screen { Screen, Site }
+import ./slack { Limits, rounding_among }
 
 // The shortest way to one of a waypoint's poses. It continues the arrival at the waypoint before
 // that has the position `previous`, by way of the passing places in `passed`.
 internal data Arrival { pose: Pose, length: F64, previous: Size, passed: List<Pose> }
 
 type Node {
-  pose: Pose,
+  site: Site,
 
   // No way on from here to the next waypoint is shorter than this.
   left: F64,
@@ -33,6 +34,7 @@ type Search {
   circles: [Circle],
   limits: Limits,
   bounds: Bounds,
+  screen: Screen,
   nodes: List<Node>,
   open: List<Size>,
   sources: List<Size>,
@@ -69,12 +71,15 @@ fn Search.new(
   limits: Limits,
 ) -> Search {
   poses = starts.map(start => start.pose) + places + ends
-  bounds = Bounds.new(poses, limits)
+  rounding = rounding_among(poses, limits.radius)
+  bounds = Bounds { miss: limits.tolerance + rounding }
+  screen = Screen.new(circles, rounding, limits)
   left = bounds.to_goal(poses.map(pose => pose.position()), ends[0].position())
-  var nodes = List.filled_by(poses.size, at => Node { pose: poses[at], left: left[at] })
+  var nodes =
+    List.filled_by(poses.size, at => Node { site: screen.site(poses[at]), left: left[at] })
   for at, start in starts { nodes[at].length = start.length }
   open = List<Size>.filled_by(poses.size - starts.size, at => starts.size + at)
-  Search { circles, limits, bounds, nodes, open, sources: [] }
+  Search { circles, limits, bounds, screen, nodes, open, sources: [] }
 }
 
 // Takes the most promising node out of the open ones, since no way to it can be shorter than the
@@ -114,8 +119,9 @@ fn Search.try_legs_to(edit self, to: Size) {
 fn Search.try_leg(edit self, from: Size, to: Size) {
   (start, end) = (@nodes[from], @nodes[to])
   if @bound_by(from, to) > end.length { return }
+  if not @screen.allows(start.site, end.site, end.length - start.length) { return }
 
-  leg = clear_leg(start.pose, end.pose, @circles, @limits) else return
+  leg = clear_leg(start.site.pose, end.site.pose, @circles, @limits) else return
   length = start.length + leg.length()
   if end.previous is some(rival) and (end.length, rival) < (length, from) { return }
   @nodes[to].length = length
@@ -124,17 +130,18 @@ fn Search.try_leg(edit self, from: Size, to: Size) {
 
 // No way to a node whose last leg starts at this other one is shorter than this.
 fn Search.bound_by(self, from: Size, to: Size) -> F64 {
-  @nodes[from].length + @bounds.straight(@nodes[from].pose.position(), @nodes[to].pose.position())
+  @nodes[from].length
+    + @bounds.straight(@nodes[from].site.pose.position(), @nodes[to].site.pose.position())
 }
 
 fn Search.arrival_at(self, end: Size) -> Arrival {
   var at = @nodes[end].previous else panic("it was reached")
   var passed = List<Pose>()
   while @nodes[at].previous is some(before) {
-    passed.push(@nodes[at].pose)
+    passed.push(@nodes[at].site.pose)
     at = before
   }
 
   passed.reverse()
-  Arrival { pose: @nodes[end].pose, length: @nodes[end].length, previous: at, passed }
+  Arrival { pose: @nodes[end].site.pose, length: @nodes[end].length, previous: at, passed }
 }

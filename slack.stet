@@ -61,6 +61,17 @@ internal fn slack_near(a: Point, b: Point, limits: Limits) -> F64 {
   base * limits.radius + limits.tolerance + per_magnitude * max(magnitude(a), magnitude(b))
 }
 
+// Returns a distance that rounding can't move a leg by, between any two of these poses. A leg can
+// miss its end by a few times its slack.
+internal fn rounding_among(poses: [Pose], radius: F64) -> F64 {
+  var slack = 0.0
+  for pose in poses {
+    slack = max(slack, slack_between(pose, pose, radius).distance)
+  }
+
+  10.0 * slack * radius
+}
+
 // Returns how far out a route's length can be, just from how its numbers are stored.
 internal fn rounding_of_length(length: F64, end: Point, radius: F64) -> F64 {
   per_magnitude * max(max(length, radius), magnitude(end))
