@@ -1,0 +1,76 @@
+import math { pi }
+import random
+import ./helpers { at, circle }
+import ./rings { passing_places }
+
+// A plain model: Dijkstra's search, which tries every leg from each pose as soon as it's settled.
+fn plain_arrivals(
+  starts: [Arrival],
+  places: [Pose],
+  ends: [Pose],
+  circles: [Circle],
+  limits: Limits,
+) -> List<Arrival> {
+  unreached =
+    (places + ends).map(pose => Arrival { pose, length: F64.infinity(), previous: 0, passed: [] })
+  var ways = starts + unreached
+  var last_from = List<Size>.filled(ways.size, 0), open = List<Size>.filled_by(ways.size, i => i)
+  first_end = starts.size + places.size
+  while open.find_min_by(i => ways[i].length) is some(nearest) {
+    from = open.remove(nearest)
+    way = ways[from]
+    if from >= first_end or not way.length.is_finite() { continue }
+
+    (previous, passed): (Size, List<Pose>) = if from < starts.size {
+      (from, [])
+    } else {
+      (way.previous, way.passed + [way.pose])
+    }
+
+    for to in open.filter(i => i >= starts.size) {
+      leg = clear_leg(way.pose, ways[to].pose, circles, limits) else continue
+      length = way.length + leg.length()
+      if (length, from) < (ways[to].length, last_from[to]) {
+        ways[to] = Arrival { pose: ways[to].pose, length, previous, passed }
+        last_from[to] = from
+      }
+    }
+  }
+
+  ways[first_end..].filter(way => way.length.is_finite())
+}
+
+// A small grid makes ties, rows and rings that touch common.
+test "the search finds the very ways that a plain one does, with the same ties" (seed: u32) {
+  var rng = random.new(seed)
+  limits = Limits { radius: 1.0, tolerance: if rng.chance(0.5) { 0.01 } else { 0.0 } }
+  circles = List.filled_by(2, _ => {
+    circle(F64(2 + rng.below(4)), F64(rng.below(3) - 1), F64(rng.below(4)) / 2.0)
+  })
+
+  starts = List.filled_by(4, i => {
+    Arrival {
+      pose: at(0.0, 0.0, F64(i) * pi / 2.0),
+      length: F64(rng.below(3)),
+      previous: 0,
+      passed: [],
+    }
+  })
+
+  (places, ends) =
+    (passing_places(circles, limits), starts.map(start => Pose { ..start.pose, x: 7.0 }))
+  plain = plain_arrivals(starts, places, ends, circles, limits)
+  expect next_arrivals(starts, places, ends, false, circles, limits) == plain
+  expect next_arrivals(starts, places, ends, true, circles, limits).first()
+    == plain.min_by(way => way.length)
+}
+
+// Each place is a hair to one side of the last, so a leg between them stays put to save a circle.
+test "a way is found that's shorter than the distance, by legs that fall short" {
+  limits = Limits { radius: 1.0, tolerance: 0.01 }
+  places = List.filled_by(21, i => at(3.0 + 0.009 * F64(i), 0.002 * F64(i % 2), 0.0))
+  start = Arrival { pose: at(0.0, 0.0, 0.0), length: 0.0, previous: 0, passed: [] }
+  [arrival] =
+    next_arrivals([start], places, [at(9.0, 0.0, 0.0)], true, [], limits) else panic("no way")
+  expect arrival.passed == places and arrival.length.is_near(9.0 - 20.0 * 0.009, 1e-12)
+}
