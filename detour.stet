@@ -7,22 +7,44 @@ import ./input { Problem }
 import ./obstacles { Circle }
 import ./pose { Pose }
 import ./rings { passing_places }
-import ./search { Arrival, next_arrivals }
+import ./search { Arrival, is_among, next_arrivals }
 import ./slack { Limits }
 
 // The poses that a route's legs join, and the position among them of each waypoint's.
 internal data Plan { poses: List<Pose>, stops: List<Size> }
+
+// Whether these are rising positions, from the first pose to the last.
+internal spec fn are_stops(stops: [Size], waypoint_count: Int, pose_count: Int) -> Bool {
+  0 < stops.size == waypoint_count
+    and stops[0] == 0
+    and stops[stops.size - 1] == pose_count - 1
+    and (every stop in stops { stop < pose_count })
+    and every i in 1..stops.size { stops[i - 1] < stops[i] }
+}
 
 // Picks one pose from each list, and passing places between them, so that clear legs join them all
 // and add up to the least.
 internal fn best_plan(choices: [List<Pose>], circles: [Circle], limits: Limits) -> Plan {
   require choices.size > 0, choices[0].size > 0
 
+  claim if succeeds { are_stops(result.stops, choices.size, result.poses.size) }
+  claim if succeeds {
+    every i, stop in result.stops { is_among(result.poses[stop], choices[i]) }
+  }
+
+  claim if fails { fails :no_way(stop) and 0 < stop < choices.size }
+
   places = passing_places(circles, limits)
   var arrivals: List<List<Arrival>> = [
     choices[0].map(pose => Arrival { pose, length: 0.0, previous: 0, passed: [] }),
   ]
   for stop in 1..choices.size {
+    invariant arrivals.size == stop
+    invariant every arrival in arrivals[0] { arrival.passed.is_empty() }
+    invariant every i, reached in arrivals {
+      every arrival in reached { is_among(arrival.pose, choices[i]) }
+    }
+
     is_last = stop == choices.size - 1
     reached = next_arrivals(arrivals[stop - 1], places, choices[stop], is_last, circles, limits)
     if reached.is_empty() { fail Problem.no_way(stop) }
@@ -34,6 +56,13 @@ internal fn best_plan(choices: [List<Pose>], circles: [Circle], limits: Limits) 
 
 // Follows the shortest way to the last waypoint back to the first.
 fn traced_back(arrivals: [List<Arrival>]) -> Plan {
+  proved require arrivals.size > 0, every arrival in arrivals[0] { arrival.passed.is_empty() }
+
+  claim are_stops(result.stops, arrivals.size, result.poses.size)
+  claim every i, stop in result.stops {
+    any arrival in arrivals[i] { identical(result.poses[stop], arrival.pose) }
+  }
+
   last = arrivals[arrivals.size - 1]
   var pick = last.find_min_by(arrival => arrival.length) else panic("every waypoint was reached")
   var picks = List<Size>.filled(arrivals.size, 0)
@@ -44,6 +73,16 @@ fn traced_back(arrivals: [List<Arrival>]) -> Plan {
 
   var poses = List<Pose>(), stops = List<Size>()
   for stop, reached in arrivals {
+    invariant if stop == 0 {
+      poses.is_empty() and stops.is_empty()
+    } else {
+      are_stops(stops, stop, poses.size)
+    }
+
+    invariant every i, at in stops {
+      picks[i] < arrivals[i].size and identical(poses[at], arrivals[i][picks[i]].pose)
+    }
+
     poses.extend(reached[picks[stop]].passed)
     stops.push(poses.size)
     poses.push(reached[picks[stop]].pose)

@@ -154,20 +154,112 @@ pub fn around(
   heading_count: Int = 32,
   tolerance: F64 = 0.0,
 ) -> Route fails Problem {
-  direct = through(waypoints, radius, heading_count, tolerance)
-  if direct.is_clear_of(circles) { return direct }
+  claim if succeeds { result.radius == radius and result.tolerance == tolerance }
+  claim if succeeds { result.avoids(circles) }
+  claim if succeeds {
+    if result.is_clear_of(circles) returns is_clear { is_clear }
+  }
 
-  limits = Limits { radius, tolerance }
-  for index, waypoint in waypoints {
-    standing = piece.standing_at(Pose { x: waypoint.x, y: waypoint.y, heading: 0.0 })
-    if obstacles.first_touched(standing, circles, limits) is some(obstacle) {
-      fail :waypoint_touches(Touch { waypoint: index, obstacle })
+  claim if succeeds {
+    route.adds_up(result.legs, result.milestones, result.legs.size)
+  }
+
+  claim if succeeds {
+    any stops: List<Size> { visits(result, waypoints, stops) }
+  }
+
+  spec good_circles = circles.all(circle => input.is_good_circle(circle))
+  claim if through(waypoints, radius, heading_count, tolerance) fails problem { fails (problem) }
+  claim if through(waypoints, radius, heading_count, tolerance) returns usual {
+    if not good_circles {
+      fails :bad_obstacle(_)
+    } else if usual.is_clear_of(circles) {
+      succeeds and identical(result, usual)
+    } else if is_untouched(usual, circles, waypoints.size) {
+      succeeds or fails :no_way(_)
+    } else {
+      fails :waypoint_touches(touch) and is_first_touch(touch, usual, circles)
     }
   }
 
+  direct = through(waypoints, radius, heading_count, tolerance)
+  if direct.is_clear_of(circles) {
+    prove visits(direct, waypoints, range_list(0, waypoints.size))
+    return direct
+  }
+
+  if first_touch(direct, circles) is some(touch) { fail :waypoint_touches(touch) }
+  steered(waypoints, heading_count, circles, Limits { radius, tolerance })
+}
+
+// Returns the first waypoint of a route from `through` that touches an obstacle.
+fn first_touch(direct: Route, circles: [Circle]) -> Touch? {
+  claim (result is none) == is_untouched(direct, circles, direct.legs.size + 1)
+  claim if result is some(touch) { is_first_touch(touch, direct, circles) }
+
+  for waypoint in 0..direct.legs.size + 1 {
+    invariant is_untouched(direct, circles, waypoint)
+
+    standing = piece.standing_at(direct.pose_after(waypoint))
+    if obstacles.first_touched(standing, circles, direct.limits()) is some(obstacle) {
+      return Touch { waypoint, obstacle }
+    }
+  }
+
+  none
+}
+
+fn steered(waypoints: [Waypoint], heading_count: Size, circles: [Circle], limits: Limits) -> Route {
+  proved require waypoints.size > 1, heading_count > 0
+
+  claim if succeeds {
+    identical(result.limits(), limits) and result.avoids(circles)
+  }
+
+  claim if succeeds {
+    route.adds_up(result.legs, result.milestones, result.legs.size)
+  }
+
+  claim if succeeds {
+    any stops: List<Size> { visits(result, waypoints, stops) }
+  }
+
+  claim if fails { fails :no_way(stop) and 0 < stop < waypoints.size }
+
   choices = waypoints.map(waypoint => headings.poses_at(waypoint, heading_count))
   plan = detour.best_plan(choices, circles, limits)
-  route.steering(plan.poses, plan.stops, circles, limits)
+  joined = route.steering(plan.poses, plan.stops, circles, limits)
+  prove visits(joined, waypoints, plan.stops)
+  joined
+}
+
+// Whether a route goes from the first waypoint to the last, reaches each after this many legs, and
+// lists the distance there.
+spec fn visits(joined: Route, waypoints: [Waypoint], stops: [Size]) -> Bool {
+  detour.are_stops(stops, waypoints.size, joined.legs.size + 1)
+    and joined.waypoint_distances.size == waypoints.size
+    and every i, stop in stops {
+      headings.is_at(joined.pose_after(stop), waypoints[i])
+        and identical(joined.waypoint_distances[i], route.milestone_before(joined.milestones, stop))
+    }
+}
+
+// Whether the first few waypoints of a route from `through` touch nothing.
+spec fn is_untouched(direct: Route, circles: [Circle], count: Int) -> Bool {
+  every i in 0..min(count, direct.legs.size + 1) {
+    obstacles.misses(piece.standing_at(direct.pose_after(i)), circles, direct.limits())
+  }
+}
+
+spec fn is_first_touch(touch: Touch, direct: Route, circles: [Circle]) -> Bool {
+  touch.waypoint <= direct.legs.size
+    and is_untouched(direct, circles, touch.waypoint)
+    and obstacles.is_first_touched(
+      touch.obstacle,
+      piece.standing_at(direct.pose_after(touch.waypoint)),
+      circles,
+      direct.limits(),
+    )
 }
 
 // Whether a route joins the poses that were picked by the shortest legs, and adds those up.

@@ -2,7 +2,7 @@
 
 part proofs/leg
 
-import ./obstacles { Circle, first_touched }
+import ./obstacles { Circle, first_touched, misses }
 import ./patterns {
   Fit, Length, Lengths, Pattern, Target, first_shortest, fit_all, is_first_shortest, shortest_fit,
 }
@@ -37,27 +37,70 @@ internal fn shortest_leg(start: Pose, end: Pose, limits: Limits) -> Leg {
 // Returns the shortest leg if it's clear, or else the shortest pattern that is. Those patterns go
 // to the end itself, since a leg may only use the tolerance to save length.
 internal fn clear_leg(start: Pose, end: Pose, circles: [Circle], limits: Limits) -> Leg? {
-  usual = shortest_leg(start, end, limits)
-  if usual.is_clear_of(circles, limits) { return usual }
+  claim if result is some(leg) {
+    identical(leg.start, start.normalized())
+      and identical(leg.end, end.normalized())
+      and leg.turns_at(limits.radius)
+      and leg.avoids(circles, limits)
+  }
 
-  (radius, slack) = (limits.radius, slack_between(start, end, limits.radius))
-  var fits = fit_all(Target.new(start, end, radius, slack))
-  for at, pattern in Pattern.all {
-    lengths = fits[at] else continue
-    if not fitted_leg(Fit { pattern, lengths }, start, end, radius).is_clear_of(circles, limits) {
-      fits[at] = none
+  spec shortest = shortest_leg(start, end, limits)
+  claim if shortest.avoids(circles, limits) { identical(result, some(shortest)) }
+  claim if not shortest.avoids(circles, limits) {
+    fits = clear_fits(start, end, circles, limits)
+    if result is some(leg) {
+      any winner in 0..6 {
+        is_first_shortest(fits, winner, slack_between(start, end, limits.radius).distance)
+          and fits[winner] is some(lengths)
+          and spells(leg.pieces, words[winner].bytes, lengths, limits.radius)
+      }
+    } else {
+      every fit in fits { fit is none }
     }
   }
 
-  winner = try first_shortest(fits, slack.distance)
+  usual = shortest_leg(start, end, limits)
+  if usual.is_clear_of(circles, limits) { return usual }
+
+  fits = clear_fits(start, end, circles, limits)
+  winner = try first_shortest(fits, slack_between(start, end, limits.radius).distance)
   lengths = fits[winner] else panic("the winner is clear")
-  fitted_leg(Fit { pattern: Pattern.all[winner], lengths }, start, end, radius)
+  fitted_leg(Fit { pattern: Pattern.all[winner], lengths }, start, end, limits.radius)
 }
 
-// This is the leg's share of `Route.is_clear_of`, which leaves its start to the leg before.
+// Returns each pattern's lengths, or none if it isn't feasible or is blocked.
+fn clear_fits(start: Pose, end: Pose, circles: [Circle], limits: Limits) -> List<Lengths?> {
+  spec slack = slack_between(start, end, limits.radius)
+  spec feasible = fit_all(Target.new(start, end, limits.radius, slack))
+  claim result.size == 6
+  claim every at, pattern in Pattern.all {
+    is_clear = feasible[at] is some(lengths)
+      and fitted_leg(Fit { pattern, lengths }, start, end, limits.radius).avoids(circles, limits)
+    identical(result[at], if is_clear { feasible[at] } else { none })
+  }
+
+  radius = limits.radius
+  fits = fit_all(Target.new(start, end, radius, slack_between(start, end, radius)))
+  Pattern.all.map(pattern => {
+    lengths = try fits[Int(pattern)]
+    leg = fitted_leg(Fit { pattern, lengths }, start, end, radius)
+    if leg.is_clear_of(circles, limits) { lengths } else { none }
+  })
+}
+
+// This is the leg's share of `Route.is_clear_of`.
 fn Leg.is_clear_of(self, circles: [Circle], limits: Limits) -> Bool {
+  claim result == @avoids(circles, limits)
+
   @pieces.all(piece => first_touched(piece, circles, limits) is none)
+    and first_touched(standing_at(@start), circles, limits) is none
     and first_touched(standing_at(@end), circles, limits) is none
+}
+
+internal spec fn Leg.avoids(self, circles: [Circle], limits: Limits) -> Bool {
+  misses(standing_at(@start), circles, limits)
+    and misses(standing_at(@end), circles, limits)
+    and every piece in @pieces { misses(piece, circles, limits) }
 }
 
 fn fitted_leg(fit: Fit, start: Pose, end: Pose, radius: F64) -> Leg {

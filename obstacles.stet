@@ -96,7 +96,25 @@ internal spec fn is_on(
 
 // Returns the position of the first circle in the list that a piece touches.
 internal fn first_touched(piece: Piece, circles: [Circle], limits: Limits) -> Size? {
+  claim (result is none) == misses(piece, circles, limits)
+  claim if result is some(first) { is_first_touched(first, piece, circles, limits) }
+
   circles.find_where(circle => entry(piece, circle, limits) is not none)
+}
+
+internal spec fn misses(piece: Piece, circles: [Circle], limits: Limits) -> Bool {
+  every circle in circles { entry(piece, circle, limits) is none }
+}
+
+internal spec fn is_first_touched(
+  first: Int,
+  piece: Piece,
+  circles: [Circle],
+  limits: Limits,
+) -> Bool {
+  0 <= first < circles.size
+    and entry(piece, circles[first], limits) is not none
+    and every i in 0..first { entry(piece, circles[i], limits) is none }
 }
 
 // Returns how far along a piece it first touches a circle. A miss that's within the tolerance, or

@@ -4,7 +4,7 @@ part proofs/route
 
 import ./input { Problem, check_distance, check_obstacles, is_good_circle, most_list_items }
 import ./leg { Leg, clear_leg, cost, length_of, shortest_leg }
-import ./obstacles { Circle, Hit, Place, entry, first_hit_on, is_no_later, is_on }
+import ./obstacles { Circle, Hit, Place, entry, first_hit_on, is_no_later, is_on, misses }
 import ./piece { Piece, standing_at }
 import ./pose { Pose }
 import ./slack { Limits, rounding_of_length }
@@ -77,6 +77,20 @@ internal fn joining(poses: [Pose], limits: Limits) -> Route {
 internal fn steering(poses: [Pose], stops: [Size], circles: [Circle], limits: Limits) -> Route {
   require poses.size > 0
 
+  claim identical(result.limits(), limits) and result.legs.size == poses.size - 1
+  claim every i, pose in poses { identical(result.pose_after(i), pose.normalized()) }
+  claim every i, leg in result.legs {
+    clear_leg(poses[i], poses[i + 1], circles, limits) returns _
+      and identical(some(leg), clear_leg(poses[i], poses[i + 1], circles, limits))
+  }
+
+  claim if poses.size > 1 { result.avoids(circles) }
+  claim adds_up(result.legs, result.milestones, result.legs.size)
+  claim result.waypoint_distances.size == stops.size
+  claim every i, stop in stops {
+    identical(result.waypoint_distances[i], milestone_before(result.milestones, stop))
+  }
+
   legs = List.filled_by(poses.size - 1, i => {
     clear_leg(poses[i], poses[i + 1], circles, limits) else panic("the search found it clear")
   })
@@ -106,6 +120,13 @@ fn milestones_of(legs: [Leg]) -> List<F64> {
 }
 
 internal fn Route.limits(self) -> Limits { Limits { radius: @radius, tolerance: @tolerance } }
+
+// Returns where the route is after this many legs.
+internal fn Route.pose_after(self, count: Size) -> Pose {
+  require count <= @legs.size
+
+  if count == 0 { @start } else { @legs[count - 1].end }
+}
 
 pub fn Route.length(self) -> F64 {
   claim result == milestone_before(@milestones, @legs.size)
@@ -222,6 +243,7 @@ pub fn Route.truncated(self, distance: F64) -> Route fails Problem {
 // one that's listed first.
 pub fn Route.first_hit(self, circles: [Circle]) -> Hit? fails Problem {
   claim succeeds == circles.all(circle => is_good_circle(circle))
+  claim if fails { fails :bad_obstacle(_) }
 
   // No piece meets any circle sooner, and the hit is where one of them does meet it.
   claim if succeeds { @has_none_before(result, circles, @legs.size) }
@@ -299,16 +321,17 @@ spec fn Route.place_of(self, leg: Int, piece: Int) -> Place {
 
 pub fn Route.is_clear_of(self, circles: [Circle]) -> Bool fails Problem {
   claim succeeds == circles.all(circle => is_good_circle(circle))
-  claim if succeeds {
-    result == every circle in circles {
-      entry(standing_at(@start), circle, @limits()) is none and every leg in @legs {
-        entry(standing_at(leg.end), circle, @limits()) is none
-          and every piece in leg.pieces { entry(piece, circle, @limits()) is none }
-      }
-    }
-  }
+  claim if fails { fails :bad_obstacle(_) }
+  claim if succeeds { result == @avoids(circles) }
 
   @first_hit(circles) is none
+}
+
+internal spec fn Route.avoids(self, circles: [Circle]) -> Bool {
+  misses(standing_at(@start), circles, @limits()) and every leg in @legs {
+    misses(standing_at(leg.end), circles, @limits())
+      and every piece in leg.pieces { misses(piece, circles, @limits()) }
+  }
 }
 
 fn place_of_pose(distance: F64) -> Place { Place { from: distance, to: distance, covered: 0.0 } }

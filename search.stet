@@ -50,6 +50,8 @@ internal fn next_arrivals(
   circles: [Circle],
   limits: Limits,
 ) -> List<Arrival> {
+  claim every arrival in result { is_among(arrival.pose, ends) }
+
   var search = Search.new(starts, places, ends, circles, limits)
   for start in 0..starts.size { search.add_source(start) }
 
@@ -60,7 +62,11 @@ internal fn next_arrivals(
     if settled < first_end { search.add_source(settled) } else { reached.push(settled) }
   }
 
-  reached.sorted().map(end => search.arrival_at(end))
+  reached.sorted().map(end => search.arrival_at(end, ends[end - first_end]))
+}
+
+internal spec fn is_among(pose: Pose, options: [Pose]) -> Bool {
+  any option in options { identical(pose, option) }
 }
 
 fn Search.new(
@@ -134,7 +140,7 @@ fn Search.bound_by(self, from: Size, to: Size) -> F64 {
     + @bounds.straight(@nodes[from].site.pose.position(), @nodes[to].site.pose.position())
 }
 
-fn Search.arrival_at(self, end: Size) -> Arrival {
+fn Search.arrival_at(self, end: Size, pose: Pose) -> Arrival {
   var at = @nodes[end].previous else panic("it was reached")
   var passed = List<Pose>()
   while @nodes[at].previous is some(before) {
@@ -143,5 +149,5 @@ fn Search.arrival_at(self, end: Size) -> Arrival {
   }
 
   passed.reverse()
-  Arrival { pose: @nodes[end].site.pose, length: @nodes[end].length, previous: at, passed }
+  Arrival { pose, length: @nodes[end].length, previous: at, passed }
 }
