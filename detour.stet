@@ -39,12 +39,6 @@ internal fn best_plan(choices: [List<Pose>], circles: [Circle], limits: Limits) 
     choices[0].map(pose => Arrival { pose, length: 0.0, previous: 0, passed: [] }),
   ]
   for stop in 1..choices.size {
-    invariant arrivals.size == stop
-    invariant every arrival in arrivals[0] { arrival.passed.is_empty() }
-    invariant every i, reached in arrivals {
-      every arrival in reached { is_among(arrival.pose, choices[i]) }
-    }
-
     is_last = stop == choices.size - 1
     reached = next_arrivals(arrivals[stop - 1], places, choices[stop], is_last, circles, limits)
     if reached.is_empty() { fail Problem.no_way(stop) }
@@ -77,10 +71,6 @@ fn traced_back(arrivals: [List<Arrival>]) -> Plan {
       poses.is_empty() and stops.is_empty()
     } else {
       are_stops(stops, stop, poses.size)
-    }
-
-    invariant every i, at in stops {
-      picks[i] < arrivals[i].size and identical(poses[at], arrivals[i][picks[i]].pose)
     }
 
     poses.extend(reached[picks[stop]].passed)

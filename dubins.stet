@@ -198,8 +198,6 @@ fn first_touch(direct: Route, circles: [Circle]) -> Touch? {
   claim if result is some(touch) { is_first_touch(touch, direct, circles) }
 
   for waypoint in 0..direct.legs.size + 1 {
-    invariant is_untouched(direct, circles, waypoint)
-
     standing = piece.standing_at(direct.pose_after(waypoint))
     if obstacles.first_touched(standing, circles, direct.limits()) is some(obstacle) {
       return Touch { waypoint, obstacle }

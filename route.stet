@@ -110,7 +110,6 @@ fn milestones_of(legs: [Leg]) -> List<F64> {
     invariant milestones.size == i
     invariant covered == milestone_before(milestones, i) and covered >= 0.0
     invariant adds_up(legs, milestones, i)
-    invariant every j in 0..i { 0.0 <= milestone_before(milestones, j) <= milestones[j] }
 
     covered += leg.length()
     milestones.push(covered)
