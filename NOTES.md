@@ -56,7 +56,8 @@
   the earlier pose wins. A waypoint's headings come first, in their order, and then the passing
   places: by their obstacle's x, y and radius, then counterclockwise from the x axis, and at each
   point the one that faces counterclockwise first. At the last waypoint the earliest heading wins.
-  Near ties go by the rounded sums. So the order of the obstacles doesn't change the route at all.
+  Near ties go by the rounded sums, and a leg of no length may lose a tie that it would win by that
+  order. It goes the same way at every call, and however the obstacles are listed.
 - Of two obstacles that are reached at the same distance, the one that's listed first is reported.
 - A route that's truncated at a hit ends on the obstacle's edge or within the tolerance of it, or at
   once if it starts inside, so it still touches it.

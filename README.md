@@ -1,5 +1,5 @@
 # dubins
-Shortest routes for boats, carts, fish and anything else that only moves forward and can't pivot on the spot. Give it two poses or a list of waypoints, and a turning radius. You get a list of arcs and lines that you can measure, sample, truncate and check against circular obstacles.
+Shortest routes for boats, carts, fish and anything else that only moves forward and can't pivot on the spot. Give it two poses or a list of waypoints, and a turning radius. You get a list of arcs and lines that you can measure, sample, truncate and check against circular obstacles. It can also steer the route around them.
 
 Add it to a Stet program with `stet add PATH/TO/THIS/FOLDER local/dubins`. It uses no ports.
 
@@ -18,16 +18,21 @@ fn main() {
   Console.print(corner.length().to_fixed(2))  // 3.14
 
   // Through waypoints. The headings that you leave out are chosen for you.
-  tour = dubins.through([
+  waypoints = [
     Waypoint { x: 0.0, y: 0.0, heading: 0.0 },
     Waypoint { x: 10.0, y: 0.0 },
     Waypoint { x: 10.0, y: 10.0 },
-  ], 2.0)
+  ]
+  tour = dubins.through(waypoints, 2.0)
 
   // Follow it as far as the first rock.
   rocks = [Circle { center: Point { x: 10.0, y: 6.0 }, radius: 1.5 }]
   driven = if tour.first_hit(rocks) is some(hit) { tour.truncated(hit.distance) } else { tour }
   for pose in driven.sample(4.0) { Console.print("{pose.x.to_fixed(1)}, {pose.y.to_fixed(1)}") }
+
+  // Or go round the rocks, and see how far it is to each waypoint.
+  safe = dubins.around(waypoints, 2.0, rocks)
+  for distance in safe.waypoint_distances { Console.print(distance.to_fixed(2)) }  // 0.00, 10.07, 20.74
 }
 ```
 
@@ -40,16 +45,44 @@ demo/main.stet draws a boat's route. Build it with `stet build demo/main.stet -o
 |-|-|
 | `shortest(start, end, radius, tolerance = 0.0)` | The shortest route between two poses. Ties go to the first of LSL, LSR, RSL, RSR, RLR and LRL (left, straight, right). |
 | `through(waypoints, radius, heading_count = 32, tolerance = 0.0)` | The shortest route through the waypoints in order, with each missing heading taken from `heading_count` evenly spaced ones, starting at 0. |
+| `around(waypoints, radius, circles, heading_count = 32, tolerance = 0.0)` | A route through the waypoints that touches none of the circles. For a trip between two poses, give two waypoints with headings. |
 | `route.pieces()` | The arcs and lines. Each has a `shape` (`:line`, or `:arc(turn)` with a `side` and a `radius`), a `start`, an `end`, a `length` and, for an arc, a `center()`. |
-| `route.legs`, `route.milestones` | The `start`, `end` and `pieces` between each pair of waypoints, and the distance to each leg's end. The chosen headings are here. |
+| `route.legs`, `route.milestones` | The `start`, `end` and `pieces` of each leg, and the distance to each leg's end. A leg ends at a waypoint or a passing place. The chosen headings are here. |
 | `route.waypoint_distances` | The distance at which it reaches each of your waypoints, beginning with 0. A route between two poses lists both, and a truncated one keeps those that are no more than its length. |
 | `route.length()`, `.start`, `.end()`, `.is_empty()`, `.radius`, `.tolerance` | Its measurements, and what it was planned with. An empty route has no pieces. |
 | `route.pose_at(distance)` | The pose at that distance, or the end if the route is shorter. |
 | `route.sample(spacing)` | The poses at 0, `spacing`, twice that and so on, and then the end. |
 | `route.truncated(distance)` | The route up to that distance, or all of it if it's shorter. |
-| `route.first_hit(circles)`, `route.is_clear_of(circles)` | How far along it first touches a circle, and which one. Passing within the route's tolerance counts as touching. Add half your vehicle's width to each circle's radius. Routes don't steer around obstacles. |
+| `route.first_hit(circles)`, `route.is_clear_of(circles)` | How far along it first touches a circle, and which one. Passing within the route's tolerance counts as touching. Add half your vehicle's width to each circle's radius. Only `around` steers round them. |
 
 `through` takes time in proportion to the waypoints, and to the square of `heading_count`. With 32 headings, 10,000 waypoints took about 5 seconds.
+
+## Going round obstacles
+If the route from `through` is clear, `around` gives that very route. Otherwise it may go by any number of passing places, each of which begins a new leg:
+- Each obstacle has a ring, which is wider than it by a fiftieth of the sum of its radius and the turning radius. The passing places are at 32 evenly spaced points of the ring, from the x axis, and face along it either way. A route may cross a ring.
+- Each leg is the one that `shortest` gives, if that's clear, or else the shortest of the six patterns that is.
+- You get the shortest route that can be made so, to within rounding. The headings are chosen along with it, so a rock may change the heading at an earlier waypoint.
+- Equally long ways are settled by a fixed order of the headings and passing places, which NOTES.md gives. The order of your obstacles changes nothing, and they may overlap, repeat or be points.
+
+**A way may exist that the passing places miss,** such as through a tight gap, and a way round may be a little longer than the best curve. The tolerance is also room that's kept from every obstacle, so here it may make a route longer, or leave no way. Each leg may miss its own end by the tolerance, as described below.
+
+You never get a route that's blocked or stops short. After refusing bad input and bad obstacles, it fails with one of these, in this order:
+
+| Problem | What it gives |
+|-|-|
+| `:waypoint_touches(touch)` | `touch.waypoint` is the first waypoint that touches an obstacle, and `touch.obstacle` is the first that this one touches. |
+| `:no_way(waypoint)` | The first waypoint that no clear route reaches from the start, by way of those before it. |
+
+These times are for 100 obstacles of radius 1 to 4, scattered over a chart that's 100 across, with a turning radius of 2. test/chart.stet measures them.
+
+| To find | Time |
+|-|-|
+| A trip across the chart | 0.4 seconds |
+| The same, facing away at both ends | 2 seconds |
+| A route through ten waypoints | 4 seconds |
+| That there's no way across | 4 seconds, after the time for any earlier waypoints |
+
+The time grows with the waypoints, and about with the square of the obstacles: a trip past 1,000 took 18 seconds. It also grows as turning gets harder. With a turning radius of 15 among 100 smaller rocks, a trip took 1 to 8 seconds, ten waypoints 35 to 57, and no way 8.
 
 ## Rounding and limits
 A target that's a hair inside the turning circle takes a whole extra loop, so differences that could be rounding are ignored. The allowance is 1e-9 of the radius plus 1e-14 of the largest coordinate, and for headings, 1e-9 radians plus 1e-14 of the larger heading. That last share of the radius is allowed in a leg's position and length too. Poses that are that near count as identical, lengths that near are tied, and a route that near an obstacle touches it. For an obstacle, the coordinates are those of its center and of the piece's start. Following a leg's pieces by their lengths can miss its end by a few times that.
@@ -84,8 +117,12 @@ Proved, for every call that returns, and at every tolerance:
 - No leg has more than three pieces, every piece has some length, and every arc has exactly your radius, in truncated routes too.
 - `shortest` and `through` accept all input that's in range and isn't too coarse for the radius, and nothing else. Their routes list your start, waypoints and end exactly and in order, with the headings that you gave, after wrapping. Each leg is listed as starting where the last one ended, and so is each piece of a leg.
 - Each leg of those routes has the turns and lengths of the first of LSL, LSR, RSL, RSR, RLR and LRL that's within rounding of the shortest. That's to the leg's end, or with a tolerance, to one of its stand-ins. This takes the six patterns' lengths, and the stand-ins, as given.
-- A tolerance never makes a route longer, from either call. The leg that `shortest` gives is the very one that it gives with none, or is shorter by more than a tenth of the radius. A route keeps its tolerance when it's truncated.
+- A tolerance never makes a route from `shortest` or `through` longer. The leg that `shortest` gives is the very one that it gives with none, or is shorter by more than a tenth of the radius. A route keeps its tolerance when it's truncated.
 - Each heading that `through` chooses is one of the evenly spaced set, after wrapping. No other combination has a smaller total, with each leg measured as `shortest` measures it at the same tolerance. An earlier heading is only passed over if it makes a longer way to the pose that's chosen next, or at the last waypoint, a longer route.
+- A route from `around` has no meeting with any of your circles, so `is_clear_of` doesn't find one. As for `first_hit` below, this takes as given where one piece meets one circle. The route starts at your first waypoint, ends at your last, and has each exactly and in order at a joint between legs, with the heading that you gave, after wrapping.
+- `around` fails as `through` does, and then for a bad obstacle. Otherwise it gives the very route from `through` if that's clear, or else names the first waypoint that touches an obstacle, with its first obstacle. The only other failure is `:no_way`. Whether there really is none is only tested.
+- Each leg of a way round is the one from `shortest` if that's clear, or else has the turns and lengths of the first clear pattern that's within rounding of the shortest clear one.
+- `waypoint_distances` has 0 and then the milestone of each waypoint, from all three calls. Cutting a route short keeps just those that are no more than its new length.
 - Milestones never decrease, and `length()` is the last. Each is the one before plus its leg's pieces, except that a truncated route's last is the distance that it was cut at. `is_empty()` is true just when there are no pieces.
 - `pose_at` follows the piece that the distance falls in, by what's left of that distance. `truncated` keeps all that's before the cut, shortens that piece and drops the rest. Both refuse only a negative distance or NaN.
 - A route that isn't empty is sampled at its start, at whole multiples of the spacing in turn, and at its end. Any positive, finite spacing is accepted if it gives at most 1e14 steps.
@@ -99,6 +136,8 @@ Only tested:
 - Poses that are out by a tenth of the tolerance cost no circle, also when planning again and again. A leg's pieces miss its end by no more than the tolerance, beyond the allowance.
 - Where one piece meets one circle, however small, and that a miss within the allowance or the tolerance is a touch. That's compared with a plain model of the nearest approach.
 - A route that's truncated at a hit still touches it, and a truncated route's pieces add up to its length, to within rounding.
+- No other headings and passing places give `around` a shorter clear route, and `:no_way` names the first waypoint that none of them reaches. That's compared with a model that tries every leg, on charts with one or two obstacles. So is that it only uses the allowed headings and passing places.
+- The way round settles ties as NOTES.md says, whatever the order of the obstacles.
 - Sampling stops at the right multiple, headings are wrapped correctly, and there are 32 by default.
 
-Checked on every call: no length or distance to an obstacle is negative or NaN, and some pattern is feasible. A failure there would be a bug in the package, and panics. That no call panics is only tested. Asking for more samples or headings than fit in memory stops the program.
+Checked on every call: no length or distance to an obstacle is negative or NaN, some pattern is feasible, and each leg that the search for a way round has picked is clear. A failure there would be a bug in the package, and panics. That no call panics is only tested. Asking for more samples or headings than fit in memory stops the program.
