@@ -176,7 +176,8 @@ pub fn around(
     } else if usual.is_clear_of(circles) {
       succeeds and identical(result, usual)
     } else if is_untouched(usual, circles, waypoints.size) {
-      succeeds or fails :no_way(_)
+      (succeeds and any poses: List<Pose> { result.has_clear_legs(poses, circles) })
+        or fails :no_way(_)
     } else {
       fails :waypoint_touches(touch) and is_first_touch(touch, usual, circles)
     }
@@ -220,6 +221,10 @@ fn steered(waypoints: [Waypoint], heading_count: Size, circles: [Circle], limits
 
   claim if succeeds {
     any stops: List<Size> { visits(result, waypoints, stops) }
+  }
+
+  claim if succeeds {
+    any poses: List<Pose> { result.has_clear_legs(poses, circles) }
   }
 
   claim if fails { fails :no_way(stop) and 0 < stop < waypoints.size }

@@ -79,11 +79,7 @@ internal fn steering(poses: [Pose], stops: [Size], circles: [Circle], limits: Li
 
   claim identical(result.limits(), limits) and result.legs.size == poses.size - 1
   claim every i, pose in poses { identical(result.pose_after(i), pose.normalized()) }
-  claim every i, leg in result.legs {
-    clear_leg(poses[i], poses[i + 1], circles, limits) returns _
-      and identical(some(leg), clear_leg(poses[i], poses[i + 1], circles, limits))
-  }
-
+  claim result.has_clear_legs(poses, circles)
   claim if poses.size > 1 { result.avoids(circles) }
   claim adds_up(result.legs, result.milestones, result.legs.size)
   claim result.waypoint_distances.size == stops.size
@@ -99,6 +95,14 @@ internal fn steering(poses: [Pose], stops: [Size], circles: [Circle], limits: Li
   waypoint_distances = stops.map(stop => distance_to_leg(milestones, stop))
   Limits { radius, tolerance } = limits
   Route { radius, tolerance, start: poses[0].normalized(), legs, milestones, waypoint_distances }
+}
+
+// Whether each leg is the one that `clear_leg` gives between two of these poses.
+internal spec fn Route.has_clear_legs(self, poses: [Pose], circles: [Circle]) -> Bool {
+  poses.size == @legs.size + 1 and every i, leg in @legs {
+    clear_leg(poses[i], poses[i + 1], circles, @limits()) returns _
+      and identical(some(leg), clear_leg(poses[i], poses[i + 1], circles, @limits()))
+  }
 }
 
 fn milestones_of(legs: [Leg]) -> List<F64> {
