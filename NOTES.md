@@ -1,9 +1,12 @@
 # Notes
 
 ## Open questions about the spec
-- With a tolerance, the usual leg may aim at a stand-in for its end. If that leg is blocked, should
-  `around` fit the six patterns to the stand-in or to the end itself? It fits them to the end, since
-  rule 8 only lets a leg use the tolerance to save length.
+- What if the second of two routes that are joined doesn't start where the first ends? Rule 1 allows
+  no jump or kink, so they're refused. A gap that's within rounding and the tolerance is accepted,
+  and gets one more leg, with no pieces, so that both poses are still listed exactly.
+- What if they were planned with different turning radii or tolerances? They're joined, and the
+  route has the smaller radius (rule 2) and the larger tolerance (rule 7). So it may be reported to
+  touch an obstacle that one part only cleared by its own, smaller tolerance.
 
 ## Rules that must always hold
 1. A route takes me from my start to my end, facing the way I asked, with no jump or kink. With a
@@ -30,6 +33,10 @@
     no way if none of them gives one. The order of my obstacles never changes the length.
 12. Every route lists the distance at which it reaches each of my waypoints, in order, beginning
     with 0, and no passing place. A truncated one keeps those that are no more than its length.
+13. At any distance along a joined route, I'm where I would be by following its two parts in turn,
+    to within rounding. Their legs are kept as they are.
+14. No waypoint of either part goes missing, and they stay in order. The second's start is only left
+    out if the first already lists a waypoint at its very end.
 
 ## Other rules
 - A tolerance is from 0 to a hundredth of the radius. The last bits of that limit are forgiven, so
@@ -37,6 +44,7 @@
 - To save a circle, a leg aims at a pose within the tolerance of its end that it can reach by two
   turns at most. Staying put is tried first, then the nearest, and each has to save a tenth of the
   radius on the best so far. Rule 4 is then about the patterns that reach that pose.
+- If a leg that aims at such a pose is blocked, `around` fits the six patterns to its true end.
 - A route keeps its tolerance, so routes with different ones aren't `==`, even if their legs are.
 - The set of headings starts at 0, along the x axis. So turning a list of waypoints about the origin
   can change the length of its route.
@@ -65,4 +73,8 @@
   So a route that's cut a little before a near miss can still touch it.
 - Sampling leaves out the last multiple of the spacing if it's the end but for rounding. That's within
   1e-14 of the largest of the length, the radius and the end's coordinates, and half a spacing at most.
+- A waypoint is at a route's very end if its distance is exactly the route's length. So a route
+  that's cut a hair past a waypoint, and then joined, lists the second's start as well.
+- A joined route's allowances for rounding go by the largest radius of any of its parts. It keeps
+  that, its radius and its tolerance when it's truncated, even if only one part is left.
 - Only memory limits the number of samples and of headings. Running out stops the caller's program.
