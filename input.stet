@@ -28,6 +28,7 @@ pub type Problem =
   | bad_tolerance
   | waypoint_touches(Touch)
   | no_way(Size)
+  | routes_apart
 
 // Both are positions in the caller's lists.
 pub data Touch { waypoint: Size, obstacle: Size }
@@ -49,6 +50,7 @@ pub Problem is Shown {
       :bad_tolerance => "the tolerance has to be from 0 to a hundredth of the turning radius"
       :waypoint_touches(touch) => "waypoint {touch.waypoint} touches obstacle {touch.obstacle}"
       :no_way(index) => "no way round the obstacles was found to waypoint {index}"
+      :routes_apart => "the second route has to start where the first ends, facing the same way"
     }
   }
 }

@@ -242,6 +242,24 @@ pub fn Route.truncated(self, distance: F64) -> Route fails Problem {
   }
 }
 
+// Returns the route that drives this one and then the next, which has to start where this one ends.
+// It has the smaller of their turning radii, and the larger of their tolerances.
+pub fn Route.joined_to(self, next: Route) -> Route fails Problem {
+  if @end() != next.start { fail :routes_apart }
+
+  length = @length()
+  left_out = if @waypoint_distances.last() == length { 1 } else { 0 }
+  Route {
+    radius: min(@radius, next.radius),
+    tolerance: max(@tolerance, next.tolerance),
+    start: @start,
+    legs: @legs + next.legs,
+    milestones: @milestones + next.milestones.map(at => length + at),
+    waypoint_distances: @waypoint_distances
+      + next.waypoint_distances[left_out..].map(at => length + at),
+  }
+}
+
 // Returns where the route first touches an obstacle. Of two that it reaches together, that's the
 // one that's listed first.
 pub fn Route.first_hit(self, circles: [Circle]) -> Hit? fails Problem {

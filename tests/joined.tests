@@ -1,0 +1,183 @@
+import dubins { Pose, Problem, Route, Waypoint, around, shortest, through }
+import math { pi }
+import random
+import ../helpers { at, between, circle, expect_drivable, is_close, origin, random_pose }
+
+fn facing(pose: Pose) -> Waypoint { Waypoint { x: pose.x, y: pose.y, heading: pose.heading } }
+
+fn rounded(distances: [F64]) -> List<Text> { distances.map(distance => distance.to_fixed(3)) }
+
+fn straight(from: F64, to: F64) -> Route { shortest(at(from, 0.0, 0.0), at(to, 0.0, 0.0), 1.0) }
+
+fn out() -> Route { straight(0.0, 10.0) }
+
+fn turn() -> Route { shortest(at(10.0, 0.0, 0.0), at(10.0, 2.0, pi), 1.0) }
+
+test "a joined route drives the first and then the second" {
+  first = out()
+  route = first.joined_to(turn())
+  expect route.length().to_fixed(3) == "13.142" and route.legs == first.legs + turn().legs
+  expect rounded(route.milestones) == ["10.000", "13.142"]
+  expect rounded(route.waypoint_distances) == ["0.000", "10.000", "13.142"]
+  expect is_close(route.pose_at(10.0 + pi / 2.0), at(11.0, 1.0, pi / 2.0))
+  expect first.length() == 10.0
+}
+
+test "a joined route is sampled, checked and truncated like any other" {
+  route = out().joined_to(turn())
+  samples = route.sample(4.0)
+  expect samples.size == 5 and samples[..3] == [origin, at(4.0, 0.0, 0.0), at(8.0, 0.0, 0.0)]
+  expect is_close(samples[3], at(10.909, 1.416, 2.0), 0.0005) and samples[4] == at(10.0, 2.0, pi)
+  expect route.first_hit([circle(11.0, 1.0, 0.5)]) is some(hit)
+    and hit.distance.to_fixed(3) == "11.065"
+  expect route.truncated(11.0).waypoint_distances == [0.0, 10.0]
+}
+
+test "a route that's partly driven is joined to a way round, whose start is listed" {
+  rocks = [circle(10.0, -0.5, 1.0)]
+  rest = around([at(5.0, 0.0, 0.0), at(15.0, 0.0, 0.0)].map(facing), 1.0, rocks)
+  route = straight(0.0, 20.0).truncated(5.0).joined_to(rest)
+  expect route.length().to_fixed(3) == "15.059" and route.legs.size == 3
+  expect rounded(route.waypoint_distances) == ["0.000", "5.000", "15.059"]
+  expect route.is_clear_of(rocks)
+}
+
+test "a lap is joined to itself" {
+  home = through([at(10.0, 2.0, pi), at(0.0, 2.0, pi), origin].map(facing), 1.0)
+  lap = out().joined_to(turn()).joined_to(home)
+  expect lap.length().to_fixed(3) == "26.283"
+  expect rounded(lap.waypoint_distances) == ["0.000", "10.000", "13.142", "23.142", "26.283"]
+
+  twice = lap.joined_to(lap)
+  expect twice.length().to_fixed(3) == "52.566"
+  expect twice.legs.size == 8 and twice.waypoint_distances.size == 9
+}
+
+test "a single waypoint adds nothing, and an empty leg adds its end" {
+  single = through([facing(out().end())], 1.0)
+  expect out().joined_to(single) == out() and single.joined_to(turn()) == turn()
+
+  waiting = out().joined_to(straight(10.0, 10.0))
+  expect waiting.legs.size == 2 and waiting.waypoint_distances == [0.0, 10.0, 10.0]
+}
+
+test "the end of a truncated second route isn't a waypoint" {
+  route = out().joined_to(straight(10.0, 20.0).truncated(3.0))
+  expect route.length() == 13.0 and route.end() == at(13.0, 0.0, 0.0)
+  expect route.waypoint_distances == [0.0, 10.0]
+  expect route.joined_to(straight(13.0, 15.0)).waypoint_distances == [0.0, 10.0, 13.0, 15.0]
+}
+
+test "a cut at a waypoint lists it once, and a cut at a passing place lists the second's start" {
+  line = out().joined_to(straight(10.0, 20.0))
+  expect line.truncated(10.0).joined_to(turn()) == out().joined_to(turn())
+  expect line.truncated(0.0).joined_to(out()) == out()
+
+  way = around([origin, at(10.0, 0.0, 0.0)].map(facing), 1.0, [circle(5.0, -0.5, 1.0)])
+  driven = way.truncated(way.milestones[0])
+  route = driven.joined_to(shortest(driven.end(), origin, 1.0))
+  expect route.waypoint_distances == [0.0, driven.length(), route.length()]
+}
+
+test "routes that would leave a jump or a kink are refused" {
+  start = each(at(11.0, 0.0, 0.0), at(10.0, 1e-8, 0.0), at(10.0, 0.0, 1e-8), at(10.0, 0.0, pi))
+  expect out().joined_to(shortest(start, origin, 1.0)) fails :routes_apart
+  expect out().joined_to(through([facing(start)], 1.0)) fails :routes_apart
+  expect through([facing(start)], 1.0).joined_to(turn()) fails :routes_apart
+  expect out().joined_to(out()) fails :routes_apart
+}
+
+expect "{Problem.routes_apart}"
+  == "the second route has to start where the first ends, facing the same way"
+
+test "a joined route has the smaller radius, so no arc is tighter" {
+  (first, second) = each((1.0, 2.0), (2.0, 1.0))
+  corner = at(5.0, 5.0, 1.0)
+  route = shortest(origin, corner, first).joined_to(shortest(corner, origin, second))
+  expect route.radius == 1.0
+  expect_drivable(route)
+}
+
+test "a joined route has the larger tolerance, so a near miss of either part is still a hit" {
+  (first, second) = each((0.01, 0.0), (0.0, 0.01))
+  joint = at(10.0, 0.0, 0.0)
+  route =
+    shortest(origin, joint, 1.0, first).joined_to(shortest(joint, at(20.0, 0.0, 0.0), 1.0, second))
+  expect route.tolerance == 0.01
+  expect not route.is_clear_of([circle(each(5.0, 15.0), 1.005, 1.0)])
+}
+
+// Returns a route from a pose, which may be empty, truncated or already joined.
+fn any_route(edit rng: random.Rng, start: Pose, radius: F64) -> Route {
+  var poses: List<Pose> = [start]
+  for _ in 0..rng.below(4) {
+    poses.push(if rng.chance(0.2) { poses[poses.size - 1] } else { random_pose(edit rng, 5.0) })
+  }
+
+  var route = through(poses.map(facing), radius)
+  if rng.chance(0.3) {
+    route = route.joined_to(any_route(edit rng, route.end(), radius))
+  }
+
+  match rng.below(3) {
+    0 => route
+    1 => route.truncated(rng.float() * route.length())
+    else => route.truncated(route.waypoint_distances[rng.below(route.waypoint_distances.size)])
+  }
+}
+
+fn any_pair(edit rng: random.Rng) -> (Route, Route) {
+  radius = between(edit rng, 0.3, 3.0)
+  first = any_route(edit rng, random_pose(edit rng, 5.0), radius)
+  second = any_route(edit rng, first.end(), radius * each(1.0, 0.5, 2.0))
+  (first, second)
+}
+
+test "at any distance I'm where I would be by following the parts in turn" (seed: u32) {
+  var rng = random.new(seed)
+  (first, second) = any_pair(edit rng)
+  route = first.joined_to(second)
+  expect route.legs == first.legs + second.legs
+  expect route.length() == first.length() + second.length()
+  expect_drivable(route)
+
+  var distances = List.filled_by(20, _ => 1.1 * rng.float() * route.length())
+  for joint in route.milestones {
+    distances.extend([joint.nextafter(0.0), joint, joint.nextafter(F64.infinity())])
+  }
+
+  for distance in distances {
+    rest = distance - first.length()
+    expected = if rest < 0.0 { first.pose_at(distance) } else { second.pose_at(rest) }
+    expect is_close(route.pose_at(distance), expected, 1e-11, 1e-11)
+    expect is_close(route.truncated(distance).end(), expected, 1e-11, 1e-11)
+  }
+}
+
+fn waypoints_of(route: Route) -> List<Pose> {
+  route.waypoint_distances.map(distance => route.pose_at(distance))
+}
+
+test "the waypoints of both parts are reached in order, and their shared one once" (seed: u32) {
+  var rng = random.new(seed)
+  (first, second) = any_pair(edit rng)
+  var expected = waypoints_of(first)
+  if expected.last() == first.end() { _ = expected.pop() }
+  expect waypoints_of(first.joined_to(second)) == expected + waypoints_of(second)
+}
+
+test "an obstacle is first hit where the first part hits it, or else the second" (seed: u32) {
+  var rng = random.new(seed)
+  (first, second) = any_pair(edit rng)
+  route = first.joined_to(second)
+  spot = random_pose(edit rng, 5.0)
+  rocks = [circle(spot.x, spot.y, between(edit rng, 0.0, 3.0))]
+  later = second.first_hit(rocks).map(hit => first.length() + hit.distance)
+  if (first.first_hit(rocks)?.distance else later) is some(expected) {
+    hit = route.first_hit(rocks) else panic("a part hits it")
+    expect hit.distance.is_near(expected, 1e-11)
+    expect not route.truncated(hit.distance).is_clear_of(rocks)
+  } else {
+    expect route.is_clear_of(rocks)
+  }
+}
