@@ -11,8 +11,12 @@ import ./slack { Limits, rounding_of_length }
 
 // `milestones` has the distance from the route's start to the end of each leg, and
 // `waypoint_distances` has the distance to each of the caller's waypoints that it reaches.
+//
+// A joined route's parts may have different turning radii. `radius` is then the smallest, and
+// `widest_radius` is the largest, which rounding goes by.
 pub type Route {
   pub readonly radius: F64,
+  widest_radius: F64,
   pub readonly tolerance: F64,
   pub readonly start: Pose,
   pub readonly legs: List<Leg>,
@@ -70,7 +74,15 @@ internal fn joining(poses: [Pose], limits: Limits) -> Route {
   milestones = milestones_of(legs)
   waypoint_distances = List.filled_by(poses.size, stop => distance_to_leg(milestones, stop))
   Limits { radius, tolerance } = limits
-  Route { radius, tolerance, start: poses[0].normalized(), legs, milestones, waypoint_distances }
+  Route {
+    radius,
+    widest_radius: radius,
+    tolerance,
+    start: poses[0].normalized(),
+    legs,
+    milestones,
+    waypoint_distances,
+  }
 }
 
 // Joins each pose to the next by a leg that's clear. `stops` are the positions of the waypoints.
@@ -94,7 +106,15 @@ internal fn steering(poses: [Pose], stops: [Size], circles: [Circle], limits: Li
   milestones = milestones_of(legs)
   waypoint_distances = stops.map(stop => distance_to_leg(milestones, stop))
   Limits { radius, tolerance } = limits
-  Route { radius, tolerance, start: poses[0].normalized(), legs, milestones, waypoint_distances }
+  Route {
+    radius,
+    widest_radius: radius,
+    tolerance,
+    start: poses[0].normalized(),
+    legs,
+    milestones,
+    waypoint_distances,
+  }
 }
 
 // Whether each leg is the one that `clear_leg` gives between two of these poses.
@@ -122,7 +142,9 @@ fn milestones_of(legs: [Leg]) -> List<F64> {
   milestones
 }
 
-internal fn Route.limits(self) -> Limits { Limits { radius: @radius, tolerance: @tolerance } }
+internal fn Route.limits(self) -> Limits {
+  Limits { radius: @widest_radius, tolerance: @tolerance }
+}
 
 // Returns where the route is after this many legs.
 internal fn Route.pose_after(self, count: Size) -> Pose {
@@ -190,7 +212,7 @@ pub fn Route.sample(self, spacing: F64) -> List<Pose> fails Problem {
 
   // Where the spacing divides the length, rounding mustn't make the end appear twice.
   last_step = @length() - F64(count - 1) * spacing
-  rounding = rounding_of_length(@length(), @end().position(), @radius)
+  rounding = rounding_of_length(@length(), @end().position(), @widest_radius)
   if last_step <= min(rounding, spacing / 2.0) { count -= 1 }
 
   // Only an empty route does without its start, however wide the spacing.
@@ -234,6 +256,7 @@ pub fn Route.truncated(self, distance: F64) -> Route fails Problem {
   waypoint_distances = @waypoint_distances.filter(at => at <= distance)
   Route {
     radius: @radius,
+    widest_radius: @widest_radius,
     tolerance: @tolerance,
     start: @start,
     legs,
@@ -251,6 +274,7 @@ pub fn Route.joined_to(self, next: Route) -> Route fails Problem {
   left_out = if @waypoint_distances.last() == length { 1 } else { 0 }
   Route {
     radius: min(@radius, next.radius),
+    widest_radius: max(@widest_radius, next.widest_radius),
     tolerance: max(@tolerance, next.tolerance),
     start: @start,
     legs: @legs + next.legs,

@@ -107,6 +107,18 @@ test "a joined route has the larger tolerance, so a near miss of either part is 
   expect not route.is_clear_of([circle(each(5.0, 15.0), 1.005, 1.0)])
 }
 
+test "a graze that's within the rounding of a wide turn is still a hit beside a tight one" {
+  wide = shortest(origin, at(1e6, 1e6, pi / 2.0), 1e6)
+  rocks = [circle(0.0, 1e6, 1e6 - 1e-4)]
+  expect not wide.is_clear_of(rocks)
+
+  before = straight(-1e3, 0.0).joined_to(wide)
+  after = wide.joined_to(shortest(wide.end(), at(1e6, 2e6, 0.0), 1.0))
+  for route in [before, after, after.truncated(1e6)] {
+    expect route.radius == 1.0 and not route.is_clear_of(rocks)
+  }
+}
+
 // Returns a route from a pose, which may be empty, truncated or already joined.
 fn any_route(edit rng: random.Rng, start: Pose, radius: F64) -> Route {
   var poses: List<Pose> = [start]
