@@ -68,6 +68,9 @@ internal fn clear_leg(start: Pose, end: Pose, circles: [Circle], limits: Limits)
   fitted_leg(Fit { pattern: Pattern.all[winner], lengths }, start, end, limits.radius)
 }
 
+// Returns a leg with no pieces, for two poses that are too near to drive between.
+internal fn empty_leg(start: Pose, end: Pose) -> Leg { Leg { start, end, pieces: [] } }
+
 // Returns each pattern's lengths, or none if it isn't feasible or is blocked.
 fn clear_fits(start: Pose, end: Pose, circles: [Circle], limits: Limits) -> List<Lengths?> {
   spec slack = slack_between(start, end, limits.radius)

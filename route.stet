@@ -3,11 +3,11 @@
 part proofs/route
 
 import ./input { Problem, check_distance, check_obstacles, is_good_circle, most_list_items }
-import ./leg { Leg, clear_leg, cost, length_of, shortest_leg }
+import ./leg { Leg, clear_leg, cost, empty_leg, length_of, shortest_leg }
 import ./obstacles { Circle, Hit, Place, entry, first_hit_on, is_no_later, is_on, misses }
 import ./piece { Piece, standing_at }
 import ./pose { Pose }
-import ./slack { Limits, rounding_of_length }
+import ./slack { Limits, are_alike, rounding_of_length }
 
 // `milestones` has the distance from the route's start to the end of each leg, and
 // `waypoint_distances` has the distance to each of the caller's waypoints that it reaches.
@@ -265,20 +265,29 @@ pub fn Route.truncated(self, distance: F64) -> Route fails Problem {
   }
 }
 
-// Returns the route that drives this one and then the next, which has to start where this one ends.
-// It has the smaller of their turning radii, and the larger of their tolerances.
+// Returns the route that drives this one and then the next, which has to start where this one ends,
+// to within rounding and the tolerance. It has the smaller of their turning radii, and the larger
+// of their tolerances.
 pub fn Route.joined_to(self, next: Route) -> Route fails Problem {
-  if @end() != next.start { fail :routes_apart }
+  limits = Limits {
+    radius: max(@widest_radius, next.widest_radius),
+    tolerance: max(@tolerance, next.tolerance),
+  }
 
+  if not are_alike(@end(), next.start, limits) { fail :routes_apart }
+
+  // A gap gets a leg of its own, so that the poses on both sides of it are still listed exactly and
+  // checked against obstacles, even if a route has no legs.
+  gap: List<Leg> = if @end() == next.start { [] } else { [empty_leg(@end(), next.start)] }
   length = @length()
   left_out = if @waypoint_distances.last() == length { 1 } else { 0 }
   Route {
     radius: min(@radius, next.radius),
-    widest_radius: max(@widest_radius, next.widest_radius),
-    tolerance: max(@tolerance, next.tolerance),
+    widest_radius: limits.radius,
+    tolerance: limits.tolerance,
     start: @start,
-    legs: @legs + next.legs,
-    milestones: @milestones + next.milestones.map(at => length + at),
+    legs: @legs + gap + next.legs,
+    milestones: @milestones + gap.map(_ => length) + next.milestones.map(at => length + at),
     waypoint_distances: @waypoint_distances
       + next.waypoint_distances[left_out..].map(at => length + at),
   }

@@ -4,7 +4,7 @@
 // circle takes a whole extra loop. So without some slack, the last bit of a float could decide
 // that.
 
-import ./pose { Point, Pose }
+import ./pose { Point, Pose, normalize }
 
 // This share of the radius, or this many radians, allows for error that built up before the call.
 const base = 1e-9
@@ -59,6 +59,13 @@ internal fn slack_near(a: Point, b: Point, limits: Limits) -> F64 {
   )
 
   base * limits.radius + limits.tolerance + per_magnitude * max(magnitude(a), magnitude(b))
+}
+
+// Whether two poses differ by no more than rounding and the tolerance.
+internal fn are_alike(a: Pose, b: Pose, limits: Limits) -> Bool {
+  angle = slack_between(a, b, limits.radius).angle + limits.tolerance / limits.radius
+  a.position().distance_to(b.position()) <= slack_near(a.position(), b.position(), limits)
+    and normalize(b.heading - a.heading).abs() <= angle
 }
 
 // Returns a distance that rounding can't move a leg by, between any two of these poses. A leg can

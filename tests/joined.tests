@@ -1,5 +1,5 @@
 import dubins { Pose, Problem, Route, Waypoint, around, shortest, through }
-import math { pi }
+import math { pi, tau }
 import random
 import ../helpers { at, between, circle, expect_drivable, is_close, origin, random_pose }
 
@@ -85,6 +85,78 @@ test "routes that would leave a jump or a kink are refused" {
   expect out().joined_to(through([facing(start)], 1.0)) fails :routes_apart
   expect through([facing(start)], 1.0).joined_to(turn()) fails :routes_apart
   expect out().joined_to(out()) fails :routes_apart
+}
+
+test "a gap that could be rounding gets a leg with no pieces" {
+  first = shortest(origin, at(10.0, 2.0, pi), 1.0)
+  start = each(at(10.0 + 1e-12, 2.0, pi), at(10.0, 2.0, pi - 1e-12), at(10.0, 2.0, 1e-12 - pi))
+  second = shortest(start, origin, 1.0)
+  route = first.joined_to(second)
+  gap = route.legs[1]
+  expect route.legs == first.legs + [gap] + second.legs
+  expect gap.pieces.is_empty() and gap.start == first.end() and gap.end == start
+  expect route.milestones == [first.length(), first.length(), first.length() + second.length()]
+  expect route.waypoint_distances == [0.0, first.length(), route.length()]
+  expect_drivable(route)
+}
+
+test "the sign of a zero is no gap" {
+  expect out().joined_to(shortest(at(10.0, -0.0, -0.0), origin, 1.0)).legs.size == 2
+}
+
+test "a lap that only closes to within rounding is joined to itself, wherever it is" {
+  center = each(0.0, 5e6, 1e10)
+  angles = [0.0, 0.25, 0.5, 0.75, 1.0].map(share => 0.3 + share * tau)
+  poses = angles.map(angle => at(center + 9.0 * angle.sin(), center - 9.0 * angle.cos(), angle))
+  lap = through(poses.map(facing), 1.0)
+  twice = lap.joined_to(lap)
+  expect lap.end() != lap.start
+  expect twice.length() == 2.0 * lap.length() and twice.waypoint_distances.size == 9
+}
+
+test "either route's tolerance allows a gap of that much, and no more" {
+  (before, after) = each((0.01, 0.0), (0.0, 0.01), (0.01, 0.01))
+  first = shortest(origin, at(10.0, 0.0, 0.0), 2.0, before)
+  for start in [at(10.0, 0.0099, 0.0), at(9.9901, 0.0, 0.0), at(10.0, 0.0, -0.0049)] {
+    route = first.joined_to(shortest(start, origin, 2.0, after))
+    expect route.legs.size == 3
+
+    // Driving blind carries the gap's turn of 0.005 along the whole way home.
+    expect_drivable(route, 0.1, 0.005)
+  }
+
+  for start in [at(10.0, 0.0101, 0.0), at(10.008, 0.008, 0.0), at(10.0, 0.0, -0.0051)] {
+    expect first.joined_to(shortest(start, origin, 2.0, after)) fails :routes_apart
+  }
+}
+
+test "a wide turn's tolerance allows no kink in a tight one" {
+  wide = shortest(origin, at(10.0, 0.0, 0.0), 100.0, 1.0)
+  expect wide.joined_to(shortest(at(10.0, 0.0, 0.011), origin, 1.0)) fails :routes_apart
+}
+
+test "a route with no legs keeps its pose across a gap, and what that touches" {
+  single = through([facing(at(0.0, 0.009, 0.0))], 1.0, tolerance: 0.01)
+  (before, after) = (single.joined_to(out()), straight(-10.0, 0.0).joined_to(single))
+  expect before.start == single.start and after.end() == single.start
+
+  rocks = [circle(0.0, 0.018, 0.0)]
+  expect not before.is_clear_of(rocks) and not after.is_clear_of(rocks)
+}
+
+test "a fish that's kept in 32 bits joins up all that it has driven" {
+  end = at(4.0, 10.0, 0.0)
+  var plan = shortest(origin, end, 2.0, 0.002), driven = plan.truncated(0.0)
+  length = plan.length()
+  while plan.length() > 0.1 {
+    driven = driven.joined_to(plan.truncated(0.1))
+    Pose { x, y, heading } = driven.end()
+    plan = shortest(at(F64(F32(x)), F64(F32(y)), F64(F32(heading))), end, 2.0, 0.002)
+  }
+
+  route = driven.joined_to(plan)
+  expect route.start == origin and route.end() == end and route.length().is_near(length, 0.002)
+  expect_drivable(route, 0.002, 0.001)
 }
 
 expect "{Problem.routes_apart}"
