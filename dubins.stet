@@ -43,7 +43,7 @@ pub fn shortest(start: Pose, end: Pose, radius: F64, tolerance: F64 = 0.0) -> Ro
       and input.is_good_pose(start, radius)
       and input.is_good_pose(end, radius))
   claim if succeeds {
-    result.radius == radius and result.tolerance == tolerance and result.legs.size == 1
+    result.turns_at(radius) and result.tolerance == tolerance and result.legs.size == 1
   }
 
   claim if succeeds {
@@ -88,7 +88,7 @@ pub fn through(
       })
 
   claim if succeeds {
-    result.radius == radius
+    result.turns_at(radius)
       and result.tolerance == tolerance
       and result.legs.size == waypoints.size - 1
   }
@@ -154,7 +154,7 @@ pub fn around(
   heading_count: Int = 32,
   tolerance: F64 = 0.0,
 ) -> Route fails Problem {
-  claim if succeeds { result.radius == radius and result.tolerance == tolerance }
+  claim if succeeds { result.turns_at(radius) and result.tolerance == tolerance }
   claim if succeeds { result.avoids(circles) }
   claim if succeeds {
     if result.is_clear_of(circles) returns is_clear { is_clear }
@@ -212,7 +212,7 @@ fn steered(waypoints: [Waypoint], heading_count: Size, circles: [Circle], limits
   proved require waypoints.size > 1, heading_count > 0
 
   claim if succeeds {
-    identical(result.limits(), limits) and result.avoids(circles)
+    identical(result.limits(), limits) and result.turns_at(limits.radius) and result.avoids(circles)
   }
 
   claim if succeeds {

@@ -288,6 +288,12 @@ internal spec fn Leg.turns_at(self, radius: F64) -> Bool {
   }
 }
 
+internal spec fn Leg.turns_between(self, tightest: F64, widest: F64) -> Bool {
+  every piece in @pieces {
+    if piece.shape is :arc(turn) { tightest <= turn.radius <= widest }
+  }
+}
+
 pub fn Leg.length(self) -> F64 {
   claim result == length_of(@pieces, @pieces.size)
   claim if @pieces.is_empty() { result == 0.0 } else { result > 0.0 }
@@ -343,6 +349,12 @@ internal fn Leg.truncated(self, distance: F64) -> Leg {
   claim identical(result.start, @start)
   claim every radius: F64 {
     if @turns_at(radius) { result.turns_at(radius) }
+  }
+
+  claim every tightest: F64 {
+    every widest: F64 {
+      if @turns_between(tightest, widest) { result.turns_between(tightest, widest) }
+    }
   }
 
   // The pieces before the cut are kept, the one that it's in is shortened, and the rest are gone.

@@ -2,6 +2,7 @@
 
 part proofs/route
 
+import ./detour { are_stops }
 import ./input { Problem, check_distance, check_obstacles, is_good_circle, most_list_items }
 import ./leg { Leg, clear_leg, cost, empty_leg, length_of, shortest_leg }
 import ./obstacles { Circle, Hit, Place, entry, first_hit_on, is_no_later, is_on, misses }
@@ -26,16 +27,17 @@ pub type Route {
   claim @milestones.size == @legs.size
   claim every i in 0..@milestones.size { 0.0 <= milestone_before(@milestones, i) <= @milestones[i] }
 
-  // Each milestone is a leg's length beyond the one before. The last may be where the route was
-  // cut, so `joining` and `truncated` say what that one is.
-  claim adds_up(@legs, @milestones, @legs.size - 1)
+  // The waypoints are listed in order, from 0, and none is beyond the end.
+  claim @waypoint_distances.size > 0 and @waypoint_distances[0] == 0.0
+  claim are_in_order(@waypoint_distances, milestone_before(@milestones, @legs.size))
 
   // No arc is tighter than the radius.
-  claim every leg in @legs { leg.turns_at(@radius) }
+  claim 0.0 < @radius <= @widest_radius
+  claim every leg in @legs { leg.turns_between(@radius, @widest_radius) }
 
   // Each leg begins exactly where the route had got to.
-  claim @legs.is_empty() or identical(@legs[0].start, @start)
-  claim every i in 1..@legs.size { identical(@legs[i].start, @legs[i - 1].end) }
+  claim @legs.is_empty() or is_same(@legs[0].start, @start)
+  claim every i in 1..@legs.size { is_same(@legs[i].start, @legs[i - 1].end) }
 
 pub Route is Equal
 
@@ -50,10 +52,25 @@ internal spec fn adds_up(legs: [Leg], milestones: [F64], count: Int) -> Bool {
   }
 }
 
+spec fn are_in_order(distances: [F64], length: F64) -> Bool {
+  every j in 0..distances.size {
+    0.0 <= distances[j] <= length and every i in 0..j { distances[i] <= distances[j] }
+  }
+}
+
+// Two poses may still differ in the sign of a zero.
+spec fn is_same(a: Pose, b: Pose) -> Bool { identical(a, b) or a == b }
+
+// Whether a route has just one turning radius, and every arc has exactly that.
+internal spec fn Route.turns_at(self, radius: F64) -> Bool {
+  @radius == radius and @widest_radius == radius and every leg in @legs { leg.turns_at(radius) }
+}
+
 // Joins each pose to the next by the shortest leg.
 internal fn joining(poses: [Pose], limits: Limits) -> Route {
-  require poses.size > 0
+  require poses.size > 0, limits.radius > 0.0
 
+  claim result.turns_at(limits.radius)
   claim identical(result.limits(), limits) and identical(result.start, poses[0].normalized())
   claim result.legs.size == poses.size - 1
   claim every i, leg in result.legs { identical(leg.end, poses[i + 1].normalized()) }
@@ -87,8 +104,10 @@ internal fn joining(poses: [Pose], limits: Limits) -> Route {
 
 // Joins each pose to the next by a leg that's clear. `stops` are the positions of the waypoints.
 internal fn steering(poses: [Pose], stops: [Size], circles: [Circle], limits: Limits) -> Route {
-  require poses.size > 0
+  require poses.size > 0, limits.radius > 0.0
+  proved require are_stops(stops, stops.size, poses.size)
 
+  claim result.turns_at(limits.radius)
   claim identical(result.limits(), limits) and result.legs.size == poses.size - 1
   claim every i, pose in poses { identical(result.pose_after(i), pose.normalized()) }
   claim result.has_clear_legs(poses, circles)
@@ -105,6 +124,7 @@ internal fn steering(poses: [Pose], stops: [Size], circles: [Circle], limits: Li
 
   milestones = milestones_of(legs)
   waypoint_distances = stops.map(stop => distance_to_leg(milestones, stop))
+  proof stops_are_in_order(stops, milestones, waypoint_distances)
   Limits { radius, tolerance } = limits
   Route {
     radius,
@@ -231,6 +251,19 @@ pub fn Route.truncated(self, distance: F64) -> Route fails Problem {
     identical(result.start, @start) and identical(result.limits(), @limits())
   }
 
+  claim if succeeds { result.radius == @radius }
+  claim if succeeds and @turns_at(@radius) { result.turns_at(@radius) }
+
+  // Every milestone is kept as it is, except the last, which may be where the route was cut.
+  claim if succeeds {
+    result.legs.size <= @legs.size
+      and every i in 0..result.legs.size - 1 { identical(result.milestones[i], @milestones[i]) }
+  }
+
+  claim if succeeds and adds_up(@legs, @milestones, @legs.size - 1) {
+    adds_up(result.legs, result.milestones, result.legs.size - 1)
+  }
+
   claim if distance < @length() and succeeds {
     identical(result.waypoint_distances, @waypoint_distances.filter(at => at <= distance))
   }
@@ -269,6 +302,66 @@ pub fn Route.truncated(self, distance: F64) -> Route fails Problem {
 // to within rounding and the tolerance. It has the smaller of their turning radii, and the larger
 // of their tolerances.
 pub fn Route.joined_to(self, next: Route) -> Route fails Problem {
+  spec wider = Limits {
+    radius: max(@widest_radius, next.widest_radius),
+    tolerance: max(@tolerance, next.tolerance),
+  }
+
+  claim succeeds == are_alike(@end(), next.start, wider)
+  claim if fails { fails :routes_apart }
+  claim if succeeds {
+    result.radius == min(@radius, next.radius) and identical(result.limits(), wider)
+  }
+
+  claim if succeeds {
+    identical(result.start, @start) and is_same(result.end(), next.end())
+  }
+
+  claim if succeeds { result.length() == @length() + next.length() }
+
+  // Both routes' legs are kept, and only a gap adds another, which has no pieces.
+  spec offset = @legs.size + if @end() == next.start { 0 } else { 1 }
+  claim if succeeds {
+    result.legs.size == offset + next.legs.size
+      and identical(result.legs[..@legs.size], @legs)
+      and identical(result.legs[offset..], next.legs)
+      and every i in @legs.size..offset { result.legs[i].pieces.is_empty() }
+  }
+
+  claim if succeeds {
+    identical(result.milestones[..@legs.size], @milestones)
+      and every i, at in next.milestones { result.milestones[offset + i] == @length() + at }
+  }
+
+  // No waypoint goes missing. The second's start shares an entry with a waypoint that's there.
+  spec listed = @waypoint_distances.size
+  spec shift = if @waypoint_distances.has(@length()) { listed - 1 } else { listed }
+  claim if succeeds {
+    result.waypoint_distances.size == shift + next.waypoint_distances.size
+      and identical(result.waypoint_distances[..listed], @waypoint_distances)
+      and every i, at in next.waypoint_distances {
+        result.waypoint_distances[shift + i] == @length() + at
+      }
+  }
+
+  // Following it is following the first, and then the leg of the second that the distance is in.
+  claim if succeeds {
+    every distance: F64 {
+      if 0.0 <= distance < @length() { identical(result.pose_at(distance), @pose_at(distance)) }
+    }
+  }
+
+  claim if succeeds {
+    every i, leg in next.legs {
+      from = milestone_before(result.milestones, offset + i)
+      from == @length() + milestone_before(next.milestones, i) and every distance: F64 {
+        if from <= distance < @length() + next.milestones[i] {
+          identical(result.pose_at(distance), leg.pose_at(distance - from))
+        }
+      }
+    }
+  }
+
   limits = Limits {
     radius: max(@widest_radius, next.widest_radius),
     tolerance: max(@tolerance, next.tolerance),
@@ -280,17 +373,39 @@ pub fn Route.joined_to(self, next: Route) -> Route fails Problem {
   // checked against obstacles, even if a route has no legs.
   gap: List<Leg> = if @end() == next.start { [] } else { [empty_leg(@end(), next.start)] }
   length = @length()
+  legs = @legs + gap + next.legs
+  milestones = extended(@milestones + gap.map(_ => length), next.milestones, length)
   left_out = if @waypoint_distances.last() == length { 1 } else { 0 }
+  waypoint_distances = extended(@waypoint_distances, next.waypoint_distances[left_out..], length)
+  proof milestones_carry_on(@milestones + gap.map(_ => length), next.milestones, length, milestones)
+  proof waypoints_carry_on(
+    @waypoint_distances,
+    next.waypoint_distances[left_out..],
+    length,
+    next.length(),
+    waypoint_distances,
+  )
+  prove @waypoint_distances.has(length) == (left_out == 1)
+  prove every i, leg in next.legs {
+    identical(legs[offset + i], leg) and milestones[offset + i] == length + next.milestones[i]
+  }
+
   Route {
     radius: min(@radius, next.radius),
     widest_radius: limits.radius,
     tolerance: limits.tolerance,
     start: @start,
-    legs: @legs + gap + next.legs,
-    milestones: @milestones + gap.map(_ => length) + next.milestones.map(at => length + at),
-    waypoint_distances: @waypoint_distances
-      + next.waypoint_distances[left_out..].map(at => length + at),
+    legs,
+    milestones,
+    waypoint_distances,
   }
+}
+
+// Returns one route's distances, and then the next's, which grow by the first's length.
+fn extended(first: [F64], next: [F64], length: F64) -> List<F64> {
+  claim is_extended(first, next, length, result)
+
+  first + next.map(at => length + at)
 }
 
 // Returns where the route first touches an obstacle. Of two that it reaches together, that's the

@@ -63,6 +63,15 @@ internal fn slack_near(a: Point, b: Point, limits: Limits) -> F64 {
 
 // Whether two poses differ by no more than rounding and the tolerance.
 internal fn are_alike(a: Pose, b: Pose, limits: Limits) -> Bool {
+  // The claim on joining routes calls this, so it's held to the README's numbers.
+  spec radius = limits.radius
+  spec tolerance = limits.tolerance
+  claim result
+    == ((b.x - a.x).hypot(b.y - a.y)
+        <= 1e-9 * radius + tolerance + 1e-14 * largest_coordinate(a.position(), b.position())
+      and normalize(b.heading - a.heading).abs()
+        <= 1e-9 + 1e-14 * max(a.heading.abs(), b.heading.abs()) + tolerance / radius)
+
   angle = slack_between(a, b, limits.radius).angle + limits.tolerance / limits.radius
   a.position().distance_to(b.position()) <= slack_near(a.position(), b.position(), limits)
     and normalize(b.heading - a.heading).abs() <= angle
