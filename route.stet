@@ -386,9 +386,6 @@ pub fn Route.joined_to(self, next: Route) -> Route fails Problem {
     waypoint_distances,
   )
   prove @waypoint_distances.has(length) == (left_out == 1)
-  prove every i, leg in next.legs {
-    identical(legs[offset + i], leg) and milestones[offset + i] == length + next.milestones[i]
-  }
 
   Route {
     radius: min(@radius, next.radius),
@@ -424,6 +421,7 @@ pub fn Route.first_hit(self, circles: [Circle]) -> Hit? fails Problem {
   // The start and each leg's end are checked too, since a route or a leg may have no pieces.
   var first = first_hit_on(standing_at(@start), place_of_pose(0.0), circles, @limits(), none)
   for index, leg in @legs {
+    // These say what `first` is: the earliest hit on the legs so far.
     invariant @has_none_before(first, circles, index)
     invariant first is none or @has_hit(first, circles)
 

@@ -18,10 +18,6 @@ proof fn stops_are_in_order(stops: [Size], milestones: [F64], distances: [F64]) 
   require every i, stop in stops { identical(distances[i], milestone_before(milestones, stop)) }
   claim are_in_order(distances, milestone_before(milestones, milestones.size))
 
-  prove every j in 0..stops.size {
-    every i in 0..j { stops[i] < stops[j] }
-  }
-
   prove every j in 0..milestones.size {
     every i in 0..j { milestones[i] <= milestones[j] }
   }
@@ -43,7 +39,6 @@ proof fn milestones_carry_on(first: [F64], next: [F64], length: F64, both: [F64]
   }
 
   prove length >= 0.0
-  prove every i in 0..first.size { 0.0 <= milestone_before(both, i) <= both[i] }
   prove every i in first.size..both.size { 0.0 <= milestone_before(both, i) <= both[i] } by {
     sums_keep_order(length, milestone_before(next, i - first.size), next[i - first.size])
   }
@@ -55,15 +50,7 @@ proof fn waypoints_carry_on(first: [F64], next: [F64], length: F64, more: F64, b
   claim are_in_order(both, length + more)
 
   sums_keep_order(length, more, more)
-  prove every j in first.size..both.size { length <= both[j] <= length + more } by {
-    sums_keep_order(length, next[j - first.size], more)
-  }
-
-  prove every j in first.size..both.size {
-    every i in first.size..j { both[i] <= both[j] }
-  } by {
-    sums_keep_order(length, next[i - first.size], next[j - first.size])
-  }
+  prove every j in first.size..both.size { length <= both[j] <= length + more }
 }
 
 spec fn is_extended(first: [F64], next: [F64], length: F64, both: [F64]) -> Bool {
