@@ -301,61 +301,64 @@ pub fn Route.truncated(self, distance: F64) -> Route fails Problem {
 // Returns the route that drives this one and then the next, which has to start where this one ends,
 // to within rounding and the tolerance. It has the smaller of their turning radii, and the larger
 // of their tolerances.
-pub fn Route.joined_to(self, next: Route) -> Route fails Problem {
+pub fn Route.joined_to(take self, next: Route) -> Route fails Problem {
+  spec first = old self
   spec wider = Limits {
-    radius: max(@widest_radius, next.widest_radius),
-    tolerance: max(@tolerance, next.tolerance),
+    radius: max(first.widest_radius, next.widest_radius),
+    tolerance: max(first.tolerance, next.tolerance),
   }
 
-  claim succeeds == are_alike(@end(), next.start, wider)
+  claim succeeds == are_alike(first.end(), next.start, wider)
   claim if fails { fails :routes_apart }
   claim if succeeds {
-    result.radius == min(@radius, next.radius) and identical(result.limits(), wider)
+    result.radius == min(first.radius, next.radius) and identical(result.limits(), wider)
   }
 
   claim if succeeds {
-    identical(result.start, @start) and is_same(result.end(), next.end())
+    identical(result.start, first.start) and is_same(result.end(), next.end())
   }
 
-  claim if succeeds { result.length() == @length() + next.length() }
+  claim if succeeds { result.length() == first.length() + next.length() }
 
   // Both routes' legs are kept, and only a gap adds another, which has no pieces.
-  spec offset = @legs.size + if @end() == next.start { 0 } else { 1 }
+  spec offset = first.legs.size + if first.end() == next.start { 0 } else { 1 }
   claim if succeeds {
     result.legs.size == offset + next.legs.size
-      and identical(result.legs[..@legs.size], @legs)
+      and identical(result.legs[..first.legs.size], first.legs)
       and identical(result.legs[offset..], next.legs)
-      and every i in @legs.size..offset { result.legs[i].pieces.is_empty() }
+      and every i in first.legs.size..offset { result.legs[i].pieces.is_empty() }
   }
 
   claim if succeeds {
-    identical(result.milestones[..@legs.size], @milestones)
-      and every i, at in next.milestones { result.milestones[offset + i] == @length() + at }
+    identical(result.milestones[..first.legs.size], first.milestones)
+      and every i, at in next.milestones { result.milestones[offset + i] == first.length() + at }
   }
 
   // No waypoint goes missing. The second's start shares an entry with a waypoint that's there.
-  spec listed = @waypoint_distances.size
-  spec shift = if @waypoint_distances.has(@length()) { listed - 1 } else { listed }
+  spec listed = first.waypoint_distances.size
+  spec shift = if first.waypoint_distances.has(first.length()) { listed - 1 } else { listed }
   claim if succeeds {
     result.waypoint_distances.size == shift + next.waypoint_distances.size
-      and identical(result.waypoint_distances[..listed], @waypoint_distances)
+      and identical(result.waypoint_distances[..listed], first.waypoint_distances)
       and every i, at in next.waypoint_distances {
-        result.waypoint_distances[shift + i] == @length() + at
+        result.waypoint_distances[shift + i] == first.length() + at
       }
   }
 
   // Following it is following the first, and then the leg of the second that the distance is in.
   claim if succeeds {
     every distance: F64 {
-      if 0.0 <= distance < @length() { identical(result.pose_at(distance), @pose_at(distance)) }
+      if 0.0 <= distance < first.length() {
+        identical(result.pose_at(distance), first.pose_at(distance))
+      }
     }
   }
 
   claim if succeeds {
     every i, leg in next.legs {
       from = milestone_before(result.milestones, offset + i)
-      from == @length() + milestone_before(next.milestones, i) and every distance: F64 {
-        if from <= distance < @length() + next.milestones[i] {
+      from == first.length() + milestone_before(next.milestones, i) and every distance: F64 {
+        if from <= distance < first.length() + next.milestones[i] {
           identical(result.pose_at(distance), leg.pose_at(distance - from))
         }
       }
@@ -377,15 +380,20 @@ pub fn Route.joined_to(self, next: Route) -> Route fails Problem {
   milestones = extended(@milestones + gap.map(_ => length), next.milestones, length)
   left_out = if @waypoint_distances.last() == length { 1 } else { 0 }
   waypoint_distances = extended(@waypoint_distances, next.waypoint_distances[left_out..], length)
-  proof milestones_carry_on(@milestones + gap.map(_ => length), next.milestones, length, milestones)
+  proof milestones_carry_on(
+    first.milestones + gap.map(_ => length),
+    next.milestones,
+    length,
+    milestones,
+  )
   proof waypoints_carry_on(
-    @waypoint_distances,
+    first.waypoint_distances,
     next.waypoint_distances[left_out..],
     length,
     next.length(),
     waypoint_distances,
   )
-  prove @waypoint_distances.has(length) == (left_out == 1)
+  prove first.waypoint_distances.has(length) == (left_out == 1)
 
   Route {
     radius: min(@radius, next.radius),
@@ -399,8 +407,8 @@ pub fn Route.joined_to(self, next: Route) -> Route fails Problem {
 }
 
 // Returns one route's distances, and then the next's, which grow by the first's length.
-fn extended(first: [F64], next: [F64], length: F64) -> List<F64> {
-  claim is_extended(first, next, length, result)
+fn extended(take first: List<F64>, next: [F64], length: F64) -> List<F64> {
+  claim is_extended(old first, next, length, result)
 
   first + next.map(at => length + at)
 }
