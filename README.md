@@ -1,5 +1,5 @@
 # dubins
-Shortest routes for boats, carts, fish and anything else that only moves forward and can't pivot on the spot. Give it two poses or a list of waypoints, and a turning radius. You get a list of arcs and lines that you can measure, sample, truncate and check against circular obstacles. It can also steer the route around them.
+Shortest routes for boats, carts, fish and anything else that only moves forward and can't pivot on the spot. Give it two poses or a list of waypoints, and a turning radius. You get a list of arcs and lines that you can measure, sample, truncate and check against circular obstacles. It can also steer the route around them, and join two routes into one.
 
 Add it to a Stet program with `stet add PATH/TO/THIS/FOLDER local/dubins`. It uses no ports.
 
@@ -33,6 +33,10 @@ fn main() {
   // Or go round the rocks, and see how far it is to each waypoint.
   safe = dubins.around(waypoints, 2.0, rocks)
   for distance in safe.waypoint_distances { Console.print(distance.to_fixed(2)) }  // 0.00, 10.07, 20.74
+
+  // Plan the way home from where you've got to, and join it on.
+  trip = safe.joined_to(dubins.shortest(safe.end(), start, 2.0))
+  Console.print(trip.length().to_fixed(2))  // 40.28
 }
 ```
 
@@ -47,12 +51,13 @@ demo/main.stet draws a boat's route. Build it with `stet build demo/main.stet -o
 | `through(waypoints, radius, heading_count = 32, tolerance = 0.0)` | The shortest route through the waypoints in order, with each missing heading taken from `heading_count` evenly spaced ones, starting at 0. |
 | `around(waypoints, radius, circles, heading_count = 32, tolerance = 0.0)` | A route through the waypoints that touches none of the circles. For a trip between two poses, give two waypoints with headings. |
 | `route.pieces()` | The arcs and lines. Each has a `shape` (`:line`, or `:arc(turn)` with a `side` and a `radius`), a `start`, an `end`, a `length` and, for an arc, a `center()`. |
-| `route.legs`, `route.milestones` | The `start`, `end` and `pieces` of each leg, and the distance to each leg's end. A leg ends at a waypoint or a passing place. The chosen headings are here. |
+| `route.legs`, `route.milestones` | The `start`, `end` and `pieces` of each leg, and the distance to each leg's end. A leg ends at a waypoint, a passing place or a cut. The chosen headings are here. |
 | `route.waypoint_distances` | The distance at which it reaches each of your waypoints, beginning with 0. A route between two poses lists both, and a truncated one keeps those that are no more than its length. |
 | `route.length()`, `.start`, `.end()`, `.is_empty()`, `.radius`, `.tolerance` | Its measurements, and what it was planned with. An empty route has no pieces. |
 | `route.pose_at(distance)` | The pose at that distance, or the end if the route is shorter. |
 | `route.sample(spacing)` | The poses at 0, `spacing`, twice that and so on, and then the end. |
 | `route.truncated(distance)` | The route up to that distance, or all of it if it's shorter. |
+| `route.joined_to(next)` | The route that drives this one and then `next`, which has to start where this one ends. |
 | `route.first_hit(circles)`, `route.is_clear_of(circles)` | How far along it first touches a circle, and which one. Passing within the route's tolerance counts as touching. Add half your vehicle's width to each circle's radius. Only `around` steers round them. |
 
 `through` takes time in proportion to the waypoints, and to the square of `heading_count`. With 32 headings, 10,000 waypoints took about 5 seconds.
@@ -84,6 +89,17 @@ These times are for 100 obstacles of radius 1 to 4, scattered over a chart that'
 
 The time grows with the waypoints, and about with the square of the obstacles: a trip past 1,000 took 18 seconds. It also grows as turning gets harder. With a turning radius of 15 among 100 smaller rocks, a trip took 1 to 8 seconds, ten waypoints 35 to 57, and no way 8.
 
+## Joining routes
+`first.joined_to(second)` gives an ordinary route, and leaves both as they were. Either may be truncated, empty or already joined, and a lap can be joined to itself.
+- Their legs are kept as they are, so it may be longer than a route that's planned in one go.
+- Distances count from the start of the first, so the second's milestones and waypoint distances each grow by the first's length. Samples keep their spacing across the joint.
+- It lists the first's waypoints and then the second's. The second's start is left out if the first already lists a waypoint at its very end.
+- It has the smaller of their turning radii, and the larger of their tolerances. **That tolerance applies to all of it,** so it may touch an obstacle that one part only cleared by a smaller one. The allowances below go by the larger radius.
+
+**The second has to start where the first ends, facing the same way,** or the call fails with `:routes_apart`. So plan it from `first.end()`, or join a route between the two first. A gap that's within the allowance for rounding plus the tolerance is accepted. It gets one more leg, which has no pieces, so that both poses are still listed exactly.
+
+Joining takes time in proportion to the legs. A million took 0.1 seconds in test/laps.stet.
+
 ## Rounding and limits
 A target that's a hair inside the turning circle takes a whole extra loop, so differences that could be rounding are ignored. The allowance is 1e-9 of the radius plus 1e-14 of the largest coordinate, and for headings, 1e-9 radians plus 1e-14 of the larger heading. That last share of the radius is allowed in a leg's position and length too. Poses that are that near count as identical, lengths that near are tied, and a route that near an obstacle touches it. For an obstacle, the coordinates are those of its center and of the piece's start. Following a leg's pieces by their lengths can miss its end by a few times that.
 
@@ -114,7 +130,7 @@ Bad input fails with a `dubins.Problem`. That covers NaN, a coordinate beyond 1e
 The proofs are about the choosing and the bookkeeping, in floats as they're really rounded. They stop at the trigonometry, which is only tested.
 
 Proved, for every call that returns, and at every tolerance:
-- No leg has more than three pieces, every piece has some length, and every arc has exactly your radius, in truncated routes too.
+- No leg has more than three pieces, every piece has some length, and every arc has exactly your radius, in truncated routes too. Where routes with different radii are joined, no arc is tighter than the smallest.
 - `shortest` and `through` accept all input that's in range and isn't too coarse for the radius, and nothing else. Their routes list your start, waypoints and end exactly and in order, with the headings that you gave, after wrapping. Each leg is listed as starting where the last one ended, and so is each piece of a leg.
 - Each leg of those routes has the turns and lengths of the first of LSL, LSR, RSL, RSR, RLR and LRL that's within rounding of the shortest. That's to the leg's end, or with a tolerance, to one of its stand-ins. This takes the six patterns' lengths, and the stand-ins, as given.
 - A tolerance never makes a route from `shortest` or `through` longer. The leg that `shortest` gives is the very one that it gives with none, or is shorter by more than a tenth of the radius. A route keeps its tolerance when it's truncated.
@@ -122,11 +138,14 @@ Proved, for every call that returns, and at every tolerance:
 - A route from `around` has no meeting with any of your circles, so `is_clear_of` doesn't find one. As for `first_hit` below, this takes as given where one piece meets one circle. The route starts at your first waypoint, ends at your last, and has each exactly and in order at a joint between legs, with the heading that you gave, after wrapping.
 - `around` fails as `through` does, and then for a bad obstacle. Otherwise it gives the very route from `through` if that's clear, or else names the first waypoint that touches an obstacle, with its first obstacle. The only other failure is `:no_way`. Whether there really is none is only tested.
 - Each leg of a way round is the one from `shortest` if that's clear, or else has the turns and lengths of the first clear pattern that's within rounding of the shortest clear one.
-- `waypoint_distances` has 0 and then the milestone of each waypoint, from all three calls. Cutting a route short keeps just those that are no more than its new length.
-- Milestones never decrease, and `length()` is the last. Each is the one before plus its leg's pieces, except that a truncated route's last is the distance that it was cut at. `is_empty()` is true just when there are no pieces.
+- `waypoint_distances` has 0 and then the milestone of each waypoint, from all three calls. In every route they're in order, and none is beyond the end. Cutting a route short keeps just those that are no more than its new length.
+- Milestones never decrease, and `length()` is the last. In a route that hasn't been joined, each is the one before plus its leg's pieces, except that a truncated route's last is the distance that it was cut at. `is_empty()` is true just when there are no pieces.
 - `pose_at` follows the piece that the distance falls in, by what's left of that distance. `truncated` keeps all that's before the cut, shortens that piece and drops the rest. Both refuse only a negative distance or NaN.
 - A route that isn't empty is sampled at its start, at whole multiples of the spacing in turn, and at its end. Any positive, finite spacing is accepted if it gives at most 1e14 steps.
 - `first_hit` gives the earliest meeting of any piece with any circle, and of two at the same distance, the circle that's listed first. The start and each leg's end count too, and the distance is never beyond the route's length. `is_clear_of` is true just when there's no such meeting. Both refuse only circles that are out of range. This takes as given where one piece, or the start or a leg's end, meets one circle.
+- `joined_to` accepts just the routes that meet to within the allowance and the tolerance. The joined route has the first's start, the second's end and both routes' legs unchanged, and a gap only adds one leg with no pieces. Each leg is listed as starting where the last one ended. It has the smaller radius and the larger tolerance.
+- A joined route keeps the first's milestones and waypoint distances, and has each of the second's plus the first's length. None goes missing, and the second's start shares an entry just when the first lists its own end.
+- Before the joint, `pose_at` gives the very pose that the first route does. After it, it follows the second's leg that the distance falls in, by what's left of that distance. That this is the second's own pose, to within rounding, is only tested.
 - The allowances for rounding are worked out by the formulas above. A pose is too coarse when its allowance is over 1e-3 of the radius.
 
 Only tested:
@@ -138,6 +157,7 @@ Only tested:
 - A route that's truncated at a hit still touches it, and a truncated route's pieces add up to its length, to within rounding.
 - No other headings and passing places give `around` a shorter clear route, and `:no_way` names the first waypoint that none of them reaches. That's compared with a model that tries every leg, on charts with one or two obstacles. So is that it only uses the allowed headings and passing places.
 - The way round settles ties as NOTES.md says, whatever the order of the obstacles.
+- A joined route first hits an obstacle where its first part does, or else its second, if they have the same tolerance. A near miss that either part reports is still a hit.
 - Sampling stops at the right multiple, headings are wrapped correctly, and there are 32 by default.
 
 Checked on every call: no length or distance to an obstacle is negative or NaN, some pattern is feasible, and each leg that the search for a way round has picked is clear. A failure there would be a bug in the package, and panics. That no call panics is only tested. Asking for more samples or headings than fit in memory stops the program.
