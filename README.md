@@ -127,37 +127,59 @@ Errors that pile up past the tolerance may still cost a circle. What counts is h
 Bad input fails with a `dubins.Problem`. That covers NaN, a coordinate beyond 1e100, a turning radius outside 1e-100 to 1e100, a tolerance that's negative or over a hundredth of the radius, a negative distance, a spacing that isn't positive, and no waypoints or headings. It also covers a pose that's some 1e11 radii from the origin or radians from 0, where a turn would be lost in rounding, whatever the tolerance.
 
 ## What's proved, and what's tested
-The proofs are about the choosing and the bookkeeping, in floats as they're really rounded. They stop at the trigonometry, which is only tested.
+The proofs are about the choosing and the bookkeeping, in floats as they're really rounded. They hold for every call that returns, at every tolerance.
 
-Proved, for every call that returns, and at every tolerance:
-- No leg has more than three pieces, every piece has some length, and every arc has exactly your radius, in truncated routes too. Where routes with different radii are joined, no arc is tighter than the smallest.
-- `shortest` and `through` accept all input that's in range and isn't too coarse for the radius, and nothing else. Their routes list your start, waypoints and end exactly and in order, with the headings that you gave, after wrapping. Each leg is listed as starting where the last one ended, and so is each piece of a leg.
-- Each leg of those routes has the turns and lengths of the first of LSL, LSR, RSL, RSR, RLR and LRL that's within rounding of the shortest. That's to the leg's end, or with a tolerance, to one of its stand-ins. This takes the six patterns' lengths, and the stand-ins, as given.
-- A tolerance never makes a route from `shortest` or `through` longer. The leg that `shortest` gives is the very one that it gives with none, or is shorter by more than a tenth of the radius. A route keeps its tolerance when it's truncated.
-- Each heading that `through` chooses is one of the evenly spaced set, after wrapping. No other combination has a smaller total, with each leg measured as `shortest` measures it at the same tolerance. An earlier heading is only passed over if it makes a longer way to the pose that's chosen next, or at the last waypoint, a longer route.
-- A route from `around` has no meeting with any of your circles, so `is_clear_of` doesn't find one. As for `first_hit` below, this takes as given where one piece meets one circle. The route starts at your first waypoint, ends at your last, and has each exactly and in order at a joint between legs, with the heading that you gave, after wrapping.
-- `around` fails as `through` does, and then for a bad obstacle. Otherwise it gives the very route from `through` if that's clear, or else names the first waypoint that touches an obstacle, with its first obstacle. The only other failure is `:no_way`. Whether there really is none is only tested.
-- Each leg of a way round is the one from `shortest` if that's clear, or else has the turns and lengths of the first clear pattern that's within rounding of the shortest clear one.
-- `waypoint_distances` has 0 and then the milestone of each waypoint, from all three calls. In every route they're in order, and none is beyond the end. Cutting a route short keeps just those that are no more than its new length.
-- Milestones never decrease, and `length()` is the last. In a route that hasn't been joined, each is the one before plus its leg's pieces, except that a truncated route's last is the distance that it was cut at. `is_empty()` is true just when there are no pieces.
-- `pose_at` follows the piece that the distance falls in, by what's left of that distance. `truncated` keeps all that's before the cut, shortens that piece and drops the rest. Both refuse only a negative distance or NaN.
-- A route that isn't empty is sampled at its start, at whole multiples of the spacing in turn, and at its end. Any positive, finite spacing is accepted if it gives at most 1e14 steps.
-- `first_hit` gives the earliest meeting of any piece with any circle, and of two at the same distance, the circle that's listed first. The start and each leg's end count too, and the distance is never beyond the route's length. `is_clear_of` is true just when there's no such meeting. Both refuse only circles that are out of range. This takes as given where one piece, or the start or a leg's end, meets one circle.
-- `joined_to` accepts just the routes that meet to within the allowance and the tolerance. The joined route has the first's start, the second's end and both routes' legs unchanged, and a gap only adds one leg with no pieces. Each leg is listed as starting where the last one ended. It has the smaller radius and the larger tolerance.
-- A joined route keeps the first's milestones and waypoint distances, and has each of the second's plus the first's length. None goes missing, and the second's start shares an entry just when the first lists its own end.
-- Before the joint, `pose_at` gives the very pose that the first route does. After it, it follows the second's leg that the distance falls in, by what's left of that distance. That this is the second's own pose, to within rounding, is only tested.
-- The allowances for rounding are worked out by the formulas above. A pose is too coarse when its allowance is over 1e-3 of the radius.
+**The geometry is only tested.** Every proof takes as given each pattern's lengths, the stand-ins for a leg's end, where driving a piece leads, where a piece or a pose touches a circle, and how a heading is wrapped. So it's proved that a route lists your poses, and only tested that its pieces get you there.
 
-Only tested:
+### Proved
+Every route:
+- No leg has more than three pieces, and every piece has some length. Every arc has exactly your radius, or in a route that joins different radii, none is tighter than the smallest.
+- Each leg is listed as starting where the last one ended, and so is each piece of a leg.
+- Milestones never decrease, and `length()` is the last. Unless the route was joined, each is the one before plus its leg's pieces. A truncated route's last is the distance that it was cut at.
+- `waypoint_distances` starts at 0, is in order and never goes beyond the end. From `shortest`, `through` and `around`, it has the distance to each waypoint.
+- `is_empty()` is true just when there are no pieces.
+
+`shortest` and `through`:
+- They accept all input that's in range and isn't too coarse for the radius, and nothing else. A pose is too coarse when its allowance for rounding is over 1e-3 of the radius. The allowances follow the formulas above.
+- The route lists your start, waypoints and end exactly and in order, with the headings that you gave, after wrapping.
+- Each leg is the first of LSL, LSR, RSL, RSR, RLR and LRL that's within rounding of the shortest. With a tolerance, that may be the shortest to a stand-in for its end.
+- A tolerance never makes the route longer. `shortest` gives the very leg that it gives with none, or one that's shorter by more than a tenth of the radius.
+- `through` chooses headings from the evenly spaced set, and no other combination has a smaller total, with each leg measured as `shortest` measures it at the same tolerance. Exact ties go to the earlier heading, as NOTES.md describes.
+
+**With a tolerance, only each leg's miss is limited, and the misses add up.** Where waypoints are just a few tolerances apart, `through` and `around` may slide sideways on every leg. The route is then shorter than the straight line between its ends, and can even be empty. REVIEWS.md has an example.
+
+`around`:
+- It refuses what `through` does, and then a bad obstacle. If the route from `through` is clear, it gives that very route. If a waypoint touches an obstacle, it names the first, with the first obstacle that this one touches. The only other failure is `:no_way`.
+- The route touches none of your circles, and `is_clear_of` agrees. That's because each leg is checked on every call.
+- It starts at your first waypoint and ends at your last. It lists each exactly and in order, with the heading that you gave, after wrapping.
+- Each leg is the one from `shortest` if that's clear, or else the first clear pattern that's within rounding of the shortest clear one.
+- The search isn't proved. That it finds the shortest way, and only says `:no_way` when there's none, is only tested.
+
+Using a route:
+- `pose_at` follows the piece that the distance falls in, by what's left of that distance. It refuses only a negative distance or NaN, and so does `truncated`.
+- `truncated` keeps all that's before the cut, shortens the piece that it's in and drops the rest. It keeps the tolerance, and just the waypoint distances that are no more than the new length.
+- `sample` gives the start, whole multiples of the spacing in turn, and the end, unless the route is empty. That it stops at the right multiple is only tested. It accepts any positive, finite spacing that gives at most 1e14 steps.
+- `first_hit` gives the earliest touch of any circle by the start, a piece or a leg's end. Of two at the same distance, it names the circle that's listed first. The distance is never beyond the route's length.
+- `is_clear_of` is true just when there's no such touch. Both calls refuse only circles that are out of range.
+
+`joined_to`:
+- It accepts just the routes that meet to within the allowance and the tolerance.
+- The joined route has the first's start, the second's end and both routes' legs unchanged. A gap only adds one leg with no pieces. It has the smaller radius and the larger tolerance.
+- It has the first's milestones and waypoint distances, and then each of the second's plus the first's length. None goes missing. The second's start shares an entry just when the first lists a waypoint at its very end.
+- Before the joint, `pose_at` gives the very pose that the first route does. After it, it follows the right leg of the second, by what's left of the distance. That this matches the second's own pose, to within rounding, is only tested.
+
+### Only tested
 - Each pattern's feasibility and lengths are right. They're compared with the textbook formulas, and with routes that were driven.
-- Driving the pieces really leads to the poses that they list, with no jump or kink, and so does following one part of the way.
-- Identical poses give an empty route, and rounding adds no circle and settles no tie between patterns. That includes planning again from a pose on a route.
-- Poses that are out by a tenth of the tolerance cost no circle, also when planning again and again. A leg's pieces miss its end by no more than the tolerance, beyond the allowance.
+- Driving a leg's pieces leads to the poses that they list, with no jump or kink beyond the allowance and the tolerance. So does following one part of the way.
+- Identical poses give an empty route, and rounding adds no circle and settles no tie between patterns.
+- Planning again from a pose on a route adds no circle. REVIEWS.md has a case where it does, with no tolerance and an end that's typed to 8 decimals.
+- Poses that are out by a tenth of the tolerance cost no circle, also when planning again and again.
 - Where one piece meets one circle, however small, and that a miss within the allowance or the tolerance is a touch. That's compared with a plain model of the nearest approach.
 - A route that's truncated at a hit still touches it, and a truncated route's pieces add up to its length, to within rounding.
-- No other headings and passing places give `around` a shorter clear route, and `:no_way` names the first waypoint that none of them reaches. That's compared with a model that tries every leg, on charts with one or two obstacles. So is that it only uses the allowed headings and passing places.
+- `around` uses only the allowed headings and passing places, and no other choice of them gives a shorter clear route. `:no_way` names the first waypoint that none of them reaches. That's compared with a model that tries every leg, on charts with one or two obstacles.
 - The way round settles ties as NOTES.md says, whatever the order of the obstacles.
 - A joined route first hits an obstacle where its first part does, or else its second, if they have the same tolerance. A near miss that either part reports is still a hit.
-- Sampling stops at the right multiple, headings are wrapped correctly, and there are 32 by default.
+- Headings are wrapped correctly, and there are 32 by default.
 
-Checked on every call: no length or distance to an obstacle is negative or NaN, some pattern is feasible, and each leg that the search for a way round has picked is clear. A failure there would be a bug in the package, and panics. That no call panics is only tested. Asking for more samples or headings than fit in memory stops the program.
+### Checked on every call
+No length or distance to an obstacle is negative or NaN, some pattern is feasible, and each leg that the search for a way round has picked is clear. A failure there would be a bug in the package, and panics. That no call panics is only tested. Asking for more samples or headings than fit in memory stops the program.
