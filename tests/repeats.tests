@@ -1,7 +1,8 @@
 // Waypoints in a row that are at exactly the same point.
 
 import dubins { Waypoint, around, through }
-import ../helpers { circle }
+import random
+import ../helpers { circle, random_pose }
 
 const here = Waypoint { x: 0.0, y: 0.0 }
 
@@ -16,4 +17,28 @@ test "a repeat of a waypoint that has a heading costs no circle" {
     expect through(waypoints, 1.0).length().to_fixed(3) == "10.050"
     expect around(waypoints, 1.0, [circle(5.0, 0.0, 1.0)]).length().to_fixed(3) == "10.109"
   }
+}
+
+test "repeats with no heading never change a route's length, wherever they're put" (seed: u32) {
+  var rng = random.new(seed)
+  waypoints = List.filled_by(2 + rng.below(2), _ => {
+    pose = random_pose(edit rng, 5.0)
+    Waypoint { x: pose.x, y: pose.y, heading: if rng.chance(0.6) { pose.heading } else { none } }
+  })
+
+  var repeated = List<Waypoint>()
+  for waypoint in waypoints {
+    repeat = Waypoint { ..waypoint, heading: none }
+    repeated.grow_by(rng.below(3), repeat)
+    repeated.push(waypoint)
+    repeated.grow_by(rng.below(3), repeat)
+  }
+
+  direct = through(waypoints, 1.0, 4)
+  expect through(repeated, 1.0, 4).length().is_near(direct.length(), 1e-7)
+
+  spot = direct.pose_at(direct.milestones[0] / 2.0)
+  rocks = [circle(spot.x, spot.y, 0.0)]
+  way = around(waypoints, 1.0, rocks, 4)
+  expect around(repeated, 1.0, rocks, 4).length().is_near(way.length(), 1e-7)
 }
