@@ -50,6 +50,8 @@
   can change the length of its route.
 - A piece of no length is left out, so a leg can have fewer than three, and a repeated waypoint gives
   a leg with none.
+- Where waypoints in a row are at exactly the same point, one with no heading takes the nearest that's
+  given before it there, or else after it. Rules 6 and 11 then count that heading as given.
 - One waypoint gives a route with no legs. It faces the given heading, or else 0.
 - Of two combinations of headings with exactly the same total, the one whose last heading comes
   earlier in the set wins, then the one before it, and so on. Near ties there go by the rounded sums.

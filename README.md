@@ -60,6 +60,8 @@ demo/main.stet draws a boat's route. Build it with `stet build demo/main.stet -o
 | `route.joined_to(next)` | The route that drives this one and then `next`, which has to start where this one ends. |
 | `route.first_hit(circles)`, `route.is_clear_of(circles)` | How far along it first touches a circle, and which one. Passing within the route's tolerance counts as touching. Add half your vehicle's width to each circle's radius. Only `around` steers round them. |
 
+Where waypoints in a row are at exactly the same point, one with no heading takes the nearest heading that's given before it there, or else after it. So repeating a waypoint costs no circle.
+
 `through` takes time in proportion to the waypoints, and to the square of `heading_count`. With 32 headings, 10,000 waypoints took about 5 seconds.
 
 ## Going round obstacles
@@ -144,7 +146,8 @@ Every route:
 - The route lists your start, waypoints and end exactly and in order, with the headings that you gave, after wrapping.
 - Each leg is the first of LSL, LSR, RSL, RSR, RLR and LRL that's within rounding of the shortest. With a tolerance, that may be the shortest to a stand-in for its end.
 - A tolerance never makes the route longer. `shortest` gives the very leg that it gives with none, or one that's shorter by more than a tenth of the radius.
-- `through` chooses headings from the evenly spaced set, and no other combination has a smaller total, with each leg measured as `shortest` measures it at the same tolerance. Exact ties go to the earlier heading, as NOTES.md describes.
+- A repeated waypoint takes a heading that's given there, as described above.
+- `through` chooses the other headings from the evenly spaced set, and no other combination has a smaller total, with each leg measured as `shortest` measures it at the same tolerance. Exact ties go to the earlier heading, as NOTES.md describes.
 
 **With a tolerance, only each leg's miss is limited, and the misses add up.** Where waypoints are just a few tolerances apart, `through` and `around` may slide sideways on every leg. The route is then shorter than the straight line between its ends, and can even be empty. REVIEWS.md has an example.
 

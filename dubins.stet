@@ -66,8 +66,9 @@ pub fn shortest(start: Pose, end: Pose, radius: F64, tolerance: F64 = 0.0) -> Ro
 
 // Returns the shortest route that visits the waypoints in order, with a leg between each pair.
 //
-// A waypoint with no heading gets one of `heading_count` that are evenly spaced, starting at 0. The
-// time that this takes grows with the number of waypoints, and with the square of `heading_count`.
+// A waypoint with no heading gets one of `heading_count` that are evenly spaced, starting at 0. But
+// in a row at the same point, it takes the nearest that's given before it there, or else after it.
+// The time grows with the number of waypoints, and with the square of `heading_count`.
 // Each leg has the tolerance that `shortest` describes.
 pub fn through(
   waypoints: [Waypoint],
@@ -126,11 +127,14 @@ pub fn through(
   if not (1 <= heading_count <= input.most_list_items) { fail :bad_heading_count }
   if waypoints.is_empty() { fail :no_waypoints }
 
-  choices = waypoints.map(waypoint => headings.poses_at(waypoint, heading_count))
-  for index, poses in choices {
-    for option in poses { input.check_pose(option, radius, :bad_waypoint(index)) }
+  // Each is checked alone, so that a bad heading isn't blamed on a repeat that takes it.
+  for index, waypoint in waypoints {
+    for option in headings.poses_at(waypoint, heading_count) {
+      input.check_pose(option, radius, :bad_waypoint(index))
+    }
   }
 
+  choices = headings.choices_at(waypoints, heading_count)
   picks = headings.best_combination(choices, Limits { radius, tolerance })
   picked = List.filled_by(picks.size, stop => choices[stop][picks[stop]])
 
@@ -229,7 +233,7 @@ fn steered(waypoints: [Waypoint], heading_count: Size, circles: [Circle], limits
 
   claim if fails { fails :no_way(stop) and 0 < stop < waypoints.size }
 
-  choices = waypoints.map(waypoint => headings.poses_at(waypoint, heading_count))
+  choices = headings.choices_at(waypoints, heading_count)
   plan = detour.best_plan(choices, circles, limits)
   joined = route.steering(plan.poses, plan.stops, circles, limits)
   prove visits(joined, waypoints, plan.stops)

@@ -11,10 +11,88 @@ import ./patterns { Length }
 import ./pose { Pose, normalize }
 import ./slack { Limits }
 
-// A heading that's given is kept, and one that's left out is chosen.
+// A heading that's given is kept. One that's left out is chosen, unless the waypoint is one of a
+// row at the same point, and another of those has one.
 pub data Waypoint { x: F64, y: F64, heading: F64? = none }
 
-// Returns the poses that a route may have at a waypoint.
+// Returns the poses that a route may have at each waypoint.
+internal fn choices_at(waypoints: [Waypoint], heading_count: Size) -> List<List<Pose>> {
+  claim result.size == waypoints.size
+  claim every i, poses in result {
+    (poses.size == heading_count or poses.size == 1)
+      and every pose in poses { is_at(pose.normalized(), waypoints[i]) }
+  }
+
+  claim identical(result, allowed(waypoints, heading_count))
+
+  given = given_headings(waypoints)
+  List.filled_by(waypoints.size, i => {
+    poses_at(Waypoint { ..waypoints[i], heading: given[i] }, heading_count)
+  })
+}
+
+// Waypoints in a row at the same point share the headings that are given there, since to face
+// another way would take a circle. Each has the nearest before it, or else after it.
+fn given_headings(waypoints: [Waypoint]) -> List<F64?> {
+  claim result.size == waypoints.size
+  claim every i, heading in result { identical(heading, given_at(waypoints, i)) }
+
+  var given = waypoints.map(waypoint => waypoint.heading)
+  for i in 1..given.size {
+    invariant every j in 0..min(i, given.size) { identical(given[j], given_before(waypoints, j)) }
+    invariant every j in i..given.size { identical(given[j], waypoints[j].heading) }
+
+    if given[i] is none and is_repeat(waypoints, i) { given[i] = given[i - 1] }
+  }
+
+  for i in reverse 0..given.size {
+    invariant every j in 0..i { identical(given[j], given_before(waypoints, j)) }
+    invariant every j in i..given.size { identical(given[j], given_at(waypoints, j)) }
+
+    if given[i] is none and is_repeat(waypoints, i + 1) { given[i] = given[i + 1] }
+  }
+
+  given
+}
+
+// Whether there's a waypoint at this position, and it's at the very point of the one before.
+fn is_repeat(waypoints: [Waypoint], i: Int) -> Bool {
+  0 < i < waypoints.size
+    and waypoints[i].x == waypoints[i - 1].x
+    and waypoints[i].y == waypoints[i - 1].y
+}
+
+spec fn given_at(waypoints: [Waypoint], i: Int) -> F64? {
+  given_before(waypoints, i) else given_after(waypoints, i)
+}
+
+spec fn given_before(waypoints: [Waypoint], i: Int) -> F64? {
+  decreases i
+
+  here = try waypoints.get(i)
+  if here.heading is not none or i == 0 or not is_same_point(here, waypoints[i - 1]) {
+    return here.heading
+  }
+
+  given_before(waypoints, i - 1)
+}
+
+spec fn given_after(waypoints: [Waypoint], i: Int) -> F64? {
+  decreases waypoints.size - i
+
+  here = try waypoints.get(i)
+  if here.heading is not none
+      or i + 1 == waypoints.size
+      or not is_same_point(here, waypoints[i + 1]) {
+    return here.heading
+  }
+
+  given_after(waypoints, i + 1)
+}
+
+spec fn is_same_point(a: Waypoint, b: Waypoint) -> Bool { (a.x, a.y) == (b.x, b.y) }
+
+// Returns the poses that a route may have at a waypoint, whatever its neighbors are.
 internal fn poses_at(waypoint: Waypoint, heading_count: Size) -> List<Pose> {
   claim result.size == if waypoint.heading is none { heading_count } else { 1 }
   claim every pose in result { is_at(pose.normalized(), waypoint) }
@@ -37,7 +115,9 @@ spec fn allowed_poses(waypoint: Waypoint, heading_count: Size) -> List<Pose> {
 }
 
 internal spec fn allowed(waypoints: [Waypoint], heading_count: Size) -> List<List<Pose>> {
-  waypoints.map(waypoint => allowed_poses(waypoint, heading_count))
+  range_list(0, waypoints.size).map(i => {
+    allowed_poses(Waypoint { ..waypoints[i], heading: given_at(waypoints, i) }, heading_count)
+  })
 }
 
 // Whether a pose is exactly at a waypoint, with the heading that was given for it, if any.

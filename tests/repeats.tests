@@ -42,3 +42,25 @@ test "repeats with no heading never change a route's length, wherever they're pu
   way = around(waypoints, 1.0, rocks, 4)
   expect around(repeated, 1.0, rocks, 4).length().is_near(way.length(), 1e-7)
 }
+
+fn headings_through(waypoints: [Waypoint]) -> List<F64> {
+  route = through(waypoints, 1.0)
+  [route.start.heading] + route.legs.map(leg => leg.end.heading)
+}
+
+test "a repeat takes the nearest heading before it, or else after it" {
+  given: List<F64?> = [none, none, 0.1, none, none, 0.2, none]
+  expect headings_through(given.map(heading => Waypoint { ..here, heading }))
+    == [0.1, 0.1, 0.1, 0.1, 0.1, 0.2, 0.2]
+}
+
+test "only a waypoint that's in the row, and at exactly that point, is a repeat" {
+  start = Waypoint { ..here, heading: 0.1 }
+  expect headings_through([start, Waypoint { x: -0.0, y: -0.0 }]) == [0.1, 0.1]
+  expect headings_through([start, Waypoint { x: 0.0, y: 1e-12 }])[1] != 0.1
+  expect headings_through([start, Waypoint { x: 9.0, y: 0.0 }, here])[2] != 0.1
+}
+
+test "a bad heading is blamed on the waypoint that gives it, and not on a repeat" {
+  expect through([here, Waypoint { ..here, heading: F64.nan() }], 1.0) fails :bad_waypoint(1)
+}
