@@ -202,8 +202,20 @@ test "passing within the tolerance is a touch, also once the route is truncated"
   (near, far) = (circle(5.0, 1.0005, 1.0), circle(5.0, 1.002, 1.0))
   whole = shortest(origin, at(10.0, 0.0, 0.0), 1.0, 0.001)
   route = each(whole, whole.truncated(8.0))
-  expect route.first_hit([near]) == Hit { distance: 5.0, obstacle: 0 }
+  expect route.first_hit([near]) is some(hit) and hit.distance.is_near(4.968365367080, 1e-11)
   expect route.is_clear_of([far]) and line().is_clear_of([near, far])
+}
+
+test "a shore that's within the tolerance is hit before a rock that's further on" {
+  (end, obstacles) = (at(2000.0, 0.0, 0.0), [circle(1000.0, 10001.0, 1e4), circle(900.0, 0.0, 1.0)])
+  (loose, exact) = (shortest(origin, end, 500.0, 5.0), shortest(origin, end, 500.0))
+  hit = loose.first_hit(obstacles) else panic("both were missed")
+  expect (hit.distance.to_fixed(3), hit.obstacle) == ("717.115", 0)
+  expect loose.truncated(717.0).is_clear_of(obstacles)
+  expect exact.first_hit(obstacles) == Hit { distance: 899.0, obstacle: 1 }
+
+  ahead = [circle(1010.0, 0.0, 10.0)]
+  expect loose.first_hit(ahead)?.distance == 995.0 and exact.first_hit(ahead)?.distance == 1000.0
 }
 
 test "a route that goes nowhere touches what's within its tolerance" {
