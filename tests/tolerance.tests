@@ -260,6 +260,36 @@ test "an obstacle is hit whether it's on the pieces as they're listed or as they
   }
 }
 
+test "a route that's cut before its first hit is clear, and one that's cut there isn't" (
+  seed: u32,
+) {
+  var rng = random.new(seed)
+  for scene in scenes {
+    for _ in 0..10 {
+      Trip { start, end, radius, tolerance, .. } = blurred_trip(edit rng, scene, 0.5)
+      route = shortest(start, end, radius, tolerance)
+
+      // Each of these is within the tolerance of the route somewhere, and may cross it.
+      obstacles = List.filled_by(1 + rng.below(3), _ => {
+        size = radius * 10.0.pow(between(edit rng, -4.0, 1.0))
+        spot = route.pose_at(between(edit rng, 0.0, 1.1) * route.length())
+        center = displaced(edit rng, spot, size + 0.5 * rng.float() * tolerance).position()
+        Circle { center, radius: size }
+      })
+
+      hit = route.first_hit(obstacles) else panic("they were missed")
+      expect not route.truncated(hit.distance).is_clear_of([obstacles[hit.obstacle]])
+      if hit.distance == 0.0 { continue }
+
+      rounding = 2.0 * (1e-9 * radius + 1e-14 * scene.reach)
+      smaller = obstacles.map(obstacle => Circle { ..obstacle, radius: obstacle.radius - rounding })
+      for share in [rng.float(), 1.0 - 1e-12] {
+        expect route.truncated(share * hit.distance).is_clear_of(smaller)
+      }
+    }
+  }
+}
+
 // Tries every combination of eight headings, with each leg measured by `shortest`.
 fn least_length(from: Pose, waypoints: [Waypoint], radius: F64, tolerance: F64) -> F64 {
   next = waypoints.first() else return 0.0
