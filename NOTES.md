@@ -37,6 +37,7 @@
     to within rounding. Their legs are kept as they are.
 14. No waypoint of either part goes missing, and they stay in order. The second's start is only left
     out if the first already lists a waypoint at its very end.
+15. A route that's cut before its first hit is clear, beyond rounding.
 
 ## Other rules
 - A tolerance is from 0 to a hundredth of the radius. The last bits of that limit are forgiven, so
@@ -69,10 +70,10 @@
   Near ties go by the rounded sums, and a leg of no length may lose a tie that it would win by that
   order. It goes the same way at every call, and however the obstacles are listed.
 - Of two obstacles that are reached at the same distance, the one that's listed first is reported.
-- A route that's truncated at a hit ends on the obstacle's edge or within the tolerance of it, or at
-  once if it starts inside, so it still touches it.
-- A near miss is reported where a piece comes nearest, or at a piece's start if that's near enough.
-  So a route that's cut a little before a near miss can still touch it.
+- A route that's truncated at a hit ends within the tolerance of the obstacle, or at once if it starts
+  there, so it still touches it.
+- A miss that only rounding makes a hit is reported where a piece comes nearest, or at a piece's start
+  if that's near enough. So a route that's cut a little before it can still touch, by rounding.
 - Sampling leaves out the last multiple of the spacing if it's the end but for rounding. That's within
   1e-14 of the largest of the length, the radius and the end's coordinates, and half a spacing at most.
 - A waypoint is at a route's very end if its distance is exactly the route's length. So a route

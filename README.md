@@ -58,7 +58,7 @@ demo/main.stet draws a boat's route. Build it with `stet build demo/main.stet -o
 | `route.sample(spacing)` | The poses at 0, `spacing`, twice that and so on, and then the end. |
 | `route.truncated(distance)` | The route up to that distance, or all of it if it's shorter. |
 | `route.joined_to(next)` | The route that drives this one and then `next`, which has to start where this one ends. |
-| `route.first_hit(circles)`, `route.is_clear_of(circles)` | How far along it first touches a circle, and which one. Passing within the route's tolerance counts as touching. Add half your vehicle's width to each circle's radius. Only `around` steers round them. |
+| `route.first_hit(circles)`, `route.is_clear_of(circles)` | How far along it first touches a circle, and which one, as if every circle were larger by the tolerance. Add half your vehicle's width to each circle's radius. Only `around` steers round them. |
 
 Where waypoints in a row are at exactly the same point, one with no heading takes the nearest heading that's given before it there, or else after it. So repeating a waypoint costs no circle.
 
@@ -178,7 +178,7 @@ Using a route:
 - Planning again from a pose on a route adds no circle. REVIEWS.md has a case where it does, with no tolerance and an end that's typed to 8 decimals.
 - Poses that are out by a tenth of the tolerance cost no circle, also when planning again and again.
 - Where one piece meets one circle, however small, and that a miss within the allowance or the tolerance is a touch. That's compared with a plain model of the nearest approach.
-- A route that's truncated at a hit still touches it, and a truncated route's pieces add up to its length, to within rounding.
+- A route that's truncated at its first hit still touches it, and one that's truncated before it is clear, beyond rounding. A truncated route's pieces add up to its length, to within rounding.
 - `around` uses only the allowed headings and passing places, and no other choice of them gives a shorter clear route. `:no_way` names the first waypoint that none of them reaches. That's compared with a model that tries every leg, on charts with one or two obstacles.
 - The way round settles ties as NOTES.md says, whatever the order of the obstacles.
 - A joined route first hits an obstacle where its first part does, or else its second, if they have the same tolerance. A near miss that either part reports is still a hit.

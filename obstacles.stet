@@ -117,8 +117,8 @@ internal spec fn is_first_touched(
     and every i in 0..first { entry(piece, circles[i], limits) is none }
 }
 
-// Returns how far along a piece it first touches a circle. A miss that's within the tolerance, or
-// could be due to rounding, counts as a touch.
+// Returns how far along a piece it first touches a circle, as if that were larger by the tolerance.
+// A miss that could be due to rounding counts as a touch.
 internal fn entry(piece: Piece, circle: Circle, limits: Limits) -> Length? {
   start = piece.start.position()
   reach = circle.radius + slack_near(start, circle.center, limits)
@@ -130,7 +130,11 @@ internal fn entry(piece: Piece, circle: Circle, limits: Limits) -> Length? {
   }
 
   if start.distance_to(circle.center) <= reach { return 0.0 }
-  seen = Circle { ..circle, center: piece.start.view_of(circle.center) }
+  seen = Circle {
+    center: piece.start.view_of(circle.center),
+    radius: circle.radius + limits.tolerance,
+  }
+
   distance = match piece.shape {
     :line => try line_entry(seen, reach)
     :arc(turn) => try arc_entry(turn, seen, reach)

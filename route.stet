@@ -413,8 +413,8 @@ fn extended(take first: List<F64>, next: [F64], length: F64) -> List<F64> {
   first + next.map(at => length + at)
 }
 
-// Returns where the route first touches an obstacle. Of two that it reaches together, that's the
-// one that's listed first.
+// Returns where the route first comes within the tolerance of an obstacle. Of two that it reaches
+// together, that's the one that's listed first.
 pub fn Route.first_hit(self, circles: [Circle]) -> Hit? fails Problem {
   claim succeeds == circles.all(circle => is_good_circle(circle))
   claim if fails { fails :bad_obstacle(_) }
