@@ -7,7 +7,9 @@ fn facing(pose: Pose) -> Waypoint { Waypoint { x: pose.x, y: pose.y, heading: po
 
 fn rounded(distances: [F64]) -> List<Text> { distances.map(distance => distance.to_fixed(3)) }
 
-fn straight(from: F64, to: F64) -> Route { shortest(at(from, 0.0, 0.0), at(to, 0.0, 0.0), 1.0) }
+fn straight(from: F64, to: F64, tolerance: F64 = 0.0) -> Route {
+  shortest(at(from, 0.0, 0.0), at(to, 0.0, 0.0), 1.0, tolerance)
+}
 
 fn out() -> Route { straight(0.0, 10.0) }
 
@@ -170,13 +172,22 @@ test "a joined route has the smaller radius, so no arc is tighter" {
   expect_drivable(route)
 }
 
-test "a joined route has the larger tolerance, so a near miss of either part is still a hit" {
+test "two clear routes join into a clear one, also when it's truncated or joined again" {
+  (route, rocks) = (out().joined_to(straight(10.0, 20.0, 0.01)), [circle(5.0, 1.005, 1.0)])
+  expect route.is_clear_of(rocks) and route.truncated(8.0).is_clear_of(rocks)
+  expect route.joined_to(straight(20.0, 30.0, 0.01)).is_clear_of(rocks)
+  expect route.first_hit([circle(15.0, 1.005, 1.0)]) is some(hit)
+    and hit.distance.to_fixed(3) == "14.900"
+}
+
+test "a joined route lists the larger tolerance, and a near miss of that part is still a hit" {
   (first, second) = each((0.01, 0.0), (0.0, 0.01))
   joint = at(10.0, 0.0, 0.0)
   route =
     shortest(origin, joint, 1.0, first).joined_to(shortest(joint, at(20.0, 0.0, 0.0), 1.0, second))
   expect route.tolerance == 0.01
-  expect not route.is_clear_of([circle(each(5.0, 15.0), 1.005, 1.0)])
+  expect route.is_clear_of([circle(5.0, 1.005, 1.0)]) == (first == 0.0)
+  expect route.is_clear_of([circle(15.0, 1.005, 1.0)]) == (second == 0.0)
 }
 
 test "a graze that's within the rounding of a wide turn is still a hit beside a tight one" {
