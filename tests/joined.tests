@@ -1,7 +1,7 @@
-import dubins { Pose, Problem, Route, Waypoint, around, shortest, through }
+import dubins { Circle, Pose, Problem, Route, Waypoint, around, shortest, through }
 import math { pi, tau }
 import random
-import ../helpers { at, between, circle, expect_drivable, is_close, origin, random_pose }
+import ../helpers { at, between, circle, displaced, expect_drivable, is_close, origin, random_pose }
 
 fn facing(pose: Pose) -> Waypoint { Waypoint { x: pose.x, y: pose.y, heading: pose.heading } }
 
@@ -267,6 +267,31 @@ test "an obstacle is first hit where the first part hits it, or else the second"
   route = first.joined_to(second)
   spot = random_pose(edit rng, 5.0)
   rocks = [circle(spot.x, spot.y, between(edit rng, 0.0, 3.0))]
+  expect_hit_as_parts(route, first, second, rocks)
+}
+
+// Returns a route from a pose or from within its tolerance of that. It may have no legs, stay put,
+// be truncated, or join parts that each have their own radius and tolerance.
+fn mixed_route(edit rng: random.Rng, near: Pose) -> Route {
+  radius = [0.5, 1.0, 50.0][rng.below(3)]
+  tolerance = [0.0, 0.001, 0.005][rng.below(3)]
+  var poses: List<Pose> = [displaced(edit rng, near, F64(rng.below(2)) * 0.9 * tolerance)]
+  for i in 0..rng.below(3) {
+    poses.push(
+      if rng.chance(0.3) {
+        displaced(edit rng, poses[i], 0.9 * tolerance)
+      } else {
+        random_pose(edit rng, 5.0)
+      }
+    )
+  }
+
+  var route = through(poses.map(facing), radius, tolerance: tolerance)
+  if rng.chance(0.4) { route = route.joined_to(mixed_route(edit rng, route.end())) }
+  if rng.chance(0.3) { route.truncated(rng.float() * route.length()) } else { route }
+}
+
+fn expect_hit_as_parts(route: Route, first: Route, second: Route, rocks: [Circle]) {
   later = second.first_hit(rocks).map(hit => first.length() + hit.distance)
   if (first.first_hit(rocks)?.distance else later) is some(expected) {
     hit = route.first_hit(rocks) else panic("a part hits it")
@@ -274,5 +299,38 @@ test "an obstacle is first hit where the first part hits it, or else the second"
     expect not route.truncated(hit.distance).is_clear_of(rocks)
   } else {
     expect route.is_clear_of(rocks)
+  }
+}
+
+test "each part is checked as it was alone, whatever the others were planned with" (seed: u32) {
+  var rng = random.new(seed)
+  first = mixed_route(edit rng, origin)
+  second = mixed_route(edit rng, first.end())
+  route = first.joined_to(second)
+  (early, late) = (rng.float() * first.length(), rng.float() * second.length())
+  spots = route.legs.map(leg => leg.end) + [
+    route.start,
+    first.pose_at(early),
+    second.pose_at(late),
+    route.pose_at(rng.float() * route.length()),
+  ]
+  for spot in spots {
+    // These fall between the radii's allowances for rounding, and between the tolerances.
+    for gap in [0.7e-9, 1e-8, 0.0009, 0.002, 0.0049, 0.006] {
+      rocks = [Circle { center: displaced(edit rng, spot, gap).position(), radius: 0.0 }]
+      expect_hit_as_parts(route, first, second, rocks)
+      for cut in [0.0, late] {
+        expect_hit_as_parts(
+          route.truncated(first.length() + cut),
+          first,
+          second.truncated(cut),
+          rocks,
+        )
+      }
+
+      if not first.is_empty() {
+        expect route.truncated(early).first_hit(rocks) == first.truncated(early).first_hit(rocks)
+      }
+    }
   }
 }
