@@ -1,12 +1,7 @@
 # Notes
 
 ## Open questions about the spec
-- What if the second of two routes that are joined doesn't start where the first ends? Rule 1 allows
-  no jump or kink, so they're refused. A gap that's within rounding and the tolerance is accepted,
-  and gets one more leg, with no pieces, so that both poses are still listed exactly.
-- What if they were planned with different turning radii or tolerances? They're joined, and the
-  route has the smaller radius (rule 2) and the larger tolerance (rule 7). So it may be reported to
-  touch an obstacle that one part only cleared by its own, smaller tolerance.
+None.
 
 ## Rules that must always hold
 1. A route takes me from my start to my end, facing the way I asked, with no jump or kink. With a
@@ -22,7 +17,7 @@
 6. No other combination of the evenly spaced headings gives a shorter route through my waypoints,
    with each leg measured as `shortest` measures it at the same tolerance. `around` has rule 11.
 7. A route that's reported clear touches no obstacle, however small. Touching is a hit, and so is
-   passing within the tolerance that the route was planned with, even after it's truncated.
+   passing within the tolerance that that part was planned with, even after it's truncated or joined.
 8. A tolerance never makes my route longer. A leg only uses it to save more than a tenth of the
    radius, and any other leg is the very one that I get with none. But in `around` it's also room
    that's kept from every obstacle, so there it may make a route longer, or leave no way.
@@ -38,6 +33,7 @@
 14. No waypoint of either part goes missing, and they stay in order. The second's start is only left
     out if the first already lists a waypoint at its very end.
 15. A route that's cut before its first hit is clear, beyond rounding.
+16. A joined route is clear just when both of its parts are.
 
 ## Other rules
 - A tolerance is from 0 to a hundredth of the radius. The last bits of that limit are forgiven, so
@@ -78,6 +74,7 @@
   1e-14 of the largest of the length, the radius and the end's coordinates, and half a spacing at most.
 - A waypoint is at a route's very end if its distance is exactly the route's length. So a route
   that's cut a hair past a waypoint, and then joined, lists the second's start as well.
-- A joined route's allowances for rounding go by the largest radius of any of its parts. It keeps
-  that, its radius and its tolerance when it's truncated, even if only one part is left.
+- A joined route is sampled and joined again with the rounding of the largest radius of any of its
+  parts. It keeps that, its radius and its tolerance when it's truncated, even if only one part is left.
+- A joined route that's cut exactly at the joint still touches what the second part's start does.
 - Only memory limits the number of samples and of headings. Running out stops the caller's program.

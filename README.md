@@ -96,7 +96,8 @@ The time grows with the waypoints, and about with the square of the obstacles: a
 - Their legs are kept as they are, so it may be longer than a route that's planned in one go.
 - Distances count from the start of the first, so the second's milestones and waypoint distances each grow by the first's length. Samples keep their spacing across the joint.
 - It lists the first's waypoints and then the second's. The second's start is left out if the first already lists a waypoint at its very end.
-- It has the smaller of their turning radii, and the larger of their tolerances. **That tolerance applies to all of it,** so it may touch an obstacle that one part only cleared by a smaller one. The allowances below go by the larger radius.
+- Each part is checked against obstacles just as it was alone, also after truncating or joining again. So it's clear just when both parts are.
+- It lists the smaller of their turning radii, and the larger of their tolerances. The gap that's allowed below goes by that tolerance, and by the larger radius.
 
 **The second has to start where the first ends, facing the same way,** or the call fails with `:routes_apart`. So plan it from `first.end()`, or join a route between the two first. A gap that's within the allowance for rounding plus the tolerance is accepted. It gets one more leg, which has no pieces, so that both poses are still listed exactly.
 
@@ -167,7 +168,8 @@ Using a route:
 
 `joined_to`:
 - It accepts just the routes that meet to within the allowance and the tolerance.
-- The joined route has the first's start, the second's end and both routes' legs unchanged. A gap only adds one leg with no pieces. It has the smaller radius and the larger tolerance.
+- The joined route has the first's start, the second's end and both routes' legs unchanged. A gap only adds one leg with no pieces. It lists the smaller radius and the larger tolerance.
+- Each leg and pose keeps the tolerance and the allowance by which it's checked against obstacles, also when it's truncated. A pose that both parts share gets the larger room. That the route is then clear just when both parts are is only tested.
 - It has the first's milestones and waypoint distances, and then each of the second's plus the first's length. None goes missing. The second's start shares an entry just when the first lists a waypoint at its very end.
 - Before the joint, `pose_at` gives the very pose that the first route does. After it, it follows the right leg of the second, by what's left of the distance. That this matches the second's own pose, to within rounding, is only tested.
 
@@ -181,7 +183,7 @@ Using a route:
 - A route that's truncated at its first hit still touches it, and one that's truncated before it is clear, beyond rounding. A truncated route's pieces add up to its length, to within rounding.
 - `around` uses only the allowed headings and passing places, and no other choice of them gives a shorter clear route. `:no_way` names the first waypoint that none of them reaches. That's compared with a model that tries every leg, on charts with one or two obstacles.
 - The way round settles ties as NOTES.md says, whatever the order of the obstacles.
-- A joined route first hits an obstacle where its first part does, or else its second, if they have the same tolerance. A near miss that either part reports is still a hit.
+- A joined route first hits an obstacle where its first part does, or else its second, whatever their radii and tolerances.
 - Headings are wrapped correctly, and there are 32 by default.
 
 ### Checked on every call

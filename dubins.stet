@@ -50,6 +50,7 @@ pub fn shortest(start: Pose, end: Pose, radius: F64, tolerance: F64 = 0.0) -> Ro
     identical(result.start, start.normalized()) and identical(result.end(), end.normalized())
   }
 
+  claim if succeeds { result.is_checked_by(limits) }
   claim if succeeds { result.legs[0].is_shortest(start, end, limits) }
   claim if succeeds { result.length() == result.legs[0].length() }
   claim if succeeds { result.waypoint_distances == [0.0, result.length()] }
@@ -94,6 +95,7 @@ pub fn through(
       and result.legs.size == waypoints.size - 1
   }
 
+  claim if succeeds { result.is_checked_by(limits) }
   claim if succeeds { headings.is_at(result.start, waypoints[0]) }
   claim if succeeds {
     every i, leg in result.legs { headings.is_at(leg.end, waypoints[i + 1]) }
@@ -159,6 +161,7 @@ pub fn around(
   tolerance: F64 = 0.0,
 ) -> Route fails Problem {
   claim if succeeds { result.turns_at(radius) and result.tolerance == tolerance }
+  claim if succeeds { result.is_checked_by(Limits { radius, tolerance }) }
   claim if succeeds { result.avoids(circles) }
   claim if succeeds {
     if result.is_clear_of(circles) returns is_clear { is_clear }
@@ -215,6 +218,7 @@ fn first_touch(direct: Route, circles: [Circle]) -> Touch? {
 fn steered(waypoints: [Waypoint], heading_count: Size, circles: [Circle], limits: Limits) -> Route {
   proved require waypoints.size > 1, heading_count > 0
 
+  claim if succeeds { result.is_checked_by(limits) }
   claim if succeeds {
     identical(result.limits(), limits) and result.turns_at(limits.radius) and result.avoids(circles)
   }

@@ -8,13 +8,15 @@ import ./leg { Leg, clear_leg, cost, empty_leg, length_of, shortest_leg }
 import ./obstacles { Circle, Hit, Place, entry, first_hit_on, is_no_later, is_on, misses }
 import ./piece { Piece, standing_at }
 import ./pose { Pose }
-import ./slack { Limits, are_alike, rounding_of_length }
+import ./slack { Limits, are_alike, roomier, rounding_of_length }
 
 // `milestones` has the distance from the route's start to the end of each leg, and
 // `waypoint_distances` has the distance to each of the caller's waypoints that it reaches.
 //
-// A joined route's parts may have different turning radii. `radius` is then the smallest, and
-// `widest_radius` is the largest, which rounding goes by.
+// A joined route's parts may have different turning radii and tolerances. `radius` is then the
+// smallest, while `widest_radius` and `tolerance` are the largest, which joining and sampling go
+// by. Obstacles are checked by each part's own limits. `leg_limits` has those for each leg's
+// pieces, and `pose_limits` has them for the start and then each leg's end.
 pub type Route {
   pub readonly radius: F64,
   widest_radius: F64,
@@ -23,7 +25,10 @@ pub type Route {
   pub readonly legs: List<Leg>,
   pub readonly milestones: List<F64>,
   pub readonly waypoint_distances: List<F64>,
+  leg_limits: List<Limits>,
+  pose_limits: List<Limits>,
 }
+  claim @leg_limits.size == @legs.size and @pose_limits.size == @legs.size + 1
   claim @milestones.size == @legs.size
   claim every i in 0..@milestones.size { 0.0 <= milestone_before(@milestones, i) <= @milestones[i] }
 
@@ -66,11 +71,17 @@ internal spec fn Route.turns_at(self, radius: F64) -> Bool {
   @radius == radius and @widest_radius == radius and every leg in @legs { leg.turns_at(radius) }
 }
 
+// Whether all of a route is checked against obstacles by these limits.
+internal spec fn Route.is_checked_by(self, limits: Limits) -> Bool {
+  (every own in @leg_limits { identical(own, limits) })
+    and every own in @pose_limits { identical(own, limits) }
+}
+
 // Joins each pose to the next by the shortest leg.
 internal fn joining(poses: [Pose], limits: Limits) -> Route {
   require poses.size > 0, limits.radius > 0.0
 
-  claim result.turns_at(limits.radius)
+  claim result.turns_at(limits.radius) and result.is_checked_by(limits)
   claim identical(result.limits(), limits) and identical(result.start, poses[0].normalized())
   claim result.legs.size == poses.size - 1
   claim every i, leg in result.legs { identical(leg.end, poses[i + 1].normalized()) }
@@ -99,6 +110,8 @@ internal fn joining(poses: [Pose], limits: Limits) -> Route {
     legs,
     milestones,
     waypoint_distances,
+    leg_limits: List.filled(poses.size - 1, limits),
+    pose_limits: List.filled(poses.size, limits),
   }
 }
 
@@ -107,7 +120,7 @@ internal fn steering(poses: [Pose], stops: [Size], circles: [Circle], limits: Li
   require poses.size > 0, limits.radius > 0.0
   proved require are_stops(stops, stops.size, poses.size)
 
-  claim result.turns_at(limits.radius)
+  claim result.turns_at(limits.radius) and result.is_checked_by(limits)
   claim identical(result.limits(), limits) and result.legs.size == poses.size - 1
   claim every i, pose in poses { identical(result.pose_after(i), pose.normalized()) }
   claim result.has_clear_legs(poses, circles)
@@ -134,6 +147,8 @@ internal fn steering(poses: [Pose], stops: [Size], circles: [Circle], limits: Li
     legs,
     milestones,
     waypoint_distances,
+    leg_limits: List.filled(poses.size - 1, limits),
+    pose_limits: List.filled(poses.size, limits),
   }
 }
 
@@ -278,6 +293,18 @@ pub fn Route.truncated(self, distance: F64) -> Route fails Problem {
     }
   }
 
+  // What's kept is checked against obstacles as it was, and a new end as the leg that it's on was.
+  claim if succeeds {
+    identical(result.leg_limits, @leg_limits[..result.legs.size])
+  }
+
+  claim if succeeds {
+    every i, limits in result.pose_limits {
+      is_new = distance < milestone_before(@milestones, i)
+      identical(limits, if is_new { @leg_limits[i - 1] } else { @pose_limits[i] })
+    }
+  }
+
   check_distance(distance)
   (index, rest) = @locate(distance) else return self
   var legs = copy @legs[..index], milestones = copy @milestones[..index]
@@ -285,6 +312,10 @@ pub fn Route.truncated(self, distance: F64) -> Route fails Problem {
     legs.push(@legs[index].truncated(rest))
     milestones.push(distance)
   }
+
+  leg_limits = copy @leg_limits[..legs.size]
+  var pose_limits = copy @pose_limits[..legs.size + 1]
+  if rest > 0.0 { pose_limits[index + 1] = @leg_limits[index] }
 
   waypoint_distances = @waypoint_distances.filter(at => at <= distance)
   Route {
@@ -295,12 +326,14 @@ pub fn Route.truncated(self, distance: F64) -> Route fails Problem {
     legs,
     milestones,
     waypoint_distances,
+    leg_limits,
+    pose_limits,
   }
 }
 
 // Returns the route that drives this one and then the next, which has to start where this one ends,
-// to within rounding and the tolerance. It has the smaller of their turning radii, and the larger
-// of their tolerances.
+// to within rounding and the tolerance. It lists the smaller of their turning radii and the larger
+// of their tolerances, but each part is checked against obstacles just as it was alone.
 pub fn Route.joined_to(take self, next: Route) -> Route fails Problem {
   spec first = old self
   spec wider = Limits {
@@ -332,6 +365,24 @@ pub fn Route.joined_to(take self, next: Route) -> Route fails Problem {
   claim if succeeds {
     identical(result.milestones[..first.legs.size], first.milestones)
       and every i, at in next.milestones { result.milestones[offset + i] == first.length() + at }
+  }
+
+  // Each leg and pose is checked against obstacles as it was. One that they share answers for both.
+  claim if succeeds {
+    identical(result.leg_limits[..first.legs.size], first.leg_limits)
+      and identical(result.leg_limits[offset..], next.leg_limits)
+  }
+
+  claim if succeeds {
+    every i, limits in result.pose_limits {
+      if i < offset {
+        identical(limits, first.pose_limits[i])
+      } else if i > first.legs.size {
+        identical(limits, next.pose_limits[i - offset])
+      } else {
+        identical(limits, roomier(first.pose_limits[i], next.pose_limits[0]))
+      }
+    }
   }
 
   // No waypoint goes missing. The second's start shares an entry with a waypoint that's there.
@@ -377,6 +428,13 @@ pub fn Route.joined_to(take self, next: Route) -> Route fails Problem {
   gap: List<Leg> = if @end() == next.start { [] } else { [empty_leg(@end(), next.start)] }
   length = @length()
   legs = @legs + gap + next.legs
+  leg_limits = @leg_limits + gap.map(_ => limits) + next.leg_limits
+  pose_limits = if gap.is_empty() {
+    overlapped(@pose_limits, next.pose_limits)
+  } else {
+    @pose_limits + next.pose_limits
+  }
+
   milestones = extended(@milestones + gap.map(_ => length), next.milestones, length)
   left_out = if @waypoint_distances.last() == length { 1 } else { 0 }
   waypoint_distances = extended(@waypoint_distances, next.waypoint_distances[left_out..], length)
@@ -403,7 +461,16 @@ pub fn Route.joined_to(take self, next: Route) -> Route fails Problem {
     legs,
     milestones,
     waypoint_distances,
+    leg_limits,
+    pose_limits,
   }
+}
+
+// Returns the limits for the poses of two routes that share one. That touches what it did in
+// either.
+fn overlapped(take first: List<Limits>, next: [Limits]) -> List<Limits> {
+  first[first.size - 1] = roomier(first[first.size - 1], next[0])
+  first + next[1..]
 }
 
 // Returns one route's distances, and then the next's, which grow by the first's length.
@@ -427,7 +494,7 @@ pub fn Route.first_hit(self, circles: [Circle]) -> Hit? fails Problem {
   check_obstacles(circles)
 
   // The start and each leg's end are checked too, since a route or a leg may have no pieces.
-  var first = first_hit_on(standing_at(@start), place_of_pose(0.0), circles, @limits(), none)
+  var first = first_hit_on(standing_at(@start), place_of_pose(0.0), circles, @pose_limits[0], none)
   for index, leg in @legs {
     // These say what `first` is: the earliest hit on the legs so far.
     invariant @has_none_before(first, circles, index)
@@ -444,16 +511,17 @@ pub fn Route.first_hit(self, circles: [Circle]) -> Hit? fails Problem {
       invariant identical(covered, length_of(leg.pieces, at))
       invariant @has_none_before(first, circles, index)
       invariant every j in 0..at {
-        is_no_later(first, leg.pieces[j], @place_of(index, j), circles, @limits())
+        is_no_later(first, leg.pieces[j], @place_of(index, j), circles, @leg_limits[index])
       }
 
       invariant first is none or @has_hit(first, circles)
 
-      first = first_hit_on(piece, Place { from, to, covered }, circles, @limits(), first)
+      first = first_hit_on(piece, Place { from, to, covered }, circles, @leg_limits[index], first)
       covered += piece.length
     }
 
-    first = first_hit_on(standing_at(leg.end), place_of_pose(to), circles, @limits(), first)
+    first =
+      first_hit_on(standing_at(leg.end), place_of_pose(to), circles, @pose_limits[index + 1], first)
   }
 
   first
@@ -461,27 +529,36 @@ pub fn Route.first_hit(self, circles: [Circle]) -> Hit? fails Problem {
 
 // Whether nothing is met before this hit, or at all if it's none, as far as the end of some legs.
 spec fn Route.has_none_before(self, first: Hit?, circles: [Circle], leg_count: Int) -> Bool {
-  is_no_later(first, standing_at(@start), place_of_pose(0.0), circles, @limits())
+  is_no_later(first, standing_at(@start), place_of_pose(0.0), circles, @pose_limits[0])
     and every i in 0..min(leg_count, @legs.size) {
       is_no_later(
         first,
         standing_at(@legs[i].end),
         place_of_pose(@milestones[i]),
         circles,
-        @limits(),
+        @pose_limits[i + 1],
       )
         and every j, piece in @legs[i].pieces {
-          is_no_later(first, piece, @place_of(i, j), circles, @limits())
+          is_no_later(first, piece, @place_of(i, j), circles, @leg_limits[i])
         }
     }
 }
 
 // Whether a hit is at the start, on a piece or at a leg's end.
 spec fn Route.has_hit(self, first: Hit?, circles: [Circle]) -> Bool {
-  is_on(first, standing_at(@start), place_of_pose(0.0), circles, @limits()) or any i, leg in @legs {
-    is_on(first, standing_at(leg.end), place_of_pose(@milestones[i]), circles, @limits())
-      or any j, piece in leg.pieces { is_on(first, piece, @place_of(i, j), circles, @limits()) }
-  }
+  is_on(first, standing_at(@start), place_of_pose(0.0), circles, @pose_limits[0])
+    or any i, leg in @legs {
+      is_on(
+        first,
+        standing_at(leg.end),
+        place_of_pose(@milestones[i]),
+        circles,
+        @pose_limits[i + 1],
+      )
+        or any j, piece in leg.pieces {
+          is_on(first, piece, @place_of(i, j), circles, @leg_limits[i])
+        }
+    }
 }
 
 spec fn Route.place_of(self, leg: Int, piece: Int) -> Place {
@@ -503,9 +580,9 @@ pub fn Route.is_clear_of(self, circles: [Circle]) -> Bool fails Problem {
 }
 
 internal spec fn Route.avoids(self, circles: [Circle]) -> Bool {
-  misses(standing_at(@start), circles, @limits()) and every leg in @legs {
-    misses(standing_at(leg.end), circles, @limits())
-      and every piece in leg.pieces { misses(piece, circles, @limits()) }
+  misses(standing_at(@start), circles, @pose_limits[0]) and every i, leg in @legs {
+    misses(standing_at(leg.end), circles, @pose_limits[i + 1])
+      and every piece in leg.pieces { misses(piece, circles, @leg_limits[i]) }
   }
 }
 

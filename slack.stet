@@ -61,6 +61,17 @@ internal fn slack_near(a: Point, b: Point, limits: Limits) -> F64 {
   base * limits.radius + limits.tolerance + per_magnitude * max(magnitude(a), magnitude(b))
 }
 
+// Returns the limits that give the more slack near an obstacle.
+internal fn roomier(a: Limits, b: Limits) -> Limits {
+  // The claim on joining routes calls this, so it's held to the README's numbers.
+  claim identical(
+    result,
+    if 1e-9 * a.radius + a.tolerance < 1e-9 * b.radius + b.tolerance { b } else { a },
+  )
+
+  if base * a.radius + a.tolerance < base * b.radius + b.tolerance { b } else { a }
+}
+
 // Whether two poses differ by no more than rounding and the tolerance.
 internal fn are_alike(a: Pose, b: Pose, limits: Limits) -> Bool {
   // The claim on joining routes calls this, so it's held to the README's numbers.
