@@ -44,6 +44,12 @@ test "the tolerance is room that's kept from an obstacle" {
   expect route.length().to_fixed(4) == "10.0003" and route.tolerance == 0.001
 }
 
+test "a way past a row of close obstacles doesn't jump along it" {
+  rocks = List.filled_by(5, i => circle(300.0 + 4.0 * F64(i), 0.0, 2.0))
+  route = around([origin, at(1000.0, 0.0, 0.0)].map(facing), 500.0, rocks, tolerance: 5.0)
+  expect route.length().to_fixed(3) == "1000.346" and route.is_clear_of(rocks)
+}
+
 test "another pattern can do without a passing place" {
   route = trip(-10.0, [circle(-5.0, 2.0, 0.5)])
   expect route.legs.size == 1 and letters(route) == "RSR" and route.length().to_fixed(3) == "16.283"
