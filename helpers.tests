@@ -2,6 +2,7 @@
 
 import math { pi, tau }
 import random
+import ./leg { Leg }
 import ./obstacles { Circle }
 import ./piece { Piece }
 import ./pose { Point, Pose }
@@ -89,6 +90,17 @@ pub fn end_of(start: Pose, word: Str, lengths: [F64], radius: F64) -> Pose {
     }
 
     pose = drive(pose, turn / radius, lengths[i] * radius)
+  }
+
+  pose
+}
+
+// Returns where a leg leads by its shapes and lengths alone.
+pub fn driven_end(leg: Leg) -> Pose {
+  var pose = leg.start
+  for piece in leg.pieces {
+    curvature = if piece.shape is :arc(turn) { turn.side.sign / turn.radius } else { 0.0 }
+    pose = drive(pose, curvature, piece.length)
   }
 
   pose

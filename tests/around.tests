@@ -1,6 +1,7 @@
 import dubins { Circle, Pose, Problem, Route, Touch, Waypoint, around, shortest, through }
 import math { pi }
-import ../helpers { at, circle, expect_drivable, is_close, letters, origin }
+import random
+import ../helpers { at, between, circle, driven_end, expect_drivable, is_close, letters, origin }
 
 fn spot(x: F64, y: F64) -> Waypoint { Waypoint { x, y } }
 
@@ -48,6 +49,20 @@ test "a way past a row of close obstacles doesn't jump along it" {
   rocks = List.filled_by(5, i => circle(300.0 + 4.0 * F64(i), 0.0, 2.0))
   route = around([origin, at(1000.0, 0.0, 0.0)].map(facing), 500.0, rocks, tolerance: 5.0)
   expect route.length().to_fixed(3) == "1000.346" and route.is_clear_of(rocks)
+}
+
+test "a way round only misses an end beside a waypoint, however close its passing places" (
+  seed: u32,
+) {
+  var rng = random.new(seed)
+  (tolerance, size) = (between(edit rng, 0.002, 0.01), rng.float().powi(3))
+  (dx, dy) = (between(edit rng, 0.2, 3.0) * tolerance, between(edit rng, -1.0, 1.0) * tolerance)
+  rocks = List.filled_by(2 + rng.below(4), i => circle(3.0 + dx * F64(i), dy * F64(i), size))
+  route = around([origin, at(6.0, 0.0, 0.0)].map(facing), 1.0, rocks, tolerance: tolerance)
+  expect route.length() >= 6.0 - 2.0 * tolerance and route.is_clear_of(rocks)
+  for leg in route.legs[1..route.legs.size - 1] {
+    expect is_close(driven_end(leg), leg.end, 1e-8, 1e-8)
+  }
 }
 
 test "another pattern can do without a passing place" {
