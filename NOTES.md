@@ -22,7 +22,8 @@ None.
    radius, and any other leg is the very one that I get with none. But in `around` it's also room
    that's kept from every obstacle, so there it may make a route longer, or leave no way.
 9. A route from `around` touches none of my obstacles, and `is_clear_of` says so too.
-10. It visits my waypoints exactly and in order, never stops short, and keeps rules 1 to 3.
+10. It visits my waypoints exactly and in order, never stops short, and keeps rules 1 to 3. A leg
+    between two passing places never uses the tolerance to miss its end.
 11. If the route from `through` is clear, it's that very route. Otherwise no other choice of headings
     and passing places gives a shorter clear route, beyond rounding, and I'm only told that there's
     no way if none of them gives one. The order of my obstacles never changes the length.

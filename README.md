@@ -67,11 +67,11 @@ Where waypoints in a row are at exactly the same point, one with no heading take
 ## Going round obstacles
 If the route from `through` is clear, `around` gives that very route. Otherwise it may go by any number of passing places, each of which begins a new leg:
 - Each obstacle has a ring, which is wider than it by a fiftieth of the sum of its radius and the turning radius. The passing places are at 32 evenly spaced points of the ring, from the x axis, and face along it either way. A route may cross a ring.
-- Each leg is the one that `shortest` gives, if that's clear, or else the shortest of the six patterns that is.
+- Each leg is the one that `shortest` gives, if that's clear, or else the shortest of the six patterns that is. Passing places have no rounding to forgive, so a leg between two of them never uses the tolerance to miss its end.
 - You get the shortest route that can be made so, to within rounding. The headings are chosen along with it, so a rock may change the heading at an earlier waypoint.
 - Equally long ways are settled by a fixed order of the headings and passing places, which NOTES.md gives. The order of your obstacles changes nothing, and they may overlap, repeat or be points.
 
-**A way may exist that the passing places miss,** such as through a tight gap, and a way round may be a little longer than the best curve. The tolerance is also room that's kept from every obstacle, so here it may make a route longer, or leave no way. Each leg may miss its own end by the tolerance, as described below.
+**A way may exist that the passing places miss,** such as through a tight gap, and a way round may be a little longer than the best curve. The tolerance is also room that's kept from every obstacle, so here it may make a route longer, or leave no way. A leg to or from a waypoint may miss its end by the tolerance, as described below.
 
 You never get a route that's blocked or stops short. After refusing bad input and bad obstacles, it fails with one of these, in this order:
 
@@ -156,7 +156,7 @@ Every route:
 - It refuses what `through` does, and then a bad obstacle. If the route from `through` is clear, it gives that very route. If a waypoint touches an obstacle, it names the first, with the first obstacle that this one touches. The only other failure is `:no_way`.
 - The route touches none of your circles, and `is_clear_of` agrees. That's because each leg is checked on every call.
 - It starts at your first waypoint and ends at your last. It lists each exactly and in order, with the heading that you gave, after wrapping.
-- Each leg is the one from `shortest` if that's clear, or else the first clear pattern that's within rounding of the shortest clear one.
+- Each leg is the one from `shortest` if that's clear, or else the first clear pattern that's within rounding of the shortest clear one. Between two passing places, that's `shortest` with no tolerance.
 - The search isn't proved. That it finds the shortest way, and only says `:no_way` when there's none, is only tested.
 
 Using a route:

@@ -152,7 +152,8 @@ pub fn through(
 //
 // That's the route that `through` gives, if it's clear. Otherwise it's the shortest by any headings
 // and passing places, which lie on a ring about each obstacle, and each of which begins a new leg.
-// The tolerance is also room that's kept from every obstacle.
+// The tolerance is also room that's kept from every obstacle. Between two passing places, that's
+// all that it is.
 pub fn around(
   waypoints: [Waypoint],
   radius: F64,
@@ -183,8 +184,7 @@ pub fn around(
     } else if usual.is_clear_of(circles) {
       succeeds and identical(result, usual)
     } else if is_untouched(usual, circles, waypoints.size) {
-      (succeeds and any poses: List<Pose> { result.has_clear_legs(poses, circles) })
-        or fails :no_way(_)
+      (succeeds and is_steered(result, waypoints, circles)) or fails :no_way(_)
     } else {
       fails :waypoint_touches(touch) and is_first_touch(touch, usual, circles)
     }
@@ -231,10 +231,7 @@ fn steered(waypoints: [Waypoint], heading_count: Size, circles: [Circle], limits
     any stops: List<Size> { visits(result, waypoints, stops) }
   }
 
-  claim if succeeds {
-    any poses: List<Pose> { result.has_clear_legs(poses, circles) }
-  }
-
+  claim if succeeds { is_steered(result, waypoints, circles) }
   claim if fails { fails :no_way(stop) and 0 < stop < waypoints.size }
 
   choices = headings.choices_at(waypoints, heading_count)
@@ -253,6 +250,14 @@ spec fn visits(joined: Route, waypoints: [Waypoint], stops: [Size]) -> Bool {
       headings.is_at(joined.pose_after(stop), waypoints[i])
         and identical(joined.waypoint_distances[i], route.milestone_before(joined.milestones, stop))
     }
+}
+
+// Whether a route visits the waypoints, by legs that are each the shortest clear one.
+spec fn is_steered(joined: Route, waypoints: [Waypoint], circles: [Circle]) -> Bool {
+  any stops: List<Size> {
+    visits(joined, waypoints, stops)
+      and any poses: List<Pose> { joined.has_clear_legs(poses, stops, circles) }
+  }
 }
 
 // Whether the first few waypoints of a route from `through` touch nothing.

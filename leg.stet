@@ -36,7 +36,15 @@ internal fn shortest_leg(start: Pose, end: Pose, limits: Limits) -> Leg {
 
 // Returns the shortest leg if it's clear, or else the shortest pattern that is. Those patterns go
 // to the end itself, since a leg may only use the tolerance to save length.
-internal fn clear_leg(start: Pose, end: Pose, circles: [Circle], limits: Limits) -> Leg? {
+//
+// An exact leg never uses the tolerance to miss its end, but still keeps that room from obstacles.
+internal fn clear_leg(
+  start: Pose,
+  end: Pose,
+  circles: [Circle],
+  limits: Limits,
+  is_exact: Bool = false,
+) -> Leg? {
   claim if result is some(leg) {
     identical(leg.start, start.normalized())
       and identical(leg.end, end.normalized())
@@ -44,7 +52,8 @@ internal fn clear_leg(start: Pose, end: Pose, circles: [Circle], limits: Limits)
       and leg.avoids(circles, limits)
   }
 
-  spec shortest = shortest_leg(start, end, limits)
+  spec shortest =
+    shortest_leg(start, end, if is_exact { Limits { radius: limits.radius } } else { limits })
   claim if shortest.avoids(circles, limits) { identical(result, some(shortest)) }
   claim if not shortest.avoids(circles, limits) {
     fits = clear_fits(start, end, circles, limits)
@@ -59,7 +68,8 @@ internal fn clear_leg(start: Pose, end: Pose, circles: [Circle], limits: Limits)
     }
   }
 
-  usual = shortest_leg(start, end, limits)
+  aiming = if is_exact { Limits { ..limits, tolerance: 0.0 } } else { limits }
+  usual = shortest_leg(start, end, aiming)
   if usual.is_clear_of(circles, limits) { return usual }
 
   fits = clear_fits(start, end, circles, limits)

@@ -123,7 +123,7 @@ internal fn steering(poses: [Pose], stops: [Size], circles: [Circle], limits: Li
   claim result.turns_at(limits.radius) and result.is_checked_by(limits)
   claim identical(result.limits(), limits) and result.legs.size == poses.size - 1
   claim every i, pose in poses { identical(result.pose_after(i), pose.normalized()) }
-  claim result.has_clear_legs(poses, circles)
+  claim result.has_clear_legs(poses, stops, circles)
   claim if poses.size > 1 { result.avoids(circles) }
   claim adds_up(result.legs, result.milestones, result.legs.size)
   claim result.waypoint_distances.size == stops.size
@@ -131,8 +131,11 @@ internal fn steering(poses: [Pose], stops: [Size], circles: [Circle], limits: Li
     identical(result.waypoint_distances[i], milestone_before(result.milestones, stop))
   }
 
+  at_waypoints = Set.of(stops)
   legs = List.filled_by(poses.size - 1, i => {
-    clear_leg(poses[i], poses[i + 1], circles, limits) else panic("the search found it clear")
+    is_exact = not at_waypoints.has(i) and not at_waypoints.has(i + 1)
+    clear_leg(poses[i], poses[i + 1], circles, limits, is_exact)
+      else panic("the search found it clear")
   })
 
   milestones = milestones_of(legs)
@@ -152,11 +155,18 @@ internal fn steering(poses: [Pose], stops: [Size], circles: [Circle], limits: Li
   }
 }
 
-// Whether each leg is the one that `clear_leg` gives between two of these poses.
-internal spec fn Route.has_clear_legs(self, poses: [Pose], circles: [Circle]) -> Bool {
+// Whether each leg is the one that `clear_leg` gives between two of these poses, and is exact
+// unless one of them is a waypoint's.
+internal spec fn Route.has_clear_legs(
+  self,
+  poses: [Pose],
+  stops: [Size],
+  circles: [Circle],
+) -> Bool {
   poses.size == @legs.size + 1 and every i, leg in @legs {
-    clear_leg(poses[i], poses[i + 1], circles, @limits()) returns _
-      and identical(some(leg), clear_leg(poses[i], poses[i + 1], circles, @limits()))
+    is_exact = not (stops.has(i) or stops.has(i + 1))
+    clear_leg(poses[i], poses[i + 1], circles, @limits(), is_exact) returns _
+      and identical(some(leg), clear_leg(poses[i], poses[i + 1], circles, @limits(), is_exact))
   }
 }
 

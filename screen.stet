@@ -44,12 +44,14 @@ fn Screen.room(self, pose: Pose, side: Side) -> F64 {
 }
 
 // Returns false only if there's no clear leg that's as short as this.
-internal fn Screen.allows(self, start: Site, end: Site, longest: F64) -> Bool {
+internal fn Screen.allows(self, start: Site, end: Site, longest: F64, is_exact: Bool) -> Bool {
   Limits { radius, tolerance } = @limits
   target = Target.new(start.pose, end.pose, radius, slack_between(start.pose, end.pose, radius))
 
   // The leg may then aim at one of those, which these patterns say nothing about.
-  if tolerance > 0.0 and not target.stand_ins(tolerance / radius).is_empty() { return true }
+  if not is_exact and tolerance > 0.0 and not target.stand_ins(tolerance / radius).is_empty() {
+    return true
+  }
 
   for at, fit in fit_all(target) {
     lengths = fit else continue

@@ -4,9 +4,16 @@ import ./helpers { at, between, circle, displaced, end_of, origin, random_pose, 
 import ./leg { clear_leg, shortest_leg }
 import ./slack { rounding_among }
 
-fn is_allowed(start: Pose, end: Pose, circles: [Circle], limits: Limits, longest: F64) -> Bool {
+fn is_allowed(
+  start: Pose,
+  end: Pose,
+  circles: [Circle],
+  limits: Limits,
+  longest: F64,
+  is_exact: Bool = false,
+) -> Bool {
   screen = Screen.new(circles, rounding_among([start, end], limits.radius), limits)
-  screen.allows(screen.site(start), screen.site(end), longest)
+  screen.allows(screen.site(start), screen.site(end), longest, is_exact)
 }
 
 test "a leg is ruled out if it's too long, or blocked on its run or at either end" {
@@ -43,8 +50,10 @@ test "a clear leg is never ruled out, however closely it passes an obstacle" (se
           circle(center.x, center.y, size)
         })
 
-        leg = clear_leg(start, end, circles, limits) else continue
-        expect is_allowed(start, end, circles, limits, leg.length())
+        for is_exact in [false, true] {
+          leg = clear_leg(start, end, circles, limits, is_exact) else continue
+          expect is_allowed(start, end, circles, limits, leg.length(), is_exact)
+        }
       }
     }
   }

@@ -13,6 +13,7 @@ internal data Arrival { pose: Pose, length: F64, previous: Size, passed: List<Po
 
 type Node {
   site: Site,
+  is_passing_place: Bool,
 
   // No way on from here to the next waypoint is shorter than this.
   left: F64,
@@ -81,8 +82,12 @@ fn Search.new(
   bounds = Bounds { miss: limits.tolerance + rounding }
   screen = Screen.new(circles, rounding, limits)
   left = bounds.to_goal(poses.map(pose => pose.position()), ends[0].position())
-  var nodes =
-    List.filled_by(poses.size, at => Node { site: screen.site(poses[at]), left: left[at] })
+  var nodes = List.filled_by(poses.size, at => Node {
+    site: screen.site(poses[at]),
+    is_passing_place: starts.size <= at < starts.size + places.size,
+    left: left[at],
+  })
+
   for at, start in starts { nodes[at].length = start.length }
   open = List<Size>.filled_by(poses.size - starts.size, at => starts.size + at)
   Search { circles, limits, bounds, screen, nodes, open, sources: [] }
@@ -125,9 +130,12 @@ fn Search.try_legs_to(edit self, to: Size) {
 fn Search.try_leg(edit self, from: Size, to: Size) {
   (start, end) = (@nodes[from], @nodes[to])
   if @bound_by(from, to) > end.length { return }
-  if not @screen.allows(start.site, end.site, end.length - start.length) { return }
 
-  leg = clear_leg(start.site.pose, end.site.pose, @circles, @limits) else return
+  // Passing places have no rounding to forgive.
+  is_exact = start.is_passing_place and end.is_passing_place
+  if not @screen.allows(start.site, end.site, end.length - start.length, is_exact) { return }
+
+  leg = clear_leg(start.site.pose, end.site.pose, @circles, @limits, is_exact) else return
   length = start.length + leg.length()
   if end.previous is some(rival) and (end.length, rival) < (length, from) { return }
   @nodes[to].length = length

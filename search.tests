@@ -28,7 +28,8 @@ fn plain_arrivals(
     }
 
     for to in open.filter(i => i >= starts.size) {
-      leg = clear_leg(way.pose, ways[to].pose, circles, limits) else continue
+      is_exact = from >= starts.size and to < first_end
+      leg = clear_leg(way.pose, ways[to].pose, circles, limits, is_exact) else continue
       length = way.length + leg.length()
       if (length, from) < (ways[to].length, last_from[to]) {
         ways[to] = Arrival { pose: ways[to].pose, length, previous, passed }
@@ -65,12 +66,12 @@ test "the search finds the very ways that a plain one does, with the same ties" 
     == plain.min_by(way => way.length)
 }
 
-// Each place is a hair to one side of the last, so a leg between them stays put to save a circle.
-test "a way is found that's shorter than the distance, by legs that fall short" {
+// Each place is a hair to one side of the last, so a leg that could miss its end would stay put.
+test "a way is no shorter for passing places that are within the tolerance of each other" {
   limits = Limits { radius: 1.0, tolerance: 0.01 }
   places = List.filled_by(21, i => at(3.0 + 0.009 * F64(i), 0.002 * F64(i % 2), 0.0))
   start = Arrival { pose: at(0.0, 0.0, 0.0), length: 0.0, previous: 0, passed: [] }
   [arrival] =
     next_arrivals([start], places, [at(9.0, 0.0, 0.0)], true, [], limits) else panic("no way")
-  expect arrival.passed == places and arrival.length.is_near(9.0 - 20.0 * 0.009, 1e-12)
+  expect arrival.passed.all(place => place.y == 0.0) and arrival.length.is_near(9.0, 1e-12)
 }

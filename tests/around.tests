@@ -55,11 +55,14 @@ test "a way round only misses an end beside a waypoint, however close its passin
   seed: u32,
 ) {
   var rng = random.new(seed)
-  (tolerance, size) = (between(edit rng, 0.002, 0.01), rng.float().powi(3))
+
+  // An island takes several passing places, where a rock may only take one.
+  (tolerance, size) = (between(edit rng, 0.002, 0.01), each(0.0, 20.0) + rng.float().powi(3))
+  middle = size + 3.0
   (dx, dy) = (between(edit rng, 0.2, 3.0) * tolerance, between(edit rng, -1.0, 1.0) * tolerance)
-  rocks = List.filled_by(2 + rng.below(4), i => circle(3.0 + dx * F64(i), dy * F64(i), size))
-  route = around([origin, at(6.0, 0.0, 0.0)].map(facing), 1.0, rocks, tolerance: tolerance)
-  expect route.length() >= 6.0 - 2.0 * tolerance and route.is_clear_of(rocks)
+  rocks = List.filled_by(2 + rng.below(4), i => circle(middle + dx * F64(i), dy * F64(i), size))
+  route = around([origin, at(2.0 * middle, 0.0, 0.0)].map(facing), 1.0, rocks, tolerance: tolerance)
+  expect route.length() >= 2.0 * (middle - tolerance) and route.is_clear_of(rocks)
   for leg in route.legs[1..route.legs.size - 1] {
     expect is_close(driven_end(leg), leg.end, 1e-8, 1e-8)
   }

@@ -25,6 +25,10 @@ fn Chart.leg_length(self, start: Pose, end: Pose) -> F64 {
     if usual.is_clear_of(@obstacles) { return usual.length() }
   }
 
+  @exact_length(start, end)
+}
+
+fn Chart.exact_length(self, start: Pose, end: Pose) -> F64 {
   var least = F64.infinity()
   for word, lengths in textbook.piece_lengths(start, end, @radius) {
     length = lengths.sum() * @radius
@@ -69,7 +73,7 @@ fn Chart.poses_at(self, stop: Size) -> List<Pose> {
 // Returns the length of the shortest clear way to each waypoint, which is infinite if there's none.
 fn Chart.least_lengths(self) -> List<F64> {
   places = @places()
-  hops = places.map(from => places.map(to => @leg_length(from, to)))
+  hops = places.map(from => places.map(to => @exact_length(from, to)))
   var reached = @poses_at(0).map(pose => (pose, 0.0)), least: List<F64> = [0.0]
   for stop in 1..@waypoints.size {
     var lengths = places.map(place => @least_to(place, reached)), is_changed = true
