@@ -15,7 +15,8 @@ None.
    That's the rounding of F64s, and of poses that are each out by a tenth of my tolerance or less.
    Errors that pile up past the tolerance may still cost one.
 6. No other combination of the evenly spaced headings gives a shorter route through my waypoints,
-   with each leg measured as `shortest` measures it at the same tolerance. `around` has rule 11.
+   with each leg as `shortest` gives it at the same tolerance. One that uses the tolerance counts as
+   its length plus twice its miss, here and in rule 11, which is for `around`.
 7. A route that's reported clear touches no obstacle, however small. Touching is a hit, and so is
    passing within the tolerance that that part was planned with, even after it's truncated or joined.
 8. A tolerance never makes my route longer. A leg only uses it to save more than a tenth of the
@@ -60,7 +61,7 @@ None.
   along it. One that `shortest` would refuse, as out of range or too coarse, is left out.
 - `around` refuses what `through` does, then a bad obstacle, then the first waypoint that touches an
   obstacle (naming the first that it touches), and then the first waypoint that it can't reach.
-- Of two ways round that reach a pose by exactly the same length, the one whose last leg starts at
+- Of two ways round that reach a pose by exactly the same total, the one whose last leg starts at
   the earlier pose wins. A waypoint's headings come first, in their order, and then the passing
   places: by their obstacle's x, y and radius, then counterclockwise from the x axis, and at each
   point the one that faces counterclockwise first. At the last waypoint the earliest heading wins.

@@ -124,6 +124,8 @@ A tolerance cures all three. It's a distance, from 0 to a hundredth of the radiu
 
 A leg only uses the tolerance where that saves more than a tenth of the radius, and any other leg is the very one that you get with none. It then aims at a stand-in for its end, which is a pose within the tolerance that it can reach by two turns at most. So its pieces can miss the end by the tolerance, beyond the allowance above. The route still lists your start, waypoints and end exactly, and the gap is before the leg's last turn, or else at its end. Such a leg can have no pieces, though its ends differ.
 
+When headings or passing places are chosen, such a leg counts as its length plus twice the distance by which its pieces miss its end, and "shortest" means the least of those totals. So it costs more to slide than to drive. The distances that a route lists are still what's driven.
+
 Errors that pile up past the tolerance may still cost a circle. What counts is how far they move the two poses' turning circles, in all, so errors of over a tenth in every number at once can be enough. An end that's just about one tolerance inside the turning circle can go either way from one plan to the next. And what's left can rise by up to a tenth of the radius when you plan again, since a smaller saving isn't taken.
 
 ### Bad input
@@ -148,7 +150,7 @@ Every route:
 - Each leg is the first of LSL, LSR, RSL, RSR, RLR and LRL that's within rounding of the shortest. With a tolerance, that may be the shortest to a stand-in for its end.
 - A tolerance never makes the route longer. `shortest` gives the very leg that it gives with none, or one that's shorter by more than a tenth of the radius.
 - A repeated waypoint takes a heading that's given there, as described above.
-- `through` chooses the other headings from the evenly spaced set, and no other combination has a smaller total, with each leg measured as `shortest` measures it at the same tolerance. Exact ties go to the earlier heading, as NOTES.md describes.
+- `through` chooses the other headings from the evenly spaced set, and no other combination has a smaller total, with each leg counted as its length from `shortest` plus twice the distance to any stand-in. Exact ties go to the earlier heading, as NOTES.md describes.
 
 **With a tolerance, only each leg's miss is limited, and the misses add up.** Where waypoints are just a few tolerances apart, `through` and `around` may slide sideways on every leg. The route is then shorter than the straight line between its ends, and can even be empty. REVIEWS.md has an example.
 
@@ -179,6 +181,7 @@ Using a route:
 - Identical poses give an empty route, and rounding adds no circle and settles no tie between patterns.
 - Planning again from a pose on a route adds no circle. REVIEWS.md has a case where it does, with no tolerance and an end that's typed to 8 decimals.
 - Poses that are out by a tenth of the tolerance cost no circle, also when planning again and again.
+- The miss that's counted for a leg is the one that driving its pieces gives.
 - Where one piece meets one circle, however small, and that a miss within the allowance or the tolerance is a touch. That's compared with a plain model of the nearest approach.
 - A route that's truncated at its first hit still touches it, and one that's truncated before it is clear, beyond rounding. A truncated route's pieces add up to its length, to within rounding.
 - `around` uses only the allowed headings and passing places, and no other choice of them gives a shorter clear route. `:no_way` names the first waypoint that none of them reaches. That's compared with a model that tries every leg, on charts with one or two obstacles.
@@ -187,4 +190,4 @@ Using a route:
 - Headings are wrapped correctly, and there are 32 by default.
 
 ### Checked on every call
-No length or distance to an obstacle is negative or NaN, some pattern is feasible, and each leg that the search for a way round has picked is clear. A failure there would be a bug in the package, and panics. That no call panics is only tested. Asking for more samples or headings than fit in memory stops the program.
+No length or distance to an obstacle is negative or NaN, some pattern is feasible, no stand-in is over a thirty-second of the radius from its end, and each leg that the search for a way round has picked is clear. A failure there would be a bug in the package, and panics. That no call panics is only tested. Asking for more samples or headings than fit in memory stops the program.

@@ -1,18 +1,19 @@
-// Lengths that a leg or a way can't be shorter than, which let the search skip most legs.
+// Scores that a leg or a way can't be under, which let the search skip most legs.
 
 import ./pose { Point }
 
-// `miss` is the most by which a leg's pieces can miss its end.
+// `miss` is the most by which a leg's pieces can miss its end by rounding. A miss that uses the
+// tolerance adds more to its score than it takes from its length.
 internal data Bounds { miss: F64 }
 
-// No leg between two points is shorter than this.
+// No leg between two points scores less than this.
 internal fn Bounds.straight(self, start: Point, end: Point) -> F64 {
   (dx, dy) = (end.x - start.x, end.y - start.y)
   max((dx * dx + dy * dy).sqrt() - @miss, 0.0)
 }
 
-// Returns a length for each point that no way from there to the goal is shorter than, by any of the
-// other points. The distance itself wouldn't do, since each leg of a way can fall short of its end.
+// Returns a score for each point that no way from there to the goal is under, by any of the other
+// points. The distance itself wouldn't do, since each leg of a way can fall short of its end.
 internal fn Bounds.to_goal(self, points: [Point], goal: Point) -> List<F64> {
   var least = points.map(point => @straight(point, goal))
   var open = List<Size>.filled_by(points.size, at => at)

@@ -23,7 +23,7 @@ internal spec fn are_stops(stops: [Size], waypoint_count: Int, pose_count: Int) 
 }
 
 // Picks one pose from each list, and passing places between them, so that clear legs join them all
-// and add up to the least.
+// and their scores add up to the least.
 internal fn best_plan(choices: [List<Pose>], circles: [Circle], limits: Limits) -> Plan {
   require choices.size > 0, choices[0].size > 0
 
@@ -36,7 +36,7 @@ internal fn best_plan(choices: [List<Pose>], circles: [Circle], limits: Limits) 
 
   places = passing_places(circles, limits)
   var arrivals: List<List<Arrival>> = [
-    choices[0].map(pose => Arrival { pose, length: 0.0, previous: 0, passed: [] }),
+    choices[0].map(pose => Arrival { pose, total: 0.0, previous: 0, passed: [] }),
   ]
   for stop in 1..choices.size {
     is_last = stop == choices.size - 1
@@ -58,7 +58,7 @@ fn traced_back(arrivals: [List<Arrival>]) -> Plan {
   }
 
   last = arrivals[arrivals.size - 1]
-  var pick = last.find_min_by(arrival => arrival.length) else panic("every waypoint was reached")
+  var pick = last.find_min_by(arrival => arrival.total) else panic("every waypoint was reached")
   var picks = List<Size>.filled(arrivals.size, 0)
   for stop in reverse 0..arrivals.size {
     picks[stop] = pick

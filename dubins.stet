@@ -70,7 +70,9 @@ pub fn shortest(start: Pose, end: Pose, radius: F64, tolerance: F64 = 0.0) -> Ro
 // A waypoint with no heading gets one of `heading_count` that are evenly spaced, starting at 0. But
 // in a row at the same point, it takes the nearest that's given before it there, or else after it.
 // The time grows with the number of waypoints, and with the square of `heading_count`.
-// Each leg has the tolerance that `shortest` describes.
+//
+// Each leg has the tolerance that `shortest` describes. When the headings are chosen, one that uses
+// it counts as its length plus twice the distance by which it misses its end.
 pub fn through(
   waypoints: [Waypoint],
   radius: F64,
@@ -105,13 +107,17 @@ pub fn through(
     identical(result.waypoint_distances, [0.0] + result.milestones)
   }
 
-  // The route takes one of the allowed poses at each waypoint, and no other combination is shorter.
+  // The route takes one of the allowed poses at each waypoint, and no other combination has a
+  // smaller score. With no tolerance, that's its length.
   claim if succeeds {
     allowed = headings.allowed(waypoints, heading_count)
     any taken: List<Size> {
       follows(result, allowed, taken)
         and headings.wins_ties(allowed, taken, limits)
-        and result.length() == headings.length_to(allowed, taken, limits, waypoints.size - 1)
+        and headings.scores_least(allowed, taken, limits)
+        and if tolerance == 0.0 {
+          result.length() == headings.score_to(allowed, taken, limits, waypoints.size - 1)
+        }
     }
   }
 
@@ -119,7 +125,7 @@ pub fn through(
     allowed = headings.allowed(waypoints, heading_count)
     every rival: List<Size> {
       if headings.is_combination(allowed, rival) {
-        result.length() <= headings.length_to(allowed, rival, limits, waypoints.size - 1)
+        result.length() <= headings.score_to(allowed, rival, limits, waypoints.size - 1)
       }
     }
   }

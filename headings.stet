@@ -1,12 +1,14 @@
 // Chooses a heading for each waypoint, by dynamic programming.
 //
-// What follows a waypoint depends only on the pose there. So it's enough to keep the shortest way
-// to each of a waypoint's poses, and to extend those to the next waypoint's.
+// What follows a waypoint depends only on the pose there. So it's enough to keep the best way to
+// each of a waypoint's poses, and to extend those to the next waypoint's. That's the one whose
+// legs' scores have the least total, where a leg's score is its length plus a penalty for any miss.
 
 part proofs/headings
 
 import math { tau }
-import ./leg { cost, costs_no_more, leg_length }
+import ./input { is_good_radius, is_good_tolerance }
+import ./leg { leg_score, score, score_is_between }
 import ./patterns { Length }
 import ./pose { Pose, normalize }
 import ./slack { Limits }
@@ -127,29 +129,24 @@ internal spec fn is_at(pose: Pose, waypoint: Waypoint) -> Bool {
     and if waypoint.heading is some(given) { identical(pose.heading, normalize(given)) }
 }
 
-// The shortest way to a pose: its length, and the position of its pose at the waypoint before.
-type Arrival { length: Length, previous: Size }
+// The best way to a pose: its total score, and the position of its pose at the waypoint before.
+type Arrival { total: Length, previous: Size }
 
-// Picks one pose from each list, by its position, so that the legs between them add up to the
-// least.
+// Picks one pose from each list, by its position, so that the scores of the legs between them add
+// up to the least.
 internal fn best_combination(choices: [List<Pose>], limits: Limits) -> List<Size> {
   require choices.size > 0, every poses in choices { poses.size > 0 }
 
   spec last_stop = choices.size - 1
   claim is_combination(choices, result)
-  claim every rival: List<Size> {
-    if is_combination(choices, rival) {
-      length_to(choices, result, limits, last_stop) <= length_to(choices, rival, limits, last_stop)
-    }
-  }
-
+  claim scores_least(choices, result, limits)
   claim wins_ties(choices, result, limits)
 
   arrivals = all_arrivals(choices, limits)
   last = arrivals[choices.size - 1]
-  var pick = last.find_min_by(arrival => arrival.length) else panic("every waypoint has a pose")
+  var pick = last.find_min_by(arrival => arrival.total) else panic("every waypoint has a pose")
   spec best = pick
-  prove every arrival in last { last[best].length <= arrival.length }
+  prove every arrival in last { last[best].total <= arrival.total }
   var picks = List<Size>.filled(choices.size, 0)
   for stop in reverse 0..choices.size {
     invariant if stop == choices.size { pick == best } else { picks[last_stop] == best }
@@ -163,7 +160,7 @@ internal fn best_combination(choices: [List<Pose>], limits: Limits) -> List<Size
   proof is_attained(choices, arrivals, picks, limits, last_stop)
   prove every rival: List<Size> {
     if is_combination(choices, rival) {
-      last[rival[last_stop]].length <= length_to(choices, rival, limits, last_stop)
+      last[rival[last_stop]].total <= score_to(choices, rival, limits, last_stop)
     }
   } by {
     is_lower_bound(choices, arrivals, rival, limits, last_stop)
@@ -173,14 +170,14 @@ internal fn best_combination(choices: [List<Pose>], limits: Limits) -> List<Size
   picks
 }
 
-// Returns the shortest way to each pose of each waypoint.
+// Returns the best way to each pose of each waypoint.
 fn all_arrivals(choices: [List<Pose>], limits: Limits) -> List<List<Arrival>> {
   require choices.size > 0, every poses in choices { poses.size > 0 }
 
   claim result.size == choices.size and is_table(choices, result, limits)
 
   var arrivals: List<List<Arrival>> = [
-    List.filled(choices[0].size, Arrival { length: 0.0, previous: 0 }),
+    List.filled(choices[0].size, Arrival { total: 0.0, previous: 0 }),
   ]
   for stop in 1..choices.size {
     invariant arrivals.size == stop and is_table(choices, arrivals, limits)
@@ -199,27 +196,27 @@ fn next_arrivals(starts: [Pose], so_far: [Arrival], ends: [Pose], limits: Limits
   ends.map(end => best_arrival(starts, so_far, end, limits))
 }
 
-// Returns the shortest way to a pose, given the shortest to each pose of the waypoint before.
+// Returns the best way to a pose, given the best to each pose of the waypoint before.
 fn best_arrival(starts: [Pose], so_far: [Arrival], end: Pose, limits: Limits) -> Arrival {
   require starts.size == so_far.size, starts.size > 0
 
   claim is_best(starts, so_far, end, limits, result)
 
-  var best = Arrival { length: so_far[0].length + leg_length(starts[0], end, limits), previous: 0 }
+  var best = Arrival { total: so_far[0].total + leg_score(starts[0], end, limits), previous: 0 }
   for previous in 1..starts.size {
-    invariant best.length == so_far[best.previous].length + cost(starts[best.previous], end, limits)
+    invariant best.total == so_far[best.previous].total + score(starts[best.previous], end, limits)
     invariant every i in 0..previous {
-      best.length <= so_far[i].length + cost(starts[i], end, limits)
+      best.total <= so_far[i].total + score(starts[i], end, limits)
     }
 
-    // Only a shorter way replaces the best, so a tie goes to the earliest heading.
+    // Only a smaller total replaces the best, so a tie goes to the earliest heading.
     invariant best.previous < previous
     invariant every i in 0..best.previous {
-      best.length < so_far[i].length + cost(starts[i], end, limits)
+      best.total < so_far[i].total + score(starts[i], end, limits)
     }
 
-    length = so_far[previous].length + leg_length(starts[previous], end, limits)
-    if length < best.length { best = Arrival { length, previous } }
+    total = so_far[previous].total + leg_score(starts[previous], end, limits)
+    if total < best.total { best = Arrival { total, previous } }
   }
 
   best
@@ -229,14 +226,23 @@ internal spec fn is_combination(choices: [List<Pose>], picks: [Size]) -> Bool {
   picks.size == choices.size and every i in 0..picks.size { picks[i] < choices[i].size }
 }
 
+internal spec fn scores_least(choices: [List<Pose>], picks: [Size], limits: Limits) -> Bool {
+  last_stop = choices.size - 1
+  every rival: List<Size> {
+    if is_combination(choices, rival) {
+      score_to(choices, picks, limits, last_stop) <= score_to(choices, rival, limits, last_stop)
+    }
+  }
+}
+
 internal spec fn wins_ties(choices: [List<Pose>], picks: [Size], limits: Limits) -> Bool {
   every rival: List<Size> {
     every stop in 0..choices.size { wins_tie_at(choices, picks, rival, limits, stop) }
   }
 }
 
-// An earlier heading is only passed over if it makes a longer way to the pose that's picked next,
-// or at the last waypoint, a longer route.
+// An earlier heading is only passed over if it makes a worse way to the pose that's picked next,
+// or at the last waypoint, a worse route.
 spec fn wins_tie_at(
   choices: [List<Pose>],
   picks: [Size],
@@ -250,18 +256,18 @@ spec fn wins_tie_at(
   }
 
   if rival[stop] < picks[stop] and (next == stop or rival[next] == picks[next]) {
-    return length_to(choices, picks, limits, next) < length_to(choices, rival, limits, next)
+    return score_to(choices, picks, limits, next) < score_to(choices, rival, limits, next)
   }
 
   true
 }
 
-// The length of a combination's legs, as far as one of its waypoints.
-internal spec fn length_to(choices: [List<Pose>], picks: [Size], limits: Limits, stop: Int) -> F64 {
+// The total score of a combination's legs, as far as one of its waypoints.
+internal spec fn score_to(choices: [List<Pose>], picks: [Size], limits: Limits, stop: Int) -> F64 {
   claim result >= 0.0
   decreases stop
 
   if not (0 < stop < choices.size and is_combination(choices, picks)) { return 0.0 }
-  length_to(choices, picks, limits, stop - 1)
-    + cost(choices[stop - 1][picks[stop - 1]], choices[stop][picks[stop]], limits)
+  score_to(choices, picks, limits, stop - 1)
+    + score(choices[stop - 1][picks[stop - 1]], choices[stop][picks[stop]], limits)
 }

@@ -106,6 +106,12 @@ pub fn driven_end(leg: Leg) -> Pose {
   pose
 }
 
+// A plain model of what a route counts as: its length, and twice what each leg misses its end by.
+pub fn score_of(route: Route) -> F64 {
+  route.length()
+    + 2.0 * route.legs.sum(leg => driven_end(leg).position().distance_to(leg.end.position()))
+}
+
 // Drives along a route by its shapes and lengths alone, and expects to pass each pose that it
 // lists.
 pub fn expect_drivable(route: Route, distance: F64 = 1e-9, angle: F64 = 1e-9) {

@@ -2,9 +2,11 @@
 
 part proofs/leg
 
+import ./input { is_good_radius, is_good_tolerance }
 import ./obstacles { Circle, first_touched, misses }
 import ./patterns {
-  Fit, Length, Lengths, Pattern, Target, first_shortest, fit_all, is_first_shortest, shortest_fit,
+  Fit, Length, Lengths, Miss, Pattern, Target, first_shortest, fit_all, is_first_shortest,
+  shortest_fit,
 }
 import ./piece { Piece, Shape, Side, Turn, advance, standing_at }
 import ./pose { Pose }
@@ -27,12 +29,21 @@ internal fn shortest_leg(start: Pose, end: Pose, limits: Limits) -> Leg {
   claim result.is_shortest(start, end, limits)
   claim if 0.0 < limits.radius < F64.infinity() { result.length() == cost(start, end, limits) }
 
-  (fit, radius) = (shortest_fit(aim_between(start, end, limits)), limits.radius)
+  aimed_leg(aim_between(start, end, limits), start, end, limits.radius)
+}
+
+fn aimed_leg(aim: Target, start: Pose, end: Pose, radius: F64) -> Leg {
+  claim if 0.0 < radius < F64.infinity() { result.length() == target_cost(aim, radius) }
+
+  fit = shortest_fit(aim)
 
   // This step keeps the proof about the length quick.
   prove if 0.0 < radius < F64.infinity() { scaled_total(fit.lengths, radius) >= 0.0 }
   fitted_leg(fit, start, end, radius)
 }
+
+// A leg, and what it counts as when passing places and headings are chosen.
+internal data Scored { leg: Leg, score: F64 }
 
 // Returns the shortest leg if it's clear, or else the shortest pattern that is. Those patterns go
 // to the end itself, since a leg may only use the tolerance to save length.
@@ -44,8 +55,8 @@ internal fn clear_leg(
   circles: [Circle],
   limits: Limits,
   is_exact: Bool = false,
-) -> Leg? {
-  claim if result is some(leg) {
+) -> Scored? {
+  claim if result?.leg is some(leg) {
     identical(leg.start, start.normalized())
       and identical(leg.end, end.normalized())
       and leg.turns_at(limits.radius)
@@ -54,10 +65,10 @@ internal fn clear_leg(
 
   spec shortest =
     shortest_leg(start, end, if is_exact { Limits { radius: limits.radius } } else { limits })
-  claim if shortest.avoids(circles, limits) { identical(result, some(shortest)) }
+  claim if shortest.avoids(circles, limits) { identical(result?.leg, some(shortest)) }
   claim if not shortest.avoids(circles, limits) {
     fits = clear_fits(start, end, circles, limits)
-    if result is some(leg) {
+    if result?.leg is some(leg) {
       any winner in 0..6 {
         is_first_shortest(fits, winner, slack_between(start, end, limits.radius).distance)
           and fits[winner] is some(lengths)
@@ -68,14 +79,17 @@ internal fn clear_leg(
     }
   }
 
-  aiming = if is_exact { Limits { ..limits, tolerance: 0.0 } } else { limits }
-  usual = shortest_leg(start, end, aiming)
-  if usual.is_clear_of(circles, limits) { return usual }
+  aim = aim_between(start, end, if is_exact { Limits { ..limits, tolerance: 0.0 } } else { limits })
+  usual = aimed_leg(aim, start, end, limits.radius)
+  if usual.is_clear_of(circles, limits) {
+    return Scored { score: usual.length() + penalty(aim, limits.radius), leg: usual }
+  }
 
   fits = clear_fits(start, end, circles, limits)
   winner = try first_shortest(fits, slack_between(start, end, limits.radius).distance)
   lengths = fits[winner] else panic("the winner is clear")
-  fitted_leg(Fit { pattern: Pattern.all[winner], lengths }, start, end, limits.radius)
+  other = fitted_leg(Fit { pattern: Pattern.all[winner], lengths }, start, end, limits.radius)
+  Scored { score: other.length(), leg: other }
 }
 
 // Returns a leg with no pieces, for two poses that are too near to drive between.
@@ -195,12 +209,30 @@ spec fn stretch(letter: u8, radii: F64, radius: F64) -> List<(Shape, F64)> {
   if radii * radius > 0.0 { [(shape, radii * radius)] } else { [] }
 }
 
-// Measures the shortest leg without building its pieces.
-internal fn leg_length(start: Pose, end: Pose, limits: Limits) -> Length {
-  claim result == cost(start, end, limits)
-  claim result == shortest_leg(start, end, limits).length()
+// Returns what the shortest leg counts as when headings are chosen, without building its pieces.
+internal fn leg_score(start: Pose, end: Pose, limits: Limits) -> Length {
+  claim result == score(start, end, limits)
+  claim result
+    == shortest_leg(start, end, limits).length()
+      + 2.0 * aim_between(start, end, limits).miss * limits.radius
 
-  target_length(aim_between(start, end, limits), limits.radius)
+  aim = aim_between(start, end, limits)
+  target_length(aim, limits.radius) + penalty(aim, limits.radius)
+}
+
+// A leg's score is its length plus this. A miss counts double, so that to slide over a distance
+// costs more than to drive it.
+fn penalty(aim: Target, radius: F64) -> F64 { 2.0 * aim.miss * radius }
+
+// As with `cost`, a score that can't be measured is never compared.
+internal spec fn score(start: Pose, end: Pose, limits: Limits) -> Length {
+  opaque
+  if aim_between(start, end, limits) returns aim {
+    sum = cost(start, end, limits) + 2.0 * aim.miss * limits.radius
+    if sum >= 0.0 { return sum }
+  }
+
+  0.0
 }
 
 fn target_length(target: Target, radius: F64) -> Length {
@@ -210,7 +242,7 @@ fn target_length(target: Target, radius: F64) -> Length {
 }
 
 // A leg's length. One that can't be measured would make the search panic, so it's never compared.
-// What it counts as is then a free choice, and 0 lets `costs_no_more` hold with no exception.
+// What it counts as is then a free choice, and 0 lets `score_is_between` hold with no exception.
 internal spec fn cost(start: Pose, end: Pose, limits: Limits) -> Length {
   opaque
   if aim_between(start, end, limits) returns aim { return target_cost(aim, limits.radius) }

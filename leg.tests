@@ -1,5 +1,6 @@
 import math { pi }
-import ./helpers { at, circle, origin }
+import random
+import ./helpers { at, between, circle, displaced, driven_end, end_of, origin, random_pose }
 
 const unit = Limits { radius: 1.0 }
 
@@ -10,18 +11,19 @@ fn sides(leg: Leg) -> List<Side> {
 test "a leg that's clear is the usual one, with its use of the tolerance" {
   (end, limits) = (at(1.0, 1.0, 1.5708), Limits { radius: 1.0, tolerance: each(0.0, 0.001) })
   usual = shortest_leg(origin, end, limits)
-  expect clear_leg(origin, end, [circle(9.0, 9.0, 1.0)], limits) == usual
+  expect clear_leg(origin, end, [circle(9.0, 9.0, 1.0)], limits)?.leg == usual
 }
 
 test "a leg that's blocked gives way to the shortest pattern that's clear" {
   end = at(-10.0, 0.0, 0.0)
   (above, below) = (circle(-5.0, 2.0, 0.5), circle(-5.0, -2.0, 0.5))
-  expect clear_leg(origin, end, [above], unit) is some(leg)
+  expect clear_leg(origin, end, [above], unit)?.leg is some(leg)
     and sides(leg) == [:right, :right]
     and leg.length().is_near(10.0 + 2.0 * pi, 1e-12)
 
   // LSR and RSL are left, and they're mirror images.
-  expect clear_leg(origin, end, [above, below], unit) is some(leg) and sides(leg) == [:left, :right]
+  expect clear_leg(origin, end, [above, below], unit)?.leg is some(leg)
+    and sides(leg) == [:left, :right]
 }
 
 test "there's no leg if every pattern is blocked, or if it stays put inside an obstacle" {
@@ -31,6 +33,20 @@ test "there's no leg if every pattern is blocked, or if it stays put inside an o
 
 test "a leg that gives way doesn't use the tolerance" {
   (end, rock) = (at(1.0, 1.0, 1.5708), circle(0.707, 0.293, 0.01))
-  loose = clear_leg(origin, end, [rock], Limits { radius: 1.0, tolerance: 0.001 })
-  expect loose is not none and loose == clear_leg(origin, end, [rock], unit)
+  loose = clear_leg(origin, end, [rock], Limits { radius: 1.0, tolerance: 0.001 })?.leg
+  expect loose is not none and loose == clear_leg(origin, end, [rock], unit)?.leg
+}
+
+test "a leg's score is its length plus twice the distance by which its pieces miss" (seed: u32) {
+  var rng = random.new(seed)
+  limits = Limits { radius: 3.0, tolerance: 0.03 }
+  for word in ["", "L", "R", "S", "LR", "RL", "LSR"] {
+    start = random_pose(edit rng, 9.0)
+    lengths = List.filled_by(3, _ => 4.0 * rng.float().powi(1 + rng.below(5)))
+    end = displaced(edit rng, end_of(start, word, lengths, 3.0), between(edit rng, 0.0, 0.04))
+    found = clear_leg(start, end, [], limits) else panic("nothing blocks it")
+    miss = driven_end(found.leg).position().distance_to(end.position())
+    expect found.score.is_near(found.leg.length() + 2.0 * miss, 1e-7)
+    expect leg_score(start, end, limits) == found.score
+  }
 }

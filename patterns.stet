@@ -20,6 +20,10 @@ internal table Pattern | first: Side | middle: Side? | last: Side {
 
 internal type Length = F64 where it >= 0.0
 
+// A tolerance is a hundredth of the radius at most, so this has room for rounding. Twice this is
+// still less than the tenth that a leg has to save in order to miss its end.
+internal type Miss = F64 where 0.0 <= it <= 0.03125
+
 // The lengths of a pattern's three pieces.
 internal data Lengths { first: Length, middle: Length, last: Length }
 
@@ -27,8 +31,15 @@ internal fn Lengths.total(self) -> Length { @first + @middle + @last }
 
 internal data Fit { pattern: Pattern, lengths: Lengths }
 
-// The end pose, as seen from the start. `facing` is the unit vector of its heading.
-internal type Target { position: Point, heading: F64, facing: Point, pub readonly slack: Slack }
+// The end pose, as seen from the start. `facing` is the unit vector of its heading. If it
+// stands in for the true end, `miss` is its distance from that.
+internal type Target {
+  position: Point,
+  heading: F64,
+  facing: Point,
+  pub readonly slack: Slack,
+  pub readonly miss: Miss = 0.0,
+}
 
 internal fn Target.new(start: Pose, end: Pose, radius: F64, slack: Slack) -> Target {
   // Wrapping rounds a heading, and a long run magnifies that. So aim from the one that's driven.
@@ -49,6 +60,7 @@ fn Target.mirrored(self) -> Target {
     heading: -@heading,
     facing: Point { x: @facing.x, y: -@facing.y },
     slack: @slack,
+    miss: @miss,
   }
 }
 
@@ -64,7 +76,9 @@ fn Target.between_centers(self, last: Side) -> Point {
 // The start comes first, and then the nearest. To prefer a farther one for being a hair shorter
 // would let a vehicle that keeps planning again drift to the limit, and then over it.
 internal fn Target.stand_ins(self, within: F64) -> List<Target> {
-  claim every stand_in in result { identical(stand_in.slack, @slack) }
+  claim every stand_in in result {
+    identical(stand_in.slack, @slack) and stand_in.miss <= within
+  }
 
   var found = List<Target>()
   for first in Side.all {
@@ -73,10 +87,11 @@ internal fn Target.stand_ins(self, within: F64) -> List<Target> {
       from_left = @between_centers(last)
       centers = Point { x: from_left.x, y: from_left.y + (1.0 - first.sign) }
       (apart, wanted) = (norm(centers), if first == last { 0.0 } else { 2.0 })
-      if (apart - wanted).abs() <= within {
+      miss = (apart - wanted).abs()
+      if miss <= within {
         share = if first == last { 1.0 } else { 1.0 - wanted / apart }
         position = Point { x: @position.x - share * centers.x, y: @position.y - share * centers.y }
-        stand_in = Target { ..self, position }
+        stand_in = Target { ..self, position, miss }
 
         // Circles can touch behind the start or beyond the end, where the shortest way may be three
         // turns. That's no edge, and what it saved would be gone at the next plan.
@@ -86,9 +101,16 @@ internal fn Target.stand_ins(self, within: F64) -> List<Target> {
   }
 
   found.sort_by(stand_in => stand_in.position.distance_to(@position))
-  if norm(@position) <= within and normalize(@heading).abs() <= within {
+  to_start = norm(@position)
+  if to_start <= within and normalize(@heading).abs() <= within {
     (origin, ahead) = (Point { x: 0.0, y: 0.0 }, Point { x: 1.0, y: 0.0 })
-    found.insert(0, Target { position: origin, heading: 0.0, facing: ahead, slack: @slack })
+    found.insert(0, Target {
+      ..self,
+      position: origin,
+      heading: 0.0,
+      facing: ahead,
+      miss: to_start,
+    })
   }
 
   found

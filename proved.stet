@@ -2,7 +2,7 @@
 // its proofs.
 
 import ./dubins { Pose, Problem, Route, Waypoint, shortest, through }
-import ./headings { allowed, is_combination, is_no_longer_with_tolerance, length_to }
+import ./headings { allowed, is_combination, scores_no_more_with_tolerance, score_to }
 import ./leg { is_exact_or_saves }
 import ./slack { Limits }
 
@@ -36,10 +36,10 @@ pub fn through_both_ways(
   spec choices = allowed(waypoints, heading_count)
   prove every picks: List<Size> {
     if is_combination(choices, picks) {
-      loose.length() <= length_to(choices, picks, Limits { radius }, waypoints.size - 1)
+      loose.length() <= score_to(choices, picks, Limits { radius }, waypoints.size - 1)
     }
   } by {
-    is_no_longer_with_tolerance(choices, picks, Limits { radius, tolerance }, waypoints.size - 1)
+    scores_no_more_with_tolerance(choices, picks, Limits { radius, tolerance }, waypoints.size - 1)
   }
 
   (loose, exact)

@@ -134,7 +134,7 @@ internal fn steering(poses: [Pose], stops: [Size], circles: [Circle], limits: Li
   at_waypoints = Set.of(stops)
   legs = List.filled_by(poses.size - 1, i => {
     is_exact = not at_waypoints.has(i) and not at_waypoints.has(i + 1)
-    clear_leg(poses[i], poses[i + 1], circles, limits, is_exact)
+    clear_leg(poses[i], poses[i + 1], circles, limits, is_exact)?.leg
       else panic("the search found it clear")
   })
 
@@ -166,7 +166,7 @@ internal spec fn Route.has_clear_legs(
   poses.size == @legs.size + 1 and every i, leg in @legs {
     is_exact = not (stops.has(i) or stops.has(i + 1))
     clear_leg(poses[i], poses[i + 1], circles, @limits(), is_exact) returns _
-      and identical(some(leg), clear_leg(poses[i], poses[i + 1], circles, @limits(), is_exact))
+      and identical(some(leg), clear_leg(poses[i], poses[i + 1], circles, @limits(), is_exact)?.leg)
   }
 }
 

@@ -51,7 +51,7 @@ test "a clear leg is never ruled out, however closely it passes an obstacle" (se
         })
 
         for is_exact in [false, true] {
-          leg = clear_leg(start, end, circles, limits, is_exact) else continue
+          leg = clear_leg(start, end, circles, limits, is_exact)?.leg else continue
           expect is_allowed(start, end, circles, limits, leg.length(), is_exact)
         }
       }

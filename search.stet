@@ -1,4 +1,5 @@
-// Finds the shortest clear ways from one waypoint to the next, by an A* search.
+// Finds the shortest clear ways from one waypoint to the next, by an A* search. A way is measured
+// by the total of its legs' scores, so it counts as longer for any miss.
 
 import ./bounds { Bounds }
 import ./leg { clear_leg }
@@ -9,7 +10,7 @@ import ./slack { Limits, rounding_among }
 
 // The shortest way to one of a waypoint's poses. It continues the arrival at the waypoint before
 // that has the position `previous`, by way of the passing places in `passed`.
-internal data Arrival { pose: Pose, length: F64, previous: Size, passed: List<Pose> }
+internal data Arrival { pose: Pose, total: F64, previous: Size, passed: List<Pose> }
 
 type Node {
   site: Site,
@@ -19,7 +20,7 @@ type Node {
   left: F64,
 
   // The shortest way here that's been found. A start has no `previous`.
-  length: F64 = F64.infinity(),
+  total: F64 = F64.infinity(),
   previous: Size? = none,
 
   // The legs from this many of the sources have been tried. None of the rest gives a shorter way
@@ -79,7 +80,7 @@ fn Search.new(
 ) -> Search {
   poses = starts.map(start => start.pose) + places + ends
   rounding = rounding_among(poses, limits.radius)
-  bounds = Bounds { miss: limits.tolerance + rounding }
+  bounds = Bounds { miss: rounding }
   screen = Screen.new(circles, rounding, limits)
   left = bounds.to_goal(poses.map(pose => pose.position()), ends[0].position())
   var nodes = List.filled_by(poses.size, at => Node {
@@ -88,7 +89,7 @@ fn Search.new(
     left: left[at],
   })
 
-  for at, start in starts { nodes[at].length = start.length }
+  for at, start in starts { nodes[at].total = start.total }
   open = List<Size>.filled_by(poses.size - starts.size, at => starts.size + at)
   Search { circles, limits, bounds, screen, nodes, open, sources: [] }
 }
@@ -97,18 +98,18 @@ fn Search.new(
 // one that it has. Returns none if none of them can be reached.
 fn Search.settle_next(edit self) -> Size? {
   var least = F64.infinity()
-  for at in @open { least = min(least, @nodes[at].length + @nodes[at].left) }
+  for at in @open { least = min(least, @nodes[at].total + @nodes[at].left) }
 
   // The legs that have been put off only matter now if they could beat that.
   for i in 0..@open.size {
     at = @open[i]
     if @nodes[at].hope is some(hope) and hope + @nodes[at].left <= least {
       @try_legs_to(at)
-      least = min(least, @nodes[at].length + @nodes[at].left)
+      least = min(least, @nodes[at].total + @nodes[at].left)
     }
   }
 
-  best = try @open.find_min_by(at => @nodes[at].length + @nodes[at].left)
+  best = try @open.find_min_by(at => @nodes[at].total + @nodes[at].left)
   if @nodes[@open[best]].previous is none { none } else { @open.remove(best) }
 }
 
@@ -117,7 +118,7 @@ fn Search.add_source(edit self, source: Size) {
   @sources.push(source)
   for at in @open {
     bound = @bound_by(source, at)
-    if bound <= @nodes[at].length { @nodes[at].hope = min(bound, @nodes[at].hope else bound) }
+    if bound <= @nodes[at].total { @nodes[at].hope = min(bound, @nodes[at].hope else bound) }
   }
 }
 
@@ -129,22 +130,22 @@ fn Search.try_legs_to(edit self, to: Size) {
 
 fn Search.try_leg(edit self, from: Size, to: Size) {
   (start, end) = (@nodes[from], @nodes[to])
-  if @bound_by(from, to) > end.length { return }
+  if @bound_by(from, to) > end.total { return }
 
   // Passing places have no rounding to forgive.
   is_exact = start.is_passing_place and end.is_passing_place
-  if not @screen.allows(start.site, end.site, end.length - start.length, is_exact) { return }
+  if not @screen.allows(start.site, end.site, end.total - start.total, is_exact) { return }
 
-  leg = clear_leg(start.site.pose, end.site.pose, @circles, @limits, is_exact) else return
-  length = start.length + leg.length()
-  if end.previous is some(rival) and (end.length, rival) < (length, from) { return }
-  @nodes[to].length = length
+  found = clear_leg(start.site.pose, end.site.pose, @circles, @limits, is_exact) else return
+  total = start.total + found.score
+  if end.previous is some(rival) and (end.total, rival) < (total, from) { return }
+  @nodes[to].total = total
   @nodes[to].previous = from
 }
 
 // No way to a node whose last leg starts at this other one is shorter than this.
 fn Search.bound_by(self, from: Size, to: Size) -> F64 {
-  @nodes[from].length
+  @nodes[from].total
     + @bounds.straight(@nodes[from].site.pose.position(), @nodes[to].site.pose.position())
 }
 
@@ -157,5 +158,5 @@ fn Search.arrival_at(self, end: Size, pose: Pose) -> Arrival {
   }
 
   passed.reverse()
-  Arrival { pose, length: @nodes[end].length, previous: at, passed }
+  Arrival { pose, total: @nodes[end].total, previous: at, passed }
 }

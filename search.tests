@@ -12,14 +12,14 @@ fn plain_arrivals(
   limits: Limits,
 ) -> List<Arrival> {
   unreached =
-    (places + ends).map(pose => Arrival { pose, length: F64.infinity(), previous: 0, passed: [] })
+    (places + ends).map(pose => Arrival { pose, total: F64.infinity(), previous: 0, passed: [] })
   var ways = starts + unreached
   var last_from = List<Size>.filled(ways.size, 0), open = List<Size>.filled_by(ways.size, i => i)
   first_end = starts.size + places.size
-  while open.find_min_by(i => ways[i].length) is some(nearest) {
+  while open.find_min_by(i => ways[i].total) is some(nearest) {
     from = open.remove(nearest)
     way = ways[from]
-    if from >= first_end or not way.length.is_finite() { continue }
+    if from >= first_end or not way.total.is_finite() { continue }
 
     (previous, passed): (Size, List<Pose>) = if from < starts.size {
       (from, [])
@@ -29,16 +29,16 @@ fn plain_arrivals(
 
     for to in open.filter(i => i >= starts.size) {
       is_exact = from >= starts.size and to < first_end
-      leg = clear_leg(way.pose, ways[to].pose, circles, limits, is_exact) else continue
-      length = way.length + leg.length()
-      if (length, from) < (ways[to].length, last_from[to]) {
-        ways[to] = Arrival { pose: ways[to].pose, length, previous, passed }
+      found = clear_leg(way.pose, ways[to].pose, circles, limits, is_exact) else continue
+      total = way.total + found.score
+      if (total, from) < (ways[to].total, last_from[to]) {
+        ways[to] = Arrival { pose: ways[to].pose, total, previous, passed }
         last_from[to] = from
       }
     }
   }
 
-  ways[first_end..].filter(way => way.length.is_finite())
+  ways[first_end..].filter(way => way.total.is_finite())
 }
 
 // A small grid makes ties, rows and rings that touch common.
@@ -52,7 +52,7 @@ test "the search finds the very ways that a plain one does, with the same ties" 
   starts = List.filled_by(4, i => {
     Arrival {
       pose: at(0.0, 0.0, F64(i) * pi / 2.0),
-      length: F64(rng.below(3)),
+      total: F64(rng.below(3)),
       previous: 0,
       passed: [],
     }
@@ -63,15 +63,15 @@ test "the search finds the very ways that a plain one does, with the same ties" 
   plain = plain_arrivals(starts, places, ends, circles, limits)
   expect next_arrivals(starts, places, ends, false, circles, limits) == plain
   expect next_arrivals(starts, places, ends, true, circles, limits).first()
-    == plain.min_by(way => way.length)
+    == plain.min_by(way => way.total)
 }
 
 // Each place is a hair to one side of the last, so a leg that could miss its end would stay put.
 test "a way is no shorter for passing places that are within the tolerance of each other" {
   limits = Limits { radius: 1.0, tolerance: 0.01 }
   places = List.filled_by(21, i => at(3.0 + 0.009 * F64(i), 0.002 * F64(i % 2), 0.0))
-  start = Arrival { pose: at(0.0, 0.0, 0.0), length: 0.0, previous: 0, passed: [] }
+  start = Arrival { pose: at(0.0, 0.0, 0.0), total: 0.0, previous: 0, passed: [] }
   [arrival] =
     next_arrivals([start], places, [at(9.0, 0.0, 0.0)], true, [], limits) else panic("no way")
-  expect arrival.passed.all(place => place.y == 0.0) and arrival.length.is_near(9.0, 1e-12)
+  expect arrival.passed.all(place => place.y == 0.0) and arrival.total.is_near(9.0, 1e-12)
 }

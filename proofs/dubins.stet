@@ -1,27 +1,39 @@
-// Why the route that a caller gets is as long as the search said that it would be.
+// Why the route that a caller gets is no longer than its score, and just that with no tolerance.
 
 part of dubins
 
 proof fn has_length_of_picks(joined: Route, choices: [List<Pose>], picks: [Size], stop: Int) {
+  spec limits = joined.limits()
+
   require follows(joined, choices, picks), 0 <= stop < choices.size
-  claim route.milestone_before(joined.milestones, stop)
-    == headings.length_to(choices, picks, joined.limits(), stop)
+  require input.is_good_radius(limits.radius),
+    input.is_good_tolerance(limits.tolerance, limits.radius)
+
+  spec length = route.milestone_before(joined.milestones, stop)
+  claim length <= headings.score_to(choices, picks, limits, stop)
+  claim if limits.tolerance == 0.0 { length == headings.score_to(choices, picks, limits, stop) }
+
   decreases stop
 
   if stop > 0 {
     has_length_of_picks(joined, choices, picks, stop - 1)
     (from, to) = (choices[stop - 1][picks[stop - 1]], choices[stop][picks[stop]])
-    equal_sums(
+    leg.score_is_between(from, to, limits)
+    ordered_sums(
       route.milestone_before(joined.milestones, stop - 1),
       joined.legs[stop - 1].length(),
-      headings.length_to(choices, picks, joined.limits(), stop - 1),
-      leg.cost(from, to, joined.limits()),
+      headings.score_to(choices, picks, limits, stop - 1),
+      leg.score(from, to, limits),
     )
   }
 }
 
 // Equal floats can still differ in the sign of a zero.
-proof fn equal_sums(a: F64, b: F64, same_a: F64, same_b: F64) {
-  require a >= 0.0, b >= 0.0, a == same_a, b == same_b
-  claim a + b == same_a + same_b
+proof fn ordered_sums(a: F64, b: F64, upper_a: F64, upper_b: F64) {
+  require 0.0 <= a <= upper_a, 0.0 <= b <= upper_b
+  claim a + b <= upper_a + upper_b
+  claim if a == upper_a and b == upper_b { a + b == upper_a + upper_b }
+
+  prove a + b <= upper_a + b
+  prove upper_a + b <= upper_a + upper_b
 }

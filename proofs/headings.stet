@@ -1,4 +1,4 @@
-// Why the dynamic program finds the shortest combination, even though its sums are rounded.
+// Why the dynamic program finds the best combination, even though its sums are rounded.
 
 part of headings
 
@@ -11,13 +11,11 @@ spec fn is_best(
 ) -> Bool {
   starts.size == so_far.size
     and best.previous < starts.size
-    and best.length == so_far[best.previous].length + cost(starts[best.previous], end, limits)
+    and best.total == so_far[best.previous].total + score(starts[best.previous], end, limits)
     and every i in 0..starts.size {
-      best.length <= so_far[i].length + cost(starts[i], end, limits)
+      best.total <= so_far[i].total + score(starts[i], end, limits)
     }
-    and every i in 0..best.previous {
-      best.length < so_far[i].length + cost(starts[i], end, limits)
-    }
+    and every i in 0..best.previous { best.total < so_far[i].total + score(starts[i], end, limits) }
 }
 
 spec fn are_best(
@@ -34,13 +32,13 @@ spec fn are_best(
 spec fn is_table(choices: [List<Pose>], arrivals: [List<Arrival>], limits: Limits) -> Bool {
   0 < arrivals.size <= choices.size
     and (every i in 0..arrivals.size { arrivals[i].size == choices[i].size })
-    and (every arrival in arrivals[0] { arrival.length == 0.0 })
+    and (every arrival in arrivals[0] { arrival.total == 0.0 })
     and every i in 1..arrivals.size {
       are_best(choices[i - 1], arrivals[i - 1], choices[i], limits, arrivals[i])
     }
 }
 
-// No combination reaches a pose by a shorter way than the table has for it.
+// No combination reaches a pose by a better way than the table has for it.
 proof fn is_lower_bound(
   choices: [List<Pose>],
   arrivals: [List<Arrival>],
@@ -51,19 +49,19 @@ proof fn is_lower_bound(
   require is_table(choices, arrivals, limits),
     is_combination(choices, picks),
     0 <= stop < arrivals.size
-  claim arrivals[stop][picks[stop]].length <= length_to(choices, picks, limits, stop)
+  claim arrivals[stop][picks[stop]].total <= score_to(choices, picks, limits, stop)
   decreases stop
 
   if stop > 0 {
     (from, to) = (picks[stop - 1], picks[stop])
-    leg = cost(choices[stop - 1][from], choices[stop][to], limits)
-    before = length_to(choices, picks, limits, stop - 1)
+    leg = score(choices[stop - 1][from], choices[stop][to], limits)
+    before = score_to(choices, picks, limits, stop - 1)
     is_lower_bound(choices, arrivals, picks, limits, stop - 1)
-    rounding_keeps_order(arrivals[stop - 1][from].length, before, leg)
+    rounding_keeps_order(arrivals[stop - 1][from].total, before, leg)
   }
 }
 
-// A combination that follows the table's links is no longer than the table says.
+// A combination that follows the table's links scores no more than the table says.
 proof fn is_attained(
   choices: [List<Pose>],
   arrivals: [List<Arrival>],
@@ -75,13 +73,13 @@ proof fn is_attained(
     is_combination(choices, picks),
     0 <= stop < arrivals.size
   require every i in 1..arrivals.size { picks[i - 1] == arrivals[i][picks[i]].previous }
-  claim length_to(choices, picks, limits, stop) <= arrivals[stop][picks[stop]].length
+  claim score_to(choices, picks, limits, stop) <= arrivals[stop][picks[stop]].total
   decreases stop
 
   if stop > 0 {
     (from, to) = (picks[stop - 1], picks[stop])
-    leg = cost(choices[stop - 1][from], choices[stop][to], limits)
-    before = length_to(choices, picks, limits, stop - 1)
+    leg = score(choices[stop - 1][from], choices[stop][to], limits)
+    before = score_to(choices, picks, limits, stop - 1)
     is_attained(choices, arrivals, picks, limits, stop - 1)
     prove is_best(
       choices[stop - 1],
@@ -90,7 +88,7 @@ proof fn is_attained(
       limits,
       arrivals[stop][to],
     )
-    rounding_keeps_order(before, arrivals[stop - 1][from].length, leg)
+    rounding_keeps_order(before, arrivals[stop - 1][from].total, leg)
   }
 }
 
@@ -108,9 +106,7 @@ proof fn earliest_wins(
 
   spec last = choices.size - 1
 
-  require every i in 0..picks[last] {
-    arrivals[last][picks[last]].length < arrivals[last][i].length
-  }
+  require every i in 0..picks[last] { arrivals[last][picks[last]].total < arrivals[last][i].total }
 
   claim wins_ties(choices, picks, limits)
 
@@ -120,7 +116,7 @@ proof fn earliest_wins(
     is_attained(choices, arrivals, picks, limits, min(stop + 1, last))
     is_lower_bound(choices, arrivals, rival, limits, stop)
     if stop < last and is_combination(choices, rival) {
-      leg = cost(choices[stop][rival[stop]], choices[stop + 1][picks[stop + 1]], limits)
+      leg = score(choices[stop][rival[stop]], choices[stop + 1][picks[stop + 1]], limits)
       prove is_best(
         choices[stop],
         arrivals[stop],
@@ -129,8 +125,8 @@ proof fn earliest_wins(
         arrivals[stop + 1][picks[stop + 1]],
       )
       rounding_keeps_order(
-        arrivals[stop][rival[stop]].length,
-        length_to(choices, rival, limits, stop),
+        arrivals[stop][rival[stop]].total,
+        score_to(choices, rival, limits, stop),
         leg,
       )
     }
@@ -142,25 +138,25 @@ proof fn rounding_keeps_order(smaller: F64, larger: F64, added: F64) {
   claim smaller + added <= larger + added
 }
 
-// No leg of a combination is longer with a tolerance, so nor is their sum.
-internal proof fn is_no_longer_with_tolerance(
+// No leg of a combination scores more with a tolerance, so nor does their sum.
+internal proof fn scores_no_more_with_tolerance(
   choices: [List<Pose>],
   picks: [Size],
   limits: Limits,
   stop: Int,
 ) {
-  require 0.0 < limits.radius < F64.infinity()
+  require is_good_radius(limits.radius), is_good_tolerance(limits.tolerance, limits.radius)
 
   spec none_given = Limits { radius: limits.radius }
-  claim length_to(choices, picks, limits, stop) <= length_to(choices, picks, none_given, stop)
+  claim score_to(choices, picks, limits, stop) <= score_to(choices, picks, none_given, stop)
 
   decreases stop
 
   if 0 < stop < choices.size and is_combination(choices, picks) {
     (from, to) = (choices[stop - 1][picks[stop - 1]], choices[stop][picks[stop]])
-    before = length_to(choices, picks, none_given, stop - 1)
-    is_no_longer_with_tolerance(choices, picks, limits, stop - 1)
-    costs_no_more(from, to, limits)
-    rounding_keeps_order(cost(from, to, limits), cost(from, to, none_given), before)
+    before = score_to(choices, picks, none_given, stop - 1)
+    scores_no_more_with_tolerance(choices, picks, limits, stop - 1)
+    score_is_between(from, to, limits)
+    rounding_keeps_order(score(from, to, limits), score(from, to, none_given), before)
   }
 }

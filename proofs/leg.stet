@@ -48,7 +48,33 @@ internal proof fn is_exact_or_saves(start: Pose, end: Pose, limits: Limits) {
   }
 }
 
-internal proof fn costs_no_more(start: Pose, end: Pose, limits: Limits) {
-  require 0.0 < limits.radius < F64.infinity()
-  claim cost(start, end, limits) <= cost(start, end, Limits { radius: limits.radius })
+// A leg only has a penalty if it has saved more than that.
+internal proof fn score_is_between(start: Pose, end: Pose, limits: Limits) {
+  require is_good_radius(limits.radius), is_good_tolerance(limits.tolerance, limits.radius)
+  claim cost(start, end, limits) <= score(start, end, limits)
+  claim if limits.tolerance == 0.0 { score(start, end, limits) == cost(start, end, limits) }
+  claim score(start, end, limits) <= score(start, end, Limits { radius: limits.radius })
+
+  radius = limits.radius
+  if aim_between(start, end, limits) returns aim {
+    target = Target.new(start, end, radius, slack_between(start, end, radius))
+    prove aim_between(start, end, Limits { radius }) returns _
+    prove identical(aim_between(start, end, Limits { radius }), target)
+    prove identical(aim, target) or saves_enough(aim, target, radius)
+    prove target.miss == 0.0
+    penalty_is_small(target_cost(aim, radius), aim.miss, radius)
+    penalty_is_small(target_cost(target, radius), target.miss, radius)
+    prove score(start, end, limits) == target_cost(aim, radius) + 2.0 * aim.miss * radius
+    prove score(start, end, Limits { radius }) == target_cost(target, radius)
+  }
+}
+
+proof fn penalty_is_small(length: Length, miss: Miss, radius: F64) {
+  require is_good_radius(radius)
+  claim length <= length + 2.0 * miss * radius <= length + radius / 10.0
+  claim if miss == 0.0 { length + 2.0 * miss * radius == length }
+
+  prove 0.0 <= 2.0 * miss * radius <= 0.0625 * radius
+  prove 0.0625 * radius == radius / 16.0
+  prove radius / 16.0 <= radius / 10.0
 }

@@ -3,7 +3,9 @@
 import dubins { Circle, Piece, Pose, Route, Shape, Turn, Waypoint, around, shortest, through }
 import math { pi, tau }
 import random
-import ../helpers { angle_between, at, between, circle, drive, expect_drivable, nearest_approach }
+import ../helpers {
+  angle_between, at, between, circle, drive, expect_drivable, nearest_approach, score_of,
+}
 import ../textbook
 
 data Chart {
@@ -19,10 +21,10 @@ fn Chart.is_clear(self, piece: Piece) -> Bool {
 }
 
 // The textbook knows nothing of a tolerance, so with one the usual leg comes from `shortest`.
-fn Chart.leg_length(self, start: Pose, end: Pose) -> F64 {
+fn Chart.leg_score(self, start: Pose, end: Pose) -> F64 {
   if @tolerance > 0.0 {
     usual = shortest(start, end, @radius, @tolerance)
-    if usual.is_clear_of(@obstacles) { return usual.length() }
+    if usual.is_clear_of(@obstacles) { return score_of(usual) }
   }
 
   @exact_length(start, end)
@@ -70,8 +72,8 @@ fn Chart.poses_at(self, stop: Size) -> List<Pose> {
   List.filled_by(@heading_count, i => at(x, y, F64(i) * tau / F64(@heading_count)))
 }
 
-// Returns the length of the shortest clear way to each waypoint, which is infinite if there's none.
-fn Chart.least_lengths(self) -> List<F64> {
+// Returns the least score of a clear way to each waypoint, which is infinite if there's none.
+fn Chart.least_scores(self) -> List<F64> {
   places = @places()
   hops = places.map(from => places.map(to => @exact_length(from, to)))
   var reached = @poses_at(0).map(pose => (pose, 0.0)), least: List<F64> = [0.0]
@@ -97,7 +99,7 @@ fn Chart.least_lengths(self) -> List<F64> {
 }
 
 fn Chart.least_to(self, end: Pose, reached: [(Pose, F64)]) -> F64 {
-  reached.map(((start, length)) => length + @leg_length(start, end)).min() else panic("no start")
+  reached.map(((start, length)) => length + @leg_score(start, end)).min() else panic("no start")
 }
 
 // Every leg ends at the next waypoint or at a passing place, and keeps out of every obstacle.
@@ -126,7 +128,7 @@ fn is_same(a: Pose, b: Pose, distance: F64) -> Bool {
 }
 
 fn Chart.expect_as_model(self) {
-  least = @least_lengths()
+  least = @least_scores()
   route = around(@waypoints, @radius, @obstacles, @heading_count, @tolerance) catch problem {
     expect problem is :no_way(stop) and least.find(F64.infinity()) == stop
     return
@@ -137,7 +139,7 @@ fn Chart.expect_as_model(self) {
   if direct.is_clear_of(@obstacles) {
     expect route == direct
   } else {
-    expect route.length().is_near(least[least.size - 1], 1e-7)
+    expect score_of(route).is_near(least[least.size - 1], 1e-7)
   }
 }
 

@@ -3,7 +3,7 @@ import math { pi, tau }
 import random
 import ../helpers {
   Scene, at, between, displaced, drive, end_of, expect_drivable, letters, origin, random_pose,
-  scenes,
+  scenes, score_of,
 }
 
 const here = Waypoint { x: 0.0, y: 0.0 }
@@ -290,20 +290,20 @@ test "a route that's cut before its first hit is clear, and one that's cut there
   }
 }
 
-// Tries every combination of eight headings, with each leg measured by `shortest`.
-fn least_length(from: Pose, waypoints: [Waypoint], radius: F64, tolerance: F64) -> F64 {
+// Tries every combination of eight headings, with each leg as `shortest` gives it.
+fn least_score(from: Pose, waypoints: [Waypoint], radius: F64, tolerance: F64) -> F64 {
   next = waypoints.first() else return 0.0
   var least = F64.infinity()
   for step in 0..8 {
     pose = at(next.x, next.y, tau * F64(step) / 8.0)
-    leg = shortest(from, pose, radius, tolerance).length()
-    least = min(least, leg + least_length(pose, waypoints[1..], radius, tolerance))
+    leg = score_of(shortest(from, pose, radius, tolerance))
+    least = min(least, leg + least_score(pose, waypoints[1..], radius, tolerance))
   }
 
   least
 }
 
-test "through waypoints that are a little out, no combination of headings is shorter" (seed: u32) {
+test "through waypoints that are a little out, no combination of headings scores less" (seed: u32) {
   var rng = random.new(seed)
   (radius, tolerance) = (between(edit rng, 0.3, 3.0), 0.002)
 
@@ -318,7 +318,7 @@ test "through waypoints that are a little out, no combination of headings is sho
   }
 
   route = through(waypoints, radius, 8, tolerance)
-  expect route.length().is_near(least_length(origin, waypoints[1..], radius, tolerance), 1e-9)
+  expect score_of(route).is_near(least_score(origin, waypoints[1..], radius, tolerance), 1e-9)
   expect route.length() <= min(driven + radius / 2.0, through(waypoints, radius, 8).length())
   for i, leg in route.legs {
     expect leg.end.x == waypoints[i + 1].x and leg.end.y == waypoints[i + 1].y
