@@ -37,3 +37,16 @@ test "a straight track that can be driven is driven, at any spacing and toleranc
     expect way.waypoint_distances[i].is_near(line, 1e-8)
   }
 }
+
+fn abreast(y: F64) -> Waypoint { Waypoint { x: 0.0, y, heading: 0.0 } }
+
+test "a route that slides too far is refused, and one that only slides to and fro isn't" {
+  row = List.filled_by(7, i => abreast(3.0 * F64(i)))
+  expect through(row[..6], 500.0, tolerance: 5.0).is_empty()
+  expect through(row, 500.0, tolerance: 5.0) fails _
+  expect around(row, 500.0, [], tolerance: 5.0) fails _
+  expect through(row, 500.0).length().to_fixed(1) == "18867.6"
+
+  moored = List.filled_by(101, i => abreast(0.4 * F64(i % 2)))
+  expect through(moored, 500.0, tolerance: 5.0).is_empty()
+}
