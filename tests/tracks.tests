@@ -1,9 +1,9 @@
 // Waypoints that are only a few tolerances apart, where the legs' misses could add up.
 
-import dubins { Pose, Waypoint, around, through }
+import dubins { Pose, Waypoint, around, shortest, through }
 import math { tau }
 import random
-import ../helpers { at, between, circle, drive }
+import ../helpers { at, between, circle, displaced, drive }
 
 test "a track that lies between two of the headings isn't slid along" {
   track = List.filled_by(101, i => Waypoint { x: 8.0 * F64(i), y: 6.0 * F64(i) })
@@ -49,4 +49,58 @@ test "a route that slides too far is refused, and one that only slides to and fr
 
   moored = List.filled_by(101, i => abreast(0.4 * F64(i % 2)))
   expect through(moored, 500.0, tolerance: 5.0).is_empty()
+}
+
+// A plain model, which tries every pair of waypoints.
+fn is_too_short(track: [Waypoint], distances: [F64], tolerance: F64) -> Bool {
+  for j, to in track {
+    for i, from in track[..j] {
+      line = (to.x - from.x).hypot(to.y - from.y)
+      if line - (distances[j] - distances[i]) > line / 100.0 + 3.0 * tolerance { return true }
+    }
+  }
+
+  false
+}
+
+test "a route is refused just when it's too short between some two of its waypoints" (seed: u32) {
+  var rng = random.new(seed)
+  for radius in [1e-90, 1.0, 500.0, 1e90] {
+    tolerance = radius * between(edit rng, 0.002, 0.01)
+    (heading, tide, drift) = (tau * rng.float(), tau * rng.float(), 0.5 * tolerance * rng.float())
+
+    // A ship drifts on the tide, is knocked about, and now and then drives ahead.
+    var poses: List<Pose> = [at(0.0, 0.0, heading)], distances: List<F64> = [0.0]
+    for i in 0..rng.below(60) {
+      drifted = Pose { ..drive(Pose { ..poses[i], heading: tide }, 0.0, drift), heading }
+      next = if rng.chance(0.1) {
+        drive(poses[i], 0.0, tolerance * 10.0.pow(between(edit rng, -1.0, 3.0)))
+      } else {
+        displaced(edit rng, drifted, 0.5 * tolerance)
+      }
+
+      distances.push(distances[i] + shortest(poses[i], next, radius, tolerance).length())
+      poses.push(next)
+    }
+
+    track = poses.map(pose => Waypoint { x: pose.x, y: pose.y, heading })
+    if is_too_short(track, distances, tolerance) {
+      expect through(track, radius, tolerance: tolerance) fails _
+    } else {
+      expect through(track, radius, tolerance: tolerance).waypoint_distances == distances
+    }
+  }
+}
+
+test "nor is a way round too short, though an obstacle turns it across its track" (seed: u32) {
+  var rng = random.new(seed)
+  (count, spacing) = (2 + rng.below(12), between(edit rng, 1.0, 4.9))
+  track = List.filled_by(count, i => Waypoint { x: spacing * F64(i - count), y: 0.0 })
+    + [Waypoint { x: 5000.0, y: 0.0 }]
+  way = around(track, 500.0, [circle(40.0, 0.0, 30.0)], 4, 5.0) catch _ {
+    expect 0.99 * spacing * F64(count - 1) > 15.0
+    return
+  }
+
+  expect not is_too_short(track, way.waypoint_distances, 5.0)
 }
