@@ -1,7 +1,9 @@
 # Notes
 
 ## Open questions about the spec
-None.
+- What should `around` do if the route from `through` is too short, and is also blocked? It refuses
+  whatever `through` does, so it fails with `:too_short` and doesn't look for a way round, though that
+  might be long enough. Nor does either call fall back on a worse route that wouldn't be too short.
 
 ## Rules that must always hold
 1. A route takes me from my start to my end, facing the way I asked, with no jump or kink. With a
@@ -36,6 +38,8 @@ None.
     out if the first already lists a waypoint at its very end.
 15. A route that's cut before its first hit is clear, beyond rounding.
 16. A joined route is clear just when both of its parts are.
+17. Between any two waypoints of a route from `through` or `around`, it's never shorter than the
+    straight line by more than a hundredth of that plus three tolerances, beyond each leg's rounding.
 
 ## Other rules
 - A tolerance is from 0 to a hundredth of the radius. The last bits of that limit are forgiven, so
@@ -60,7 +64,8 @@ None.
   radius. The passing places are at 32 evenly spaced points of it, from the x axis, facing either way
   along it. One that `shortest` would refuse, as out of range or too coarse, is left out.
 - `around` refuses what `through` does, then a bad obstacle, then the first waypoint that touches an
-  obstacle (naming the first that it touches), and then the first waypoint that it can't reach.
+  obstacle (naming the first that it touches), and then the first waypoint that it can't reach. Last,
+  it refuses a way round that's too short.
 - Of two ways round that reach a pose by exactly the same total, the one whose last leg starts at
   the earlier pose wins. A waypoint's headings come first, in their order, and then the passing
   places: by their obstacle's x, y and radius, then counterclockwise from the x axis, and at each

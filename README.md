@@ -73,12 +73,13 @@ If the route from `through` is clear, `around` gives that very route. Otherwise 
 
 **A way may exist that the passing places miss,** such as through a tight gap, and a way round may be a little longer than the best curve. The tolerance is also room that's kept from every obstacle, so here it may make a route longer, or leave no way. A leg to or from a waypoint may miss its end by the tolerance, as described below.
 
-You never get a route that's blocked or stops short. After refusing bad input and bad obstacles, it fails with one of these, in this order:
+You never get a route that's blocked or stops short. After refusing whatever `through` does, and then bad obstacles, it fails with one of these, in this order:
 
 | Problem | What it gives |
 |-|-|
 | `:waypoint_touches(touch)` | `touch.waypoint` is the first waypoint that touches an obstacle, and `touch.obstacle` is the first that this one touches. |
 | `:no_way(waypoint)` | The first waypoint that no clear route reaches from the start, by way of those before it. |
+| `:too_short` | Nothing. The way round uses the tolerance to slide too far, as described below. |
 
 These times are for 100 obstacles of radius 1 to 4, scattered over a chart that's 100 across, with a turning radius of 2. test/chart.stet measures them.
 
@@ -126,6 +127,8 @@ A leg only uses the tolerance where that saves more than a tenth of the radius, 
 
 When headings or passing places are chosen, such a leg counts as its length plus twice the distance by which its pieces miss its end, and "shortest" means the least of those totals. So it costs more to slide than to drive. The distances that a route lists are still what's driven.
 
+**The misses can still add up, so there's a limit.** Between any two waypoints, neighbors or not, a route may be shorter than the straight line by a hundredth of that line plus three tolerances, beyond each leg's allowance for rounding. If the best route is shorter still, `through` and `around` fail with `:too_short`, and you should lower the tolerance or thin the waypoints. With a radius of 500 and a tolerance of 5, six waypoints that are side by side, 3 apart and all facing 0, give an empty route, and seven are refused. The limit is for one call, so the misses of routes that you join can add up past it.
+
 Errors that pile up past the tolerance may still cost a circle. What counts is how far they move the two poses' turning circles, in all, so errors of over a tenth in every number at once can be enough. An end that's just about one tolerance inside the turning circle can go either way from one plan to the next. And what's left can rise by up to a tenth of the radius when you plan again, since a smaller saving isn't taken.
 
 ### Bad input
@@ -145,17 +148,16 @@ Every route:
 - `is_empty()` is true just when there are no pieces.
 
 `shortest` and `through`:
-- They accept all input that's in range and isn't too coarse for the radius, and nothing else. A pose is too coarse when its allowance for rounding is over 1e-3 of the radius. The allowances follow the formulas above.
+- They accept all input that's in range and isn't too coarse for the radius, unless its route is too short, and nothing else. A pose is too coarse when its allowance for rounding is over 1e-3 of the radius. The allowances follow the formulas above.
 - The route lists your start, waypoints and end exactly and in order, with the headings that you gave, after wrapping.
 - Each leg is the first of LSL, LSR, RSL, RSR, RLR and LRL that's within rounding of the shortest. With a tolerance, that may be the shortest to a stand-in for its end.
 - A tolerance never makes the route longer. `shortest` gives the very leg that it gives with none, or one that's shorter by more than a tenth of the radius.
 - A repeated waypoint takes a heading that's given there, as described above.
 - `through` chooses the other headings from the evenly spaced set, and no other combination has a smaller total, with each leg counted as its length from `shortest` plus twice the distance to any stand-in. Exact ties go to the earlier heading, as NOTES.md describes.
-
-**With a tolerance, only each leg's miss is limited, and the misses add up.** Where waypoints are just a few tolerances apart, `through` and `around` may slide sideways on every leg. The route is then shorter than the straight line between its ends, and can even be empty. REVIEWS.md has an example.
+- `through` fails with `:too_short` just when its check of that best route says so, and never with no tolerance. That the check keeps to the limit above is only tested.
 
 `around`:
-- It refuses what `through` does, and then a bad obstacle. If the route from `through` is clear, it gives that very route. If a waypoint touches an obstacle, it names the first, with the first obstacle that this one touches. The only other failure is `:no_way`.
+- It refuses what `through` does, and then a bad obstacle. If the route from `through` is clear, it gives that very route. If a waypoint touches an obstacle, it names the first, with the first obstacle that this one touches. The only other failures are `:no_way` and, with a tolerance, `:too_short`.
 - The route touches none of your circles, and `is_clear_of` agrees. That's because each leg is checked on every call.
 - It starts at your first waypoint and ends at your last. It lists each exactly and in order, with the heading that you gave, after wrapping.
 - Each leg is the one from `shortest` if that's clear, or else the first clear pattern that's within rounding of the shortest clear one. Between two passing places, that's `shortest` with no tolerance.
@@ -181,6 +183,7 @@ Using a route:
 - Identical poses give an empty route, and rounding adds no circle and settles no tie between patterns.
 - Planning again from a pose on a route adds no circle. REVIEWS.md has a case where it does, with no tolerance and an end that's typed to 8 decimals.
 - Poses that are out by a tenth of the tolerance cost no circle, also when planning again and again.
+- A route is found too short just when it's over the limit between some two waypoints. That's compared with a model that tries every pair.
 - The miss that's counted for a leg is the one that driving its pieces gives.
 - Where one piece meets one circle, however small, and that a miss within the allowance or the tolerance is a touch. That's compared with a plain model of the nearest approach.
 - A route that's truncated at its first hit still touches it, and one that's truncated before it is clear, beyond rounding. A truncated route's pieces add up to its length, to within rounding.
@@ -190,4 +193,6 @@ Using a route:
 - Headings are wrapped correctly, and there are 32 by default.
 
 ### Checked on every call
+With a tolerance, each route from `through` or `around` is checked against the limit on how short it may be, and it's proved that none skips that check.
+
 No length or distance to an obstacle is negative or NaN, some pattern is feasible, no stand-in is over a thirty-second of the radius from its end, and each leg that the search for a way round has picked is clear. A failure there would be a bug in the package, and panics. That no call panics is only tested. Asking for more samples or headings than fit in memory stops the program.

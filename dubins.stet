@@ -15,6 +15,7 @@ import ./obstacles
 import ./piece
 import ./pose
 import ./route
+import ./shortfall { is_too_short }
 import ./slack { Limits }
 
 pub type Point = pose.Point
@@ -72,7 +73,9 @@ pub fn shortest(start: Pose, end: Pose, radius: F64, tolerance: F64 = 0.0) -> Ro
 // The time grows with the number of waypoints, and with the square of `heading_count`.
 //
 // Each leg has the tolerance that `shortest` describes. When the headings are chosen, one that uses
-// it counts as its length plus twice the distance by which it misses its end.
+// it counts as its length plus twice the distance by which it misses its end. The route is refused
+// if between any two waypoints it's still shorter than the straight line, by more than a hundredth
+// of that plus three tolerances.
 pub fn through(
   waypoints: [Waypoint],
   radius: F64,
@@ -80,7 +83,7 @@ pub fn through(
   tolerance: F64 = 0.0,
 ) -> Route fails Problem {
   spec limits = Limits { radius, tolerance }
-  claim succeeds
+  claim (succeeds or fails :too_short)
     == (input.is_good_radius(radius)
       and input.is_good_tolerance(tolerance, radius)
       and 1 <= heading_count <= 1 << 48
@@ -110,15 +113,7 @@ pub fn through(
   // The route takes one of the allowed poses at each waypoint, and no other combination has a
   // smaller score. With no tolerance, that's its length.
   claim if succeeds {
-    allowed = headings.allowed(waypoints, heading_count)
-    any taken: List<Size> {
-      follows(result, allowed, taken)
-        and headings.wins_ties(allowed, taken, limits)
-        and headings.scores_least(allowed, taken, limits)
-        and if tolerance == 0.0 {
-          result.length() == headings.score_to(allowed, taken, limits, waypoints.size - 1)
-        }
-    }
+    is_best(result, headings.allowed(waypoints, heading_count), limits)
   }
 
   claim if succeeds {
@@ -127,6 +122,19 @@ pub fn through(
       if headings.is_combination(allowed, rival) {
         result.length() <= headings.score_to(allowed, rival, limits, waypoints.size - 1)
       }
+    }
+  }
+
+  // That best route is refused just when it's too short, which takes a tolerance.
+  claim if succeeds {
+    not is_too_short(waypoints, result.waypoint_distances, limits)
+  }
+
+  claim if fails :too_short {
+    tolerance > 0.0 and any best: Route {
+      is_best(best, headings.allowed(waypoints, heading_count), limits)
+        and is_too_short(waypoints, best.waypoint_distances, limits) returns _
+        and is_too_short(waypoints, best.waypoint_distances, limits)
     }
   }
 
@@ -151,6 +159,8 @@ pub fn through(
   joined = route.joining(picked, Limits { radius, tolerance })
   prove identical(choices, headings.allowed(waypoints, heading_count))
   proof has_length_of_picks(joined, choices, picks, choices.size - 1)
+  prove is_best(joined, choices, limits)
+  if is_too_short(waypoints, joined.waypoint_distances, joined.limits()) { fail :too_short }
   joined
 }
 
@@ -169,6 +179,10 @@ pub fn around(
 ) -> Route fails Problem {
   claim if succeeds { result.turns_at(radius) and result.tolerance == tolerance }
   claim if succeeds { result.is_checked_by(Limits { radius, tolerance }) }
+  claim if succeeds {
+    not is_too_short(waypoints, result.waypoint_distances, Limits { radius, tolerance })
+  }
+
   claim if succeeds { result.avoids(circles) }
   claim if succeeds {
     if result.is_clear_of(circles) returns is_clear { is_clear }
@@ -190,7 +204,9 @@ pub fn around(
     } else if usual.is_clear_of(circles) {
       succeeds and identical(result, usual)
     } else if is_untouched(usual, circles, waypoints.size) {
-      (succeeds and is_steered(result, waypoints, circles)) or fails :no_way(_)
+      (succeeds and is_steered(result, waypoints, circles))
+        or fails :no_way(_)
+        or (fails :too_short and tolerance > 0.0)
     } else {
       fails :waypoint_touches(touch) and is_first_touch(touch, usual, circles)
     }
@@ -203,7 +219,9 @@ pub fn around(
   }
 
   if first_touch(direct, circles) is some(touch) { fail :waypoint_touches(touch) }
-  steered(waypoints, heading_count, circles, Limits { radius, tolerance })
+  way = steered(waypoints, heading_count, circles, Limits { radius, tolerance })
+  if is_too_short(waypoints, way.waypoint_distances, way.limits()) { fail :too_short }
+  way
 }
 
 // Returns the first waypoint of a route from `through` that touches an obstacle.
@@ -282,6 +300,21 @@ spec fn is_first_touch(touch: Touch, direct: Route, circles: [Circle]) -> Bool {
       circles,
       direct.limits(),
     )
+}
+
+// Whether a route takes the poses that score least and win ties, and lists the distance to each.
+spec fn is_best(joined: Route, choices: [List<Pose>], limits: Limits) -> Bool {
+  opaque
+  identical(joined.limits(), limits)
+    and identical(joined.waypoint_distances, [0.0] + joined.milestones)
+    and any taken: List<Size> {
+      follows(joined, choices, taken)
+        and headings.scores_least(choices, taken, limits)
+        and headings.wins_ties(choices, taken, limits)
+        and if limits.tolerance == 0.0 {
+          joined.length() == headings.score_to(choices, taken, limits, choices.size - 1)
+        }
+    }
 }
 
 // Whether a route joins the poses that were picked by the shortest legs, and adds those up.

@@ -29,6 +29,7 @@ pub type Problem =
   | waypoint_touches(Touch)
   | no_way(Size)
   | routes_apart
+  | too_short
 
 // Both are positions in the caller's lists.
 pub data Touch { waypoint: Size, obstacle: Size }
@@ -51,6 +52,8 @@ pub Problem is Shown {
       :waypoint_touches(touch) => "waypoint {touch.waypoint} touches obstacle {touch.obstacle}"
       :no_way(index) => "no way round the obstacles was found to waypoint {index}"
       :routes_apart => "the second route has to start where the first ends, facing the same way"
+      :too_short =>
+        "the route would slide too far between waypoints: lower the tolerance or thin the waypoints"
     }
   }
 }

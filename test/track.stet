@@ -6,6 +6,22 @@ fn main() {
   for spacing in [3, 6, 10, 20] {
     for tolerance in [5.0, 2.0, 1.0] { follow_straight(spacing, tolerance) }
   }
+
+  swing_at_anchor()
+}
+
+// Every waypoint here is nearly too far from some others, and trying each pair would take minutes.
+fn swing_at_anchor() {
+  ring = List.filled_by(200_000, i => {
+    angle = F64(i) / 10.0
+    Waypoint { x: 7.57 * angle.cos(), y: 7.57 * angle.sin(), heading: 0.0 }
+  })
+
+  began = Clock.monotonic()
+  _ = through(ring, 500.0, tolerance: 5.0)
+  took = Clock.monotonic() - began
+  Console.print("{ring.size} waypoints: {took.float_seconds().to_fixed(1)} s")
+  if took > 30s { panic("it took too long") }
 }
 
 fn follow_straight(spacing: Size, tolerance: F64) {

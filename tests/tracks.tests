@@ -1,6 +1,6 @@
 // Waypoints that are only a few tolerances apart, where the legs' misses could add up.
 
-import dubins { Pose, Waypoint, around, shortest, through }
+import dubins { Pose, Problem, Waypoint, around, shortest, through }
 import math { tau }
 import random
 import ../helpers { at, between, circle, displaced, drive }
@@ -43,8 +43,8 @@ fn abreast(y: F64) -> Waypoint { Waypoint { x: 0.0, y, heading: 0.0 } }
 test "a route that slides too far is refused, and one that only slides to and fro isn't" {
   row = List.filled_by(7, i => abreast(3.0 * F64(i)))
   expect through(row[..6], 500.0, tolerance: 5.0).is_empty()
-  expect through(row, 500.0, tolerance: 5.0) fails _
-  expect around(row, 500.0, [], tolerance: 5.0) fails _
+  expect through(row, 500.0, tolerance: 5.0) fails :too_short
+  expect around(row, 500.0, [], tolerance: 5.0) fails :too_short
   expect through(row, 500.0).length().to_fixed(1) == "18867.6"
 
   moored = List.filled_by(101, i => abreast(0.4 * F64(i % 2)))
@@ -85,7 +85,7 @@ test "a route is refused just when it's too short between some two of its waypoi
 
     track = poses.map(pose => Waypoint { x: pose.x, y: pose.y, heading })
     if is_too_short(track, distances, tolerance) {
-      expect through(track, radius, tolerance: tolerance) fails _
+      expect through(track, radius, tolerance: tolerance) fails :too_short
     } else {
       expect through(track, radius, tolerance: tolerance).waypoint_distances == distances
     }
@@ -97,10 +97,23 @@ test "nor is a way round too short, though an obstacle turns it across its track
   (count, spacing) = (2 + rng.below(12), between(edit rng, 1.0, 4.9))
   track = List.filled_by(count, i => Waypoint { x: spacing * F64(i - count), y: 0.0 })
     + [Waypoint { x: 5000.0, y: 0.0 }]
-  way = around(track, 500.0, [circle(40.0, 0.0, 30.0)], 4, 5.0) catch _ {
+  way = around(track, 500.0, [circle(40.0, 0.0, 30.0)], 4, 5.0) catch :too_short {
     expect 0.99 * spacing * F64(count - 1) > 15.0
     return
   }
 
   expect not is_too_short(track, way.waypoint_distances, 5.0)
 }
+
+test "rounding alone never makes a route too short, however small its tolerance" {
+  row = List.filled_by(100, i => abreast(5e-10 * F64(i)))
+  expect through(row, 1.0, tolerance: 1e-300).is_empty()
+
+  // After such a long way, these legs are too short to change the distance.
+  creeping = List.filled_by(100, i => Waypoint { x: 1e-7 * F64(i), y: 0.0, heading: 0.0 })
+  far = Waypoint { ..creeping[0], x: -1e10 }
+  expect through([far] + creeping, 1.0, tolerance: 1e-300).length() == 1e10
+}
+
+expect "{Problem.too_short}"
+  == "the route would slide too far between waypoints: lower the tolerance or thin the waypoints"
