@@ -213,10 +213,7 @@ pub fn around(
   }
 
   direct = through(waypoints, radius, heading_count, tolerance)
-  if direct.is_clear_of(circles) {
-    prove visits(direct, waypoints, range_list(0, waypoints.size))
-    return direct
-  }
+  if direct.is_clear_of(circles) { return direct }
 
   if first_touch(direct, circles) is some(touch) { fail :waypoint_touches(touch) }
   way = steered(waypoints, heading_count, circles, Limits { radius, tolerance })

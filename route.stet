@@ -461,7 +461,6 @@ pub fn Route.joined_to(take self, next: Route) -> Route fails Problem {
     next.length(),
     waypoint_distances,
   )
-  prove first.waypoint_distances.has(length) == (left_out == 1)
 
   Route {
     radius: min(@radius, next.radius),

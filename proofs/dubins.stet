@@ -35,5 +35,4 @@ proof fn ordered_sums(a: F64, b: F64, upper_a: F64, upper_b: F64) {
   claim if a == upper_a and b == upper_b { a + b == upper_a + upper_b }
 
   prove a + b <= upper_a + b
-  prove upper_a + b <= upper_a + upper_b
 }

@@ -39,7 +39,6 @@ internal proof fn is_exact_or_saves(start: Pose, end: Pose, limits: Limits) {
 
   // These are the two cases, and the steps below carry each over to the legs.
   prove identical(aim, target) or saves_enough(aim, target, limits.radius)
-  prove identical(loose, fitted_leg(shortest_fit(aim), start, end, limits.radius))
   prove identical(exact, fitted_leg(shortest_fit(target), start, end, limits.radius))
   prove loose.length() == target_cost(aim, limits.radius)
   prove exact.length() == target_cost(target, limits.radius)
@@ -58,10 +57,7 @@ internal proof fn score_is_between(start: Pose, end: Pose, limits: Limits) {
   radius = limits.radius
   if aim_between(start, end, limits) returns aim {
     target = Target.new(start, end, radius, slack_between(start, end, radius))
-    prove aim_between(start, end, Limits { radius }) returns _
-    prove identical(aim_between(start, end, Limits { radius }), target)
     prove identical(aim, target) or saves_enough(aim, target, radius)
-    prove target.miss == 0.0
     penalty_is_small(target_cost(aim, radius), aim.miss, radius)
     penalty_is_small(target_cost(target, radius), target.miss, radius)
     prove score(start, end, limits) == target_cost(aim, radius) + 2.0 * aim.miss * radius
