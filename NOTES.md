@@ -20,7 +20,7 @@
    with each leg as `shortest` gives it at the same tolerance. One that uses the tolerance counts as
    its length plus twice its miss, here and in rule 11, which is for `around`.
 7. A route that's reported clear touches no obstacle, however small. Touching is a hit, and so is
-   passing within the tolerance that that part was planned with, even after it's truncated or joined.
+   passing within the tolerance that the leg was planned with, even after truncating or joining.
 8. A tolerance never makes my route longer. A leg only uses it to save more than a tenth of the
    radius, and any other leg is the very one that I get with none. But in `around` it's also room
    that's kept from every obstacle, so there it may make a route longer, or leave no way.

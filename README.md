@@ -62,6 +62,8 @@ demo/main.stet draws a boat's route. Build it with `stet build demo/main.stet -o
 
 Where waypoints in a row are at exactly the same point, one with no heading takes the nearest heading that's given before it there, or else after it. So repeating a waypoint costs no circle.
 
+**Waypoints that are close together for the radius may need more headings.** Even a straight line of them can cost a circle each, if it runs between two of the headings. With a radius of 50, (0, 0), (8, 6), … (800, 600) gives 30,419 with 32 headings, and 1,000.2 with 64.
+
 `through` takes time in proportion to the waypoints, and to the square of `heading_count`. With 32 headings, 10,000 waypoints took about 5 seconds.
 
 ## Going round obstacles
@@ -71,7 +73,9 @@ If the route from `through` is clear, `around` gives that very route. Otherwise 
 - You get the shortest route that can be made so, to within rounding. The headings are chosen along with it, so a rock may change the heading at an earlier waypoint.
 - Equally long ways are settled by a fixed order of the headings and passing places, which NOTES.md gives. The order of your obstacles changes nothing, and they may overlap, repeat or be points.
 
-**A way may exist that the passing places miss,** such as through a tight gap, and a way round may be a little longer than the best curve. The tolerance is also room that's kept from every obstacle, so here it may make a route longer, or leave no way. A leg to or from a waypoint may miss its end by the tolerance, as described below.
+**A way may exist that the passing places miss,** such as through a tight gap. A way round can also be much longer than the best curve, since a large obstacle's passing places are far apart. Close to the shore of an island of radius 10,000, a trip that could be 801 is 2,030. A waypoint of your own, off the shore, cures that.
+
+The tolerance is also room that's kept from every obstacle, so here it may make a route longer, or leave no way. Rarely, rounding a pose on a way round takes it or its next turn into that room. Planning again from it then adds a loop or is refused, even at the tolerance that's advised below. A leg to or from a waypoint may miss its end by the tolerance, as described there.
 
 You never get a route that's blocked or stops short. After refusing whatever `through` does, and then bad obstacles, it fails with one of these, in this order:
 
@@ -92,6 +96,8 @@ These times are for 100 obstacles of radius 1 to 4, scattered over a chart that'
 
 The time grows with the waypoints, and about with the square of the obstacles: a trip past 1,000 took 18 seconds. It also grows as turning gets harder. With a turning radius of 15 among 100 smaller rocks, a trip took 1 to 8 seconds, ten waypoints 35 to 57, and no way 8.
 
+Once any leg is blocked, every waypoint and obstacle counts toward that time, however far off it is. One way round a rock takes under a millisecond, but took 7 seconds with 1,000 other rocks that were nowhere near. So leave out those that can't matter.
+
 ## Joining routes
 `first.joined_to(second)` gives an ordinary route, and leaves both as they were. Either may be truncated, empty or already joined, and a lap can be joined to itself.
 - Their legs are kept as they are, so it may be longer than a route that's planned in one go.
@@ -102,7 +108,9 @@ The time grows with the waypoints, and about with the square of the obstacles: a
 
 **The second has to start where the first ends, facing the same way,** or the call fails with `:routes_apart`. So plan it from `first.end()`, or join a route between the two first. A gap that's within the allowance for rounding plus the tolerance is accepted. It gets one more leg, which has no pieces, so that both poses are still listed exactly.
 
-Joining takes time in proportion to the legs. A million took 0.1 seconds in test/laps.stet.
+A round trip whose headings were chosen for you may end facing another way than it started, and then can't be joined to itself. Give its first and last waypoints the same heading.
+
+Joining takes time in proportion to the legs. A million took 0.2 seconds in test/laps.stet. `route = route.joined_to(step)` only pays for the step's legs. But if the route is in a field, or the call has a `catch`, all of it is copied each time, and the compiler warns of that. 40,000 such joins took over 30 seconds, against 0.04.
 
 ## Rounding and limits
 A target that's a hair inside the turning circle takes a whole extra loop, so differences that could be rounding are ignored. The allowance is 1e-9 of the radius plus 1e-14 of the largest coordinate, and for headings, 1e-9 radians plus 1e-14 of the larger heading. That last share of the radius is allowed in a leg's position and length too. Poses that are that near count as identical, lengths that near are tied, and a route that near an obstacle touches it. For an obstacle, the coordinates are those of its center and of the piece's start. Following a leg's pieces by their lengths can miss its end by a few times that.
@@ -112,8 +120,10 @@ You can plan again from a pose on a route, and get the rest of that route. With 
 - Planning again thousands of times in one turn, a million radii or so from the origin, where rounding builds up.
 - Planning again in the last hundredth of a radius of a straight run that's millions of radii long.
 
+A rounded end may only take its loop when you plan again. With a radius of 5, the route from (0, 0, 0) to (0.44939275, 0.02023633, 0.09) is one arc of 0.45, but from 0.1 along that it's 31.77.
+
 ### Saying how exact your poses are
-A tolerance cures all three. It's a distance, from 0 to a hundredth of the radius, and for headings it stands for the tolerance over the radius, in radians. Poses that are each out by no more than a tenth of it cost no circle, so pick ten times your largest error, or more:
+A tolerance cures all of those. It's a distance, from 0 to a hundredth of the radius, and for headings it stands for the tolerance over the radius, in radians. Poses that are each out by no more than a tenth of it cost no circle, so pick ten times your largest error, or more:
 
 | Your poses | The tolerance to pick |
 |-|-|
@@ -148,7 +158,7 @@ Every route:
 - `is_empty()` is true just when there are no pieces.
 
 `shortest` and `through`:
-- They accept all input that's in range and isn't too coarse for the radius, unless its route is too short, and nothing else. A pose is too coarse when its allowance for rounding is over 1e-3 of the radius. The allowances follow the formulas above.
+- They accept all input that's in range and isn't too coarse for the radius, and nothing else, though `through` may then find its route too short. A pose is too coarse when its allowance for rounding is over 1e-3 of the radius. The allowances follow the formulas above.
 - The route lists your start, waypoints and end exactly and in order, with the headings that you gave, after wrapping.
 - Each leg is the first of LSL, LSR, RSL, RSR, RLR and LRL that's within rounding of the shortest. With a tolerance, that may be the shortest to a stand-in for its end.
 - A tolerance never makes the route longer. `shortest` gives the very leg that it gives with none, or one that's shorter by more than a tenth of the radius.
@@ -181,7 +191,7 @@ Using a route:
 - Each pattern's feasibility and lengths are right. They're compared with the textbook formulas, and with routes that were driven.
 - Driving a leg's pieces leads to the poses that they list, with no jump or kink beyond the allowance and the tolerance. So does following one part of the way.
 - Identical poses give an empty route, and rounding adds no circle and settles no tie between patterns.
-- Planning again from a pose on a route adds no circle. REVIEWS.md has a case where it does, with no tolerance and an end that's typed to 8 decimals.
+- Planning again from a pose on a route adds no circle, but for the cases under "Rounding and limits" and "Going round obstacles".
 - Poses that are out by a tenth of the tolerance cost no circle, also when planning again and again.
 - A route is found too short just when it's over the limit between some two waypoints. That's compared with a model that tries every pair.
 - The miss that's counted for a leg is the one that driving its pieces gives.

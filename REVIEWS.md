@@ -1,4 +1,6 @@
 # Reviews
+Five of these findings have since been fixed: the first review's bug 1 and its questions 2 and 6, and
+the second's bug 1 and its question 3. README.md gives the rest as limits.
 
 ## 2027-01-07, at 3871d58
 Poses are x, y and heading, and obstacles are x, y and radius.
