@@ -135,9 +135,9 @@ A tolerance cures all of those. It's a distance, from 0 to a hundredth of the ra
 
 A leg only uses the tolerance where that saves more than a tenth of the radius, and any other leg is the very one that you get with none. It then aims at a stand-in for its end, which is a pose within the tolerance that it can reach by two turns at most. So its pieces can miss the end by the tolerance, beyond the allowance above. The route still lists your start, waypoints and end exactly, and the gap is before the leg's last turn, or else at its end. Such a leg can have no pieces, though its ends differ.
 
-When headings or passing places are chosen, such a leg counts as its length plus twice the distance by which its pieces miss its end, and "shortest" means the least of those totals. So it costs more to slide than to drive. The distances that a route lists are still what's driven.
+When headings or passing places are chosen, such a leg counts as its length plus twice the distance by which its pieces miss its end. That's its score, and "shortest" means the least total score. So it costs more to slide than to drive. The distances that a route lists are still what's driven.
 
-**The misses can still add up, so there's a limit.** Between any two waypoints, neighbors or not, a route may be shorter than the straight line by a hundredth of that line plus three tolerances, beyond each leg's allowance for rounding. If the best route is shorter still, `through` and `around` fail with `:too_short`, and you should lower the tolerance or thin the waypoints. With a radius of 500 and a tolerance of 5, six waypoints that are side by side, 3 apart and all facing 0, give an empty route, and seven are refused. The limit is for one call, so the misses of routes that you join can add up past it.
+**The misses can still add up, so there's a limit.** Between any two waypoints, neighbors or not, a route may be shorter than the straight line by a hundredth of that line plus three tolerances, beyond each leg's allowance for rounding. If the best route is shorter still, `through` and `around` fail with `:too_short`, and you should lower the tolerance or thin the waypoints. Neither falls back on a worse route, and `around` looks for no way round if `through` refuses. With a radius of 500 and a tolerance of 5, six waypoints that are side by side, 3 apart and all facing 0, give an empty route, and seven are refused. The limit is for one call, so the misses of routes that you join can add up past it.
 
 Errors that pile up past the tolerance may still cost a circle. What counts is how far they move the two poses' turning circles, in all, so errors of over a tenth in every number at once can be enough. An end that's just about one tolerance inside the turning circle can go either way from one plan to the next. And what's left can rise by up to a tenth of the radius when you plan again, since a smaller saving isn't taken.
 
