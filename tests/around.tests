@@ -78,6 +78,12 @@ test "an island is followed by its nearer shore" {
   expect route.length().to_fixed(3) == "127.608" and route.legs.all(leg => leg.end.y >= 0.0)
 }
 
+test "a waypoint off a large island's shore saves going by its distant passing places" {
+  (start, end, island) = (spot(9988.07, 581.71), spot(9909.64, 1378.04), [circle(0.0, 0.0, 1e4)])
+  expect around([start, end], 1.0, island).length().to_fixed(3) == "2029.876"
+  expect around([start, spot(9961.8, 981.15), end], 1.0, island).length().to_fixed(3) == "800.606"
+}
+
 test "a rock changes the heading at an earlier waypoint" {
   (waypoints, rocks) =
     ([facing(origin), spot(10.0, 0.0), spot(10.0, 10.0)], [circle(10.0, 6.0, 1.5)])

@@ -55,6 +55,19 @@ test "a lap is joined to itself" {
   expect twice.legs.size == 8 and twice.waypoint_distances.size == 9
 }
 
+test "a round trip is only a lap if it ends facing the way that it started" {
+  corners = [(10.0, 0.0), (10.0, 10.0), (0.0, 10.0)].map(((x, y)) => Waypoint { x, y })
+  home = Waypoint { x: 0.0, y: 0.0 }
+  trip = through([home] + corners + [home], 1.0)
+  expect trip.length().to_fixed(3) == "40.479"
+  expect trip.joined_to(trip) fails :routes_apart
+
+  lap = through([facing(origin)] + corners + [facing(origin)], 1.0)
+  twice = lap.joined_to(lap)
+  expect lap.length().to_fixed(3) == "41.075"
+  expect twice.length().to_fixed(2) == "82.15" and twice.legs.size == 8
+}
+
 test "a single waypoint adds nothing, and an empty leg adds its end" {
   single = through([facing(out().end())], 1.0)
   expect out().joined_to(single) == out() and single.joined_to(turn()) == turn()
@@ -188,6 +201,14 @@ test "a joined route lists the larger tolerance, and a near miss of that part is
   expect route.tolerance == 0.01
   expect route.is_clear_of([circle(5.0, 1.005, 1.0)]) == (first == 0.0)
   expect route.is_clear_of([circle(15.0, 1.005, 1.0)]) == (second == 0.0)
+}
+
+test "a route that's cut at the joint still touches what the second part's start does" {
+  (route, rocks) = (out().joined_to(straight(10.0, 20.0, 0.01)), [circle(10.0, 1.005, 1.0)])
+  expect out().is_clear_of(rocks)
+  expect route.first_hit(rocks)?.distance == 10.0
+  expect route.truncated(10.0).first_hit(rocks)?.distance == 10.0
+  expect route.truncated(9.99).is_clear_of(rocks) and route.truncated(9.99).tolerance == 0.01
 }
 
 test "a graze that's within the rounding of a wide turn is still a hit beside a tight one" {

@@ -77,6 +77,12 @@ test "there are 32 headings unless you say otherwise" {
   }
 }
 
+test "close waypoints on a line that runs between two of the headings need more headings" {
+  line = List.filled_by(101, i => spot(8.0 * F64(i), 6.0 * F64(i)))
+  expect through(line, 50.0).length().to_fixed(3) == "30418.697"
+  expect through(line, 50.0, 64).length().to_fixed(3) == "1000.211"
+}
+
 fn allowed_headings(waypoint: Waypoint, count: Size) -> List<F64> {
   if waypoint.heading is some(given) { return [given] }
   List.filled_by(count, i => F64(i) * tau / F64(count))

@@ -63,6 +63,14 @@ test "waypoints on a quarter turn that are typed in take no circle" {
   expect route.length().is_near(1.571, 0.012) and route.legs[0].end == at(0.707, 0.293, pi / 4.0)
 }
 
+test "a rounded end may only take its circle when it's planned to again, and a tolerance cures it" {
+  end = at(0.44939275, 0.02023633, 0.09)
+  route = shortest(origin, end, 5.0)
+  expect route.length().to_fixed(3) == "0.450"
+  expect shortest(route.pose_at(0.1), end, 5.0).length().to_fixed(3) == "31.766"
+  expect shortest(route.pose_at(0.1), end, 5.0, 1e-6).length().to_fixed(3) == "0.350"
+}
+
 fn in_32_bits(pose: Pose) -> Pose {
   at(F64(F32(pose.x)), F64(F32(pose.y)), F64(F32(pose.heading)))
 }

@@ -51,6 +51,24 @@ test "a route that slides too far is refused, and one that only slides to and fr
   expect through(moored, 500.0, tolerance: 5.0).is_empty()
 }
 
+test "a route that slides too far is refused before any obstacle is looked at" {
+  row = List.filled_by(7, i => abreast(3.0 * F64(i))) + [Waypoint { ..abreast(18.0), x: 3000.0 }]
+  rocks = [circle(1500.0, 18.0, 10.0)]
+  expect around(row, 500.0, rocks, tolerance: 5.0) fails :too_short
+  expect around(row, 500.0, [circle(1500.0, 18.0, -1.0)], tolerance: 5.0) fails :too_short
+
+  way = around(row[1..], 500.0, rocks, tolerance: 5.0)
+  expect way.is_clear_of(rocks) and way.length().to_fixed(3) == "3000.273"
+}
+
+test "routes that are joined can slide further than one call allows" {
+  row = List.filled_by(11, i => abreast(3.0 * F64(i)))
+  first = through(row[..6], 500.0, tolerance: 5.0)
+  route = first.joined_to(through(row[5..], 500.0, tolerance: 5.0))
+  expect route.is_empty() and route.legs.size == 10 and route.end() == at(0.0, 30.0, 0.0)
+  expect route.waypoint_distances == List.filled(11, 0.0)
+}
+
 // A plain model, which tries every pair of waypoints.
 fn is_too_short(track: [Waypoint], distances: [F64], tolerance: F64) -> Bool {
   for j, to in track {
