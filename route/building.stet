@@ -1,0 +1,113 @@
+// Builds a route from the poses that were chosen for it.
+
+part of route
+
+// Joins each pose to the next by the shortest leg.
+internal fn joining(poses: [Pose], limits: Limits) -> Route {
+  require poses.size > 0, limits.radius > 0.0
+
+  claim result.turns_at(limits.radius) and result.is_checked_by(limits)
+  claim identical(result.limits(), limits) and identical(result.start, poses[0].normalized())
+  claim result.legs.size == poses.size - 1
+  claim every i, leg in result.legs { identical(leg.end, poses[i + 1].normalized()) }
+  claim every i, leg in result.legs {
+    shortest_leg(poses[i], poses[i + 1], limits) returns _
+      and identical(leg, shortest_leg(poses[i], poses[i + 1], limits))
+  }
+
+  claim every i, leg in result.legs { leg.is_shortest(poses[i], poses[i + 1], limits) }
+  claim if 0.0 < limits.radius < F64.infinity() {
+    every i, leg in result.legs { leg.length() == cost(poses[i], poses[i + 1], limits) }
+  }
+
+  claim adds_up(result.legs, result.milestones, result.legs.size)
+  claim identical(result.waypoint_distances, [0.0] + result.milestones)
+
+  legs = List.filled_by(poses.size - 1, i => shortest_leg(poses[i], poses[i + 1], limits))
+  milestones = milestones_of(legs)
+  waypoint_distances = List.filled_by(poses.size, stop => distance_to_leg(milestones, stop))
+  Limits { radius, tolerance } = limits
+  Route {
+    radius,
+    widest_radius: radius,
+    tolerance,
+    start: poses[0].normalized(),
+    legs,
+    milestones,
+    waypoint_distances,
+    leg_limits: List.filled(poses.size - 1, limits),
+    pose_limits: List.filled(poses.size, limits),
+  }
+}
+
+// Joins each pose to the next by a leg that's clear. `stops` are the positions of the waypoints.
+internal fn steering(poses: [Pose], stops: [Size], circles: [Circle], limits: Limits) -> Route {
+  require poses.size > 0, limits.radius > 0.0
+  proved require are_stops(stops, stops.size, poses.size)
+
+  claim result.turns_at(limits.radius) and result.is_checked_by(limits)
+  claim identical(result.limits(), limits) and result.legs.size == poses.size - 1
+  claim every i, pose in poses { identical(result.pose_after(i), pose.normalized()) }
+  claim result.has_clear_legs(poses, stops, circles)
+  claim if poses.size > 1 { result.avoids(circles) }
+  claim adds_up(result.legs, result.milestones, result.legs.size)
+  claim result.waypoint_distances.size == stops.size
+  claim every i, stop in stops {
+    identical(result.waypoint_distances[i], milestone_before(result.milestones, stop))
+  }
+
+  at_waypoints = Set.of(stops)
+  legs = List.filled_by(poses.size - 1, i => {
+    is_exact = not at_waypoints.has(i) and not at_waypoints.has(i + 1)
+    clear_leg(poses[i], poses[i + 1], circles, limits, is_exact)?.leg
+      else panic("the search found it clear")
+  })
+
+  milestones = milestones_of(legs)
+  waypoint_distances = stops.map(stop => distance_to_leg(milestones, stop))
+  proof stops_are_in_order(stops, milestones, waypoint_distances)
+  Limits { radius, tolerance } = limits
+  Route {
+    radius,
+    widest_radius: radius,
+    tolerance,
+    start: poses[0].normalized(),
+    legs,
+    milestones,
+    waypoint_distances,
+    leg_limits: List.filled(poses.size - 1, limits),
+    pose_limits: List.filled(poses.size, limits),
+  }
+}
+
+// Whether each leg is the one that `clear_leg` gives between two of these poses, and is exact
+// unless one of them is a waypoint's.
+internal spec fn Route.has_clear_legs(
+  self,
+  poses: [Pose],
+  stops: [Size],
+  circles: [Circle],
+) -> Bool {
+  poses.size == @legs.size + 1 and every i, leg in @legs {
+    is_exact = not (stops.has(i) or stops.has(i + 1))
+    clear_leg(poses[i], poses[i + 1], circles, @limits(), is_exact) returns _
+      and identical(some(leg), clear_leg(poses[i], poses[i + 1], circles, @limits(), is_exact)?.leg)
+  }
+}
+
+fn milestones_of(legs: [Leg]) -> List<F64> {
+  claim result.size == legs.size and adds_up(legs, result, legs.size)
+  claim every i in 0..legs.size { 0.0 <= milestone_before(result, i) <= result[i] }
+
+  var milestones = List<F64>(), covered = 0.0
+  for i, leg in legs {
+    invariant milestones.size == i
+    invariant covered == milestone_before(milestones, i) and covered >= 0.0
+    invariant adds_up(legs, milestones, i)
+
+    covered += leg.length()
+    milestones.push(covered)
+  }
+
+  milestones
+}
