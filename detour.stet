@@ -10,7 +10,7 @@ import ./rings { passing_places }
 import ./search { Arrival, is_among, next_arrivals }
 import ./slack { Limits }
 
-// The poses that a route's legs join, and the position among them of each waypoint's.
+// The poses that a route's legs link, and the position among them of each waypoint's.
 internal data Plan { poses: List<Pose>, stops: List<Size> }
 
 // Whether these are rising positions, from the first pose to the last.
@@ -22,7 +22,7 @@ internal spec fn are_stops(stops: [Size], waypoint_count: Int, pose_count: Int) 
     and every i in 1..stops.size { stops[i - 1] < stops[i] }
 }
 
-// Picks one pose from each list, and passing places between them, so that clear legs join them all
+// Picks one pose from each list, and passing places between them, so that clear legs link them all
 // and their scores add up to the least.
 internal fn best_plan(choices: [List<Pose>], circles: [Circle], limits: Limits) -> Plan {
   require choices.size > 0, choices[0].size > 0

@@ -63,7 +63,7 @@ pub fn shortest(start: Pose, end: Pose, radius: F64, tolerance: F64 = 0.0) -> Ro
   input.check_tolerance(tolerance, radius)
   input.check_pose(start, radius, :bad_start)
   input.check_pose(end, radius, :bad_end)
-  route.joining([start, end], Limits { radius, tolerance })
+  route.of_shortest_legs([start, end], Limits { radius, tolerance })
 }
 
 // Returns the shortest route that visits the waypoints in order, with a leg between each pair.
@@ -156,12 +156,12 @@ pub fn through(
 
   // This step keeps the proof that each waypoint is visited quick.
   prove every stop, chosen in picked { headings.is_at(chosen.normalized(), waypoints[stop]) }
-  joined = route.joining(picked, Limits { radius, tolerance })
+  direct = route.of_shortest_legs(picked, Limits { radius, tolerance })
   prove identical(choices, headings.allowed(waypoints, heading_count))
-  proof has_length_of_picks(joined, choices, picks, choices.size - 1)
-  prove is_best(joined, choices, limits)
-  if is_too_short(waypoints, joined.waypoint_distances, joined.limits()) { fail :too_short }
-  joined
+  proof has_length_of_picks(direct, choices, picks, choices.size - 1)
+  prove is_best(direct, choices, limits)
+  if is_too_short(waypoints, direct.waypoint_distances, direct.limits()) { fail :too_short }
+  direct
 }
 
 // Returns a route that visits the waypoints in order, and touches none of the obstacles.
@@ -257,27 +257,27 @@ fn steered(waypoints: [Waypoint], heading_count: Size, circles: [Circle], limits
 
   choices = headings.choices_at(waypoints, heading_count)
   plan = detour.best_plan(choices, circles, limits)
-  joined = route.steering(plan.poses, plan.stops, circles, limits)
-  prove visits(joined, waypoints, plan.stops)
-  joined
+  way = route.of_clear_legs(plan.poses, plan.stops, circles, limits)
+  prove visits(way, waypoints, plan.stops)
+  way
 }
 
 // Whether a route goes from the first waypoint to the last, reaches each after this many legs, and
 // lists the distance there.
-spec fn visits(joined: Route, waypoints: [Waypoint], stops: [Size]) -> Bool {
-  detour.are_stops(stops, waypoints.size, joined.legs.size + 1)
-    and joined.waypoint_distances.size == waypoints.size
+spec fn visits(way: Route, waypoints: [Waypoint], stops: [Size]) -> Bool {
+  detour.are_stops(stops, waypoints.size, way.legs.size + 1)
+    and way.waypoint_distances.size == waypoints.size
     and every i, stop in stops {
-      headings.is_at(joined.pose_after(stop), waypoints[i])
-        and identical(joined.waypoint_distances[i], route.milestone_before(joined.milestones, stop))
+      headings.is_at(way.pose_after(stop), waypoints[i])
+        and identical(way.waypoint_distances[i], route.milestone_before(way.milestones, stop))
     }
 }
 
 // Whether a route visits the waypoints, by legs that are each the shortest clear one.
-spec fn is_steered(joined: Route, waypoints: [Waypoint], circles: [Circle]) -> Bool {
+spec fn is_steered(way: Route, waypoints: [Waypoint], circles: [Circle]) -> Bool {
   any stops: List<Size> {
-    visits(joined, waypoints, stops)
-      and any poses: List<Pose> { joined.has_clear_legs(poses, stops, circles) }
+    visits(way, waypoints, stops)
+      and any poses: List<Pose> { way.has_clear_legs(poses, stops, circles) }
   }
 }
 
@@ -300,30 +300,30 @@ spec fn is_first_touch(touch: Touch, direct: Route, circles: [Circle]) -> Bool {
 }
 
 // Whether a route takes the poses that score least and win ties, and lists the distance to each.
-spec fn is_best(joined: Route, choices: [List<Pose>], limits: Limits) -> Bool {
+spec fn is_best(direct: Route, choices: [List<Pose>], limits: Limits) -> Bool {
   opaque
-  identical(joined.limits(), limits)
-    and identical(joined.waypoint_distances, [0.0] + joined.milestones)
+  identical(direct.limits(), limits)
+    and identical(direct.waypoint_distances, [0.0] + direct.milestones)
     and any taken: List<Size> {
-      follows(joined, choices, taken)
+      follows(direct, choices, taken)
         and headings.scores_least(choices, taken, limits)
         and headings.wins_ties(choices, taken, limits)
         and if limits.tolerance == 0.0 {
-          joined.length() == headings.score_to(choices, taken, limits, choices.size - 1)
+          direct.length() == headings.score_to(choices, taken, limits, choices.size - 1)
         }
     }
 }
 
-// Whether a route joins the poses that were picked by the shortest legs, and adds those up.
-spec fn follows(joined: Route, choices: [List<Pose>], picks: [Size]) -> Bool {
+// Whether a route links the poses that were picked by the shortest legs, and adds those up.
+spec fn follows(direct: Route, choices: [List<Pose>], picks: [Size]) -> Bool {
   headings.is_combination(choices, picks)
-    and joined.legs.size == choices.size - 1
-    and identical(joined.start, choices[0][picks[0]].normalized())
-    and route.adds_up(joined.legs, joined.milestones, joined.legs.size)
-    and every i, section in joined.legs {
+    and direct.legs.size == choices.size - 1
+    and identical(direct.start, choices[0][picks[0]].normalized())
+    and route.adds_up(direct.legs, direct.milestones, direct.legs.size)
+    and every i, section in direct.legs {
       (from, to) = (choices[i][picks[i]], choices[i + 1][picks[i + 1]])
       identical(section.end, to.normalized())
-        and section.is_shortest(from, to, joined.limits())
-        and section.length() == leg.cost(from, to, joined.limits())
+        and section.is_shortest(from, to, direct.limits())
+        and section.length() == leg.cost(from, to, direct.limits())
     }
 }

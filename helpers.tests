@@ -6,7 +6,7 @@ import ./leg { Leg }
 import ./obstacles { Circle }
 import ./piece { Piece }
 import ./pose { Point, Pose }
-import ./route { Route, joining }
+import ./route { Route, of_shortest_legs }
 import ./slack { Limits }
 
 pub const origin = Pose { x: 0.0, y: 0.0, heading: 0.0 }
@@ -157,5 +157,5 @@ pub fn nearest_approach(piece: Piece, point: Point) -> F64 {
 // Returns a route of one to four legs, within about 10 of the origin.
 pub fn random_route(edit rng: random.Rng) -> Route {
   poses = List.filled_by(2 + rng.below(4), _ => random_pose(edit rng, 5.0))
-  joining(poses, Limits { radius: between(edit rng, 0.3, 3.0) })
+  of_shortest_legs(poses, Limits { radius: between(edit rng, 0.3, 3.0) })
 }

@@ -2,26 +2,26 @@
 
 part of dubins
 
-proof fn has_length_of_picks(joined: Route, choices: [List<Pose>], picks: [Size], stop: Int) {
-  spec limits = joined.limits()
+proof fn has_length_of_picks(direct: Route, choices: [List<Pose>], picks: [Size], stop: Int) {
+  spec limits = direct.limits()
 
-  require follows(joined, choices, picks), 0 <= stop < choices.size
+  require follows(direct, choices, picks), 0 <= stop < choices.size
   require input.is_good_radius(limits.radius),
     input.is_good_tolerance(limits.tolerance, limits.radius)
 
-  spec length = route.milestone_before(joined.milestones, stop)
+  spec length = route.milestone_before(direct.milestones, stop)
   claim length <= headings.score_to(choices, picks, limits, stop)
   claim if limits.tolerance == 0.0 { length == headings.score_to(choices, picks, limits, stop) }
 
   decreases stop
 
   if stop > 0 {
-    has_length_of_picks(joined, choices, picks, stop - 1)
+    has_length_of_picks(direct, choices, picks, stop - 1)
     (from, to) = (choices[stop - 1][picks[stop - 1]], choices[stop][picks[stop]])
     leg.score_is_between(from, to, limits)
     ordered_sums(
-      route.milestone_before(joined.milestones, stop - 1),
-      joined.legs[stop - 1].length(),
+      route.milestone_before(direct.milestones, stop - 1),
+      direct.legs[stop - 1].length(),
       headings.score_to(choices, picks, limits, stop - 1),
       leg.score(from, to, limits),
     )

@@ -2,8 +2,8 @@
 
 part of route
 
-// Joins each pose to the next by the shortest leg.
-internal fn joining(poses: [Pose], limits: Limits) -> Route {
+// Returns the route that goes from each pose to the next by the shortest leg.
+internal fn of_shortest_legs(poses: [Pose], limits: Limits) -> Route {
   require poses.size > 0, limits.radius > 0.0
 
   claim result.turns_at(limits.radius) and result.is_checked_by(limits)
@@ -24,24 +24,17 @@ internal fn joining(poses: [Pose], limits: Limits) -> Route {
   claim identical(result.waypoint_distances, [0.0] + result.milestones)
 
   legs = List.filled_by(poses.size - 1, i => shortest_leg(poses[i], poses[i + 1], limits))
-  milestones = milestones_of(legs)
-  waypoint_distances = List.filled_by(poses.size, stop => distance_to_leg(milestones, stop))
-  Limits { radius, tolerance } = limits
-  Route {
-    radius,
-    widest_radius: radius,
-    tolerance,
-    start: poses[0].normalized(),
-    legs,
-    milestones,
-    waypoint_distances,
-    leg_limits: List.filled(poses.size - 1, limits),
-    pose_limits: List.filled(poses.size, limits),
-  }
+  of_legs(poses[0].normalized(), legs, limits)
 }
 
-// Joins each pose to the next by a leg that's clear. `stops` are the positions of the waypoints.
-internal fn steering(poses: [Pose], stops: [Size], circles: [Circle], limits: Limits) -> Route {
+// Returns the route that goes from each pose to the next by a leg that's clear. `stops` are the
+// positions of the waypoints.
+internal fn of_clear_legs(
+  poses: [Pose],
+  stops: [Size],
+  circles: [Circle],
+  limits: Limits,
+) -> Route {
   require poses.size > 0, limits.radius > 0.0
   proved require are_stops(stops, stops.size, poses.size)
 
@@ -63,21 +56,11 @@ internal fn steering(poses: [Pose], stops: [Size], circles: [Circle], limits: Li
       else panic("the search found it clear")
   })
 
-  milestones = milestones_of(legs)
-  waypoint_distances = stops.map(stop => distance_to_leg(milestones, stop))
-  proof stops_are_in_order(stops, milestones, waypoint_distances)
-  Limits { radius, tolerance } = limits
-  Route {
-    radius,
-    widest_radius: radius,
-    tolerance,
-    start: poses[0].normalized(),
-    legs,
-    milestones,
-    waypoint_distances,
-    leg_limits: List.filled(poses.size - 1, limits),
-    pose_limits: List.filled(poses.size, limits),
-  }
+  var route = of_legs(poses[0].normalized(), legs, limits)
+  waypoint_distances = stops.map(stop => distance_to_leg(route.milestones, stop))
+  proof stops_are_in_order(stops, route.milestones, waypoint_distances)
+  route.waypoint_distances = waypoint_distances
+  route
 }
 
 // Whether each leg is the one that `clear_leg` gives between two of these poses, and is exact
@@ -92,6 +75,35 @@ internal spec fn Route.has_clear_legs(
     is_exact = not (stops.has(i) or stops.has(i + 1))
     clear_leg(poses[i], poses[i + 1], circles, @limits(), is_exact) returns _
       and identical(some(leg), clear_leg(poses[i], poses[i + 1], circles, @limits(), is_exact)?.leg)
+  }
+}
+
+// Returns the route that drives these legs in turn, with a waypoint at each one's end.
+fn of_legs(start: Pose, take legs: List<Leg>, limits: Limits) -> Route {
+  proved require limits.radius > 0.0, every leg in legs { leg.turns_at(limits.radius) }
+  proved require legs.is_empty() or identical(legs[0].start, start)
+  proved require every i in 1..legs.size { identical(legs[i].start, legs[i - 1].end) }
+
+  claim identical(result.start, start) and identical(result.legs, old legs)
+  claim result.turns_at(limits.radius) and result.is_checked_by(limits)
+  claim identical(result.limits(), limits)
+  claim adds_up(result.legs, result.milestones, result.legs.size)
+  claim identical(result.waypoint_distances, [0.0] + result.milestones)
+
+  leg_count = legs.size
+  milestones = milestones_of(legs)
+  waypoint_distances = List.filled_by(leg_count + 1, stop => distance_to_leg(milestones, stop))
+  Limits { radius, tolerance } = limits
+  Route {
+    radius,
+    widest_radius: radius,
+    tolerance,
+    start,
+    legs,
+    milestones,
+    waypoint_distances,
+    leg_limits: List.filled(leg_count, limits),
+    pose_limits: List.filled(leg_count + 1, limits),
   }
 }
 
