@@ -44,14 +44,13 @@ pub fn shortest(start: Pose, end: Pose, radius: F64, tolerance: F64 = 0.0) -> Ro
       and input.is_good_pose(start, radius)
       and input.is_good_pose(end, radius))
   claim if succeeds {
-    result.turns_at(radius) and result.tolerance == tolerance and result.legs.size == 1
+    result.is_planned_with(limits) and result.tolerance == tolerance and result.legs.size == 1
   }
 
   claim if succeeds {
     identical(result.start, start.normalized()) and identical(result.end(), end.normalized())
   }
 
-  claim if succeeds { result.is_checked_by(limits) }
   claim if succeeds { result.legs[0].is_shortest(start, end, limits) }
   claim if succeeds { result.length() == result.legs[0].length() }
   claim if succeeds { result.waypoint_distances == [0.0, result.length()] }
@@ -95,12 +94,11 @@ pub fn through(
       })
 
   claim if succeeds {
-    result.turns_at(radius)
+    result.is_planned_with(limits)
       and result.tolerance == tolerance
       and result.legs.size == waypoints.size - 1
   }
 
-  claim if succeeds { result.is_checked_by(limits) }
   claim if succeeds { headings.is_at(result.start, waypoints[0]) }
   claim if succeeds {
     every i, leg in result.legs { headings.is_at(leg.end, waypoints[i + 1]) }
@@ -158,9 +156,12 @@ pub fn through(
   prove every stop, chosen in picked { headings.is_at(chosen.normalized(), waypoints[stop]) }
   direct = route.of_shortest_legs(picked, Limits { radius, tolerance })
   prove identical(choices, headings.allowed(waypoints, heading_count))
-  proof has_length_of_picks(direct, choices, picks, choices.size - 1)
+  proof has_length_of_picks(direct, choices, picks, limits, choices.size - 1)
   prove is_best(direct, choices, limits)
-  if is_too_short(waypoints, direct.waypoint_distances, direct.limits()) { fail :too_short }
+  if is_too_short(waypoints, direct.waypoint_distances, Limits { radius, tolerance }) {
+    fail :too_short
+  }
+
   direct
 }
 
@@ -177,8 +178,11 @@ pub fn around(
   heading_count: Int = 32,
   tolerance: F64 = 0.0,
 ) -> Route fails Problem {
-  claim if succeeds { result.turns_at(radius) and result.tolerance == tolerance }
-  claim if succeeds { result.is_checked_by(Limits { radius, tolerance }) }
+  spec limits = Limits { radius, tolerance }
+  claim if succeeds {
+    result.is_planned_with(limits) and result.tolerance == tolerance
+  }
+
   claim if succeeds {
     not is_too_short(waypoints, result.waypoint_distances, Limits { radius, tolerance })
   }
@@ -203,32 +207,38 @@ pub fn around(
       fails :bad_obstacle(_)
     } else if usual.is_clear_of(circles) {
       succeeds and identical(result, usual)
-    } else if is_untouched(usual, circles, waypoints.size) {
-      (succeeds and is_steered(result, waypoints, circles))
+    } else if is_untouched(usual, circles, limits, waypoints.size) {
+      (succeeds and is_steered(result, waypoints, circles, limits))
         or fails :no_way(_)
         or (fails :too_short and tolerance > 0.0)
     } else {
-      fails :waypoint_touches(touch) and is_first_touch(touch, usual, circles)
+      fails :waypoint_touches(touch) and is_first_touch(touch, usual, circles, limits)
     }
   }
 
   direct = through(waypoints, radius, heading_count, tolerance)
   if direct.is_clear_of(circles) { return direct }
 
-  if first_touch(direct, circles) is some(touch) { fail :waypoint_touches(touch) }
+  if first_touch(direct, circles, Limits { radius, tolerance }) is some(touch) {
+    fail :waypoint_touches(touch)
+  }
+
   way = steered(waypoints, heading_count, circles, Limits { radius, tolerance })
-  if is_too_short(waypoints, way.waypoint_distances, way.limits()) { fail :too_short }
+  if is_too_short(waypoints, way.waypoint_distances, Limits { radius, tolerance }) {
+    fail :too_short
+  }
+
   way
 }
 
 // Returns the first waypoint of a route from `through` that touches an obstacle.
-fn first_touch(direct: Route, circles: [Circle]) -> Touch? {
-  claim (result is none) == is_untouched(direct, circles, direct.legs.size + 1)
-  claim if result is some(touch) { is_first_touch(touch, direct, circles) }
+fn first_touch(direct: Route, circles: [Circle], limits: Limits) -> Touch? {
+  claim (result is none) == is_untouched(direct, circles, limits, direct.legs.size + 1)
+  claim if result is some(touch) { is_first_touch(touch, direct, circles, limits) }
 
   for waypoint in 0..direct.legs.size + 1 {
     standing = piece.standing_at(direct.pose_after(waypoint))
-    if obstacles.first_touched(standing, circles, direct.limits()) is some(obstacle) {
+    if obstacles.first_touched(standing, circles, limits) is some(obstacle) {
       return Touch { waypoint, obstacle }
     }
   }
@@ -239,10 +249,7 @@ fn first_touch(direct: Route, circles: [Circle]) -> Touch? {
 fn steered(waypoints: [Waypoint], heading_count: Size, circles: [Circle], limits: Limits) -> Route {
   proved require waypoints.size > 1, heading_count > 0
 
-  claim if succeeds { result.is_checked_by(limits) }
-  claim if succeeds {
-    identical(result.limits(), limits) and result.turns_at(limits.radius) and result.avoids(circles)
-  }
+  claim if succeeds { result.is_planned_with(limits) and result.avoids(circles) }
 
   claim if succeeds {
     route.adds_up(result.legs, result.milestones, result.legs.size)
@@ -252,7 +259,7 @@ fn steered(waypoints: [Waypoint], heading_count: Size, circles: [Circle], limits
     any stops: List<Size> { visits(result, waypoints, stops) }
   }
 
-  claim if succeeds { is_steered(result, waypoints, circles) }
+  claim if succeeds { is_steered(result, waypoints, circles, limits) }
   claim if fails { fails :no_way(stop) and 0 < stop < waypoints.size }
 
   choices = headings.choices_at(waypoints, heading_count)
@@ -274,38 +281,38 @@ spec fn visits(way: Route, waypoints: [Waypoint], stops: [Size]) -> Bool {
 }
 
 // Whether a route visits the waypoints, by legs that are each the shortest clear one.
-spec fn is_steered(way: Route, waypoints: [Waypoint], circles: [Circle]) -> Bool {
+spec fn is_steered(way: Route, waypoints: [Waypoint], circles: [Circle], limits: Limits) -> Bool {
   any stops: List<Size> {
     visits(way, waypoints, stops)
-      and any poses: List<Pose> { way.has_clear_legs(poses, stops, circles) }
+      and any poses: List<Pose> { way.has_clear_legs(poses, stops, circles, limits) }
   }
 }
 
 // Whether the first few waypoints of a route from `through` touch nothing.
-spec fn is_untouched(direct: Route, circles: [Circle], count: Int) -> Bool {
+spec fn is_untouched(direct: Route, circles: [Circle], limits: Limits, count: Int) -> Bool {
   every i in 0..min(count, direct.legs.size + 1) {
-    obstacles.misses(piece.standing_at(direct.pose_after(i)), circles, direct.limits())
+    obstacles.misses(piece.standing_at(direct.pose_after(i)), circles, limits)
   }
 }
 
-spec fn is_first_touch(touch: Touch, direct: Route, circles: [Circle]) -> Bool {
+spec fn is_first_touch(touch: Touch, direct: Route, circles: [Circle], limits: Limits) -> Bool {
   touch.waypoint <= direct.legs.size
-    and is_untouched(direct, circles, touch.waypoint)
+    and is_untouched(direct, circles, limits, touch.waypoint)
     and obstacles.is_first_touched(
       touch.obstacle,
       piece.standing_at(direct.pose_after(touch.waypoint)),
       circles,
-      direct.limits(),
+      limits,
     )
 }
 
 // Whether a route takes the poses that score least and win ties, and lists the distance to each.
 spec fn is_best(direct: Route, choices: [List<Pose>], limits: Limits) -> Bool {
   opaque
-  identical(direct.limits(), limits)
+  direct.is_planned_with(limits)
     and identical(direct.waypoint_distances, [0.0] + direct.milestones)
     and any taken: List<Size> {
-      follows(direct, choices, taken)
+      follows(direct, choices, taken, limits)
         and headings.scores_least(choices, taken, limits)
         and headings.wins_ties(choices, taken, limits)
         and if limits.tolerance == 0.0 {
@@ -315,7 +322,7 @@ spec fn is_best(direct: Route, choices: [List<Pose>], limits: Limits) -> Bool {
 }
 
 // Whether a route links the poses that were picked by the shortest legs, and adds those up.
-spec fn follows(direct: Route, choices: [List<Pose>], picks: [Size]) -> Bool {
+spec fn follows(direct: Route, choices: [List<Pose>], picks: [Size], limits: Limits) -> Bool {
   headings.is_combination(choices, picks)
     and direct.legs.size == choices.size - 1
     and identical(direct.start, choices[0][picks[0]].normalized())
@@ -323,7 +330,7 @@ spec fn follows(direct: Route, choices: [List<Pose>], picks: [Size]) -> Bool {
     and every i, section in direct.legs {
       (from, to) = (choices[i][picks[i]], choices[i + 1][picks[i + 1]])
       identical(section.end, to.normalized())
-        and section.is_shortest(from, to, direct.limits())
-        and section.length() == leg.cost(from, to, direct.limits())
+        and section.is_shortest(from, to, limits)
+        and section.length() == leg.cost(from, to, limits)
     }
 }

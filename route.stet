@@ -8,27 +8,25 @@ import ./leg { Leg, clear_leg, cost, empty_leg, length_of, shortest_leg }
 import ./obstacles { Circle, Hit, Place, entry, first_hit_on, is_no_later, is_on, misses }
 import ./piece { Piece, standing_at }
 import ./pose { Pose }
+import ./route_limits { RouteLimits }
 import ./slack { Limits, are_alike, roomier, rounding_of_length }
 
 // `milestones` has the distance from the route's start to the end of each leg, and
 // `waypoint_distances` has the distance to each of the caller's waypoints that it reaches.
 //
 // A joined route's parts may have different turning radii and tolerances. `radius` is then the
-// smallest, while `widest_radius` and `tolerance` are the largest, which joining and sampling go
-// by. Obstacles are checked by each part's own limits. `leg_limits` has those for each leg's
-// pieces, and `pose_limits` has them for the start and then each leg's end.
+// smallest and `tolerance` the largest. Those two are for the caller to read, and the route's own
+// methods go by `limits`.
 pub type Route {
   pub readonly radius: F64,
-  widest_radius: F64,
   pub readonly tolerance: F64,
   pub readonly start: Pose,
   pub readonly legs: List<Leg>,
   pub readonly milestones: List<F64>,
   pub readonly waypoint_distances: List<F64>,
-  leg_limits: List<Limits>,
-  pose_limits: List<Limits>,
+  limits: RouteLimits,
 }
-  claim @leg_limits.size == @legs.size and @pose_limits.size == @legs.size + 1
+  claim @limits.legs.size == @legs.size and identical(@tolerance, @limits.widest.tolerance)
   claim @milestones.size == @legs.size
   claim every i in 0..@milestones.size { 0.0 <= milestone_before(@milestones, i) <= @milestones[i] }
 
@@ -37,8 +35,8 @@ pub type Route {
   claim are_in_order(@waypoint_distances, milestone_before(@milestones, @legs.size))
 
   // No arc is tighter than the radius.
-  claim 0.0 < @radius <= @widest_radius
-  claim every leg in @legs { leg.turns_between(@radius, @widest_radius) }
+  claim 0.0 < @radius <= @limits.widest.radius
+  claim every leg in @legs { leg.turns_between(@radius, @limits.widest.radius) }
 
   // Each leg begins exactly where the route had got to.
   claim @legs.is_empty() or is_same(@legs[0].start, @start)
@@ -68,17 +66,15 @@ spec fn is_same(a: Pose, b: Pose) -> Bool { identical(a, b) or a == b }
 
 // Whether a route has just one turning radius, and every arc has exactly that.
 internal spec fn Route.turns_at(self, radius: F64) -> Bool {
-  @radius == radius and @widest_radius == radius and every leg in @legs { leg.turns_at(radius) }
+  @radius == radius
+    and @limits.widest.radius == radius
+    and every leg in @legs { leg.turns_at(radius) }
 }
 
-// Whether all of a route is checked against obstacles by these limits.
-internal spec fn Route.is_checked_by(self, limits: Limits) -> Bool {
-  (every own in @leg_limits { identical(own, limits) })
-    and every own in @pose_limits { identical(own, limits) }
-}
-
-internal fn Route.limits(self) -> Limits {
-  Limits { radius: @widest_radius, tolerance: @tolerance }
+// Whether a route lists this radius and tolerance, turns at just that radius, and is checked
+// against obstacles by them all along.
+internal spec fn Route.is_planned_with(self, limits: Limits) -> Bool {
+  @turns_at(limits.radius) and identical(@tolerance, limits.tolerance) and @limits.are_all(limits)
 }
 
 // Returns where the route is after this many legs.

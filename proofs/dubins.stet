@@ -2,10 +2,14 @@
 
 part of dubins
 
-proof fn has_length_of_picks(direct: Route, choices: [List<Pose>], picks: [Size], stop: Int) {
-  spec limits = direct.limits()
-
-  require follows(direct, choices, picks), 0 <= stop < choices.size
+proof fn has_length_of_picks(
+  direct: Route,
+  choices: [List<Pose>],
+  picks: [Size],
+  limits: Limits,
+  stop: Int,
+) {
+  require follows(direct, choices, picks, limits), 0 <= stop < choices.size
   require input.is_good_radius(limits.radius),
     input.is_good_tolerance(limits.tolerance, limits.radius)
 
@@ -16,7 +20,7 @@ proof fn has_length_of_picks(direct: Route, choices: [List<Pose>], picks: [Size]
   decreases stop
 
   if stop > 0 {
-    has_length_of_picks(direct, choices, picks, stop - 1)
+    has_length_of_picks(direct, choices, picks, limits, stop - 1)
     (from, to) = (choices[stop - 1][picks[stop - 1]], choices[stop][picks[stop]])
     leg.score_is_between(from, to, limits)
     ordered_sums(

@@ -6,8 +6,8 @@ part of route
 internal fn of_shortest_legs(poses: [Pose], limits: Limits) -> Route {
   require poses.size > 0, limits.radius > 0.0
 
-  claim result.turns_at(limits.radius) and result.is_checked_by(limits)
-  claim identical(result.limits(), limits) and identical(result.start, poses[0].normalized())
+  claim result.is_planned_with(limits)
+  claim identical(result.start, poses[0].normalized())
   claim result.legs.size == poses.size - 1
   claim every i, leg in result.legs { identical(leg.end, poses[i + 1].normalized()) }
   claim every i, leg in result.legs {
@@ -38,10 +38,10 @@ internal fn of_clear_legs(
   require poses.size > 0, limits.radius > 0.0
   proved require are_stops(stops, stops.size, poses.size)
 
-  claim result.turns_at(limits.radius) and result.is_checked_by(limits)
-  claim identical(result.limits(), limits) and result.legs.size == poses.size - 1
+  claim result.is_planned_with(limits)
+  claim result.legs.size == poses.size - 1
   claim every i, pose in poses { identical(result.pose_after(i), pose.normalized()) }
-  claim result.has_clear_legs(poses, stops, circles)
+  claim result.has_clear_legs(poses, stops, circles, limits)
   claim if poses.size > 1 { result.avoids(circles) }
   claim adds_up(result.legs, result.milestones, result.legs.size)
   claim result.waypoint_distances.size == stops.size
@@ -70,11 +70,12 @@ internal spec fn Route.has_clear_legs(
   poses: [Pose],
   stops: [Size],
   circles: [Circle],
+  limits: Limits,
 ) -> Bool {
   poses.size == @legs.size + 1 and every i, leg in @legs {
     is_exact = not (stops.has(i) or stops.has(i + 1))
-    clear_leg(poses[i], poses[i + 1], circles, @limits(), is_exact) returns _
-      and identical(some(leg), clear_leg(poses[i], poses[i + 1], circles, @limits(), is_exact)?.leg)
+    clear_leg(poses[i], poses[i + 1], circles, limits, is_exact) returns _
+      and identical(some(leg), clear_leg(poses[i], poses[i + 1], circles, limits, is_exact)?.leg)
   }
 }
 
@@ -85,25 +86,21 @@ fn of_legs(start: Pose, take legs: List<Leg>, limits: Limits) -> Route {
   proved require every i in 1..legs.size { identical(legs[i].start, legs[i - 1].end) }
 
   claim identical(result.start, start) and identical(result.legs, old legs)
-  claim result.turns_at(limits.radius) and result.is_checked_by(limits)
-  claim identical(result.limits(), limits)
+  claim result.is_planned_with(limits)
   claim adds_up(result.legs, result.milestones, result.legs.size)
   claim identical(result.waypoint_distances, [0.0] + result.milestones)
 
   leg_count = legs.size
   milestones = milestones_of(legs)
   waypoint_distances = List.filled_by(leg_count + 1, stop => distance_to_leg(milestones, stop))
-  Limits { radius, tolerance } = limits
   Route {
-    radius,
-    widest_radius: radius,
-    tolerance,
+    radius: limits.radius,
+    tolerance: limits.tolerance,
     start,
     legs,
     milestones,
     waypoint_distances,
-    leg_limits: List.filled(leg_count, limits),
-    pose_limits: List.filled(leg_count + 1, limits),
+    limits: RouteLimits.uniform(limits, leg_count),
   }
 }
 

@@ -38,7 +38,7 @@ pub fn Route.sample(self, spacing: F64) -> List<Pose> fails Problem {
 
   // Where the spacing divides the length, rounding mustn't make the end appear twice.
   last_step = @length() - F64(count - 1) * spacing
-  rounding = rounding_of_length(@length(), @end().position(), @widest_radius)
+  rounding = rounding_of_length(@length(), @end().position(), @limits.widest.radius)
   if last_step <= min(rounding, spacing / 2.0) { count -= 1 }
 
   // Only an empty route does without its start, however wide the spacing.

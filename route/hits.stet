@@ -16,7 +16,7 @@ pub fn Route.first_hit(self, circles: [Circle]) -> Hit? fails Problem {
   check_obstacles(circles)
 
   // The start and each leg's end are checked too, since a route or a leg may have no pieces.
-  var first = first_hit_on(standing_at(@start), place_of_pose(0.0), circles, @pose_limits[0], none)
+  var first = first_hit_on(standing_at(@start), place_of_pose(0.0), circles, @limits.start, none)
   for index, leg in @legs {
     // These say what `first` is: the earliest hit on the legs so far.
     invariant @has_none_before(first, circles, index)
@@ -33,17 +33,18 @@ pub fn Route.first_hit(self, circles: [Circle]) -> Hit? fails Problem {
       invariant identical(covered, length_of(leg.pieces, at))
       invariant @has_none_before(first, circles, index)
       invariant every j in 0..at {
-        is_no_later(first, leg.pieces[j], @place_of(index, j), circles, @leg_limits[index])
+        is_no_later(first, leg.pieces[j], @place_of(index, j), circles, @limits.legs[index].pieces)
       }
 
       invariant first is none or @has_hit(first, circles)
 
-      first = first_hit_on(piece, Place { from, to, covered }, circles, @leg_limits[index], first)
+      first =
+        first_hit_on(piece, Place { from, to, covered }, circles, @limits.legs[index].pieces, first)
       covered += piece.length
     }
 
     first =
-      first_hit_on(standing_at(leg.end), place_of_pose(to), circles, @pose_limits[index + 1], first)
+      first_hit_on(standing_at(leg.end), place_of_pose(to), circles, @limits.legs[index].end, first)
   }
 
   first
@@ -51,34 +52,34 @@ pub fn Route.first_hit(self, circles: [Circle]) -> Hit? fails Problem {
 
 // Whether nothing is met before this hit, or at all if it's none, as far as the end of some legs.
 spec fn Route.has_none_before(self, first: Hit?, circles: [Circle], leg_count: Int) -> Bool {
-  is_no_later(first, standing_at(@start), place_of_pose(0.0), circles, @pose_limits[0])
+  is_no_later(first, standing_at(@start), place_of_pose(0.0), circles, @limits.start)
     and every i in 0..min(leg_count, @legs.size) {
       is_no_later(
         first,
         standing_at(@legs[i].end),
         place_of_pose(@milestones[i]),
         circles,
-        @pose_limits[i + 1],
+        @limits.legs[i].end,
       )
         and every j, piece in @legs[i].pieces {
-          is_no_later(first, piece, @place_of(i, j), circles, @leg_limits[i])
+          is_no_later(first, piece, @place_of(i, j), circles, @limits.legs[i].pieces)
         }
     }
 }
 
 // Whether a hit is at the start, on a piece or at a leg's end.
 spec fn Route.has_hit(self, first: Hit?, circles: [Circle]) -> Bool {
-  is_on(first, standing_at(@start), place_of_pose(0.0), circles, @pose_limits[0])
+  is_on(first, standing_at(@start), place_of_pose(0.0), circles, @limits.start)
     or any i, leg in @legs {
       is_on(
         first,
         standing_at(leg.end),
         place_of_pose(@milestones[i]),
         circles,
-        @pose_limits[i + 1],
+        @limits.legs[i].end,
       )
         or any j, piece in leg.pieces {
-          is_on(first, piece, @place_of(i, j), circles, @leg_limits[i])
+          is_on(first, piece, @place_of(i, j), circles, @limits.legs[i].pieces)
         }
     }
 }
@@ -102,9 +103,9 @@ pub fn Route.is_clear_of(self, circles: [Circle]) -> Bool fails Problem {
 }
 
 internal spec fn Route.avoids(self, circles: [Circle]) -> Bool {
-  misses(standing_at(@start), circles, @pose_limits[0]) and every i, leg in @legs {
-    misses(standing_at(leg.end), circles, @pose_limits[i + 1])
-      and every piece in leg.pieces { misses(piece, circles, @leg_limits[i]) }
+  misses(standing_at(@start), circles, @limits.start) and every i, leg in @legs {
+    misses(standing_at(leg.end), circles, @limits.legs[i].end)
+      and every piece in leg.pieces { misses(piece, circles, @limits.legs[i].pieces) }
   }
 }
 

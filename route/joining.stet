@@ -8,14 +8,14 @@ part of route
 pub fn Route.joined_to(take self, next: Route) -> Route fails Problem {
   spec first = old self
   spec wider = Limits {
-    radius: max(first.widest_radius, next.widest_radius),
+    radius: max(first.limits.widest.radius, next.limits.widest.radius),
     tolerance: max(first.tolerance, next.tolerance),
   }
 
   claim succeeds == are_alike(first.end(), next.start, wider)
   claim if fails { fails :routes_apart }
   claim if succeeds {
-    result.radius == min(first.radius, next.radius) and identical(result.limits(), wider)
+    result.radius == min(first.radius, next.radius) and identical(result.limits.widest, wider)
   }
 
   claim if succeeds {
@@ -40,18 +40,19 @@ pub fn Route.joined_to(take self, next: Route) -> Route fails Problem {
 
   // Each leg and pose is checked against obstacles as it was. One that they share answers for both.
   claim if succeeds {
-    identical(result.leg_limits[..first.legs.size], first.leg_limits)
-      and identical(result.leg_limits[offset..], next.leg_limits)
+    (every i, own in first.limits.legs { identical(result.limits.legs[i].pieces, own.pieces) })
+      and identical(result.limits.legs[offset..], next.limits.legs)
   }
 
   claim if succeeds {
-    every i, limits in result.pose_limits {
+    every i in 0..result.legs.size + 1 {
+      limits = result.limits.of_pose_after(i)
       if i < offset {
-        identical(limits, first.pose_limits[i])
+        identical(limits, first.limits.of_pose_after(i))
       } else if i > first.legs.size {
-        identical(limits, next.pose_limits[i - offset])
+        identical(limits, next.limits.of_pose_after(i - offset))
       } else {
-        identical(limits, roomier(first.pose_limits[i], next.pose_limits[0]))
+        identical(limits, roomier(first.limits.of_pose_after(i), next.limits.start))
       }
     }
   }
@@ -87,25 +88,14 @@ pub fn Route.joined_to(take self, next: Route) -> Route fails Problem {
     }
   }
 
-  limits = Limits {
-    radius: max(@widest_radius, next.widest_radius),
-    tolerance: max(@tolerance, next.tolerance),
-  }
-
-  if not are_alike(@end(), next.start, limits) { fail :routes_apart }
+  if not are_alike(@end(), next.start, @limits.widest_with(next.limits)) { fail :routes_apart }
 
   // A gap gets a leg of its own, so that the poses on both sides of it are still listed exactly and
   // checked against obstacles, even if a route has no legs.
   gap: List<Leg> = if @end() == next.start { [] } else { [empty_leg(@end(), next.start)] }
   length = @length()
   legs = @legs + gap + next.legs
-  leg_limits = @leg_limits + gap.map(_ => limits) + next.leg_limits
-  pose_limits = if gap.is_empty() {
-    overlapped(@pose_limits, next.pose_limits)
-  } else {
-    @pose_limits + next.pose_limits
-  }
-
+  limits = @limits.joined_to(next.limits, has_gap: not gap.is_empty())
   milestones = extended(@milestones + gap.map(_ => length), next.milestones, length)
   left_out = if @waypoint_distances.last() == length { 1 } else { 0 }
   waypoint_distances = extended(@waypoint_distances, next.waypoint_distances[left_out..], length)
@@ -125,22 +115,13 @@ pub fn Route.joined_to(take self, next: Route) -> Route fails Problem {
 
   Route {
     radius: min(@radius, next.radius),
-    widest_radius: limits.radius,
-    tolerance: limits.tolerance,
+    tolerance: limits.widest.tolerance,
     start: @start,
     legs,
     milestones,
     waypoint_distances,
-    leg_limits,
-    pose_limits,
+    limits,
   }
-}
-
-// Returns the limits for the poses of two routes that share one. That touches what it did in
-// either.
-fn overlapped(take first: List<Limits>, next: [Limits]) -> List<Limits> {
-  first[first.size - 1] = roomier(first[first.size - 1], next[0])
-  first + next[1..]
 }
 
 // Returns one route's distances, and then the next's, which grow by the first's length.

@@ -8,7 +8,7 @@ pub fn Route.truncated(self, distance: F64) -> Route fails Problem {
   claim succeeds == (distance >= 0.0)
   claim if succeeds { result.length() == min(distance, @length()) }
   claim if succeeds {
-    identical(result.start, @start) and identical(result.limits(), @limits())
+    identical(result.start, @start) and identical(result.limits.widest, @limits.widest)
   }
 
   claim if succeeds { result.radius == @radius }
@@ -40,13 +40,10 @@ pub fn Route.truncated(self, distance: F64) -> Route fails Problem {
 
   // What's kept is checked against obstacles as it was, and a new end as the leg that it's on was.
   claim if succeeds {
-    identical(result.leg_limits, @leg_limits[..result.legs.size])
-  }
-
-  claim if succeeds {
-    every i, limits in result.pose_limits {
-      is_new = distance < milestone_before(@milestones, i)
-      identical(limits, if is_new { @leg_limits[i - 1] } else { @pose_limits[i] })
+    identical(result.limits.start, @limits.start) and every i, kept in result.limits.legs {
+      before = @limits.legs[i]
+      identical(kept.pieces, before.pieces)
+        and identical(kept.end, if distance < @milestones[i] { before.pieces } else { before.end })
     }
   }
 
@@ -58,20 +55,14 @@ pub fn Route.truncated(self, distance: F64) -> Route fails Problem {
     milestones.push(distance)
   }
 
-  leg_limits = copy @leg_limits[..legs.size]
-  var pose_limits = copy @pose_limits[..legs.size + 1]
-  if rest > 0.0 { pose_limits[index + 1] = @leg_limits[index] }
-
-  waypoint_distances = @waypoint_distances.filter(at => at <= distance)
+  limits = @limits.truncated(legs.size, is_last_cut: rest > 0.0)
   Route {
     radius: @radius,
-    widest_radius: @widest_radius,
     tolerance: @tolerance,
     start: @start,
     legs,
     milestones,
-    waypoint_distances,
-    leg_limits,
-    pose_limits,
+    waypoint_distances: @waypoint_distances.filter(at => at <= distance),
+    limits,
   }
 }
