@@ -2,14 +2,14 @@
 
 import ./pose { Point }
 
-// `miss` is the most by which a leg's pieces can miss its end by rounding. A miss that uses the
-// tolerance adds more to its score than it takes from its length.
-internal data Bounds { miss: F64 }
+// `rounding` is the most that rounding can move the end of a leg's pieces by. A miss needs no term
+// here, since it adds more to a leg's score than it takes from its length.
+internal data Bounds { rounding: F64 }
 
 // No leg between two points scores less than this.
 internal fn Bounds.straight(self, start: Point, end: Point) -> F64 {
   (dx, dy) = (end.x - start.x, end.y - start.y)
-  max((dx * dx + dy * dy).sqrt() - @miss, 0.0)
+  max((dx * dx + dy * dy).sqrt() - @rounding, 0.0)
 }
 
 // Returns a score for each point that no way from there to the goal is under, by any of the other

@@ -15,7 +15,7 @@ test "no leg scores less than its bound, even where it misses its end" (seed: u3
         lengths = List.filled_by(3, _ => tau * rng.float().powi(1 + rng.below(9)))
         miss = between(edit rng, 0.0, 1.2) * (limits.tolerance + 1e-9 * scene.radius)
         end = displaced(edit rng, end_of(start, word, lengths, scene.radius), miss)
-        bounds = Bounds { miss: rounding_among([start, end], scene.radius) }
+        bounds = Bounds { rounding: rounding_among([start, end], scene.radius) }
         expect bounds.straight(start.position(), end.position()) <= leg_score(start, end, limits)
       }
     }
@@ -28,6 +28,6 @@ test "the bound on a way allows for every leg of it to fall short" {
   poses = [0.027, 5.027, 0.009, 0.018].map(x => at(x, 0.0, 0.0))
   expect leg_score(poses[0], poses[3], limits) == 0.0
 
-  least = Bounds { miss: 0.01 }.to_goal(poses.map(pose => pose.position()), goal.position())
+  least = Bounds { rounding: 0.01 }.to_goal(poses.map(pose => pose.position()), goal.position())
   expect least[0] == 0.0 and least[1].is_near(4.99, 1e-12)
 }

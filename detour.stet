@@ -1,13 +1,13 @@
 // Chooses the headings and the passing places of a route that has to go round obstacles.
 //
-// As in headings.stet, it's enough to keep the shortest way to each of a waypoint's poses, and to
+// As in headings.stet, it's enough to keep the best way to each of a waypoint's poses, and to
 // extend those to the next waypoint's.
 
 import ./input { Problem }
 import ./obstacles { Circle }
 import ./pose { Pose }
 import ./rings { passing_places }
-import ./search { Arrival, is_among, next_arrivals }
+import ./search { Way, best_ways, is_among }
 import ./slack { Limits }
 
 // The poses that a route's legs link, and the position among them of each waypoint's.
@@ -35,38 +35,38 @@ internal fn best_plan(choices: [List<Pose>], circles: [Circle], limits: Limits) 
   claim if fails { fails :no_way(stop) and 0 < stop < choices.size }
 
   places = passing_places(circles, limits)
-  var arrivals: List<List<Arrival>> = [
-    choices[0].map(pose => Arrival { pose, total: 0.0, previous: 0, passed: [] }),
+  var ways: List<List<Way>> = [
+    choices[0].map(pose => Way { pose, score: 0.0, previous: 0, passed: [] }),
   ]
   for stop in 1..choices.size {
     is_last = stop == choices.size - 1
-    reached = next_arrivals(arrivals[stop - 1], places, choices[stop], is_last, circles, limits)
+    reached = best_ways(ways[stop - 1], places, choices[stop], is_last, circles, limits)
     if reached.is_empty() { fail Problem.no_way(stop) }
-    arrivals.push(reached)
+    ways.push(reached)
   }
 
-  traced_back(arrivals)
+  traced_back(ways)
 }
 
-// Follows the shortest way to the last waypoint back to the first.
-fn traced_back(arrivals: [List<Arrival>]) -> Plan {
-  proved require arrivals.size > 0, every arrival in arrivals[0] { arrival.passed.is_empty() }
+// Follows the best way to the last waypoint back to the first.
+fn traced_back(ways: [List<Way>]) -> Plan {
+  proved require ways.size > 0, every way in ways[0] { way.passed.is_empty() }
 
-  claim are_stops(result.stops, arrivals.size, result.poses.size)
+  claim are_stops(result.stops, ways.size, result.poses.size)
   claim every i, stop in result.stops {
-    any arrival in arrivals[i] { identical(result.poses[stop], arrival.pose) }
+    any way in ways[i] { identical(result.poses[stop], way.pose) }
   }
 
-  last = arrivals[arrivals.size - 1]
-  var pick = last.find_min_by(arrival => arrival.total) else panic("every waypoint was reached")
-  var picks = List<Size>.filled(arrivals.size, 0)
-  for stop in reverse 0..arrivals.size {
+  last = ways[ways.size - 1]
+  var pick = last.find_min_by(way => way.score) else panic("every waypoint was reached")
+  var picks = List<Size>.filled(ways.size, 0)
+  for stop in reverse 0..ways.size {
     picks[stop] = pick
-    pick = arrivals[stop][pick].previous
+    pick = ways[stop][pick].previous
   }
 
   var poses = List<Pose>(), stops = List<Size>()
-  for stop, reached in arrivals {
+  for stop, reached in ways {
     invariant if stop == 0 {
       poses.is_empty() and stops.is_empty()
     } else {

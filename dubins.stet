@@ -56,7 +56,7 @@ pub fn shortest(start: Pose, end: Pose, radius: F64, tolerance: F64 = 0.0) -> Ro
   claim if succeeds { result.waypoint_distances == [0.0, result.length()] }
 
   // This is the length that `through` claims to have compared, for each leg that it could take.
-  claim if succeeds { result.length() == leg.cost(start, end, limits) }
+  claim if succeeds { result.length() == leg.spec_leg_length(start, end, limits) }
 
   input.check_radius(radius)
   input.check_tolerance(tolerance, radius)
@@ -111,7 +111,7 @@ pub fn through(
   // The route takes one of the allowed poses at each waypoint, and no other combination has a
   // smaller score. With no tolerance, that's its length.
   claim if succeeds {
-    is_best(result, headings.allowed(waypoints, heading_count), limits)
+    is_best_route(result, headings.allowed(waypoints, heading_count), limits)
   }
 
   claim if succeeds {
@@ -130,7 +130,7 @@ pub fn through(
 
   claim if fails :too_short {
     tolerance > 0.0 and any best: Route {
-      is_best(best, headings.allowed(waypoints, heading_count), limits)
+      is_best_route(best, headings.allowed(waypoints, heading_count), limits)
         and is_too_short(waypoints, best.waypoint_distances, limits) returns _
         and is_too_short(waypoints, best.waypoint_distances, limits)
     }
@@ -157,7 +157,7 @@ pub fn through(
   direct = route.of_shortest_legs(picked, Limits { radius, tolerance })
   prove identical(choices, headings.allowed(waypoints, heading_count))
   proof has_length_of_picks(direct, choices, picks, limits, choices.size - 1)
-  prove is_best(direct, choices, limits)
+  prove is_best_route(direct, choices, limits)
   if is_too_short(waypoints, direct.waypoint_distances, Limits { radius, tolerance }) {
     fail :too_short
   }
@@ -307,7 +307,7 @@ spec fn is_first_touch(touch: Touch, direct: Route, circles: [Circle], limits: L
 }
 
 // Whether a route takes the poses that score least and win ties, and lists the distance to each.
-spec fn is_best(direct: Route, choices: [List<Pose>], limits: Limits) -> Bool {
+spec fn is_best_route(direct: Route, choices: [List<Pose>], limits: Limits) -> Bool {
   opaque
   direct.is_planned_with(limits)
     and identical(direct.waypoint_distances, [0.0] + direct.milestones)
@@ -331,6 +331,6 @@ spec fn follows(direct: Route, choices: [List<Pose>], picks: [Size], limits: Lim
       (from, to) = (choices[i][picks[i]], choices[i + 1][picks[i + 1]])
       identical(section.end, to.normalized())
         and section.is_shortest(from, to, limits)
-        and section.length() == leg.cost(from, to, limits)
+        and section.length() == leg.spec_leg_length(from, to, limits)
     }
 }

@@ -8,7 +8,7 @@ part proofs/headings
 
 import math { tau }
 import ./input { is_good_radius, is_good_tolerance }
-import ./leg { leg_score, score, score_is_between }
+import ./leg { leg_score, score_is_between, spec_leg_score }
 import ./patterns { Length }
 import ./pose { Pose, normalize }
 import ./slack { Limits }
@@ -129,8 +129,8 @@ internal spec fn is_at(pose: Pose, waypoint: Waypoint) -> Bool {
     and if waypoint.heading is some(given) { identical(pose.heading, normalize(given)) }
 }
 
-// The best way to a pose: its total score, and the position of its pose at the waypoint before.
-type Arrival { total: Length, previous: Size }
+// The best way to a pose: its score, and the position of its pose at the waypoint before.
+type Arrival { score: Length, previous: Size }
 
 // Picks one pose from each list, by its position, so that the scores of the legs between them add
 // up to the least.
@@ -144,9 +144,9 @@ internal fn best_combination(choices: [List<Pose>], limits: Limits) -> List<Size
 
   arrivals = all_arrivals(choices, limits)
   last = arrivals[choices.size - 1]
-  var pick = last.find_min_by(arrival => arrival.total) else panic("every waypoint has a pose")
+  var pick = last.find_min_by(arrival => arrival.score) else panic("every waypoint has a pose")
   spec best = pick
-  prove every arrival in last { last[best].total <= arrival.total }
+  prove every arrival in last { last[best].score <= arrival.score }
   var picks = List<Size>.filled(choices.size, 0)
   for stop in reverse 0..choices.size {
     invariant if stop == choices.size { pick == best } else { picks[last_stop] == best }
@@ -160,7 +160,7 @@ internal fn best_combination(choices: [List<Pose>], limits: Limits) -> List<Size
   proof is_attained(choices, arrivals, picks, limits, last_stop)
   prove every rival: List<Size> {
     if is_combination(choices, rival) {
-      last[rival[last_stop]].total <= score_to(choices, rival, limits, last_stop)
+      last[rival[last_stop]].score <= score_to(choices, rival, limits, last_stop)
     }
   } by {
     is_lower_bound(choices, arrivals, rival, limits, last_stop)
@@ -177,7 +177,7 @@ fn all_arrivals(choices: [List<Pose>], limits: Limits) -> List<List<Arrival>> {
   claim result.size == choices.size and is_table(choices, result, limits)
 
   var arrivals: List<List<Arrival>> = [
-    List.filled(choices[0].size, Arrival { total: 0.0, previous: 0 }),
+    List.filled(choices[0].size, Arrival { score: 0.0, previous: 0 }),
   ]
   for stop in 1..choices.size {
     invariant arrivals.size == stop and is_table(choices, arrivals, limits)
@@ -191,7 +191,7 @@ fn all_arrivals(choices: [List<Pose>], limits: Limits) -> List<List<Arrival>> {
 fn next_arrivals(starts: [Pose], so_far: [Arrival], ends: [Pose], limits: Limits) -> List<Arrival> {
   require starts.size == so_far.size, starts.size > 0
 
-  claim are_best(starts, so_far, ends, limits, result)
+  claim are_best_arrivals(starts, so_far, ends, limits, result)
 
   ends.map(end => best_arrival(starts, so_far, end, limits))
 }
@@ -200,23 +200,24 @@ fn next_arrivals(starts: [Pose], so_far: [Arrival], ends: [Pose], limits: Limits
 fn best_arrival(starts: [Pose], so_far: [Arrival], end: Pose, limits: Limits) -> Arrival {
   require starts.size == so_far.size, starts.size > 0
 
-  claim is_best(starts, so_far, end, limits, result)
+  claim is_best_arrival(starts, so_far, end, limits, result)
 
-  var best = Arrival { total: so_far[0].total + leg_score(starts[0], end, limits), previous: 0 }
+  var best = Arrival { score: so_far[0].score + leg_score(starts[0], end, limits), previous: 0 }
   for previous in 1..starts.size {
-    invariant best.total == so_far[best.previous].total + score(starts[best.previous], end, limits)
+    invariant best.score
+      == so_far[best.previous].score + spec_leg_score(starts[best.previous], end, limits)
     invariant every i in 0..previous {
-      best.total <= so_far[i].total + score(starts[i], end, limits)
+      best.score <= so_far[i].score + spec_leg_score(starts[i], end, limits)
     }
 
-    // Only a smaller total replaces the best, so a tie goes to the earliest heading.
+    // Only a smaller score replaces the best, so a tie goes to the earliest heading.
     invariant best.previous < previous
     invariant every i in 0..best.previous {
-      best.total < so_far[i].total + score(starts[i], end, limits)
+      best.score < so_far[i].score + spec_leg_score(starts[i], end, limits)
     }
 
-    total = so_far[previous].total + leg_score(starts[previous], end, limits)
-    if total < best.total { best = Arrival { total, previous } }
+    score = so_far[previous].score + leg_score(starts[previous], end, limits)
+    if score < best.score { best = Arrival { score, previous } }
   }
 
   best
@@ -269,5 +270,5 @@ internal spec fn score_to(choices: [List<Pose>], picks: [Size], limits: Limits, 
 
   if not (0 < stop < choices.size and is_combination(choices, picks)) { return 0.0 }
   score_to(choices, picks, limits, stop - 1)
-    + score(choices[stop - 1][picks[stop - 1]], choices[stop][picks[stop]], limits)
+    + spec_leg_score(choices[stop - 1][picks[stop - 1]], choices[stop][picks[stop]], limits)
 }

@@ -1,4 +1,9 @@
 // The part of a route from one pose to the next.
+//
+// A leg has two measures. Its *length* is what's driven, and never counts a miss. Its *score* is
+// its length plus twice the distance by which it uses the tolerance to miss its end, and is what
+// headings and passing places are chosen by. A name that begins with `spec_` is a measure as the
+// claims define it, which is kept apart from the code that works it out.
 
 part proofs/leg
 
@@ -27,22 +32,23 @@ internal fn shortest_leg(start: Pose, end: Pose, limits: Limits) -> Leg {
   claim identical(result.start, start.normalized()) and identical(result.end, end.normalized())
   claim result.turns_at(limits.radius)
   claim result.is_shortest(start, end, limits)
-  claim if 0.0 < limits.radius < F64.infinity() { result.length() == cost(start, end, limits) }
+  claim if 0.0 < limits.radius < F64.infinity() {
+    result.length() == spec_leg_length(start, end, limits)
+  }
 
   aimed_leg(aim_between(start, end, limits), start, end, limits.radius)
 }
 
 fn aimed_leg(aim: Target, start: Pose, end: Pose, radius: F64) -> Leg {
-  claim if 0.0 < radius < F64.infinity() { result.length() == target_cost(aim, radius) }
+  claim if 0.0 < radius < F64.infinity() { result.length() == spec_target_length(aim, radius) }
 
   fit = shortest_fit(aim)
 
   // This step keeps the proof about the length quick.
-  prove if 0.0 < radius < F64.infinity() { scaled_total(fit.lengths, radius) >= 0.0 }
+  prove if 0.0 < radius < F64.infinity() { scaled_length(fit.lengths, radius) >= 0.0 }
   fitted_leg(fit, start, end, radius)
 }
 
-// A leg, and what it counts as when passing places and headings are chosen.
 internal data Scored { leg: Leg, score: F64 }
 
 // Returns the shortest leg if it's clear, or else the shortest pattern that is. Those patterns go
@@ -82,7 +88,7 @@ internal fn clear_leg(
   aim = aim_between(start, end, if is_exact { Limits { ..limits, tolerance: 0.0 } } else { limits })
   usual = aimed_leg(aim, start, end, limits.radius)
   if usual.is_clear_of(circles, limits) {
-    return Scored { score: usual.length() + penalty(aim, limits.radius), leg: usual }
+    return Scored { score: usual.length() + miss_penalty(aim, limits.radius), leg: usual }
   }
 
   fits = clear_fits(start, end, circles, limits)
@@ -134,8 +140,8 @@ fn fitted_leg(fit: Fit, start: Pose, end: Pose, radius: F64) -> Leg {
   claim identical(result.start, start.normalized()) and identical(result.end, end.normalized())
   claim result.turns_at(radius)
   claim spells(result.pieces, words[Int(fit.pattern)].bytes, fit.lengths, radius)
-  claim if scaled_total(fit.lengths, radius) >= 0.0 {
-    result.length() == scaled_total(fit.lengths, radius)
+  claim if scaled_length(fit.lengths, radius) >= 0.0 {
+    result.length() == scaled_length(fit.lengths, radius)
   }
 
   var pieces = List<Piece>(), pose = start.normalized()
@@ -209,26 +215,26 @@ spec fn stretch(letter: u8, radii: F64, radius: F64) -> List<(Shape, F64)> {
   if radii * radius > 0.0 { [(shape, radii * radius)] } else { [] }
 }
 
-// Returns what the shortest leg counts as when headings are chosen, without building its pieces.
+// Returns the shortest leg's score, without building its pieces.
 internal fn leg_score(start: Pose, end: Pose, limits: Limits) -> Length {
-  claim result == score(start, end, limits)
+  claim result == spec_leg_score(start, end, limits)
   claim result
     == shortest_leg(start, end, limits).length()
       + 2.0 * aim_between(start, end, limits).miss * limits.radius
 
   aim = aim_between(start, end, limits)
-  target_length(aim, limits.radius) + penalty(aim, limits.radius)
+  target_length(aim, limits.radius) + miss_penalty(aim, limits.radius)
 }
 
 // A leg's score is its length plus this. A miss counts double, so that to slide over a distance
 // costs more than to drive it.
-fn penalty(aim: Target, radius: F64) -> F64 { 2.0 * aim.miss * radius }
+fn miss_penalty(aim: Target, radius: F64) -> F64 { 2.0 * aim.miss * radius }
 
-// As with `cost`, a score that can't be measured is never compared.
-internal spec fn score(start: Pose, end: Pose, limits: Limits) -> Length {
+// As with `spec_leg_length`, a score that can't be measured is never compared.
+internal spec fn spec_leg_score(start: Pose, end: Pose, limits: Limits) -> Length {
   opaque
   if aim_between(start, end, limits) returns aim {
-    sum = cost(start, end, limits) + 2.0 * aim.miss * limits.radius
+    sum = spec_leg_length(start, end, limits) + 2.0 * aim.miss * limits.radius
     if sum >= 0.0 { return sum }
   }
 
@@ -236,29 +242,29 @@ internal spec fn score(start: Pose, end: Pose, limits: Limits) -> Length {
 }
 
 fn target_length(target: Target, radius: F64) -> Length {
-  claim result == target_cost(target, radius)
+  claim result == spec_target_length(target, radius)
 
-  scaled_total(shortest_fit(target).lengths, radius)
+  scaled_length(shortest_fit(target).lengths, radius)
 }
 
 // A leg's length. One that can't be measured would make the search panic, so it's never compared.
 // What it counts as is then a free choice, and 0 lets `score_is_between` hold with no exception.
-internal spec fn cost(start: Pose, end: Pose, limits: Limits) -> Length {
+internal spec fn spec_leg_length(start: Pose, end: Pose, limits: Limits) -> Length {
   opaque
-  if aim_between(start, end, limits) returns aim { return target_cost(aim, limits.radius) }
+  if aim_between(start, end, limits) returns aim { return spec_target_length(aim, limits.radius) }
   0.0
 }
 
-spec fn target_cost(target: Target, radius: F64) -> Length {
+spec fn spec_target_length(target: Target, radius: F64) -> Length {
   opaque
-  if shortest_fit(target) returns fit and scaled_total(fit.lengths, radius) >= 0.0 {
-    return scaled_total(fit.lengths, radius)
+  if shortest_fit(target) returns fit and scaled_length(fit.lengths, radius) >= 0.0 {
+    return scaled_length(fit.lengths, radius)
   }
 
   F64.infinity()
 }
 
-fn scaled_total(lengths: Lengths, radius: F64) -> F64 {
+fn scaled_length(lengths: Lengths, radius: F64) -> F64 {
   lengths.first * radius + lengths.middle * radius + lengths.last * radius
 }
 
@@ -307,7 +313,10 @@ fn best_aim(target: Target, stand_ins: [Target], radius: F64) -> Target {
     }
 
     if target_length(stand_in, radius) + radius / 10.0 < target_length(best, radius) {
-      prove if radius > 0.0 { target_cost(stand_in, radius) <= target_cost(best, radius) }
+      prove if radius > 0.0 {
+        spec_target_length(stand_in, radius) <= spec_target_length(best, radius)
+      }
+
       best = stand_in
     }
   }
@@ -316,7 +325,7 @@ fn best_aim(target: Target, stand_ins: [Target], radius: F64) -> Target {
 }
 
 spec fn saves_enough(aim: Target, other: Target, radius: F64) -> Bool {
-  target_cost(aim, radius) + radius / 10.0 < target_cost(other, radius)
+  spec_target_length(aim, radius) + radius / 10.0 < spec_target_length(other, radius)
 }
 
 fn shape_of(side: Side?, radius: F64) -> Shape {

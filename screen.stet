@@ -32,19 +32,20 @@ internal fn Screen.site(self, pose: Pose) -> Site {
   back = Pose { ..ahead, heading: ahead.heading + pi }
   Site {
     pose,
-    leaving: [@room(ahead, :left), @room(ahead, :right)],
-    arriving: [@room(back, :right), @room(back, :left)],
+    leaving: [@longest_arc(ahead, :left), @longest_arc(ahead, :right)],
+    arriving: [@longest_arc(back, :right), @longest_arc(back, :left)],
   }
 }
 
-fn Screen.room(self, pose: Pose, side: Side) -> F64 {
+fn Screen.longest_arc(self, pose: Pose, side: Side) -> F64 {
   radius = @limits.radius
   turn = Piece { shape: :arc(Turn { side, radius }), start: pose, end: pose, length: tau * radius }
   @cores.filter_map(core => entry(turn, core, Limits { radius })).min() else F64.infinity()
 }
 
-// Returns false only if there's no clear leg that's as short as this.
-internal fn Screen.allows(self, start: Site, end: Site, longest: F64, is_exact: Bool) -> Bool {
+// Returns false only if no clear leg has a score of `most_score` or less. A leg that doesn't miss
+// its end scores just its length.
+internal fn Screen.allows(self, start: Site, end: Site, most_score: F64, is_exact: Bool) -> Bool {
   Limits { radius, tolerance } = @limits
   target = Target.new(start.pose, end.pose, radius, slack_between(start.pose, end.pose, radius))
 
@@ -56,7 +57,7 @@ internal fn Screen.allows(self, start: Site, end: Site, longest: F64, is_exact: 
   for at, fit in fit_all(target) {
     lengths = fit else continue
     pattern = Pattern.all[at]
-    if lengths.total() * radius <= longest + @rounding
+    if lengths.total() * radius <= most_score + @rounding
         and lengths.first * radius <= start.leaving[Int(pattern.first)]
         and lengths.last * radius <= end.arriving[Int(pattern.last)]
         and (pattern.middle is not none or not @blocks_run(start.pose, pattern.first, lengths)) {

@@ -9,11 +9,11 @@ fn is_allowed(
   end: Pose,
   circles: [Circle],
   limits: Limits,
-  longest: F64,
+  most_score: F64,
   is_exact: Bool = false,
 ) -> Bool {
   screen = Screen.new(circles, rounding_among([start, end], limits.radius), limits)
-  screen.allows(screen.site(start), screen.site(end), longest, is_exact)
+  screen.allows(screen.site(start), screen.site(end), most_score, is_exact)
 }
 
 test "a leg is ruled out if it's too long, or blocked on its run or at either end" {

@@ -1,5 +1,5 @@
-// Finds the shortest clear ways from one waypoint to the next, by an A* search. A way is measured
-// by the total of its legs' scores, so it counts as longer for any miss.
+// Finds the best clear ways from one waypoint to the next, by an A* search. A way's score is the
+// total of its legs' scores, and the best way has the least.
 
 import ./bounds { Bounds }
 import ./leg { clear_leg }
@@ -8,29 +8,29 @@ import ./pose { Pose }
 import ./screen { Screen, Site }
 import ./slack { Limits, rounding_among }
 
-// The shortest way to one of a waypoint's poses. It continues the arrival at the waypoint before
+// The best way to one of a waypoint's poses. It continues the way to the waypoint before
 // that has the position `previous`, by way of the passing places in `passed`.
-internal data Arrival { pose: Pose, total: F64, previous: Size, passed: List<Pose> }
+internal data Way { pose: Pose, score: F64, previous: Size, passed: List<Pose> }
 
 type Node {
   site: Site,
   is_passing_place: Bool,
 
-  // No way on from here to the next waypoint is shorter than this.
+  // No way on from here to the next waypoint scores less than this.
   left: F64,
 
-  // The shortest way here that's been found. A start has no `previous`.
-  total: F64 = F64.infinity(),
+  // The best way here that's been found. A start has no `previous`.
+  score: F64 = F64.infinity(),
   previous: Size? = none,
 
-  // The legs from this many of the sources have been tried. None of the rest gives a shorter way
+  // The legs from this many of the sources have been tried. None of the rest gives a better way
   // than `hope`, which is none if they can't match the way that's been found.
   tried: Size = 0,
   hope: F64? = none,
 }
 
 // The nodes are the starts, the passing places and the ends, in that order, which settles ties.
-// Those in `open` may still be reached by a shorter way, and `sources` are the starts and the
+// Those in `open` may still be reached by a better way, and `sources` are the starts and the
 // passing places that are settled.
 type Search {
   circles: [Circle],
@@ -42,17 +42,17 @@ type Search {
   sources: List<Size>,
 }
 
-// Returns the shortest way to each of the ends that can be reached, in their order. If the route
-// ends there, only the shortest of them all is needed.
-internal fn next_arrivals(
-  starts: [Arrival],
+// Returns the best way to each of the ends that can be reached, in their order. If the route
+// ends there, only the best of them all is needed.
+internal fn best_ways(
+  starts: [Way],
   places: [Pose],
   ends: [Pose],
   is_last: Bool,
   circles: [Circle],
   limits: Limits,
-) -> List<Arrival> {
-  claim every arrival in result { is_among(arrival.pose, ends) }
+) -> List<Way> {
+  claim every way in result { is_among(way.pose, ends) }
 
   var search = Search.new(starts, places, ends, circles, limits)
   for start in 0..starts.size { search.add_source(start) }
@@ -64,7 +64,7 @@ internal fn next_arrivals(
     if settled < first_end { search.add_source(settled) } else { reached.push(settled) }
   }
 
-  reached.sorted().map(end => search.arrival_at(end, ends[end - first_end]))
+  reached.sorted().map(end => search.way_to(end, ends[end - first_end]))
 }
 
 internal spec fn is_among(pose: Pose, options: [Pose]) -> Bool {
@@ -72,7 +72,7 @@ internal spec fn is_among(pose: Pose, options: [Pose]) -> Bool {
 }
 
 fn Search.new(
-  starts: [Arrival],
+  starts: [Way],
   places: [Pose],
   ends: [Pose],
   circles: [Circle],
@@ -80,7 +80,7 @@ fn Search.new(
 ) -> Search {
   poses = starts.map(start => start.pose) + places + ends
   rounding = rounding_among(poses, limits.radius)
-  bounds = Bounds { miss: rounding }
+  bounds = Bounds { rounding }
   screen = Screen.new(circles, rounding, limits)
   left = bounds.to_goal(poses.map(pose => pose.position()), ends[0].position())
   var nodes = List.filled_by(poses.size, at => Node {
@@ -89,27 +89,27 @@ fn Search.new(
     left: left[at],
   })
 
-  for at, start in starts { nodes[at].total = start.total }
+  for at, start in starts { nodes[at].score = start.score }
   open = List<Size>.filled_by(poses.size - starts.size, at => starts.size + at)
   Search { circles, limits, bounds, screen, nodes, open, sources: [] }
 }
 
-// Takes the most promising node out of the open ones, since no way to it can be shorter than the
+// Takes the most promising node out of the open ones, since no way to it can be better than the
 // one that it has. Returns none if none of them can be reached.
 fn Search.settle_next(edit self) -> Size? {
   var least = F64.infinity()
-  for at in @open { least = min(least, @nodes[at].total + @nodes[at].left) }
+  for at in @open { least = min(least, @nodes[at].score + @nodes[at].left) }
 
   // The legs that have been put off only matter now if they could beat that.
   for i in 0..@open.size {
     at = @open[i]
     if @nodes[at].hope is some(hope) and hope + @nodes[at].left <= least {
       @try_legs_to(at)
-      least = min(least, @nodes[at].total + @nodes[at].left)
+      least = min(least, @nodes[at].score + @nodes[at].left)
     }
   }
 
-  best = try @open.find_min_by(at => @nodes[at].total + @nodes[at].left)
+  best = try @open.find_min_by(at => @nodes[at].score + @nodes[at].left)
   if @nodes[@open[best]].previous is none { none } else { @open.remove(best) }
 }
 
@@ -118,7 +118,7 @@ fn Search.add_source(edit self, source: Size) {
   @sources.push(source)
   for at in @open {
     bound = @bound_by(source, at)
-    if bound <= @nodes[at].total { @nodes[at].hope = min(bound, @nodes[at].hope else bound) }
+    if bound <= @nodes[at].score { @nodes[at].hope = min(bound, @nodes[at].hope else bound) }
   }
 }
 
@@ -130,26 +130,26 @@ fn Search.try_legs_to(edit self, to: Size) {
 
 fn Search.try_leg(edit self, from: Size, to: Size) {
   (start, end) = (@nodes[from], @nodes[to])
-  if @bound_by(from, to) > end.total { return }
+  if @bound_by(from, to) > end.score { return }
 
   // Passing places have no rounding to forgive.
   is_exact = start.is_passing_place and end.is_passing_place
-  if not @screen.allows(start.site, end.site, end.total - start.total, is_exact) { return }
+  if not @screen.allows(start.site, end.site, end.score - start.score, is_exact) { return }
 
   found = clear_leg(start.site.pose, end.site.pose, @circles, @limits, is_exact) else return
-  total = start.total + found.score
-  if end.previous is some(rival) and (end.total, rival) < (total, from) { return }
-  @nodes[to].total = total
+  score = start.score + found.score
+  if end.previous is some(rival) and (end.score, rival) < (score, from) { return }
+  @nodes[to].score = score
   @nodes[to].previous = from
 }
 
-// No way to a node whose last leg starts at this other one is shorter than this.
+// No way to a node whose last leg starts at this other one scores less than this.
 fn Search.bound_by(self, from: Size, to: Size) -> F64 {
-  @nodes[from].total
+  @nodes[from].score
     + @bounds.straight(@nodes[from].site.pose.position(), @nodes[to].site.pose.position())
 }
 
-fn Search.arrival_at(self, end: Size, pose: Pose) -> Arrival {
+fn Search.way_to(self, end: Size, pose: Pose) -> Way {
   var at = @nodes[end].previous else panic("it was reached")
   var passed = List<Pose>()
   while @nodes[at].previous is some(before) {
@@ -158,5 +158,5 @@ fn Search.arrival_at(self, end: Size, pose: Pose) -> Arrival {
   }
 
   passed.reverse()
-  Arrival { pose, total: @nodes[end].total, previous: at, passed }
+  Way { pose, score: @nodes[end].score, previous: at, passed }
 }

@@ -4,22 +4,22 @@ import ./helpers { at, circle }
 import ./rings { passing_places }
 
 // A plain model: Dijkstra's search, which tries every leg from each pose as soon as it's settled.
-fn plain_arrivals(
-  starts: [Arrival],
+fn plain_ways(
+  starts: [Way],
   places: [Pose],
   ends: [Pose],
   circles: [Circle],
   limits: Limits,
-) -> List<Arrival> {
+) -> List<Way> {
   unreached =
-    (places + ends).map(pose => Arrival { pose, total: F64.infinity(), previous: 0, passed: [] })
+    (places + ends).map(pose => Way { pose, score: F64.infinity(), previous: 0, passed: [] })
   var ways = starts + unreached
   var last_from = List<Size>.filled(ways.size, 0), open = List<Size>.filled_by(ways.size, i => i)
   first_end = starts.size + places.size
-  while open.find_min_by(i => ways[i].total) is some(nearest) {
+  while open.find_min_by(i => ways[i].score) is some(nearest) {
     from = open.remove(nearest)
     way = ways[from]
-    if from >= first_end or not way.total.is_finite() { continue }
+    if from >= first_end or not way.score.is_finite() { continue }
 
     (previous, passed): (Size, List<Pose>) = if from < starts.size {
       (from, [])
@@ -30,15 +30,15 @@ fn plain_arrivals(
     for to in open.filter(i => i >= starts.size) {
       is_exact = from >= starts.size and to < first_end
       found = clear_leg(way.pose, ways[to].pose, circles, limits, is_exact) else continue
-      total = way.total + found.score
-      if (total, from) < (ways[to].total, last_from[to]) {
-        ways[to] = Arrival { pose: ways[to].pose, total, previous, passed }
+      score = way.score + found.score
+      if (score, from) < (ways[to].score, last_from[to]) {
+        ways[to] = Way { pose: ways[to].pose, score, previous, passed }
         last_from[to] = from
       }
     }
   }
 
-  ways[first_end..].filter(way => way.total.is_finite())
+  ways[first_end..].filter(way => way.score.is_finite())
 }
 
 // A small grid makes ties, rows and rings that touch common.
@@ -50,28 +50,22 @@ test "the search finds the very ways that a plain one does, with the same ties" 
   })
 
   starts = List.filled_by(4, i => {
-    Arrival {
-      pose: at(0.0, 0.0, F64(i) * pi / 2.0),
-      total: F64(rng.below(3)),
-      previous: 0,
-      passed: [],
-    }
+    Way { pose: at(0.0, 0.0, F64(i) * pi / 2.0), score: F64(rng.below(3)), previous: 0, passed: [] }
   })
 
   (places, ends) =
     (passing_places(circles, limits), starts.map(start => Pose { ..start.pose, x: 7.0 }))
-  plain = plain_arrivals(starts, places, ends, circles, limits)
-  expect next_arrivals(starts, places, ends, false, circles, limits) == plain
-  expect next_arrivals(starts, places, ends, true, circles, limits).first()
-    == plain.min_by(way => way.total)
+  plain = plain_ways(starts, places, ends, circles, limits)
+  expect best_ways(starts, places, ends, false, circles, limits) == plain
+  expect best_ways(starts, places, ends, true, circles, limits).first()
+    == plain.min_by(way => way.score)
 }
 
 // Each place is a hair to one side of the last, so a leg that could miss its end would stay put.
 test "a way is no shorter for passing places that are within the tolerance of each other" {
   limits = Limits { radius: 1.0, tolerance: 0.01 }
   places = List.filled_by(21, i => at(3.0 + 0.009 * F64(i), 0.002 * F64(i % 2), 0.0))
-  start = Arrival { pose: at(0.0, 0.0, 0.0), total: 0.0, previous: 0, passed: [] }
-  [arrival] =
-    next_arrivals([start], places, [at(9.0, 0.0, 0.0)], true, [], limits) else panic("no way")
-  expect arrival.passed.all(place => place.y == 0.0) and arrival.total.is_near(9.0, 1e-12)
+  start = Way { pose: at(0.0, 0.0, 0.0), score: 0.0, previous: 0, passed: [] }
+  [way] = best_ways([start], places, [at(9.0, 0.0, 0.0)], true, [], limits) else panic("no way")
+  expect way.passed.all(place => place.y == 0.0) and way.score.is_near(9.0, 1e-12)
 }

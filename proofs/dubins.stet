@@ -27,7 +27,7 @@ proof fn has_length_of_picks(
       route.milestone_before(direct.milestones, stop - 1),
       direct.legs[stop - 1].length(),
       headings.score_to(choices, picks, limits, stop - 1),
-      leg.score(from, to, limits),
+      leg.spec_leg_score(from, to, limits),
     )
   }
 }

@@ -2,7 +2,7 @@
 
 part of headings
 
-spec fn is_best(
+spec fn is_best_arrival(
   starts: [Pose],
   so_far: [Arrival],
   end: Pose,
@@ -11,14 +11,17 @@ spec fn is_best(
 ) -> Bool {
   starts.size == so_far.size
     and best.previous < starts.size
-    and best.total == so_far[best.previous].total + score(starts[best.previous], end, limits)
+    and best.score
+      == so_far[best.previous].score + spec_leg_score(starts[best.previous], end, limits)
     and every i in 0..starts.size {
-      best.total <= so_far[i].total + score(starts[i], end, limits)
+      best.score <= so_far[i].score + spec_leg_score(starts[i], end, limits)
     }
-    and every i in 0..best.previous { best.total < so_far[i].total + score(starts[i], end, limits) }
+    and every i in 0..best.previous {
+      best.score < so_far[i].score + spec_leg_score(starts[i], end, limits)
+    }
 }
 
-spec fn are_best(
+spec fn are_best_arrivals(
   starts: [Pose],
   so_far: [Arrival],
   ends: [Pose],
@@ -26,15 +29,15 @@ spec fn are_best(
   row: [Arrival],
 ) -> Bool {
   row.size == ends.size
-    and every i in 0..ends.size { is_best(starts, so_far, ends[i], limits, row[i]) }
+    and every i in 0..ends.size { is_best_arrival(starts, so_far, ends[i], limits, row[i]) }
 }
 
 spec fn is_table(choices: [List<Pose>], arrivals: [List<Arrival>], limits: Limits) -> Bool {
   0 < arrivals.size <= choices.size
     and (every i in 0..arrivals.size { arrivals[i].size == choices[i].size })
-    and (every arrival in arrivals[0] { arrival.total == 0.0 })
+    and (every arrival in arrivals[0] { arrival.score == 0.0 })
     and every i in 1..arrivals.size {
-      are_best(choices[i - 1], arrivals[i - 1], choices[i], limits, arrivals[i])
+      are_best_arrivals(choices[i - 1], arrivals[i - 1], choices[i], limits, arrivals[i])
     }
 }
 
@@ -49,15 +52,15 @@ proof fn is_lower_bound(
   require is_table(choices, arrivals, limits),
     is_combination(choices, picks),
     0 <= stop < arrivals.size
-  claim arrivals[stop][picks[stop]].total <= score_to(choices, picks, limits, stop)
+  claim arrivals[stop][picks[stop]].score <= score_to(choices, picks, limits, stop)
   decreases stop
 
   if stop > 0 {
     (from, to) = (picks[stop - 1], picks[stop])
-    leg = score(choices[stop - 1][from], choices[stop][to], limits)
+    leg = spec_leg_score(choices[stop - 1][from], choices[stop][to], limits)
     before = score_to(choices, picks, limits, stop - 1)
     is_lower_bound(choices, arrivals, picks, limits, stop - 1)
-    rounding_keeps_order(arrivals[stop - 1][from].total, before, leg)
+    rounding_keeps_order(arrivals[stop - 1][from].score, before, leg)
   }
 }
 
@@ -73,22 +76,22 @@ proof fn is_attained(
     is_combination(choices, picks),
     0 <= stop < arrivals.size
   require every i in 1..arrivals.size { picks[i - 1] == arrivals[i][picks[i]].previous }
-  claim score_to(choices, picks, limits, stop) <= arrivals[stop][picks[stop]].total
+  claim score_to(choices, picks, limits, stop) <= arrivals[stop][picks[stop]].score
   decreases stop
 
   if stop > 0 {
     (from, to) = (picks[stop - 1], picks[stop])
-    leg = score(choices[stop - 1][from], choices[stop][to], limits)
+    leg = spec_leg_score(choices[stop - 1][from], choices[stop][to], limits)
     before = score_to(choices, picks, limits, stop - 1)
     is_attained(choices, arrivals, picks, limits, stop - 1)
-    prove is_best(
+    prove is_best_arrival(
       choices[stop - 1],
       arrivals[stop - 1],
       choices[stop][to],
       limits,
       arrivals[stop][to],
     )
-    rounding_keeps_order(before, arrivals[stop - 1][from].total, leg)
+    rounding_keeps_order(before, arrivals[stop - 1][from].score, leg)
   }
 }
 
@@ -106,7 +109,7 @@ proof fn earliest_wins(
 
   spec last = choices.size - 1
 
-  require every i in 0..picks[last] { arrivals[last][picks[last]].total < arrivals[last][i].total }
+  require every i in 0..picks[last] { arrivals[last][picks[last]].score < arrivals[last][i].score }
 
   claim wins_ties(choices, picks, limits)
 
@@ -116,8 +119,8 @@ proof fn earliest_wins(
     is_attained(choices, arrivals, picks, limits, min(stop + 1, last))
     is_lower_bound(choices, arrivals, rival, limits, stop)
     if stop < last and is_combination(choices, rival) {
-      leg = score(choices[stop][rival[stop]], choices[stop + 1][picks[stop + 1]], limits)
-      prove is_best(
+      leg = spec_leg_score(choices[stop][rival[stop]], choices[stop + 1][picks[stop + 1]], limits)
+      prove is_best_arrival(
         choices[stop],
         arrivals[stop],
         choices[stop + 1][picks[stop + 1]],
@@ -125,7 +128,7 @@ proof fn earliest_wins(
         arrivals[stop + 1][picks[stop + 1]],
       )
       rounding_keeps_order(
-        arrivals[stop][rival[stop]].total,
+        arrivals[stop][rival[stop]].score,
         score_to(choices, rival, limits, stop),
         leg,
       )
@@ -157,6 +160,10 @@ internal proof fn scores_no_more_with_tolerance(
     before = score_to(choices, picks, none_given, stop - 1)
     scores_no_more_with_tolerance(choices, picks, limits, stop - 1)
     score_is_between(from, to, limits)
-    rounding_keeps_order(score(from, to, limits), score(from, to, none_given), before)
+    rounding_keeps_order(
+      spec_leg_score(from, to, limits),
+      spec_leg_score(from, to, none_given),
+      before,
+    )
   }
 }

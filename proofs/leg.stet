@@ -5,11 +5,11 @@ part of leg
 // Leaving out the pieces of no length doesn't change the total.
 proof fn spelled_length(pieces: [Piece], word: [u8], lengths: Lengths, radius: F64) {
   require spells(pieces, word, lengths, radius)
-  claim if scaled_total(lengths, radius) >= 0.0 {
-    length_of(pieces, pieces.size) == scaled_total(lengths, radius)
+  claim if scaled_length(lengths, radius) >= 0.0 {
+    length_of(pieces, pieces.size) == scaled_length(lengths, radius)
   }
 
-  if scaled_total(lengths, radius) >= 0.0 {
+  if scaled_length(lengths, radius) >= 0.0 {
     (a, b, c) = (lengths.first * radius, lengths.middle * radius, lengths.last * radius)
     prove a >= 0.0 and b >= 0.0 and c >= 0.0 by { cases radius >= 0.0 }
     listed = pieces.map(piece => (piece.shape, piece.length))
@@ -40,8 +40,8 @@ internal proof fn is_exact_or_saves(start: Pose, end: Pose, limits: Limits) {
   // These are the two cases, and the steps below carry each over to the legs.
   prove identical(aim, target) or saves_enough(aim, target, limits.radius)
   prove identical(exact, fitted_leg(shortest_fit(target), start, end, limits.radius))
-  prove loose.length() == target_cost(aim, limits.radius)
-  prove exact.length() == target_cost(target, limits.radius)
+  prove loose.length() == spec_target_length(aim, limits.radius)
+  prove exact.length() == spec_target_length(target, limits.radius)
   prove if saves_enough(aim, target, limits.radius) {
     loose.length() + limits.radius / 10.0 < exact.length()
   }
@@ -50,18 +50,23 @@ internal proof fn is_exact_or_saves(start: Pose, end: Pose, limits: Limits) {
 // A leg only has a penalty if it has saved more than that.
 internal proof fn score_is_between(start: Pose, end: Pose, limits: Limits) {
   require is_good_radius(limits.radius), is_good_tolerance(limits.tolerance, limits.radius)
-  claim cost(start, end, limits) <= score(start, end, limits)
-  claim if limits.tolerance == 0.0 { score(start, end, limits) == cost(start, end, limits) }
-  claim score(start, end, limits) <= score(start, end, Limits { radius: limits.radius })
+  claim spec_leg_length(start, end, limits) <= spec_leg_score(start, end, limits)
+  claim if limits.tolerance == 0.0 {
+    spec_leg_score(start, end, limits) == spec_leg_length(start, end, limits)
+  }
+
+  claim spec_leg_score(start, end, limits)
+    <= spec_leg_score(start, end, Limits { radius: limits.radius })
 
   radius = limits.radius
   if aim_between(start, end, limits) returns aim {
     target = Target.new(start, end, radius, slack_between(start, end, radius))
     prove identical(aim, target) or saves_enough(aim, target, radius)
-    penalty_is_small(target_cost(aim, radius), aim.miss, radius)
-    penalty_is_small(target_cost(target, radius), target.miss, radius)
-    prove score(start, end, limits) == target_cost(aim, radius) + 2.0 * aim.miss * radius
-    prove score(start, end, Limits { radius }) == target_cost(target, radius)
+    penalty_is_small(spec_target_length(aim, radius), aim.miss, radius)
+    penalty_is_small(spec_target_length(target, radius), target.miss, radius)
+    prove spec_leg_score(start, end, limits)
+      == spec_target_length(aim, radius) + 2.0 * aim.miss * radius
+    prove spec_leg_score(start, end, Limits { radius }) == spec_target_length(target, radius)
   }
 }
 

@@ -17,7 +17,9 @@ internal fn of_shortest_legs(poses: [Pose], limits: Limits) -> Route {
 
   claim every i, leg in result.legs { leg.is_shortest(poses[i], poses[i + 1], limits) }
   claim if 0.0 < limits.radius < F64.infinity() {
-    every i, leg in result.legs { leg.length() == cost(poses[i], poses[i + 1], limits) }
+    every i, leg in result.legs {
+      leg.length() == spec_leg_length(poses[i], poses[i + 1], limits)
+    }
   }
 
   claim adds_up(result.legs, result.milestones, result.legs.size)

@@ -78,28 +78,28 @@ fn Chart.least_scores(self) -> List<F64> {
   hops = places.map(from => places.map(to => @exact_length(from, to)))
   var reached = @poses_at(0).map(pose => (pose, 0.0)), least: List<F64> = [0.0]
   for stop in 1..@waypoints.size {
-    var lengths = places.map(place => @least_to(place, reached)), is_changed = true
+    var scores = places.map(place => @least_to(place, reached)), is_changed = true
     while is_changed {
       is_changed = false
       for from, row in hops {
         for to, hop in row {
-          if lengths[from] + hop < lengths[to] {
-            (lengths[to], is_changed) = (lengths[from] + hop, true)
+          if scores[from] + hop < scores[to] {
+            (scores[to], is_changed) = (scores[from] + hop, true)
           }
         }
       }
     }
 
-    for i, place in places { reached.push((place, lengths[i])) }
+    for i, place in places { reached.push((place, scores[i])) }
     reached = @poses_at(stop).map(pose => (pose, @least_to(pose, reached)))
-    least.push(reached.map(((_, length)) => length).min() else panic("there's a heading"))
+    least.push(reached.map(((_, score)) => score).min() else panic("there's a heading"))
   }
 
   least
 }
 
 fn Chart.least_to(self, end: Pose, reached: [(Pose, F64)]) -> F64 {
-  reached.map(((start, length)) => length + @leg_score(start, end)).min() else panic("no start")
+  reached.map(((start, score)) => score + @leg_score(start, end)).min() else panic("no start")
 }
 
 // Every leg ends at the next waypoint or at a passing place, and keeps out of every obstacle.
