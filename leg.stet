@@ -8,6 +8,7 @@
 part proofs/leg
 
 import ./input { is_good_radius, is_good_tolerance }
+import ./leeway { Leeway }
 import ./obstacles { Circle, first_touched, misses }
 import ./patterns {
   Fit, Length, Lengths, Miss, Pattern, Target, first_shortest, fit_all, is_first_shortest,
@@ -53,48 +54,41 @@ internal data Scored { leg: Leg, score: F64 }
 
 // Returns the shortest leg if it's clear, or else the shortest pattern that is. Those patterns go
 // to the end itself, since a leg may only use the tolerance to save length.
-//
-// An exact leg never uses the tolerance to miss its end, but still keeps that room from obstacles.
-internal fn clear_leg(
-  start: Pose,
-  end: Pose,
-  circles: [Circle],
-  limits: Limits,
-  is_exact: Bool = false,
-) -> Scored? {
+internal fn clear_leg(start: Pose, end: Pose, circles: [Circle], leeway: Leeway) -> Scored? {
+  spec with_room = Limits { radius: leeway.radius, tolerance: leeway.room }
   claim if result?.leg is some(leg) {
     identical(leg.start, start.normalized())
       and identical(leg.end, end.normalized())
-      and leg.turns_at(limits.radius)
-      and leg.avoids(circles, limits)
+      and leg.turns_at(leeway.radius)
+      and leg.avoids(circles, with_room)
   }
 
   spec shortest =
-    shortest_leg(start, end, if is_exact { Limits { radius: limits.radius } } else { limits })
-  claim if shortest.avoids(circles, limits) { identical(result?.leg, some(shortest)) }
-  claim if not shortest.avoids(circles, limits) {
-    fits = clear_fits(start, end, circles, limits)
+    shortest_leg(start, end, Limits { radius: leeway.radius, tolerance: leeway.most_miss })
+  claim if shortest.avoids(circles, with_room) { identical(result?.leg, some(shortest)) }
+  claim if not shortest.avoids(circles, with_room) {
+    fits = clear_fits(start, end, circles, with_room)
     if result?.leg is some(leg) {
       any winner in 0..6 {
-        is_first_shortest(fits, winner, slack_between(start, end, limits.radius).distance)
+        is_first_shortest(fits, winner, slack_between(start, end, leeway.radius).distance)
           and fits[winner] is some(lengths)
-          and spells(leg.pieces, words[winner].bytes, lengths, limits.radius)
+          and spells(leg.pieces, words[winner].bytes, lengths, leeway.radius)
       }
     } else {
       every fit in fits { fit is none }
     }
   }
 
-  aim = aim_between(start, end, if is_exact { Limits { ..limits, tolerance: 0.0 } } else { limits })
-  usual = aimed_leg(aim, start, end, limits.radius)
-  if usual.is_clear_of(circles, limits) {
-    return Scored { score: usual.length() + miss_penalty(aim, limits.radius), leg: usual }
+  aim = aim_between(start, end, leeway.for_aiming())
+  usual = aimed_leg(aim, start, end, leeway.radius)
+  if usual.is_clear_of(circles, leeway.for_obstacles()) {
+    return Scored { score: usual.length() + miss_penalty(aim, leeway.radius), leg: usual }
   }
 
-  fits = clear_fits(start, end, circles, limits)
-  winner = try first_shortest(fits, slack_between(start, end, limits.radius).distance)
+  fits = clear_fits(start, end, circles, leeway.for_obstacles())
+  winner = try first_shortest(fits, slack_between(start, end, leeway.radius).distance)
   lengths = fits[winner] else panic("the winner is clear")
-  other = fitted_leg(Fit { pattern: Pattern.all[winner], lengths }, start, end, limits.radius)
+  other = fitted_leg(Fit { pattern: Pattern.all[winner], lengths }, start, end, leeway.radius)
   Scored { score: other.length(), leg: other }
 }
 

@@ -45,14 +45,12 @@ fn Screen.longest_arc(self, pose: Pose, side: Side) -> F64 {
 
 // Returns false only if no clear leg has a score of `most_score` or less. A leg that doesn't miss
 // its end scores just its length.
-internal fn Screen.allows(self, start: Site, end: Site, most_score: F64, is_exact: Bool) -> Bool {
-  Limits { radius, tolerance } = @limits
+internal fn Screen.allows(self, start: Site, end: Site, most_score: F64, most_miss: F64) -> Bool {
+  radius = @limits.radius
   target = Target.new(start.pose, end.pose, radius, slack_between(start.pose, end.pose, radius))
 
-  // The leg may then aim at one of those, which these patterns say nothing about.
-  if not is_exact and tolerance > 0.0 and not target.stand_ins(tolerance / radius).is_empty() {
-    return true
-  }
+  // `clear_leg` may aim at any stand-in within `most_miss`, which these patterns say nothing about.
+  if most_miss > 0.0 and not target.stand_ins(most_miss / radius).is_empty() { return true }
 
   for at, fit in fit_all(target) {
     lengths = fit else continue

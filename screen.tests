@@ -1,6 +1,7 @@
 import math { pi, tau }
 import random
 import ./helpers { at, between, circle, displaced, end_of, origin, random_pose, scenes }
+import ./leeway { Leeway }
 import ./leg { clear_leg, shortest_leg }
 import ./slack { rounding_among }
 
@@ -10,10 +11,10 @@ fn is_allowed(
   circles: [Circle],
   limits: Limits,
   most_score: F64,
-  is_exact: Bool = false,
+  most_miss: F64 = 0.0,
 ) -> Bool {
   screen = Screen.new(circles, rounding_among([start, end], limits.radius), limits)
-  screen.allows(screen.site(start), screen.site(end), most_score, is_exact)
+  screen.allows(screen.site(start), screen.site(end), most_score, most_miss)
 }
 
 test "a leg is ruled out if it's too long, or blocked on its run or at either end" {
@@ -50,9 +51,10 @@ test "a clear leg is never ruled out, however closely it passes an obstacle" (se
           circle(center.x, center.y, size)
         })
 
-        for is_exact in [false, true] {
-          leg = clear_leg(start, end, circles, limits, is_exact)?.leg else continue
-          expect is_allowed(start, end, circles, limits, leg.length(), is_exact)
+        for most_miss in [tolerance, 0.0] {
+          leeway = Leeway { radius, most_miss, room: tolerance }
+          leg = clear_leg(start, end, circles, leeway)?.leg else continue
+          expect is_allowed(start, end, circles, limits, leg.length(), most_miss)
         }
       }
     }

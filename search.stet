@@ -2,19 +2,20 @@
 // total of its legs' scores, and the best way has the least.
 
 import ./bounds { Bounds }
+import ./leeway { Leeway, Role }
 import ./leg { clear_leg }
 import ./obstacles { Circle }
 import ./pose { Pose }
 import ./screen { Screen, Site }
 import ./slack { Limits, rounding_among }
 
-// The best way to one of a waypoint's poses. It continues the way to the waypoint before
-// that has the position `previous`, by way of the passing places in `passed`.
+// The best way to one of a waypoint's poses. `previous` is the position of the way that it
+// continues, among those to the waypoint before, and `passed` has the passing places since then.
 internal data Way { pose: Pose, score: F64, previous: Size, passed: List<Pose> }
 
 type Node {
   site: Site,
-  is_passing_place: Bool,
+  role: Role,
 
   // No way on from here to the next waypoint scores less than this.
   left: F64,
@@ -85,7 +86,7 @@ fn Search.new(
   left = bounds.to_goal(poses.map(pose => pose.position()), ends[0].position())
   var nodes = List.filled_by(poses.size, at => Node {
     site: screen.site(poses[at]),
-    is_passing_place: starts.size <= at < starts.size + places.size,
+    role: if starts.size <= at < starts.size + places.size { :passing_place } else { :waypoint },
     left: left[at],
   })
 
@@ -132,11 +133,10 @@ fn Search.try_leg(edit self, from: Size, to: Size) {
   (start, end) = (@nodes[from], @nodes[to])
   if @bound_by(from, to) > end.score { return }
 
-  // Passing places have no rounding to forgive.
-  is_exact = start.is_passing_place and end.is_passing_place
-  if not @screen.allows(start.site, end.site, end.score - start.score, is_exact) { return }
+  leeway = Leeway.between(start.role, end.role, @limits)
+  if not @screen.allows(start.site, end.site, end.score - start.score, leeway.most_miss) { return }
 
-  found = clear_leg(start.site.pose, end.site.pose, @circles, @limits, is_exact) else return
+  found = clear_leg(start.site.pose, end.site.pose, @circles, leeway) else return
   score = start.score + found.score
   if end.previous is some(rival) and (end.score, rival) < (score, from) { return }
   @nodes[to].score = score

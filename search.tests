@@ -28,8 +28,9 @@ fn plain_ways(
     }
 
     for to in open.filter(i => i >= starts.size) {
-      is_exact = from >= starts.size and to < first_end
-      found = clear_leg(way.pose, ways[to].pose, circles, limits, is_exact) else continue
+      most_miss = if from >= starts.size and to < first_end { 0.0 } else { limits.tolerance }
+      leeway = Leeway { radius: limits.radius, most_miss, room: limits.tolerance }
+      found = clear_leg(way.pose, ways[to].pose, circles, leeway) else continue
       score = way.score + found.score
       if (score, from) < (ways[to].score, last_from[to]) {
         ways[to] = Way { pose: ways[to].pose, score, previous, passed }

@@ -53,9 +53,8 @@ internal fn of_clear_legs(
 
   at_waypoints = Set.of(stops)
   legs = List.filled_by(poses.size - 1, i => {
-    is_exact = not at_waypoints.has(i) and not at_waypoints.has(i + 1)
-    clear_leg(poses[i], poses[i + 1], circles, limits, is_exact)?.leg
-      else panic("the search found it clear")
+    leeway = Leeway.between(role_at(i, at_waypoints), role_at(i + 1, at_waypoints), limits)
+    clear_leg(poses[i], poses[i + 1], circles, leeway)?.leg else panic("the search found it clear")
   })
 
   var route = of_legs(poses[0].normalized(), legs, limits)
@@ -65,8 +64,12 @@ internal fn of_clear_legs(
   route
 }
 
-// Whether each leg is the one that `clear_leg` gives between two of these poses, and is exact
-// unless one of them is a waypoint's.
+fn role_at(position: Size, stops: Set<Size>) -> Role {
+  if stops.has(position) { :waypoint } else { :passing_place }
+}
+
+// Whether each leg is the one that `clear_leg` gives between two of these poses. It keeps the
+// full room, and may only miss its end if one of the two is a waypoint's.
 internal spec fn Route.has_clear_legs(
   self,
   poses: [Pose],
@@ -75,9 +78,10 @@ internal spec fn Route.has_clear_legs(
   limits: Limits,
 ) -> Bool {
   poses.size == @legs.size + 1 and every i, leg in @legs {
-    is_exact = not (stops.has(i) or stops.has(i + 1))
-    clear_leg(poses[i], poses[i + 1], circles, limits, is_exact) returns _
-      and identical(some(leg), clear_leg(poses[i], poses[i + 1], circles, limits, is_exact)?.leg)
+    most_miss = if stops.has(i) or stops.has(i + 1) { limits.tolerance } else { 0.0 }
+    leeway = Leeway { radius: limits.radius, most_miss, room: limits.tolerance }
+    clear_leg(poses[i], poses[i + 1], circles, leeway) returns _
+      and identical(some(leg), clear_leg(poses[i], poses[i + 1], circles, leeway)?.leg)
   }
 }
 
