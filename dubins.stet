@@ -17,6 +17,7 @@ import ./pose
 import ./route
 import ./shortfall { is_too_short }
 import ./slack { Limits }
+import ./steered_route { first_touch, is_first_touch, is_steered, is_untouched, visits }
 
 pub type Point = pose.Point
 pub type Pose = pose.Pose
@@ -223,87 +224,12 @@ pub fn around(
     fail :waypoint_touches(touch)
   }
 
-  way = steered(waypoints, heading_count, circles, Limits { radius, tolerance })
+  way = steered_route.best(waypoints, heading_count, circles, Limits { radius, tolerance })
   if is_too_short(waypoints, way.waypoint_distances, Limits { radius, tolerance }) {
     fail :too_short
   }
 
   way
-}
-
-// Returns the first waypoint of a route from `through` that touches an obstacle.
-fn first_touch(direct: Route, circles: [Circle], limits: Limits) -> Touch? {
-  claim (result is none) == is_untouched(direct, circles, limits, direct.legs.size + 1)
-  claim if result is some(touch) { is_first_touch(touch, direct, circles, limits) }
-
-  for waypoint in 0..direct.legs.size + 1 {
-    standing = piece.standing_at(direct.pose_after(waypoint))
-    if obstacles.first_touched(standing, circles, limits) is some(obstacle) {
-      return Touch { waypoint, obstacle }
-    }
-  }
-
-  none
-}
-
-fn steered(waypoints: [Waypoint], heading_count: Size, circles: [Circle], limits: Limits) -> Route {
-  proved require waypoints.size > 1, heading_count > 0
-
-  claim if succeeds { result.is_planned_with(limits) and result.avoids(circles) }
-
-  claim if succeeds {
-    route.adds_up(result.legs, result.milestones, result.legs.size)
-  }
-
-  claim if succeeds {
-    any stops: List<Size> { visits(result, waypoints, stops) }
-  }
-
-  claim if succeeds { is_steered(result, waypoints, circles, limits) }
-  claim if fails { fails :no_way(stop) and 0 < stop < waypoints.size }
-
-  choices = headings.choices_at(waypoints, heading_count)
-  plan = detour.best_plan(choices, circles, limits)
-  way = route.of_clear_legs(plan.poses, plan.stops, circles, limits)
-  prove visits(way, waypoints, plan.stops)
-  way
-}
-
-// Whether a route goes from the first waypoint to the last, reaches each after this many legs, and
-// lists the distance there.
-spec fn visits(way: Route, waypoints: [Waypoint], stops: [Size]) -> Bool {
-  detour.are_stops(stops, waypoints.size, way.legs.size + 1)
-    and way.waypoint_distances.size == waypoints.size
-    and every i, stop in stops {
-      headings.is_at(way.pose_after(stop), waypoints[i])
-        and identical(way.waypoint_distances[i], route.milestone_before(way.milestones, stop))
-    }
-}
-
-// Whether a route visits the waypoints, by legs that are each the shortest clear one.
-spec fn is_steered(way: Route, waypoints: [Waypoint], circles: [Circle], limits: Limits) -> Bool {
-  any stops: List<Size> {
-    visits(way, waypoints, stops)
-      and any poses: List<Pose> { way.has_clear_legs(poses, stops, circles, limits) }
-  }
-}
-
-// Whether the first few waypoints of a route from `through` touch nothing.
-spec fn is_untouched(direct: Route, circles: [Circle], limits: Limits, count: Int) -> Bool {
-  every i in 0..min(count, direct.legs.size + 1) {
-    obstacles.misses(piece.standing_at(direct.pose_after(i)), circles, limits)
-  }
-}
-
-spec fn is_first_touch(touch: Touch, direct: Route, circles: [Circle], limits: Limits) -> Bool {
-  touch.waypoint <= direct.legs.size
-    and is_untouched(direct, circles, limits, touch.waypoint)
-    and obstacles.is_first_touched(
-      touch.obstacle,
-      piece.standing_at(direct.pose_after(touch.waypoint)),
-      circles,
-      limits,
-    )
 }
 
 // Whether a route takes the poses that score least and win ties, and lists the distance to each.
