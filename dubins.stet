@@ -1,13 +1,11 @@
 // Shortest routes for something that only moves forward and has a minimum turning radius.
 //
 // Lengths are in whatever unit the caller likes. Headings are in radians, from the x axis toward
-// the y axis.
+// the y axis. What can be done with a route is in route.stet and route/.
 
 pub module
 
-part proofs/dubins
-
-import ./detour
+import ./direct_route { has_leg_to_each, is_best_route, is_within_every_score }
 import ./headings
 import ./input
 import ./leg
@@ -44,10 +42,7 @@ pub fn shortest(start: Pose, end: Pose, radius: F64, tolerance: F64 = 0.0) -> Ro
       and input.is_good_tolerance(tolerance, radius)
       and input.is_good_pose(start, radius)
       and input.is_good_pose(end, radius))
-  claim if succeeds {
-    result.is_planned_with(limits) and result.tolerance == tolerance and result.legs.size == 1
-  }
-
+  claim if succeeds { result.is_planned_with(limits) and result.legs.size == 1 }
   claim if succeeds {
     identical(result.start, start.normalized()) and identical(result.end(), end.normalized())
   }
@@ -59,11 +54,10 @@ pub fn shortest(start: Pose, end: Pose, radius: F64, tolerance: F64 = 0.0) -> Ro
   // This is the length that `through` claims to have compared, for each leg that it could take.
   claim if succeeds { result.length() == leg.spec_leg_length(start, end, limits) }
 
-  input.check_radius(radius)
-  input.check_tolerance(tolerance, radius)
+  given = input.checked_limits(radius, tolerance)
   input.check_pose(start, radius, :bad_start)
   input.check_pose(end, radius, :bad_end)
-  route.of_shortest_legs([start, end], Limits { radius, tolerance })
+  route.of_shortest_legs([start, end], given)
 }
 
 // Returns the shortest route that visits the waypoints in order, with a leg between each pair.
@@ -84,44 +78,15 @@ pub fn through(
 ) -> Route fails Problem {
   spec limits = Limits { radius, tolerance }
   claim (succeeds or fails :too_short)
-    == (input.is_good_radius(radius)
-      and input.is_good_tolerance(tolerance, radius)
-      and 1 <= heading_count <= 1 << 48
-      and waypoints.size > 0
-      and every waypoint in waypoints {
-        every option in headings.poses_at(waypoint, heading_count) {
-          input.is_good_pose(option, radius)
-        }
-      })
-
+    == direct_route.is_good_input(waypoints, heading_count, limits)
   claim if succeeds {
-    result.is_planned_with(limits)
-      and result.tolerance == tolerance
-      and result.legs.size == waypoints.size - 1
+    result.is_planned_with(limits) and has_leg_to_each(result, waypoints)
   }
 
-  claim if succeeds { headings.is_at(result.start, waypoints[0]) }
+  // No other combination of headings has a smaller score. With no tolerance, that's the length.
   claim if succeeds {
-    every i, leg in result.legs { headings.is_at(leg.end, waypoints[i + 1]) }
-  }
-
-  claim if succeeds {
-    identical(result.waypoint_distances, [0.0] + result.milestones)
-  }
-
-  // The route takes one of the allowed poses at each waypoint, and no other combination has a
-  // smaller score. With no tolerance, that's its length.
-  claim if succeeds {
-    is_best_route(result, headings.allowed(waypoints, heading_count), limits)
-  }
-
-  claim if succeeds {
-    allowed = headings.allowed(waypoints, heading_count)
-    every rival: List<Size> {
-      if headings.is_combination(allowed, rival) {
-        result.length() <= headings.score_to(allowed, rival, limits, waypoints.size - 1)
-      }
-    }
+    choices = headings.allowed(waypoints, heading_count)
+    is_best_route(result, choices, limits) and is_within_every_score(result, choices, limits)
   }
 
   // That best route is refused just when it's too short, which takes a tolerance.
@@ -130,39 +95,13 @@ pub fn through(
   }
 
   claim if fails :too_short {
-    tolerance > 0.0 and any best: Route {
-      is_best_route(best, headings.allowed(waypoints, heading_count), limits)
-        and is_too_short(waypoints, best.waypoint_distances, limits) returns _
-        and is_too_short(waypoints, best.waypoint_distances, limits)
-    }
+    tolerance > 0.0 and direct_route.is_best_too_short(waypoints, heading_count, limits)
   }
 
-  input.check_radius(radius)
-  input.check_tolerance(tolerance, radius)
-  if not (1 <= heading_count <= input.most_list_items) { fail :bad_heading_count }
-  if waypoints.is_empty() { fail :no_waypoints }
-
-  // Each is checked alone, so that a bad heading isn't blamed on a repeat that takes it.
-  for index, waypoint in waypoints {
-    for option in headings.poses_at(waypoint, heading_count) {
-      input.check_pose(option, radius, :bad_waypoint(index))
-    }
-  }
-
-  choices = headings.choices_at(waypoints, heading_count)
-  picks = headings.best_combination(choices, Limits { radius, tolerance })
-  picked = List.filled_by(picks.size, stop => choices[stop][picks[stop]])
-
-  // This step keeps the proof that each waypoint is visited quick.
-  prove every stop, chosen in picked { headings.is_at(chosen.normalized(), waypoints[stop]) }
-  direct = route.of_shortest_legs(picked, Limits { radius, tolerance })
-  prove identical(choices, headings.allowed(waypoints, heading_count))
-  proof has_length_of_picks(direct, choices, picks, limits, choices.size - 1)
-  prove is_best_route(direct, choices, limits)
-  if is_too_short(waypoints, direct.waypoint_distances, Limits { radius, tolerance }) {
-    fail :too_short
-  }
-
+  given = input.checked_limits(radius, tolerance)
+  direct_route.check_waypoints(waypoints, heading_count, radius)
+  direct = direct_route.best(waypoints, heading_count, given)
+  if is_too_short(waypoints, direct.waypoint_distances, given) { fail :too_short }
   direct
 }
 
@@ -180,27 +119,21 @@ pub fn around(
   tolerance: F64 = 0.0,
 ) -> Route fails Problem {
   spec limits = Limits { radius, tolerance }
-  claim if succeeds {
-    result.is_planned_with(limits) and result.tolerance == tolerance
-  }
-
-  claim if succeeds {
-    not is_too_short(waypoints, result.waypoint_distances, Limits { radius, tolerance })
-  }
-
-  claim if succeeds { result.avoids(circles) }
+  claim if succeeds { result.is_planned_with(limits) and result.avoids(circles) }
   claim if succeeds {
     if result.is_clear_of(circles) returns is_clear { is_clear }
   }
 
   claim if succeeds {
-    route.adds_up(result.legs, result.milestones, result.legs.size)
+    not is_too_short(waypoints, result.waypoint_distances, limits)
   }
 
   claim if succeeds {
-    any stops: List<Size> { visits(result, waypoints, stops) }
+    route.adds_up(result.legs, result.milestones, result.legs.size)
+      and any stops: List<Size> { visits(result, waypoints, stops) }
   }
 
+  // These say which route it is, or else which problem comes first.
   spec good_circles = circles.all(circle => input.is_good_circle(circle))
   claim if through(waypoints, radius, heading_count, tolerance) fails problem { fails (problem) }
   claim if through(waypoints, radius, heading_count, tolerance) returns usual {
@@ -220,43 +153,11 @@ pub fn around(
   direct = through(waypoints, radius, heading_count, tolerance)
   if direct.is_clear_of(circles) { return direct }
 
-  if first_touch(direct, circles, Limits { radius, tolerance }) is some(touch) {
-    fail :waypoint_touches(touch)
-  }
+  given = Limits { radius, tolerance }
+  if first_touch(direct, circles, given) is some(touch) { fail :waypoint_touches(touch) }
 
-  way = steered_route.best(waypoints, heading_count, circles, Limits { radius, tolerance })
-  if is_too_short(waypoints, way.waypoint_distances, Limits { radius, tolerance }) {
-    fail :too_short
-  }
+  way = steered_route.best(waypoints, heading_count, circles, given)
+  if is_too_short(waypoints, way.waypoint_distances, given) { fail :too_short }
 
   way
-}
-
-// Whether a route takes the poses that score least and win ties, and lists the distance to each.
-spec fn is_best_route(direct: Route, choices: [List<Pose>], limits: Limits) -> Bool {
-  opaque
-  direct.is_planned_with(limits)
-    and identical(direct.waypoint_distances, [0.0] + direct.milestones)
-    and any taken: List<Size> {
-      follows(direct, choices, taken, limits)
-        and headings.scores_least(choices, taken, limits)
-        and headings.wins_ties(choices, taken, limits)
-        and if limits.tolerance == 0.0 {
-          direct.length() == headings.score_to(choices, taken, limits, choices.size - 1)
-        }
-    }
-}
-
-// Whether a route links the poses that were picked by the shortest legs, and adds those up.
-spec fn follows(direct: Route, choices: [List<Pose>], picks: [Size], limits: Limits) -> Bool {
-  headings.is_combination(choices, picks)
-    and direct.legs.size == choices.size - 1
-    and identical(direct.start, choices[0][picks[0]].normalized())
-    and route.adds_up(direct.legs, direct.milestones, direct.legs.size)
-    and every i, section in direct.legs {
-      (from, to) = (choices[i][picks[i]], choices[i + 1][picks[i + 1]])
-      identical(section.end, to.normalized())
-        and section.is_shortest(from, to, limits)
-        and section.length() == leg.spec_leg_length(from, to, limits)
-    }
 }

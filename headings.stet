@@ -106,7 +106,7 @@ internal fn poses_at(waypoint: Waypoint, heading_count: Size) -> List<Pose> {
 }
 
 // The heading that was given, or else each whole number of steps round the circle, from 0.
-spec fn allowed_poses(waypoint: Waypoint, heading_count: Size) -> List<Pose> {
+internal spec fn allowed_poses(waypoint: Waypoint, heading_count: Size) -> List<Pose> {
   headings: List<F64> = if waypoint.heading is some(given) {
     [given]
   } else {

@@ -2,7 +2,7 @@
 
 import ./obstacles { Circle }
 import ./pose { Pose }
-import ./slack { is_too_coarse }
+import ./slack { Limits, is_too_coarse }
 
 // Within these limits, the square of a length neither overflows nor vanishes.
 const largest = 1e100
@@ -60,12 +60,10 @@ pub Problem is Shown {
 
 const out_of_range: Text = "has a number that's NaN or beyond {largest}"
 
-internal fn check_radius(radius: F64) {
+internal fn checked_limits(radius: F64, tolerance: F64) -> Limits {
   if not (smallest_radius <= radius <= largest) { fail Problem.bad_radius }
-}
-
-internal fn check_tolerance(tolerance: F64, radius: F64) {
   if not (0.0 <= tolerance <= most_tolerance_in_radii * radius) { fail Problem.bad_tolerance }
+  Limits { radius, tolerance }
 }
 
 // `if_bad` says which of the caller's poses this is.

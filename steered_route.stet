@@ -1,5 +1,4 @@
-// The workings of `around`, for when the direct route is blocked, and the terms that its claims
-// use.
+// How `around` replaces a direct route that's blocked, and the terms that its claims use.
 
 import ./detour
 import ./headings { Waypoint }

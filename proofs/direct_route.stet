@@ -1,6 +1,6 @@
 // Why the route that a caller gets is no longer than its score, and just that with no tolerance.
 
-part of dubins
+part of direct_route
 
 proof fn has_length_of_picks(
   direct: Route,
