@@ -2,6 +2,7 @@
 
 import math { pi, tau }
 import random
+import ./headings { Waypoint }
 import ./leg { Leg }
 import ./obstacles { Circle }
 import ./piece { Piece }
@@ -11,9 +12,33 @@ import ./slack { Limits }
 
 pub const origin = Pose { x: 0.0, y: 0.0, heading: 0.0 }
 
+// The origin, with its heading left to be chosen.
+pub const here = Waypoint { x: 0.0, y: 0.0 }
+
+pub const unit = Limits { radius: 1.0 }
+
 pub fn at(x: F64, y: F64, heading: F64) -> Pose { Pose { x, y, heading } }
 
+pub fn spot(x: F64, y: F64) -> Waypoint { Waypoint { x, y } }
+
+pub fn facing(pose: Pose) -> Waypoint { Waypoint { x: pose.x, y: pose.y, heading: pose.heading } }
+
 pub fn circle(x: F64, y: F64, radius: F64) -> Circle { Circle { center: Point { x, y }, radius } }
+
+pub fn rounded(distances: [F64]) -> List<Text> { distances.map(distance => distance.to_fixed(3)) }
+
+pub fn in_32_bits(pose: Pose) -> Pose {
+  at(F64(F32(pose.x)), F64(F32(pose.y)), F64(F32(pose.heading)))
+}
+
+// README.md's allowance for rounding, written out again so that it shares nothing with slack.stet.
+pub fn allowance(radius: F64, largest_coordinate: F64) -> F64 {
+  1e-9 * radius + 1e-14 * largest_coordinate
+}
+
+pub fn allowance_between(start: Pose, end: Pose, radius: F64) -> F64 {
+  allowance(radius, max(max(start.x.abs(), start.y.abs()), max(end.x.abs(), end.y.abs())))
+}
 
 // The smaller of the two angles between two headings.
 pub fn angle_between(a: F64, b: F64) -> F64 {
@@ -51,6 +76,10 @@ pub fn letters(route: Route) -> Text {
       :arc(turn) => if turn.side is :left { "L" } else { "R" }
     })
     .join("")
+}
+
+pub fn curvature_of(piece: Piece) -> F64 {
+  if piece.shape is :arc(turn) { turn.side.sign / turn.radius } else { 0.0 }
 }
 
 // Moves along a circle of some curvature, which is positive to the left and 0 for a line. It goes
@@ -98,10 +127,7 @@ pub fn end_of(start: Pose, word: Str, lengths: [F64], radius: F64) -> Pose {
 // Returns where a leg leads by its shapes and lengths alone.
 pub fn driven_end(leg: Leg) -> Pose {
   var pose = leg.start
-  for piece in leg.pieces {
-    curvature = if piece.shape is :arc(turn) { turn.side.sign / turn.radius } else { 0.0 }
-    pose = drive(pose, curvature, piece.length)
-  }
+  for piece in leg.pieces { pose = drive(pose, curvature_of(piece), piece.length) }
 
   pose
 }
@@ -120,7 +146,7 @@ pub fn expect_drivable(route: Route, distance: F64 = 1e-9, angle: F64 = 1e-9) {
     expect leg.pieces.size <= 3 and is_close(pose, leg.start, distance, angle)
     for piece in leg.pieces {
       expect piece.length > 0.0 and is_close(pose, piece.start, distance, angle)
-      curvature = if piece.shape is :arc(turn) { turn.side.sign / turn.radius } else { 0.0 }
+      curvature = curvature_of(piece)
       expect curvature.abs() <= 1.0 / route.radius
       pose = drive(pose, curvature, piece.length)
       expect is_close(pose, piece.end, distance, angle)
@@ -135,19 +161,19 @@ pub fn expect_drivable(route: Route, distance: F64 = 1e-9, angle: F64 = 1e-9) {
 // A plain model: how near a piece comes to a point. It's at an end, or square on to the piece.
 pub fn nearest_approach(piece: Piece, point: Point) -> F64 {
   (start, heading) = (piece.start, piece.start.heading)
-  (curvature, square_on) = match piece.shape {
-    :line => (0.0, (point.x - start.x) * heading.cos() + (point.y - start.y) * heading.sin())
+  square_on = match piece.shape {
+    :line => (point.x - start.x) * heading.cos() + (point.y - start.y) * heading.sin()
     :arc(turn) => {
       sign = turn.side.sign
       center = drive(Pose { ..start, heading: heading + sign * pi / 2.0 }, 0.0, turn.radius)
       bearing = (point.y - center.y).atan2(point.x - center.x)
-      (sign / turn.radius, (sign * (bearing - heading) + pi / 2.0).floor_mod(tau) * turn.radius)
+      (sign * (bearing - heading) + pi / 2.0).floor_mod(tau) * turn.radius
     }
   }
 
   var nearest = F64.infinity()
   for distance in [0.0, square_on.clamp(0.0, piece.length), piece.length] {
-    pose = drive(start, curvature, distance)
+    pose = drive(start, curvature_of(piece), distance)
     nearest = min(nearest, (pose.x - point.x).hypot(pose.y - point.y))
   }
 

@@ -1,8 +1,6 @@
 import math { pi }
 import random
-import ./helpers { at, between, circle, displaced, driven_end, end_of, origin, random_pose }
-
-const unit = Limits { radius: 1.0 }
+import ./helpers { at, between, circle, displaced, driven_end, end_of, origin, random_pose, unit }
 
 // The leeway of a leg between two waypoints.
 fn full(limits: Limits) -> Leeway { Leeway.between(:waypoint, :waypoint, limits) }

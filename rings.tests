@@ -1,7 +1,5 @@
 import math { pi }
-import ./helpers { at, circle, is_close }
-
-const unit = Limits { radius: 1.0 }
+import ./helpers { at, circle, is_close, unit }
 
 test "a ring has 32 points from the x axis, and each faces both ways along it" {
   places = passing_places([circle(5.0, 1.0, 3.0)], Limits { radius: 2.0 })

@@ -1,6 +1,6 @@
 import math { pi, tau }
 import random
-import ./helpers { at, between, circle, displaced, end_of, origin, random_pose, scenes }
+import ./helpers { at, between, circle, displaced, end_of, origin, random_pose, scenes, unit }
 import ./leeway { Leeway }
 import ./leg { clear_leg, shortest_leg }
 import ./slack { rounding_among }
@@ -18,7 +18,7 @@ fn is_allowed(
 }
 
 test "a leg is ruled out if it's too long, or blocked on its run or at either end" {
-  (end, unit) = (at(10.0, 0.0, 0.0), Limits { radius: 1.0 })
+  end = at(10.0, 0.0, 0.0)
   expect is_allowed(origin, end, [], unit, 10.0) and not is_allowed(origin, end, [], unit, 9.9)
   expect not is_allowed(origin, end, [circle(5.0, 0.0, 0.1)], unit, 99.0)
 

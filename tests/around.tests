@@ -1,11 +1,10 @@
 import dubins { Circle, Pose, Problem, Route, Touch, Waypoint, around, shortest, through }
 import math { pi }
 import random
-import ../helpers { at, between, circle, driven_end, expect_drivable, is_close, letters, origin }
-
-fn spot(x: F64, y: F64) -> Waypoint { Waypoint { x, y } }
-
-fn facing(pose: Pose) -> Waypoint { Waypoint { x: pose.x, y: pose.y, heading: pose.heading } }
+import ../helpers {
+  at, between, circle, driven_end, expect_drivable, facing, here, is_close, letters, origin,
+  rounded, spot,
+}
 
 // Plans from the origin to a place on the x axis, facing along it.
 fn trip(x: F64, obstacles: [Circle], tolerance: F64 = 0.0) -> Route {
@@ -15,8 +14,6 @@ fn trip(x: F64, obstacles: [Circle], tolerance: F64 = 0.0) -> Route {
   expect_drivable(route)
   route
 }
-
-fn rounded(distances: [F64]) -> List<Text> { distances.map(distance => distance.to_fixed(3)) }
 
 test "a rock is passed on its nearer side, by a passing place" {
   route = trip(10.0, [circle(5.0, -0.5, 1.0)])
@@ -138,9 +135,9 @@ test "the first waypoint that touches is named, with its first obstacle, before 
 }
 
 test "a lone waypoint touches what's within the tolerance" {
-  (here, near) = ([spot(0.0, 0.0)], [circle(0.0, 1.0005, 1.0)])
-  expect around(here, 1.0, near) == through(here, 1.0)
-  expect around(here, 1.0, near, 32, 0.001) fails :waypoint_touches(Touch {
+  near = [circle(0.0, 1.0005, 1.0)]
+  expect around([here], 1.0, near) == through([here], 1.0)
+  expect around([here], 1.0, near, 32, 0.001) fails :waypoint_touches(Touch {
     waypoint: 0,
     obstacle: 0,
   })

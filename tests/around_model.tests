@@ -4,7 +4,7 @@ import dubins { Circle, Piece, Pose, Route, Shape, Turn, Waypoint, around, short
 import math { pi, tau }
 import random
 import ../helpers {
-  angle_between, at, between, circle, drive, expect_drivable, nearest_approach, score_of,
+  at, between, circle, drive, expect_drivable, is_close, nearest_approach, score_of,
 }
 import ../textbook
 
@@ -113,18 +113,14 @@ fn Chart.expect_kept_by(self, route: Route) {
 
   var distances = List<F64>()
   for i, pose in [route.start] + route.legs.map(leg => leg.end) {
-    if @poses_at(distances.size).any(allowed => is_same(pose, allowed, 0.0)) {
+    if @poses_at(distances.size).any(allowed => is_close(pose, allowed, 0.0)) {
       distances.push(if i == 0 { 0.0 } else { route.milestones[i - 1] })
     } else {
-      expect i > 0 and @places().any(place => is_same(pose, place, 1e-12))
+      expect i > 0 and @places().any(place => is_close(pose, place, 1e-12))
     }
   }
 
   expect distances.size == @waypoints.size and route.waypoint_distances == distances
-}
-
-fn is_same(a: Pose, b: Pose, distance: F64) -> Bool {
-  (a.x - b.x).hypot(a.y - b.y) <= distance and angle_between(a.heading, b.heading) < 1e-12
 }
 
 fn Chart.expect_as_model(self) {

@@ -1,11 +1,10 @@
 import dubins { Circle, Pose, Problem, Route, Waypoint, around, shortest, through }
 import math { pi, tau }
 import random
-import ../helpers { at, between, circle, displaced, expect_drivable, is_close, origin, random_pose }
-
-fn facing(pose: Pose) -> Waypoint { Waypoint { x: pose.x, y: pose.y, heading: pose.heading } }
-
-fn rounded(distances: [F64]) -> List<Text> { distances.map(distance => distance.to_fixed(3)) }
+import ../helpers {
+  at, between, circle, displaced, expect_drivable, facing, here, in_32_bits, is_close, origin,
+  random_pose, rounded, spot,
+}
 
 fn straight(from: F64, to: F64, tolerance: F64 = 0.0) -> Route {
   shortest(at(from, 0.0, 0.0), at(to, 0.0, 0.0), 1.0, tolerance)
@@ -56,9 +55,8 @@ test "a lap is joined to itself" {
 }
 
 test "a round trip is only a lap if it ends facing the way that it started" {
-  corners = [(10.0, 0.0), (10.0, 10.0), (0.0, 10.0)].map(((x, y)) => Waypoint { x, y })
-  home = Waypoint { x: 0.0, y: 0.0 }
-  trip = through([home] + corners + [home], 1.0)
+  corners = [(10.0, 0.0), (10.0, 10.0), (0.0, 10.0)].map(((x, y)) => spot(x, y))
+  trip = through([here] + corners + [here], 1.0)
   expect trip.length().to_fixed(3) == "40.479"
   expect trip.joined_to(trip) fails :routes_apart
 
@@ -165,8 +163,7 @@ test "a fish that's kept in 32 bits joins up all that it has driven" {
   length = plan.length()
   while plan.length() > 0.1 {
     driven = driven.joined_to(plan.truncated(0.1))
-    Pose { x, y, heading } = driven.end()
-    plan = shortest(at(F64(F32(x)), F64(F32(y)), F64(F32(heading))), end, 2.0, 0.002)
+    plan = shortest(in_32_bits(driven.end()), end, 2.0, 0.002)
   }
 
   route = driven.joined_to(plan)

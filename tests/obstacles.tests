@@ -2,8 +2,8 @@ import dubins { Circle, Hit, Pose, Route, Waypoint, shortest, through }
 import math { pi }
 import random
 import ../helpers {
-  at, between, circle, displaced, drive, letters, nearest_approach, origin, random_pose,
-  random_route,
+  allowance, allowance_between, at, between, circle, curvature_of, displaced, drive, facing,
+  letters, nearest_approach, origin, random_pose, random_route,
 }
 
 fn line() -> Route { shortest(origin, at(10.0, 0.0, 0.0), 1.0) }
@@ -118,14 +118,14 @@ test "a route that's truncated at a hit still touches it, however far it has com
   var rng = random.new(each(seed, 14))  // 14 once stopped short.
   for far in [3.0, 1e8, 1e10] {
     poses = [random_pose(edit rng, 3.0), random_pose(edit rng, far), random_pose(edit rng, 3.0)]
-    route = through(poses.map(p => Waypoint { x: p.x, y: p.y, heading: p.heading }), 1.0)
+    route = through(poses.map(facing), 1.0)
     for radius in [0.0, 0.3] {
       spot = route.pose_at(max(route.length() - between(edit rng, 0.0, 5.0), 0.0))
       obstacle = circle(spot.x, spot.y, radius)
       hit = route.first_hit([obstacle]) else panic("it was missed")
       part = route.truncated(hit.distance)
       expect not part.is_clear_of([obstacle])
-      expect hit.distance == 0.0 or clearance(part.end(), obstacle).abs() <= 1e-9 + 1e-14 * far
+      expect hit.distance == 0.0 or clearance(part.end(), obstacle).abs() <= allowance(1.0, far)
     }
   }
 }
@@ -183,12 +183,11 @@ test "a miss within a piece's allowance is a touch, on any side and at either en
   var rng = random.new(seed)
   for far in [3.0, 1e6, 1e10] {
     poses = [random_pose(edit rng, 3.0), random_pose(edit rng, far), random_pose(edit rng, 3.0)]
-    route = through(poses.map(p => Waypoint { x: p.x, y: p.y, heading: p.heading }), 1.0)
+    route = through(poses.map(facing), 1.0)
     for piece in route.pieces() {
-      allowed = 1e-9 + 1e-14 * max(piece.start.x.abs(), piece.start.y.abs())
-      curvature = if piece.shape is :arc(turn) { turn.side.sign } else { 0.0 }
+      allowed = allowance_between(piece.start, piece.start, 1.0)
       for share in [0.0, rng.float(), 1.0] {
-        spot = drive(piece.start, curvature, share * piece.length)
+        spot = drive(piece.start, curvature_of(piece), share * piece.length)
         center = drive(Pose { ..spot, heading: between(edit rng, -pi, pi) }, 0.0, 0.7 * allowed)
         obstacle = circle(center.x, center.y, 0.0)
         hit = route.first_hit([obstacle]) else panic("it was missed")

@@ -2,14 +2,12 @@
 
 import dubins { Waypoint, around, through }
 import random
-import ../helpers { circle, random_pose }
-
-const here = Waypoint { x: 0.0, y: 0.0 }
+import ../helpers { circle, here, random_pose, rounded }
 
 test "a repeat of a waypoint that has a heading costs no circle" {
   (start, end) = (Waypoint { ..here, heading: 0.1 }, Waypoint { x: 10.0, y: 1.0 })
   route = through([start, here, end], 1.0)
-  expect route.waypoint_distances.map(at => at.to_fixed(3)) == ["0.000", "0.000", "10.050"]
+  expect rounded(route.waypoint_distances) == ["0.000", "0.000", "10.050"]
   expect route.legs[0].pieces.is_empty()
 
   lists: List<List<Waypoint>> = [[start, end], [start, here, end], [here, start, here, end]]

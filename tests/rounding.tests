@@ -2,12 +2,8 @@ import dubins { Pose, Route, shortest }
 import math { pi, tau }
 import random
 import ../helpers {
-  at, between, drive, end_of, expect_drivable, letters, origin, random_pose, scenes,
-}
-
-// The README's allowance, written out again.
-fn allowance(start: Pose, end: Pose, radius: F64) -> F64 {
-  1e-9 * radius + 1e-14 * max(max(start.x.abs(), start.y.abs()), max(end.x.abs(), end.y.abs()))
+  allowance_between, at, between, drive, end_of, expect_drivable, letters, origin, random_pose,
+  scenes,
 }
 
 test "identical poses give an empty route, however the heading is written" (seed: u32) {
@@ -71,7 +67,7 @@ test "no route is longer than one that was driven there" (seed: u32) {
       if word[1] == 'S' and rng.chance(0.2) { lengths[1] *= 1e5 }
       end = end_of(start, word, lengths, scene.radius)
       route = shortest(start, end, scene.radius)
-      allowed = 4.0 * allowance(start, end, scene.radius)
+      allowed = 4.0 * allowance_between(start, end, scene.radius)
       expect route.length() <= lengths.sum() * scene.radius + allowed + magnified_rounding(route)
       expect_drivable(route, allowed, 2e-9)
     }
@@ -88,7 +84,7 @@ test "a circle that's really needed is kept" {
 // Sets out afresh from partway along each piece, ten times in a row. The rest of a shortest route
 // is the shortest way on.
 fn expect_same_way_on(whole: Route) {
-  allowed = 1e-6 * whole.radius + 4.0 * allowance(whole.start, whole.end(), whole.radius)
+  allowed = 1e-6 * whole.radius + 4.0 * allowance_between(whole.start, whole.end(), whole.radius)
   var covered = 0.0
   for piece in whole.pieces() {
     // A distance along a long route is too coarse to pick out a point on a sliver.
@@ -127,7 +123,7 @@ test "on the last turn, the allowance is still there for planning again" (seed: 
       exact = end_of(start, word, lengths, scene.radius)
 
       // The end is out of place by most of the allowance, as when rounding has built up.
-      allowed = allowance(start, exact, scene.radius)
+      allowed = allowance_between(start, exact, scene.radius)
       moved = drive(Pose { ..exact, heading: between(edit rng, -pi, pi) }, 0.0, 0.8 * allowed)
       route = shortest(start, Pose { ..moved, heading: exact.heading }, scene.radius)
 
@@ -172,7 +168,7 @@ test "any route can be driven, whatever the size of its headings and its length"
 
     (start, end) = (poses[0], poses[1])
     of_headings = 1e-14 * max(start.heading.abs(), end.heading.abs())
-    allowed = allowance(start, end, scene.radius) + of_headings * scene.radius
+    allowed = allowance_between(start, end, scene.radius) + of_headings * scene.radius
     expect_drivable(shortest(start, end, scene.radius), 4.0 * allowed, 2.0 * (1e-9 + of_headings))
   }
 }

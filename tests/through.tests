@@ -1,10 +1,8 @@
 import dubins { Pose, Waypoint, shortest, through }
 import math { pi, tau }
 import random
-import ../helpers { angle_between, at, between, expect_drivable, is_close, letters, origin }
+import ../helpers { angle_between, at, between, expect_drivable, is_close, letters, origin, spot }
 import ../textbook
-
-fn spot(x: F64, y: F64) -> Waypoint { Waypoint { x, y } }
 
 test "waypoints in a row are joined by straight runs" {
   route = through([spot(0.0, 0.0), spot(-1.0, -1.0), spot(-1.5, -1.5), spot(-9.0, -9.0)], 5.0)

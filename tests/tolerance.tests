@@ -2,11 +2,9 @@ import dubins { Circle, Pose, Problem, Waypoint, shortest, through }
 import math { pi, tau }
 import random
 import ../helpers {
-  Scene, at, between, displaced, drive, end_of, expect_drivable, letters, origin, random_pose,
-  scenes, score_of,
+  Scene, allowance, at, between, curvature_of, displaced, drive, end_of, expect_drivable, here,
+  in_32_bits, letters, origin, random_pose, scenes, score_of,
 }
-
-const here = Waypoint { x: 0.0, y: 0.0 }
 
 test "a tolerance that's negative, NaN or over a hundredth of the radius is refused" {
   tolerance = each(-0.001, -5e-324, 0.011, 0.010_000_000_001, F64.nan(), F64.infinity())
@@ -69,10 +67,6 @@ test "a rounded end may only take its circle when it's planned to again, and a t
   expect route.length().to_fixed(3) == "0.450"
   expect shortest(route.pose_at(0.1), end, 5.0).length().to_fixed(3) == "31.766"
   expect shortest(route.pose_at(0.1), end, 5.0, 1e-6).length().to_fixed(3) == "0.350"
-}
-
-fn in_32_bits(pose: Pose) -> Pose {
-  at(F64(F32(pose.x)), F64(F32(pose.y)), F64(F32(pose.heading)))
 }
 
 // Returns what's left of a fish's route before each step, and at the end.
@@ -184,7 +178,7 @@ test "a route that uses nearly all of its tolerance can be planned again from an
       end = displaced(edit rng, trip.end, between(edit rng, 0.5, 1.5) * trip.tolerance)
 
       // Following a route rounds its poses, which can take a miss that's at the very limit past it.
-      rounding = 2.0 * (1e-9 * trip.radius + 1e-14 * scene.reach)
+      rounding = 2.0 * allowance(trip.radius, scene.reach)
       route = shortest(trip.start, end, trip.radius, trip.tolerance - rounding)
       for _ in 0..5 {
         step = rng.float() * route.length()
@@ -239,7 +233,7 @@ test "a leg is the one that no tolerance gives, or saves a lot and misses by lit
       expect route.legs == exact.legs or route.length() < exact.length() - radius / 10.0
 
       // The ticket allows three times this, but obstacles are only given one tolerance of room.
-      rounding = 4.0 * (1e-9 * radius + 1e-14 * scene.reach)
+      rounding = 4.0 * allowance(radius, scene.reach)
       expect_drivable(route, tolerance + rounding, (tolerance + rounding) / radius)
     }
   }
@@ -254,7 +248,7 @@ test "an obstacle is hit whether it's on the pieces as they're listed or as they
     route = shortest(trip.start, trip.end, trip.radius, trip.tolerance)
     var driven = route.start, spots: List<Pose> = [route.start, route.end()]
     for piece in route.pieces() {
-      curvature = if piece.shape is :arc(turn) { turn.side.sign / turn.radius } else { 0.0 }
+      curvature = curvature_of(piece)
       spots.push(drive(driven, curvature, rng.float() * piece.length))
       driven = drive(driven, curvature, piece.length)
       spots.extend([driven, displaced(edit rng, piece.end, 0.99 * trip.tolerance)])
@@ -289,7 +283,7 @@ test "a route that's cut before its first hit is clear, and one that's cut there
       expect not route.truncated(hit.distance).is_clear_of([obstacles[hit.obstacle]])
       if hit.distance == 0.0 { continue }
 
-      rounding = 2.0 * (1e-9 * radius + 1e-14 * scene.reach)
+      rounding = 2.0 * allowance(radius, scene.reach)
       smaller = obstacles.map(obstacle => Circle { ..obstacle, radius: obstacle.radius - rounding })
       for share in [rng.float(), 1.0 - 1e-12] {
         expect route.truncated(share * hit.distance).is_clear_of(smaller)
