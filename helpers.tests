@@ -185,3 +185,37 @@ pub fn random_route(edit rng: random.Rng) -> Route {
   poses = List.filled_by(2 + rng.below(4), _ => random_pose(edit rng, 5.0))
   of_shortest_legs(poses, Limits { radius: between(edit rng, 0.3, 3.0) })
 }
+
+// Two poses that are linked by a route of some length, or were before they were blurred.
+pub data Trip { start: Pose, end: Pose, length: F64, radius: F64, tolerance: F64 }
+
+// Returns a trip that's on or near the edge of needing a circle. Its poses are out by up to some
+// share of its tolerance.
+pub fn blurred_trip(edit rng: random.Rng, scene: Scene, share: F64) -> Trip {
+  in_radii = if rng.chance(0.5) { 0.01 } else { 10.0.pow(between(edit rng, -7.0, -2.0)) }
+  words = ["S", "L", "R", "LR", "RL", "LSL", "LSR", "RSL", "RSR", "RLR", "LRL", "SLS", "SRS"]
+  word = words[rng.below(words.size)]
+  lengths = List.filled_by(word.size, _ => match rng.below(6) {
+    0 => 0.0
+    1 => between(edit rng, 0.0, 2.0 * in_radii)
+    2 => between(edit rng, 0.0, 2.0 * in_radii.sqrt())
+    3 => pi + between(edit rng, -2.0, 2.0) * in_radii.sqrt()
+    else => between(edit rng, 0.0, 4.0)
+  })
+
+  (start, radius) = (random_pose(edit rng, scene.reach), scene.radius)
+  (end, tolerance) = (end_of(start, word, lengths, radius), in_radii * radius)
+  Trip {
+    start: blurred(edit rng, start, share * tolerance, radius),
+    end: blurred(edit rng, end, share * tolerance, radius),
+    length: lengths.sum() * radius,
+    radius,
+    tolerance,
+  }
+}
+
+// Puts each of a pose's numbers out by up to some distance, and often by all of it.
+pub fn blurred(edit rng: random.Rng, pose: Pose, distance: F64, radius: F64) -> Pose {
+  errors = List.filled_by(3, _ => distance * between(edit rng, -2.0, 2.0).clamp(-1.0, 1.0))
+  at(pose.x + errors[0], pose.y + errors[1], pose.heading + errors[2] / radius)
+}

@@ -1,3 +1,5 @@
+// Ways round obstacles, and when `around` refuses. around_model.tests compares it with a model.
+
 import dubins { Circle, Pose, Problem, Route, Touch, Waypoint, around, shortest, through }
 import math { pi }
 import random
@@ -143,13 +145,6 @@ test "a lone waypoint touches what's within the tolerance" {
   })
 }
 
-test "a repeated waypoint is listed twice, and adds nothing" {
-  (start, end, rocks) = (facing(origin), spot(10.0, 0.0), [circle(5.0, 0.0, 1.0)])
-  length = around([start, end], 1.0, rocks).length()
-  expect around([start, start, end, end], 1.0, rocks).waypoint_distances
-    == [0.0, 0.0, length, length]
-}
-
 test "bad input is refused as it is for a route through waypoints" {
   (good, obstacles) = (spot(0.0, 0.0), [circle(0.0, 0.0, 1.0), circle(0.0, 0.0, -1.0)])
   expect around([good], 0.0, obstacles) fails :bad_radius
@@ -160,7 +155,7 @@ test "bad input is refused as it is for a route through waypoints" {
   expect around([good, spot(0.0, 1e12)], 1.0, obstacles) fails :too_coarse
 }
 
-test "the new problems say which waypoint it is" {
+test "the messages for a touch and for no way say which waypoint it is" {
   touch = Problem.waypoint_touches(Touch { waypoint: 2, obstacle: 0 })
   expect "{touch}" == "waypoint 2 touches obstacle 0"
   expect "{Problem.no_way(3)}" == "no way round the obstacles was found to waypoint 3"

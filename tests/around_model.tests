@@ -165,7 +165,7 @@ test "no headings and passing places give a shorter way, or any way where none i
   random_chart(edit rng, 2).expect_as_model()
 }
 
-test "nor do they with a tolerance" (seed: u32) {
+test "with a tolerance, no headings and passing places give a way that scores less" (seed: u32) {
   var rng = random.new(seed)
   chart = random_chart(edit rng, 2)
   Chart { ..chart, tolerance: chart.radius * between(edit rng, 0.002, 0.01) }.expect_as_model()

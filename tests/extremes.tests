@@ -1,3 +1,5 @@
+// Numbers of every size, which have to be refused or give a finite route.
+
 import dubins { Circle, Point, Pose, Route, Waypoint, around, shortest, through }
 import random
 import ../helpers { at, between, circle }

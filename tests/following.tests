@@ -1,3 +1,5 @@
+// Finding poses along a route, sampling it and truncating it.
+
 import dubins { Route, shortest }
 import math { pi }
 import random

@@ -1,3 +1,5 @@
+// Joining two routes, and using the route that results.
+
 import dubins { Circle, Pose, Problem, Route, Waypoint, around, shortest, through }
 import math { pi, tau }
 import random
@@ -283,8 +285,8 @@ test "an obstacle is first hit where the first part hits it, or else the second"
   var rng = random.new(seed)
   (first, second) = any_pair(edit rng)
   route = first.joined_to(second)
-  spot = random_pose(edit rng, 5.0)
-  rocks = [circle(spot.x, spot.y, between(edit rng, 0.0, 3.0))]
+  place = random_pose(edit rng, 5.0)
+  rocks = [circle(place.x, place.y, between(edit rng, 0.0, 3.0))]
   expect_hit_as_parts(route, first, second, rocks)
 }
 
@@ -326,16 +328,16 @@ test "each part is checked as it was alone, whatever the others were planned wit
   second = mixed_route(edit rng, first.end())
   route = first.joined_to(second)
   (early, late) = (rng.float() * first.length(), rng.float() * second.length())
-  spots = route.legs.map(leg => leg.end) + [
+  places = route.legs.map(leg => leg.end) + [
     route.start,
     first.pose_at(early),
     second.pose_at(late),
     route.pose_at(rng.float() * route.length()),
   ]
-  for spot in spots {
+  for place in places {
     // These fall between the radii's allowances for rounding, and between the tolerances.
     for gap in [0.7e-9, 1e-8, 0.0009, 0.002, 0.0049, 0.006] {
-      rocks = [Circle { center: displaced(edit rng, spot, gap).position(), radius: 0.0 }]
+      rocks = [Circle { center: displaced(edit rng, place, gap).position(), radius: 0.0 }]
       expect_hit_as_parts(route, first, second, rocks)
       for cut in [0.0, late] {
         expect_hit_as_parts(

@@ -1,9 +1,11 @@
+// Where a route first hits an obstacle, with and without a tolerance.
+
 import dubins { Circle, Hit, Pose, Route, Waypoint, shortest, through }
 import math { pi }
 import random
 import ../helpers {
-  allowance, allowance_between, at, between, circle, curvature_of, displaced, drive, facing,
-  letters, nearest_approach, origin, random_pose, random_route,
+  Trip, allowance, allowance_between, at, between, blurred_trip, circle, curvature_of, displaced,
+  drive, facing, letters, nearest_approach, origin, random_pose, random_route, scenes,
 }
 
 fn line() -> Route { shortest(origin, at(10.0, 0.0, 0.0), 1.0) }
@@ -89,7 +91,7 @@ test "the nearest obstacle is reported, and of two as near, the one that's liste
 }
 
 test "obstacles that meet at a joint are reported as each one alone would be" (seed: u32) {
-  var rng = random.new(each(seed, 0))  // 0 once reported the wrong one.
+  var rng = random.new(each(seed, 0))  // Seed 0 is a known hard case.
   route = random_route(edit rng)
   for piece in route.pieces() {
     // Rounding decides whether each of these is met by this piece, or by the next.
@@ -108,14 +110,14 @@ test "obstacles that meet at a joint are reported as each one alone would be" (s
 }
 
 test "a hit is never beyond the route's end" (seed: u32) {
-  var rng = random.new(each(seed, 16))  // 16 once was, by a last bit.
+  var rng = random.new(each(seed, 16))  // Seed 16 is decided by a last bit.
   route = random_route(edit rng)
   expect route.first_hit([circle(route.end().x, route.end().y, 0.0)]) is some(hit)
     and hit.distance <= route.length()
 }
 
 test "a route that's truncated at a hit still touches it, however far it has come" (seed: u32) {
-  var rng = random.new(each(seed, 14))  // 14 once stopped short.
+  var rng = random.new(each(seed, 14))  // Seed 14 is a known hard case.
   for far in [3.0, 1e8, 1e10] {
     poses = [random_pose(edit rng, 3.0), random_pose(edit rng, far), random_pose(edit rng, 3.0)]
     route = through(poses.map(facing), 1.0)
@@ -241,6 +243,59 @@ test "a miss by just under the tolerance is a touch, and one by just over is cle
       smaller = nearest - 1.01 * tolerance
       if smaller >= 0.0 {
         expect route.is_clear_of([Circle { center, radius: smaller }])
+      }
+    }
+  }
+}
+
+test "an obstacle is hit whether it's on the pieces as they're listed or as they're driven" (
+  seed: u32,
+) {
+  var rng = random.new(seed)
+  for scene in scenes {
+    trip = blurred_trip(edit rng, scene, 0.5)
+    route = shortest(trip.start, trip.end, trip.radius, trip.tolerance)
+    var driven = route.start, spots: List<Pose> = [route.start, route.end()]
+    for piece in route.pieces() {
+      curvature = curvature_of(piece)
+      spots.push(drive(driven, curvature, rng.float() * piece.length))
+      driven = drive(driven, curvature, piece.length)
+      spots.extend([driven, displaced(edit rng, piece.end, 0.99 * trip.tolerance)])
+    }
+
+    for spot in spots {
+      obstacle = Circle { center: spot.position(), radius: 0.0 }
+      hit = route.first_hit([obstacle]) else panic("it was missed")
+      expect not route.truncated(hit.distance).is_clear_of([obstacle])
+    }
+  }
+}
+
+test "a route that's cut before its first hit is clear, and one that's cut there isn't" (
+  seed: u32,
+) {
+  var rng = random.new(seed)
+  for scene in scenes {
+    for _ in 0..10 {
+      Trip { start, end, radius, tolerance, .. } = blurred_trip(edit rng, scene, 0.5)
+      route = shortest(start, end, radius, tolerance)
+
+      // Each of these is within the tolerance of the route somewhere, and may cross it.
+      obstacles = List.filled_by(1 + rng.below(3), _ => {
+        size = radius * 10.0.pow(between(edit rng, -4.0, 1.0))
+        spot = route.pose_at(between(edit rng, 0.0, 1.1) * route.length())
+        center = displaced(edit rng, spot, size + 0.5 * rng.float() * tolerance).position()
+        Circle { center, radius: size }
+      })
+
+      hit = route.first_hit(obstacles) else panic("they were missed")
+      expect not route.truncated(hit.distance).is_clear_of([obstacles[hit.obstacle]])
+      if hit.distance == 0.0 { continue }
+
+      rounding = 2.0 * allowance(radius, scene.reach)
+      smaller = obstacles.map(obstacle => Circle { ..obstacle, radius: obstacle.radius - rounding })
+      for share in [rng.float(), 1.0 - 1e-12] {
+        expect route.truncated(share * hit.distance).is_clear_of(smaller)
       }
     }
   }

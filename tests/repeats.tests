@@ -1,8 +1,30 @@
 // Waypoints in a row that are at exactly the same point.
 
 import dubins { Waypoint, around, through }
+import math { pi }
 import random
-import ../helpers { circle, here, random_pose, rounded }
+import ../helpers { at, circle, facing, here, letters, origin, random_pose, rounded, spot }
+
+test "a waypoint that's repeated gives an empty leg" {
+  route = through([spot(0.0, 0.0), spot(0.0, 4.0), spot(0.0, 4.0), spot(0.0, 9.0)], 1.0)
+  expect route.legs.map(leg => leg.pieces.size) == [1, 0, 1]
+  expect route.milestones == [4.0, 4.0, 9.0]
+  expect route.pose_at(4.0) == at(0.0, 4.0, pi / 2.0)
+}
+
+test "a route isn't empty just because some of its legs are" {
+  (a, b) = (spot(0.0, 0.0), spot(5.0, 0.0))
+  route = through(each([a, a, b], [a, b, b]), 1.0)
+  expect not route.is_empty() and letters(route) == "S"
+  expect route.sample(9.0) == [origin, at(5.0, 0.0, 0.0)]
+}
+
+test "a repeated waypoint is listed twice, and adds nothing" {
+  (start, end, rocks) = (facing(origin), spot(10.0, 0.0), [circle(5.0, 0.0, 1.0)])
+  length = around([start, end], 1.0, rocks).length()
+  expect around([start, start, end, end], 1.0, rocks).waypoint_distances
+    == [0.0, 0.0, length, length]
+}
 
 test "a repeat of a waypoint that has a heading costs no circle" {
   (start, end) = (Waypoint { ..here, heading: 0.1 }, Waypoint { x: 10.0, y: 1.0 })
@@ -35,8 +57,8 @@ test "repeats with no heading never change a route's length, wherever they're pu
   direct = through(waypoints, 1.0, 4)
   expect through(repeated, 1.0, 4).length().is_near(direct.length(), 1e-7)
 
-  spot = direct.pose_at(direct.milestones[0] / 2.0)
-  rocks = [circle(spot.x, spot.y, 0.0)]
+  middle = direct.pose_at(direct.milestones[0] / 2.0)
+  rocks = [circle(middle.x, middle.y, 0.0)]
   way = around(waypoints, 1.0, rocks, 4)
   expect around(repeated, 1.0, rocks, 4).length().is_near(way.length(), 1e-7)
 }

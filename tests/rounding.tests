@@ -1,3 +1,5 @@
+// With no tolerance, rounding adds no circle and settles no tie.
+
 import dubins { Pose, Route, shortest }
 import math { pi, tau }
 import random

@@ -1,3 +1,5 @@
+// Routes between two poses.
+
 import dubins { Problem, shortest }
 import math { pi }
 import random

@@ -1,3 +1,5 @@
+// Routes through waypoints, and the choice of their headings.
+
 import dubins { Pose, Waypoint, shortest, through }
 import math { pi, tau }
 import random
@@ -27,23 +29,9 @@ test "one waypoint gives an empty route" {
   expect route.legs == [] and route.length() == 0.0 and route.end() == at(3.0, 4.0, 0.0)
 }
 
-test "a waypoint that's repeated gives an empty leg" {
-  route = through([spot(0.0, 0.0), spot(0.0, 4.0), spot(0.0, 4.0), spot(0.0, 9.0)], 1.0)
-  expect route.legs.map(leg => leg.pieces.size) == [1, 0, 1]
-  expect route.milestones == [4.0, 4.0, 9.0]
-  expect route.pose_at(4.0) == at(0.0, 4.0, pi / 2.0)
-}
-
 test "of combinations that tie, the earliest headings win" {
   route = through([spot(3.0, 4.0), spot(3.0, 4.0)], 1.0)
   expect route.is_empty() and route.start.heading == 0.0 and route.end().heading == 0.0
-}
-
-test "a route isn't empty just because some of its legs are" {
-  (a, b) = (spot(0.0, 0.0), spot(5.0, 0.0))
-  route = through(each([a, a, b], [a, b, b]), 1.0)
-  expect not route.is_empty() and letters(route) == "S"
-  expect route.sample(9.0) == [origin, at(5.0, 0.0, 0.0)]
 }
 
 test "a tie at an earlier waypoint goes to the earliest heading too" {

@@ -1,9 +1,11 @@
+// A tolerance's range, and the circles that it saves.
+
 import dubins { Circle, Pose, Problem, Waypoint, shortest, through }
 import math { pi, tau }
 import random
 import ../helpers {
-  Scene, allowance, at, between, curvature_of, displaced, drive, end_of, expect_drivable, here,
-  in_32_bits, letters, origin, random_pose, scenes, score_of,
+  Scene, Trip, allowance, at, between, blurred, blurred_trip, curvature_of, displaced, drive,
+  end_of, expect_drivable, here, in_32_bits, letters, origin, random_pose, scenes, score_of,
 }
 
 test "a tolerance that's negative, NaN or over a hundredth of the radius is refused" {
@@ -89,40 +91,6 @@ test "a fish that's kept in 32 bits gets nearer at every step" {
   lengths = fish_lengths(0.002)
   for i in 1..lengths.size { expect lengths[i] < lengths[i - 1] }
   expect lengths.size == 1 + 122
-}
-
-// Two poses that are joined by a route of some length, or were before they were blurred.
-data Trip { start: Pose, end: Pose, length: F64, radius: F64, tolerance: F64 }
-
-// Returns a trip that's on or near the edge of needing a circle. Its poses are out by up to some
-// share of its tolerance.
-fn blurred_trip(edit rng: random.Rng, scene: Scene, share: F64) -> Trip {
-  in_radii = if rng.chance(0.5) { 0.01 } else { 10.0.pow(between(edit rng, -7.0, -2.0)) }
-  words = ["S", "L", "R", "LR", "RL", "LSL", "LSR", "RSL", "RSR", "RLR", "LRL", "SLS", "SRS"]
-  word = words[rng.below(words.size)]
-  lengths = List.filled_by(word.size, _ => match rng.below(6) {
-    0 => 0.0
-    1 => between(edit rng, 0.0, 2.0 * in_radii)
-    2 => between(edit rng, 0.0, 2.0 * in_radii.sqrt())
-    3 => pi + between(edit rng, -2.0, 2.0) * in_radii.sqrt()
-    else => between(edit rng, 0.0, 4.0)
-  })
-
-  (start, radius) = (random_pose(edit rng, scene.reach), scene.radius)
-  (end, tolerance) = (end_of(start, word, lengths, radius), in_radii * radius)
-  Trip {
-    start: blurred(edit rng, start, share * tolerance, radius),
-    end: blurred(edit rng, end, share * tolerance, radius),
-    length: lengths.sum() * radius,
-    radius,
-    tolerance,
-  }
-}
-
-// Puts each of a pose's numbers out by up to some distance, and often by all of it.
-fn blurred(edit rng: random.Rng, pose: Pose, distance: F64, radius: F64) -> Pose {
-  errors = List.filled_by(3, _ => distance * between(edit rng, -2.0, 2.0).clamp(-1.0, 1.0))
-  at(pose.x + errors[0], pose.y + errors[1], pose.heading + errors[2] / radius)
 }
 
 test "poses that are out by a tenth of the tolerance cost no circle" (seed: u32) {
@@ -232,62 +200,9 @@ test "a leg is the one that no tolerance gives, or saves a lot and misses by lit
       expect route.start == exact.start and route.end() == exact.end()
       expect route.legs == exact.legs or route.length() < exact.length() - radius / 10.0
 
-      // The ticket allows three times this, but obstacles are only given one tolerance of room.
+      // A leg may miss by one tolerance at most, which is the room that obstacles are given.
       rounding = 4.0 * allowance(radius, scene.reach)
       expect_drivable(route, tolerance + rounding, (tolerance + rounding) / radius)
-    }
-  }
-}
-
-test "an obstacle is hit whether it's on the pieces as they're listed or as they're driven" (
-  seed: u32,
-) {
-  var rng = random.new(seed)
-  for scene in scenes {
-    trip = blurred_trip(edit rng, scene, 0.5)
-    route = shortest(trip.start, trip.end, trip.radius, trip.tolerance)
-    var driven = route.start, spots: List<Pose> = [route.start, route.end()]
-    for piece in route.pieces() {
-      curvature = curvature_of(piece)
-      spots.push(drive(driven, curvature, rng.float() * piece.length))
-      driven = drive(driven, curvature, piece.length)
-      spots.extend([driven, displaced(edit rng, piece.end, 0.99 * trip.tolerance)])
-    }
-
-    for spot in spots {
-      obstacle = Circle { center: spot.position(), radius: 0.0 }
-      hit = route.first_hit([obstacle]) else panic("it was missed")
-      expect not route.truncated(hit.distance).is_clear_of([obstacle])
-    }
-  }
-}
-
-test "a route that's cut before its first hit is clear, and one that's cut there isn't" (
-  seed: u32,
-) {
-  var rng = random.new(seed)
-  for scene in scenes {
-    for _ in 0..10 {
-      Trip { start, end, radius, tolerance, .. } = blurred_trip(edit rng, scene, 0.5)
-      route = shortest(start, end, radius, tolerance)
-
-      // Each of these is within the tolerance of the route somewhere, and may cross it.
-      obstacles = List.filled_by(1 + rng.below(3), _ => {
-        size = radius * 10.0.pow(between(edit rng, -4.0, 1.0))
-        spot = route.pose_at(between(edit rng, 0.0, 1.1) * route.length())
-        center = displaced(edit rng, spot, size + 0.5 * rng.float() * tolerance).position()
-        Circle { center, radius: size }
-      })
-
-      hit = route.first_hit(obstacles) else panic("they were missed")
-      expect not route.truncated(hit.distance).is_clear_of([obstacles[hit.obstacle]])
-      if hit.distance == 0.0 { continue }
-
-      rounding = 2.0 * allowance(radius, scene.reach)
-      smaller = obstacles.map(obstacle => Circle { ..obstacle, radius: obstacle.radius - rounding })
-      for share in [rng.float(), 1.0 - 1e-12] {
-        expect route.truncated(share * hit.distance).is_clear_of(smaller)
-      }
     }
   }
 }

@@ -1,3 +1,5 @@
+// The distances that a route lists for its waypoints.
+
 import dubins { Waypoint, shortest, through }
 import ../helpers { at, origin }
 

@@ -110,7 +110,7 @@ test "a route is refused just when it's too short between some two of its waypoi
   }
 }
 
-test "nor is a way round too short, though an obstacle turns it across its track" (seed: u32) {
+test "a way round is never too short, even if an obstacle turns it across its track" (seed: u32) {
   var rng = random.new(seed)
   (count, spacing) = (2 + rng.below(12), between(edit rng, 1.0, 4.9))
   track = List.filled_by(count, i => Waypoint { x: spacing * F64(i - count), y: 0.0 })

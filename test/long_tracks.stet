@@ -1,4 +1,5 @@
-// Follows long tracks whose waypoints are only a few tolerances apart, or less.
+// Follows long tracks whose waypoints are only a few tolerances apart, or less. These are the
+// full-size cases of what tests/sliding.tests covers.
 
 import dubins { Circle, Hit, Point, Waypoint, through }
 
