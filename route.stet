@@ -6,7 +6,7 @@ import ./detour { are_stops }
 import ./input { Problem, check_distance, check_obstacles, is_good_circle, most_list_items }
 import ./leeway { Leeway, Role }
 import ./leg { Leg, clear_leg, empty_leg, length_of, shortest_leg, spec_leg_length }
-import ./obstacles { Circle, Hit, Place, entry, first_hit_on, is_no_later, is_on, misses }
+import ./obstacles { Circle, Hit, Place, first_hit_on, is_no_later, is_on, misses }
 import ./piece { Piece, standing_at }
 import ./pose { Pose }
 import ./route_limits { RouteLimits }

@@ -1,7 +1,7 @@
 // Follows long tracks whose waypoints are only a few tolerances apart, or less. These are the
 // full-size cases of what tests/sliding.tests covers.
 
-import dubins { Circle, Hit, Point, Waypoint, through }
+import dubins { Circle, Point, Waypoint, through }
 
 fn main() {
   for spacing in [3, 6, 10, 20] {

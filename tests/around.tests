@@ -1,6 +1,6 @@
 // Ways round obstacles, and when `around` refuses. around_model.tests compares it with a model.
 
-import dubins { Circle, Pose, Problem, Route, Touch, Waypoint, around, shortest, through }
+import dubins { Circle, Problem, Route, Touch, around, shortest, through }
 import math { pi }
 import random
 import ../helpers {

@@ -1,6 +1,6 @@
 // Joining two routes, and using the route that results.
 
-import dubins { Circle, Pose, Problem, Route, Waypoint, around, shortest, through }
+import dubins { Circle, Pose, Problem, Route, around, shortest, through }
 import math { pi, tau }
 import random
 import ../helpers {

@@ -3,7 +3,7 @@
 import dubins { Pose, Waypoint, shortest, through }
 import math { pi, tau }
 import random
-import ../helpers { angle_between, at, between, expect_drivable, is_close, letters, origin, spot }
+import ../helpers { angle_between, at, between, expect_drivable, letters, origin, spot }
 import ../textbook
 
 test "waypoints in a row are joined by straight runs" {

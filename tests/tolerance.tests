@@ -1,11 +1,11 @@
 // A tolerance's range, and the circles that it saves.
 
-import dubins { Circle, Pose, Problem, Waypoint, shortest, through }
+import dubins { Pose, Problem, Waypoint, shortest, through }
 import math { pi, tau }
 import random
 import ../helpers {
-  Scene, Trip, allowance, at, between, blurred, blurred_trip, curvature_of, displaced, drive,
-  end_of, expect_drivable, here, in_32_bits, letters, origin, random_pose, scenes, score_of,
+  Trip, allowance, at, between, blurred, blurred_trip, displaced, end_of, expect_drivable, here,
+  in_32_bits, letters, origin, scenes, score_of,
 }
 
 test "a tolerance that's negative, NaN or over a hundredth of the radius is refused" {
