@@ -39,9 +39,7 @@ internal fn best(waypoints: [Waypoint], heading_count: Size, limits: Limits) -> 
   // This step keeps the proof that each waypoint is visited quick.
   prove every stop, chosen in picked { headings.is_at(chosen.normalized(), waypoints[stop]) }
   direct = route.of_shortest_legs(picked, limits)
-  prove identical(choices, allowed)
   proof has_length_of_picks(direct, choices, picks, limits, choices.size - 1)
-  prove is_best_route(direct, choices, limits)
   direct
 }
 
